@@ -1,0 +1,26 @@
+# Notes
+
+## Open questions
+SPEC.md is a short brief. These are the answers that the program gives until the owner says otherwise.
+
+- **Which plans and which cost?** A plan joins one table at a time, with no cross products. It costs
+  the sum of the rows that its joins produce. Bushy plans aren't considered.
+- **How do queries add up?** Teams are ranked by the plain sum of their plans' true costs, which
+  keeps every score a whole number. So a query with large counts weighs more than one with small ones.
+- **Is a sealed entry final?** It's hidden, but its team may replace it until closing. A team is told
+  nothing before then, so replacing an entry gains it nothing but a mended mistake.
+- **When is closing?** When an organizer says so. There's no deadline by the clock.
+- **Who may enter?** Anyone who can reach the service may sign up as a team. Nothing stops one person
+  from signing up as several, or from using up a contest's places that way.
+- **What does closing disclose?** The true counts and the ranking, to everyone who's signed in. A
+  team's estimates and its report stay its own, and not even an organizer sees them.
+
+## Rules that must always hold
+1. Nobody is told a true count before closing, not even by a validation error.
+2. Every team's plan is the cheapest join order under its own numbers, with the same cost formula and
+   tie-break, and is priced by the truth.
+3. Perfect estimates score the best possible cost, and no entry beats it.
+4. The correction that I'm shown is the one that would have helped that query most.
+5. A team that cost less than mine ranks above me, and one that cost the same shares my rank.
+6. Nobody else can read or change my entry, and one that was accepted before closing is judged.
+7. The queries and true counts never change, and after closing, nor do the entries or the ranking.
