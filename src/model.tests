@@ -1,0 +1,45 @@
+// A slow, plain version of the contest's rules, which lists every join order. It shares no logic with
+// the program.
+import ./graph { Graph, Position, TableSet }
+
+pub type FewTables = Int where 2 <= it <= 6
+
+// What a generated query is made from.
+pub data Sketch { size: FewTables, parents: [u8; 6], extra: List<(Position, Position)> }
+
+// These may leave some tables out.
+pub fn Sketch.loose_joins(self) -> List<(Position, Position)> {
+  @extra.map(((left, right)) => (Position(left % @size), Position(right % @size)))
+}
+
+// These also have a tree that connects every table.
+pub fn Sketch.joins(self) -> List<(Position, Position)> {
+  var joins = @loose_joins()
+  for child in 1..@size { joins.push((child, Int(@parents[child]) % child)) }
+  joins
+}
+
+pub fn Sketch.graph(self) -> Graph { graph.connect(@size, @joins()) else panic("it has a tree") }
+
+// Every order without a cross product, in dictionary order.
+pub fn orders(size: Int, joins: [(Position, Position)]) -> List<List<Position>> {
+  var found: List<List<Position>> = [[]]
+  for _ in 0..size {
+    var longer = List<List<Position>>()
+    for start in found {
+      for next in 0..size {
+        is_linked = start.any(earlier => joins.has((earlier, next)) or joins.has((next, earlier)))
+        if not start.has(next) and (start.is_empty() or is_linked) { longer.push(start + [next]) }
+      }
+    }
+
+    found = longer
+  }
+
+  found
+}
+
+// The sets of tables that an order's joins produce.
+pub fn steps_of(order: [Position]) -> List<TableSet> {
+  List.filled_by(order.size - 1, join => u8(order[..join + 2].sum(position => 2.pow(position))))
+}
