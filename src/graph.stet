@@ -21,6 +21,9 @@ pub fn Links.all_tables(self) -> TableSet { u8.max_value() >> (max_tables - @siz
 
 // A plan may start with any table. After that, there are no cross products.
 pub fn Links.can_join(self, joined: TableSet, next: Position) -> Bool {
+  claim if result { joined < adding(joined, next) }
+  claim if result and joined <= @all_tables() { adding(joined, next) <= @all_tables() }
+
   next < @size and not has(joined, next) and (joined == 0 or @neighbors[next] & joined != 0)
 }
 

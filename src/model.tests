@@ -1,6 +1,8 @@
-// A slow, plain version of the contest's rules, which lists every join order. It shares no logic with
-// the program.
+// A slow, plain version of the contest's rules, which lists every join order. It shares no logic
+// with the program.
+import random
 import ./graph { Graph, Position, TableSet }
+import ./planner { Counts, Order, Rows }
 
 pub type FewTables = Int where 2 <= it <= 6
 
@@ -42,4 +44,28 @@ pub fn orders(size: Int, joins: [(Position, Position)]) -> List<List<Position>> 
 // The sets of tables that an order's joins produce.
 pub fn steps_of(order: [Position]) -> List<TableSet> {
   List.filled_by(order.size - 1, join => u8(order[..join + 2].sum(position => 2.pow(position))))
+}
+
+pub fn cost(counts: Counts, order: [Position]) -> Int { steps_of(order).sum(step => counts[step]) }
+
+// The first of the cheapest orders.
+pub fn plan(sketch: Sketch, counts: Counts) -> Order {
+  all = orders(sketch.size, sketch.joins())
+  least = all.map(order => cost(counts, order)).min() else panic("it has an order")
+  all.first_where(order => cost(counts, order) == least) else panic("it has that cost")
+}
+
+// What generated counts are made from. A low `ceiling` makes ties common.
+pub data Dice { seed: u64, ceiling: Rows }
+
+pub fn Dice.counts(self) -> Counts {
+  var rng = random.new(@seed), counts: Counts = [0; 256]
+  for edit rows in counts { rows = rng.below(@ceiling + 1) }
+  counts
+}
+
+pub fn counts_of(steps: [(TableSet, Rows)]) -> Counts {
+  var counts: Counts = [0; 256]
+  for (step, rows) in steps { counts[step] = rows }
+  counts
 }
