@@ -69,3 +69,7 @@ pub fn counts_of(steps: [(TableSet, Rows)]) -> Counts {
   for (step, rows) in steps { counts[step] = rows }
   counts
 }
+
+pub fn score(sketch: Sketch, truth: Counts, estimates: Counts) -> Int {
+  cost(truth, plan(sketch, estimates))
+}
