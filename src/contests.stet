@@ -1,18 +1,86 @@
 // The routes that publish contests.
+import error
 import json { Json }
-import server/http { Created, Reply, Request, Response, Staff }
+import server/http { Created, Reply, Request, Response, SignedIn, Staff }
 import server/verbs { Verbs }
-import ./state { Contest, database, Title }
+import ./query { Description, Join, Name, Query, Tables }
+import ./state { Contest, database, max_queries, Title }
 
-pub fn add_routes(edit router: http.Router<Text>) { router.write("POST /contests", create) }
+// The largest contest or entry takes about 2 MB of JSON.
+pub const large_bodies: http.Options = http.Options { max_body: 4 << 20, cpu: 2s }
 
-data NewContest is Json { title: Title }
+pub fn add_routes(edit router: http.Router<Text>) {
+  router.with(large_bodies, group => group.write("POST /contests", create))
+  router.read("GET /contests", list)
+  router.read("GET /contests/:id", show)
+}
+
+data NewQuery { name: Name, description: Description = "", tables: Tables, joins: List<Join> }
+
+type NewQueries = List<NewQuery> where 1 <= it.size <= max_queries, "must have 1 to 50 queries"
+
+data NewContest is Json { title: Title, queries: NewQueries }
 data Summary is Json { id: Text, title: Text }
 
+fn summary(id: Str, contest: Contest) -> Summary { Summary { id, title: contest.title } }
+
+fn read_queries(given: [NewQuery]) -> List<Query> {
+  var queries = List<Query>()
+  for at, NewQuery { name, description, tables, joins } in given {
+    if queries.any(earlier => earlier.name == name) {
+      fail query.invalid("queries[{at}].name", "is the name of an earlier query")
+    }
+
+    graph = query.connect(tables, joins, "queries[{at}].joins")
+    queries.push(Query { name, description, tables, graph })
+  }
+
+  queries
+}
+
 fn create(caller: Staff<Text>, request: Request, new: NewContest) -> Response {
+  contest = Contest { title: new.title, queries: read_queries(new.queries) }
   database.write(request, caller, (state, tx) => {
     id = tx.new_id()
-    state.contests.insert(id, Contest { title: new.title })
-    Created(Summary { id, title: new.title }).respond()
+    state.contests.insert(id, contest)
+    Created(summary(id, contest)).respond()
+  })
+}
+
+type PageSize = Int where 1 <= it <= 200
+data Wanted is http.Query { from: Text = "", limit: PageSize = 50 }
+
+data Listing { contests: List<Summary>, next: Text? }
+Listing is Json { writes_null = true }
+
+fn list(_: SignedIn<Text>, request: Request, wanted: Wanted) -> Listing {
+  database.read(request, state => {
+    page = state.contests.all().reversed().page(wanted.from, wanted.limit, summary)
+    Listing { contests: page.items, next: page.next }
+  })
+}
+
+data QueryView {
+  name: Text,
+  description: Text,
+  tables: List<Name>,
+  joins: List<Join>,
+  steps: List<Text>,
+}
+
+data ContestView is Json { id: Text, title: Text, queries: List<QueryView> }
+
+fn show(_: SignedIn<Text>, request: Request, id: Str) -> ContestView {
+  database.read(request, state => {
+    contest = error.found(state.contests.get(id))
+    queries = contest.queries.map(query => QueryView {
+      name: query.name,
+      description: query.description,
+      tables: query.tables,
+      joins: query.joins(),
+      steps: query.step_names(),
+    })
+
+    ContestView { id, title: contest.title, queries }
   })
 }

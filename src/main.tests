@@ -16,11 +16,64 @@ fn log_in(name: Str) -> TestClient {
     .with_login(anonymous().post("/login", "name={name}&password={name}+password", :form))
 }
 
+// Two queries, each a chain of three tables.
+const spring = """
+  \{"title": "Spring", "queries": [
+    \{"name": "shop", "description": "select …", "tables": ["c", "o", "i"],
+     "joins": [["c", "o"], ["i", "o"]]},
+    \{"name": "film", "tables": ["a", "r", "m"], "joins": [["a", "r"], ["r", "m"]]}
+  ]}
+  """
+
+// Returns the new contest's path.
+fn publish(organizer: TestClient) -> Text {
+  "/contests/{organizer.post("/contests", spring).text_at("id")}"
+}
+
 test "only an organizer can create a contest" {
   with_server(() => {
-    body = `{"title":"Spring"}`
-    expect anonymous().post("/contests", body).status() == 401
-    expect sign_up("ann").post("/contests", body).status() == 403
-    expect log_in("olga").post("/contests", body).status() == 201
+    expect anonymous().post("/contests", spring).status() == 401
+    expect sign_up("ann").post("/contests", spring).status() == 403
+    expect log_in("olga").post("/contests", spring).status() == 201
+  })
+}
+
+test "a team is shown each query and the steps to estimate" {
+  with_server(() => {
+    (contest, ann) = (publish(log_in("olga")), sign_up("ann"))
+    shown = ann.get(contest)
+    expect shown.text_at("queries.0.description") == "select …"
+    expect shown.json_at("queries.0.joins") == `[["c","o"],["o","i"]]`
+    expect shown.json_at("queries.1.steps") == `["a+r","r+m","a+r+m"]`
+    expect ann.get("/contests/nothing").status() == 404
+  })
+}
+
+test "contests are listed in pages, newest first" {
+  with_server(() => {
+    olga = log_in("olga")
+    (older, newer) = (publish(olga), publish(olga))
+    first = olga.get("/contests?limit=1")
+    second = olga.get("/contests?limit=1&from={first.text_at("next")}")
+    expect newer.ends_with(first.text_at("contests.0.id"))
+    expect older.ends_with(second.text_at("contests.0.id"))
+  })
+}
+
+test "a contest with a bad query is refused" {
+  with_server(() => {
+    olga = log_in("olga")
+    for (good, bad, field) in [
+      (`"film"`, `"shop"`, "queries[1].name"),
+      (`["c", "o", "i"]`, `["c", "o", "o"]`, "queries[0].tables"),
+      (`["c", "o", "i"]`, `["c", "o", "i", "x"]`, "queries[0].joins"),
+      (`["r", "m"]]`, `["r", "x"]]`, "queries[1].joins[1]"),
+    ] {
+      reply = olga.post("/contests", spring.replace(good, bad))
+      expect reply.status() == 400 and reply.text_at("field") == field
+    }
+
+    expect olga.post("/contests", `{"title":"Empty","queries":[]}`).status() == 400
+    expect olga.get("/contests").int_at("contests.size") == 0
   })
 }

@@ -10,9 +10,24 @@ fn is_allowed(before: State, user_id: Str, make_edit: fn(edit State)) -> Bool {
   tx.broken_rule is none
 }
 
-fn add_contest(edit state: State) { state.contests.put("c", Contest { title: "Spring" }) }
+fn add_contest(edit state: State) {
+  state.contests.put("c", Contest { title: "Spring", queries: [] })
+}
 
 test "only an organizer can change a contest" {
   expect is_allowed(State {}, "olga", add_contest)
   expect not is_allowed(State {}, "ann", add_contest)
+}
+
+fn open_contest() -> State {
+  var state = State {}
+  add_contest(edit state)
+  state
+}
+
+test "a contest stays as it was published" {
+  expect not is_allowed(open_contest(), "olga", state => state.contests.remove("c"))
+  expect not is_allowed(open_contest(), "olga", state => {
+    _ = state.contests.update("c", contest => { contest.title = "Fall" })
+  })
 }

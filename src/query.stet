@@ -1,0 +1,68 @@
+// A query as people write it, with names for its tables and steps.
+import error
+import ./graph { Graph, Position, TableSet }
+
+const name_characters = ascii_set_where(c => c is 'a'..='z' | 'A'..='Z' | '0'..='9' | '_')
+
+// A name has no "+" or ".", since those separate the parts of a step's name and of a field's path.
+pub type Name = Text
+  where 1 <= it.size <= 32 and it.bytes.all(c => name_characters.has(c)),
+    "must be 1 to 32 letters, digits or underscores"
+
+pub type Description = Text where it.size <= 4_000, "must be at most 4,000 bytes"
+
+pub type Tables = List<Name>
+  where 2 <= it.size <= graph.max_tables and Set.of(it).size == it.size,
+    "must be 2 to 8 different names"
+
+pub type Join = (Name, Name)
+
+// This is all public. A query's true counts are kept apart from it.
+pub data Query { name: Name, description: Description, tables: Tables, graph: Graph }
+  where graph.size == tables.size
+
+pub fn invalid(field: Str, reason: error.Sentence) -> error.Error {
+  error.with_field(error.bad_request(reason), field)
+}
+
+// `field` is where the joins are in the request, for an error to name.
+pub fn connect(tables: Tables, joins: [Join], field: Str) -> Graph {
+  var pairs = List<(Position, Position)>()
+  for at, (left, right) in joins {
+    (some(from), some(to)) = (tables.find(left), tables.find(right))
+      else fail invalid("{field}[{at}]", "names a table that the query doesn't list")
+    if from == to {
+      fail invalid("{field}[{at}]", "must name two different tables")
+    }
+
+    pairs.push((from, to))
+  }
+
+  graph.connect(tables.size, pairs) else fail invalid(field, "must connect all of the tables")
+}
+
+// Each pair of joined tables, once.
+pub fn Query.joins(self) -> List<Join> {
+  var joins = List<Join>()
+  for right in 0..@graph.size {
+    for left in 0..right {
+      if graph.has(@graph.neighbors[left], right) { joins.push((@tables[left], @tables[right])) }
+    }
+  }
+
+  joins
+}
+
+// The step's tables in the order that the query lists them, as in "orders+items".
+pub fn Query.step_name(self, step: TableSet) -> Text {
+  var name = ""
+  for position, table_name in @tables {
+    if not graph.has(step, position) { continue }
+    if not name.is_empty() { name.push('+') }
+    name.add(table_name)
+  }
+
+  name
+}
+
+pub fn Query.step_names(self) -> List<Text> { @graph.steps().map(step => @step_name(step)) }
