@@ -1,9 +1,10 @@
 // The routes that publish contests.
-import error
 import json { Json }
 import server/http { Created, Reply, Request, Response, SignedIn, Staff }
+import server/private_rows { Private }
 import server/verbs { Verbs }
-import ./query { Description, Join, Name, Query, Tables }
+import ./planner { Counts }
+import ./query { Description, Join, Name, NamedCounts, Query, Tables }
 import ./state { Contest, database, max_queries, Title }
 
 // The largest contest or entry takes about 2 MB of JSON.
@@ -15,34 +16,45 @@ pub fn add_routes(edit router: http.Router<Text>) {
   router.read("GET /contests/:id", show)
 }
 
-data NewQuery { name: Name, description: Description = "", tables: Tables, joins: List<Join> }
+data NewQuery {
+  name: Name,
+  description: Description = "",
+  tables: Tables,
+  joins: List<Join>,
+  true_counts: NamedCounts,
+}
 
 type NewQueries = List<NewQuery> where 1 <= it.size <= max_queries, "must have 1 to 50 queries"
 
 data NewContest is Json { title: Title, queries: NewQueries }
-data Summary is Json { id: Text, title: Text }
+data Summary is Json { id: Text, title: Text, is_closed: Bool }
 
-fn summary(id: Str, contest: Contest) -> Summary { Summary { id, title: contest.title } }
+fn summary(id: Str, contest: Contest) -> Summary {
+  Summary { id, title: contest.title, is_closed: contest.is_closed }
+}
 
-fn read_queries(given: [NewQuery]) -> List<Query> {
-  var queries = List<Query>()
-  for at, NewQuery { name, description, tables, joins } in given {
+fn read_queries(given: [NewQuery]) -> (List<Query>, List<Counts>) {
+  var queries = List<Query>(), truth = List<Counts>()
+  for at, NewQuery { name, description, tables, joins, true_counts } in given {
     if queries.any(earlier => earlier.name == name) {
       fail query.invalid("queries[{at}].name", "is the name of an earlier query")
     }
 
     graph = query.connect(tables, joins, "queries[{at}].joins")
     queries.push(Query { name, description, tables, graph })
+    truth.push(queries[at].read_counts(true_counts, "queries[{at}].true_counts"))
   }
 
-  queries
+  (queries, truth)
 }
 
 fn create(caller: Staff<Text>, request: Request, new: NewContest) -> Response {
-  contest = Contest { title: new.title, queries: read_queries(new.queries) }
+  (queries, truth) = read_queries(new.queries)
+  contest = Contest { title: new.title, queries }
   database.write(request, caller, (state, tx) => {
     id = tx.new_id()
     state.contests.insert(id, contest)
+    state.truths.insert(id, Private(id, truth))
     Created(summary(id, contest)).respond()
   })
 }
@@ -68,11 +80,11 @@ data QueryView {
   steps: List<Text>,
 }
 
-data ContestView is Json { id: Text, title: Text, queries: List<QueryView> }
+data ContestView is Json { id: Text, title: Text, is_closed: Bool, queries: List<QueryView> }
 
 fn show(_: SignedIn<Text>, request: Request, id: Str) -> ContestView {
   database.read(request, state => {
-    contest = error.found(state.contests.get(id))
+    contest = state.contest(id)
     queries = contest.queries.map(query => QueryView {
       name: query.name,
       description: query.description,
@@ -81,6 +93,6 @@ fn show(_: SignedIn<Text>, request: Request, id: Str) -> ContestView {
       steps: query.step_names(),
     })
 
-    ContestView { id, title: contest.title, queries }
+    ContestView { id, title: contest.title, is_closed: contest.is_closed, queries }
   })
 }

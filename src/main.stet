@@ -8,14 +8,23 @@ import server/auth
 import server/config
 import server/http
 import server/members
+import server/private_rows
 import server/saved_state
+import ./access
 import ./accounts
 import ./contests
+import ./results
 import ./state { database, organizer_role }
+
+// No route can read true counts before closing. That takes this claim and the one in access.stet.
+// - It doesn't cover the request that brings the counts, or someone who can read the data folder.
+// - `==` could confirm a guess at a whole private row, but no route compares them.
+claim never uses private_rows.read_as except [access.true_counts]
 
 fn add_routes(edit router: http.Router<Text>) {
   accounts.add_routes(edit router)
   contests.add_routes(edit router)
+  results.add_routes(edit router)
   router.health("/healthz", () => true)
 }
 

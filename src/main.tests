@@ -1,5 +1,5 @@
 // These tests run the real server on a simulated network, disk and clock.
-import server/scenarios { TestClient, anonymous, as_user }
+import server/scenarios { TestClient, anonymous, as_user, checkpoint }
 
 with scenarios
 
@@ -20,8 +20,10 @@ fn log_in(name: Str) -> TestClient {
 const spring = """
   \{"title": "Spring", "queries": [
     \{"name": "shop", "description": "select …", "tables": ["c", "o", "i"],
-     "joins": [["c", "o"], ["i", "o"]]},
-    \{"name": "film", "tables": ["a", "r", "m"], "joins": [["a", "r"], ["r", "m"]]}
+     "joins": [["c", "o"], ["i", "o"]],
+     "true_counts": \{"c+o": 5000, "o+i": 700, "c+o+i": 918273645}},
+    \{"name": "film", "tables": ["a", "r", "m"], "joins": [["a", "r"], ["r", "m"]],
+     "true_counts": \{"a+r": 10, "r+m": 40, "a+r+m": 5}}
   ]}
   """
 
@@ -68,6 +70,7 @@ test "a contest with a bad query is refused" {
       (`["c", "o", "i"]`, `["c", "o", "o"]`, "queries[0].tables"),
       (`["c", "o", "i"]`, `["c", "o", "i", "x"]`, "queries[0].joins"),
       (`["r", "m"]]`, `["r", "x"]]`, "queries[1].joins[1]"),
+      (`"r+m": 40, `, "", "queries[1].true_counts.r+m"),
     ] {
       reply = olga.post("/contests", spring.replace(good, bad))
       expect reply.status() == 400 and reply.text_at("field") == field
@@ -75,5 +78,42 @@ test "a contest with a bad query is refused" {
 
     expect olga.post("/contests", `{"title":"Empty","queries":[]}`).status() == 400
     expect olga.get("/contests").int_at("contests.size") == 0
+  })
+}
+
+test "the true counts are shown once an organizer has closed the contest" {
+  with_server(() => {
+    (olga, ann) = (log_in("olga"), sign_up("ann"))
+    contest = publish(olga)
+    expect ann.post("{contest}/close", "").status() == 403
+    for client in [ann, olga] {
+      expect client.get("{contest}/truth").text_at("error") == "not_closed"
+    }
+
+    expect olga.post("{contest}/close", "").status() == 204
+    expect olga.post("{contest}/close", "").text_at("error") == "closed"
+    expect ann.get(contest).json_at("is_closed") == "true"
+    expect ann.get("{contest}/truth").json_at("queries.1")
+      == `{"name":"film","true_counts":{"a+r":10,"r+m":40,"a+r+m":5},"best_order":["a","r","m"],"best_cost":15}`
+  })
+}
+
+test "a refused contest's true counts aren't repeated in the error or the log" {
+  with_server(() => {
+    (olga, since, secret) = (log_in("olga"), checkpoint(), "918273645")
+    for bad in [
+      "-{secret}",
+      "{secret}0000",
+      "{secret}.5",
+      "\"{secret}\"",
+      "[{secret}]",
+      "{secret} x",
+    ] {
+      reply = olga.post("/contests", spring.replace(secret, bad))
+      expect reply.status() == 400 and not reply.contains(secret)
+    }
+
+    expect not olga.post("/contests", spring).contains(secret)
+    expect since.places_reached(secret).is_empty()
   })
 }

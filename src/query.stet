@@ -1,6 +1,7 @@
 // A query as people write it, with names for its tables and steps.
 import error
 import ./graph { Graph, Position, TableSet }
+import ./planner { Counts, Rows }
 
 const name_characters = ascii_set_where(c => c is 'a'..='z' | 'A'..='Z' | '0'..='9' | '_')
 
@@ -66,3 +67,33 @@ pub fn Query.step_name(self, step: TableSet) -> Text {
 }
 
 pub fn Query.step_names(self) -> List<Text> { @graph.steps().map(step => @step_name(step)) }
+
+// Counts as they're sent and shown, by the names of their steps.
+pub type NamedCounts = Map<Text, Rows>
+
+// Requires a count for each step, and nothing else. It has no true counts to compare with, so a
+// refusal can't give one away.
+pub fn Query.read_counts(self, given: NamedCounts, field: Str) -> Counts {
+  var counts: Counts = [0; 256]
+  names = Set.of(@step_names())
+  for name, _ in given {
+    if not names.has(name) {
+      fail invalid("{field}.{name}", "isn't one of the query's steps")
+    }
+  }
+
+  for step in @graph.steps() {
+    name = @step_name(step)
+    counts[step] = given.get(name) else fail invalid("{field}.{name}", "is missing")
+  }
+
+  counts
+}
+
+pub fn Query.name_counts(self, counts: Counts) -> NamedCounts {
+  Map.of(@graph.steps(), step => (@step_name(step), counts[step]))
+}
+
+pub fn Query.name_order(self, order: [Position]) -> List<Name> {
+  order.map(position => @tables[position])
+}

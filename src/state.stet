@@ -1,6 +1,10 @@
-// The stored data, and the rules that every change to it follows.
+// The stored data, and the rules that every change to it follows. access.stet says who may look
+// inside a private row.
+import error
+import server/private_rows { Private }
 import server/saved_state { Tx }
 import server/store
+import ./planner { Counts }
 import ./query { Query }
 
 // Members who sign up are teams, and have role 0.
@@ -11,12 +15,28 @@ pub const max_queries = 50
 pub type Title = Text where not it.is_blank() and it.size <= 200, "must be 1 to 200 bytes of text"
 
 // Everyone who's signed in may see all of this.
-pub data Contest { title: Title, queries: List<Query> }
+pub data Contest { title: Title, queries: List<Query>, is_closed: Bool = false }
 
-pub type State { pub contests: store.Table<Text, Contest> = store.Table() }
+// A list of Counts has one for each of its contest's queries, in the same order.
+pub type State {
+  pub contests: store.Table<Text, Contest> = store.Table(),
+  pub truths: store.Table<Text, Private<List<Counts>>> = store.Table(),  // by contest, its owner
+}
+
 pub State is store.Tables
 
 pub const database = saved_state.Database<State>.new()
+
+pub fn State.contest(self, id: Str) -> Contest { error.found(@contests.get(id)) }
+
+pub fn State.open_contest(self, id: Str) -> Contest {
+  contest = @contest(id)
+  if contest.is_closed {
+    fail error.conflict("the contest has closed", code: "closed")
+  }
+
+  contest
+}
 
 pub State is saved_state.Stored {
   keeps_members = true
@@ -24,13 +44,27 @@ pub State is saved_state.Stored {
   // This runs after every change, whichever route made it. If a rule is broken, nothing is saved.
   fn rules(before: State, after: State, edit tx: Tx) {
     // A new table won't compile until it's listed here.
-    State { contests } = after
+    State { contests, truths } = after
     is_organizer = tx.role >= organizer_role
 
     run_by_organizer = contests.all_changes(before.contests, (_, _, _) => is_organizer)
     tx.guard_rule("only an organizer can change a contest", run_by_organizer)
 
-    stays_as_published = contests.all_old_rows(before.contests, _ => false)
-    tx.guard_rule("a contest stays as it was published", stays_as_published)
+    only_closes = contests.all_changes(before.contests, (_, was, now) => match was {
+      some(contest) => now == Contest { ..contest, is_closed: true }
+      none => now?.is_closed == false
+    })
+
+    kept_only_closes =
+      tx.keeps_rule("a contest starts open, and its only change is to close", only_closes)
+    proved require kept_only_closes
+
+    truth_is_fixed = truths.all_changes(before.truths, (id, _, now) => {
+      not before.contests.has(id) and contests.has(id) and now is some(row) and row.owner == id
+    }) and contests.all_changes(before.contests, (id, was, _) => was is not none or truths.has(id))
+
+    kept_truth_is_fixed =
+      tx.keeps_rule("true counts come with their contest, and never change", truth_is_fixed)
+    proved require kept_truth_is_fixed
   }
 }

@@ -12,22 +12,50 @@ fn is_allowed(before: State, user_id: Str, make_edit: fn(edit State)) -> Bool {
 
 fn add_contest(edit state: State) {
   state.contests.put("c", Contest { title: "Spring", queries: [] })
+  state.truths.put("c", Private("c", List<Counts>()))
 }
 
-test "only an organizer can change a contest" {
-  expect is_allowed(State {}, "olga", add_contest)
-  expect not is_allowed(State {}, "ann", add_contest)
+fn close(edit state: State) {
+  _ = state.contests.update("c", it => { it.is_closed = true })
 }
 
-fn open_contest() -> State {
+fn opened() -> State {
   var state = State {}
   add_contest(edit state)
   state
 }
 
-test "a contest stays as it was published" {
-  expect not is_allowed(open_contest(), "olga", state => state.contests.remove("c"))
-  expect not is_allowed(open_contest(), "olga", state => {
+fn closed() -> State {
+  var state = opened()
+  close(edit state)
+  state
+}
+
+test "only an organizer can change a contest" {
+  expect is_allowed(State {}, "olga", add_contest) and not is_allowed(State {}, "ann", add_contest)
+  expect is_allowed(opened(), "olga", close) and not is_allowed(opened(), "ann", close)
+}
+
+test "a contest starts open, and its only change is to close" {
+  expect not is_allowed(State {}, "olga", state => {
+    add_contest(edit state)
+    close(edit state)
+  })
+
+  expect not is_allowed(closed(), "olga", add_contest)
+  expect not is_allowed(opened(), "olga", state => state.contests.remove("c"))
+  expect not is_allowed(opened(), "olga", state => {
     _ = state.contests.update("c", contest => { contest.title = "Fall" })
+  })
+}
+
+test "true counts come with their contest, and never change" {
+  other: List<Counts> = [[1; 256]]
+  expect not is_allowed(opened(), "olga", state => state.truths.put("c", Private("c", other)))
+  expect not is_allowed(opened(), "olga", state => state.truths.put("d", Private("d", other)))
+  expect not is_allowed(opened(), "olga", state => state.truths.remove("c"))
+  expect not is_allowed(State {}, "olga", state => {
+    add_contest(edit state)
+    state.truths.remove("c")
   })
 }

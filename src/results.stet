@@ -1,0 +1,42 @@
+// The routes that close a contest, and show what was hidden until then.
+import json { Json }
+import server/http { Request, Response, SignedIn, Staff }
+import server/verbs { Verbs }
+import ./access
+import ./planner
+import ./query { Name, NamedCounts }
+import ./state { Contest, database }
+
+pub fn add_routes(edit router: http.Router<Text>) {
+  router.write("POST /contests/:id/close", close)
+  router.read("GET /contests/:id/truth", show_truth)
+}
+
+fn close(caller: Staff<Text>, request: Request, id: Str) -> Response {
+  database.write(request, caller, (state, _) => {
+    contest = state.open_contest(id)
+    state.contests.put(id, Contest { ..contest, is_closed: true })
+    http.empty(204)
+  })
+}
+
+data QueryTruth { name: Text, true_counts: NamedCounts, best_order: List<Name>, best_cost: Int }
+data Truth is Json { queries: List<QueryTruth> }
+
+fn show_truth(_: SignedIn<Text>, request: Request, id: Str) -> Truth {
+  database.read(request, state => {
+    truth = access.true_counts(state, id)
+    var queries = List<QueryTruth>()
+    for at, query in state.contest(id).queries {
+      best = planner.cheapest_order(query.graph, truth[at])
+      queries.push(QueryTruth {
+        name: query.name,
+        true_counts: query.name_counts(truth[at]),
+        best_order: query.name_order(best),
+        best_cost: planner.cost(truth[at], best),
+      })
+    }
+
+    Truth { queries }
+  })
+}
