@@ -13,17 +13,20 @@ import server/saved_state
 import ./access
 import ./accounts
 import ./contests
+import ./entries
 import ./results
 import ./state { database, organizer_role }
 
-// No route can read true counts before closing. That takes this claim and the one in access.stet.
+// No route can read true counts before closing, or another team's entry. That takes this claim and
+// those in access.stet.
 // - It doesn't cover the request that brings the counts, or someone who can read the data folder.
 // - `==` could confirm a guess at a whole private row, but no route compares them.
-claim never uses private_rows.read_as except [access.true_counts]
+claim never uses private_rows.read_as except [access.true_counts, access.own_entry]
 
 fn add_routes(edit router: http.Router<Text>) {
   accounts.add_routes(edit router)
   contests.add_routes(edit router)
+  entries.add_routes(edit router)
   results.add_routes(edit router)
   router.health("/healthz", () => true)
 }

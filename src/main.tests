@@ -1,4 +1,5 @@
 // These tests run the real server on a simulated network, disk and clock.
+import json
 import server/scenarios { TestClient, anonymous, as_user, checkpoint }
 
 with scenarios
@@ -115,5 +116,55 @@ test "a refused contest's true counts aren't repeated in the error or the log" {
 
     expect not olga.post("/contests", spring).contains(secret)
     expect since.places_reached(secret).is_empty()
+  })
+}
+
+// Estimates for the two first joins of "shop", and then of "film".
+fn entry(shop: (Int, Int), film: (Int, Int)) -> Text {
+  estimates = json
+    .object()
+    .object("shop", json.object().put("c+o", shop.0).put("o+i", shop.1).put("c+o+i", 1))
+    .object("film", json.object().put("a+r", film.0).put("r+m", film.1).put("a+r+m", 1))
+  json.object().object("estimates", estimates).finish()
+}
+
+test "a team may replace its entry until closing, and only it can read it" {
+  with_server(() => {
+    (olga, ann, bo) = (log_in("olga"), sign_up("ann"), sign_up("bo"))
+    contest = publish(olga)
+    (path, first, second) = ("{contest}/entry", entry((1, 2), (3, 4)), entry((5, 6), (7, 8)))
+    expect olga.put(path, first).status() == 403
+    expect ann.put("/contests/nothing/entry", first).status() == 404
+    expect ann.put(path, first).text_at("team") == "ann"
+    expect ann.put(path, second).status() == 200
+
+    expect olga.post("{contest}/close", "").status() == 204
+    for team in [ann, bo] { expect team.put(path, first).text_at("error") == "closed" }
+    expect ann.get(path).json_at("estimates.shop") == `{"c+o":5,"o+i":6,"c+o+i":1}`
+    expect bo.get(path).status() == 404 and olga.get(path).status() == 404
+  })
+}
+
+test "a bad entry is refused whole, and the earlier one stands" {
+  with_server(() => {
+    (path, ann) = ("{publish(log_in("olga"))}/entry", sign_up("ann"))
+    expect ann.put(path, entry((0, 1_000_000_000_000), (3, 4))).status() == 200
+
+    good = entry((11, 22), (33, 44))
+    for (bad, field) in [
+      (`{"estimates":{}}`, "estimates.shop"),
+      (good.replace("film", "movie"), "estimates.movie"),
+      (good.replace(`"r+m":44,`, ""), "estimates.film.r+m"),
+      (good.replace("r+m\":44", "a+m\":44"), "estimates.film.a+m"),
+      (good.replace("44", "-1"), "estimates.film.r+m"),
+      (good.replace("44", "4.5"), "estimates.film.r+m"),
+      (good.replace("44", "1000000000001"), "estimates.film.r+m"),
+    ] {
+      reply = ann.put(path, bad)
+      expect reply.status() == 400 and reply.text_at("field") == field
+    }
+
+    expect ann.put(path, good.replace(`"r+m":44`, `"r+m":44,"r+m":45`)).status() == 400
+    expect ann.get(path).int_at("estimates.shop.o+i") == 1_000_000_000_000
   })
 }

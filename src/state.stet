@@ -11,16 +11,20 @@ import ./query { Query }
 pub const organizer_role = 1
 
 pub const max_queries = 50
+pub const max_teams = 1_000
 
 pub type Title = Text where not it.is_blank() and it.size <= 200, "must be 1 to 200 bytes of text"
 
 // Everyone who's signed in may see all of this.
 pub data Contest { title: Title, queries: List<Query>, is_closed: Bool = false }
 
+pub data Entry { team: Text, sealed_at: Moment, estimates: List<Counts> }
+
 // A list of Counts has one for each of its contest's queries, in the same order.
 pub type State {
   pub contests: store.Table<Text, Contest> = store.Table(),
-  pub truths: store.Table<Text, Private<List<Counts>>> = store.Table(),  // by contest, its owner
+  pub truths: store.Table<Text, Private<List<Counts>>> = store.Table(),    // by contest, its owner
+  pub entries: store.Table<(Text, Text), Private<Entry>> = store.Table(),  // by contest and team
 }
 
 pub State is store.Tables
@@ -44,7 +48,7 @@ pub State is saved_state.Stored {
   // This runs after every change, whichever route made it. If a rule is broken, nothing is saved.
   fn rules(before: State, after: State, edit tx: Tx) {
     // A new table won't compile until it's listed here.
-    State { contests, truths } = after
+    State { contests, truths, entries } = after
     is_organizer = tx.role >= organizer_role
 
     run_by_organizer = contests.all_changes(before.contests, (_, _, _) => is_organizer)
@@ -66,5 +70,26 @@ pub State is saved_state.Stored {
     kept_truth_is_fixed =
       tx.keeps_rule("true counts come with their contest, and never change", truth_is_fixed)
     proved require kept_truth_is_fixed
+
+    only_own_entry = entries.all_changes(before.entries, ((_, team_id), _, now) => {
+      team_id == tx.user_id and now is some(row) and row.owner == team_id and not is_organizer
+    })
+
+    kept_only_own_entry =
+      tx.keeps_rule("an entry is sealed by its own team, and never removed", only_own_entry)
+    proved require kept_only_own_entry
+
+    sealed_in_time = entries.all_changes(before.entries, ((id, _), _, _) => {
+      contests.get(id) is some(contest) and not contest.is_closed
+    })
+
+    kept_sealed_in_time =
+      tx.keeps_rule("an entry can only change while its contest is open", sealed_in_time)
+    proved require kept_sealed_in_time
+
+    // A request may break this one, and then gets 409.
+    has_room =
+      entries.all_changes(before.entries, ((id, _), _, _) => entries.count_under(id) <= max_teams)
+    tx.guard_rule("a contest has at most 1,000 teams", has_room, message: "The contest is full.")
   }
 }

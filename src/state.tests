@@ -59,3 +59,33 @@ test "true counts come with their contest, and never change" {
     state.truths.remove("c")
   })
 }
+
+fn seal(edit state: State, team_id: Str, owner: Str) {
+  entry = Entry { team: team_id, sealed_at: Moment.epoch(), estimates: [] }
+  state.entries.put(("c", team_id), Private(owner, entry))
+}
+
+test "an entry is sealed by its own team, and never removed" {
+  expect is_allowed(opened(), "ann", state => seal(edit state, "ann", "ann"))
+  expect not is_allowed(opened(), "bo", state => seal(edit state, "ann", "ann"))
+  expect not is_allowed(opened(), "ann", state => seal(edit state, "ann", "bo"))
+  expect not is_allowed(opened(), "olga", state => seal(edit state, "olga", "olga"))
+
+  var entered = opened()
+  seal(edit entered, "ann", "ann")
+  expect not is_allowed(entered, "ann", state => state.entries.remove(("c", "ann")))
+}
+
+test "an entry can only change while its contest is open" {
+  expect not is_allowed(closed(), "ann", state => seal(edit state, "ann", "ann"))
+  expect not is_allowed(State {}, "ann", state => seal(edit state, "ann", "ann"))
+}
+
+test "a contest has at most 1,000 teams" {
+  var contest = opened()
+  for team in 0..999 { seal(edit contest, "{team}", "{team}") }
+  expect is_allowed(contest, "ann", state => seal(edit state, "ann", "ann"))
+
+  seal(edit contest, "ann", "ann")
+  expect not is_allowed(contest, "bo", state => seal(edit state, "bo", "bo"))
+}
