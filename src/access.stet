@@ -3,16 +3,14 @@ import error
 import server/http
 import server/private_rows
 import ./planner { Counts }
+import ./ranking { Ranking, Total, total_score }
 import ./state { Entry, State }
 
 // There's no exception for an organizer.
 pub fn true_counts(state: State, contest_id: Str) -> List<Counts> {
   claim succeeds == (state.contests.row(contest_id) is some(contest) and contest.is_closed)
 
-  if not state.contest(contest_id).is_closed {
-    fail error.conflict("the contest hasn't closed yet", code: "not_closed")
-  }
-
+  _ = state.closed_contest(contest_id)
   stored = state.truths.get(contest_id) else panic("every contest has true counts")
   stored.read(private_rows.read_as(contest_id)) else panic("a contest owns its true counts")
 }
@@ -23,4 +21,21 @@ pub fn own_entry(state: State, caller: http.SignedIn<Text>, contest_id: Str) -> 
 
   stored = error.found(state.entries.get((contest_id, caller.id)))
   stored.read(private_rows.read_as(caller.id)) else panic("a team owns its entry")
+}
+
+// Opens every entry to score it, and lets only the totals out.
+pub fn ranking_of(state: State, contest_id: Str) -> Ranking {
+  claim before private_rows.read_as(_) {
+    state.contests.row(contest_id) is some(contest) and contest.is_closed
+  }
+
+  (truth, queries) = (true_counts(state, contest_id), state.contest(contest_id).queries)
+  var totals = List<Total>()
+  for row in state.entries.all().under(contest_id) {
+    stored = row.value()
+    entry = stored.read(private_rows.read_as(stored.owner)) else panic("that's its owner")
+    totals.push(Total { team: entry.team, cost: total_score(queries, truth, entry.estimates) })
+  }
+
+  Ranking { best_cost: total_score(queries, truth, truth), standings: ranking.rank(totals) }
 }

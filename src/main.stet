@@ -17,11 +17,15 @@ import ./entries
 import ./results
 import ./state { database, organizer_role }
 
-// No route can read true counts before closing, or another team's entry. That takes this claim and
+// Before closing, no route can read true counts or another team's entry. That takes this claim and
 // those in access.stet.
 // - It doesn't cover the request that brings the counts, or someone who can read the data folder.
 // - `==` could confirm a guess at a whole private row, but no route compares them.
-claim never uses private_rows.read_as except [access.true_counts, access.own_entry]
+claim never uses private_rows.read_as except [
+  access.true_counts,
+  access.own_entry,
+  access.ranking_of,
+]
 
 fn add_routes(edit router: http.Router<Text>) {
   accounts.add_routes(edit router)

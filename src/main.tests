@@ -168,3 +168,47 @@ test "a bad entry is refused whole, and the earlier one stands" {
     expect ann.get(path).int_at("estimates.shop.o+i") == 1_000_000_000_000
   })
 }
+
+test "closing ranks the teams by the true cost of their plans" {
+  with_server(() => {
+    olga = log_in("olga")
+    (contest, other_contest) = (publish(olga), publish(olga))
+    for (name, estimates) in [
+      ("perfect", entry((5000, 700), (10, 40))),
+      ("lucky", entry((2, 1), (1, 2))),
+      ("close", entry((5000, 700), (26, 25))),
+      ("zeros", entry((0, 0), (0, 0))),
+    ] {
+      expect sign_up(name).put("{contest}/entry", estimates).status() == 200
+    }
+
+    outsider = sign_up("outsider")
+    expect outsider.put("{other_contest}/entry", entry((2, 1), (1, 2))).status() == 200
+    expect olga.get("{contest}/ranking").text_at("error") == "not_closed"
+    expect olga.post("{contest}/close", "").status() == 204
+
+    ranking = outsider.get("{contest}/ranking")
+    best = 700 + 918273645 + 10 + 5
+    expect ranking.int_at("best_cost") == best and ranking.int_at("standings.size") == 4
+    for at, (rank, team, excess) in [
+      (1, "lucky", 0),
+      (1, "perfect", 0),
+      (3, "close", 30),
+      (4, "zeros", 4300),
+    ] {
+      expect ranking.json_at("standings.{at}")
+        == json.object().put("rank", rank).put("team", team).put("cost", best + excess).finish()
+    }
+
+    expect outsider.get("{other_contest}/truth").status() == 409
+  })
+}
+
+test "a contest can close with no entries" {
+  with_server(() => {
+    olga = log_in("olga")
+    contest = publish(olga)
+    expect olga.post("{contest}/close", "").status() == 204
+    expect olga.get("{contest}/ranking").json_at("standings") == "[]"
+  })
+}

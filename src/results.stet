@@ -5,18 +5,29 @@ import server/verbs { Verbs }
 import ./access
 import ./planner
 import ./query { Name, NamedCounts }
+import ./ranking { Ranking }
 import ./state { Contest, database }
 
 pub fn add_routes(edit router: http.Router<Text>) {
   router.write("POST /contests/:id/close", close)
+  router.read("GET /contests/:id/ranking", show_ranking)
   router.read("GET /contests/:id/truth", show_truth)
 }
 
+// The ranking is made in the change that closes the contest, so it has every accepted entry.
 fn close(caller: Staff<Text>, request: Request, id: Str) -> Response {
   database.write(request, caller, (state, _) => {
     contest = state.open_contest(id)
     state.contests.put(id, Contest { ..contest, is_closed: true })
+    state.rankings.put(id, access.ranking_of(state, id))
     http.empty(204)
+  })
+}
+
+fn show_ranking(_: SignedIn<Text>, request: Request, id: Str) -> Ranking {
+  database.read(request, state => {
+    _ = state.closed_contest(id)
+    state.rankings.get(id) else panic("a closed contest has a ranking")
   })
 }
 

@@ -6,6 +6,7 @@ import server/saved_state { Tx }
 import server/store
 import ./planner { Counts }
 import ./query { Query }
+import ./ranking { Ranking }
 
 // Members who sign up are teams, and have role 0.
 pub const organizer_role = 1
@@ -25,6 +26,7 @@ pub type State {
   pub contests: store.Table<Text, Contest> = store.Table(),
   pub truths: store.Table<Text, Private<List<Counts>>> = store.Table(),    // by contest, its owner
   pub entries: store.Table<(Text, Text), Private<Entry>> = store.Table(),  // by contest and team
+  pub rankings: store.Table<Text, Ranking> = store.Table(),                // by contest
 }
 
 pub State is store.Tables
@@ -42,13 +44,22 @@ pub fn State.open_contest(self, id: Str) -> Contest {
   contest
 }
 
+pub fn State.closed_contest(self, id: Str) -> Contest {
+  contest = @contest(id)
+  if not contest.is_closed {
+    fail error.conflict("the contest is still open", code: "not_closed")
+  }
+
+  contest
+}
+
 pub State is saved_state.Stored {
   keeps_members = true
 
   // This runs after every change, whichever route made it. If a rule is broken, nothing is saved.
   fn rules(before: State, after: State, edit tx: Tx) {
     // A new table won't compile until it's listed here.
-    State { contests, truths, entries } = after
+    State { contests, truths, entries, rankings } = after
     is_organizer = tx.role >= organizer_role
 
     run_by_organizer = contests.all_changes(before.contests, (_, _, _) => is_organizer)
@@ -86,6 +97,19 @@ pub State is saved_state.Stored {
     kept_sealed_in_time =
       tx.keeps_rule("an entry can only change while its contest is open", sealed_in_time)
     proved require kept_sealed_in_time
+
+    ranked_at_closing = rankings.all_changes(before.rankings, (id, _, _) => {
+      before.contests.get(id)?.is_closed == false and contests.get(id)?.is_closed == true
+    })
+      and contests.all_changes(before.contests, (id, _, now) => {
+        now?.is_closed != true or rankings.has(id)
+      })
+
+    kept_ranked_at_closing = tx.keeps_rule(
+      "a ranking is saved as its contest closes, and never changes",
+      ranked_at_closing,
+    )
+    proved require kept_ranked_at_closing
 
     // A request may break this one, and then gets 409.
     has_room =

@@ -17,6 +17,11 @@ fn add_contest(edit state: State) {
 
 fn close(edit state: State) {
   _ = state.contests.update("c", it => { it.is_closed = true })
+  put_ranking(edit state, 0)
+}
+
+fn put_ranking(edit state: State, best_cost: Int) {
+  state.rankings.put("c", Ranking { best_cost, standings: [] })
 }
 
 fn opened() -> State {
@@ -88,4 +93,14 @@ test "a contest has at most 1,000 teams" {
 
   seal(edit contest, "ann", "ann")
   expect not is_allowed(contest, "bo", state => seal(edit state, "bo", "bo"))
+}
+
+test "a ranking is saved as its contest closes, and never changes" {
+  expect not is_allowed(opened(), "olga", state => put_ranking(edit state, 0))
+  expect not is_allowed(closed(), "olga", state => put_ranking(edit state, 1))
+  expect not is_allowed(closed(), "olga", state => state.rankings.remove("c"))
+  expect not is_allowed(opened(), "olga", state => {
+    close(edit state)
+    state.rankings.remove("c")
+  })
 }
