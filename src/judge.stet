@@ -45,6 +45,7 @@ pub fn best_correction(graph: Graph, truth: Counts, estimates: Counts) -> Correc
       and best.cost < score(graph, truth, estimates)
   }
 
+  claim if result is some(best) { best.cost >= score(graph, truth, truth) }
   claim every step in graph.steps() {
     (result?.cost else score(graph, truth, estimates)) <= score_after(graph, truth, estimates, step)
   }

@@ -1,6 +1,10 @@
 // These tests run the real server on a simulated network, disk and clock.
 import json
-import server/scenarios { TestClient, anonymous, as_user, checkpoint }
+import tasks
+import server/access_test { Customer }
+import server/request_search
+import server/scenarios { TestClient, anonymous, as_user, checkpoint, power_loss, start }
+import server/two_worlds
 
 with scenarios
 
@@ -211,4 +215,135 @@ test "a contest can close with no entries" {
     expect olga.post("{contest}/close", "").status() == 204
     expect olga.get("{contest}/ranking").json_at("standings") == "[]"
   })
+}
+
+test "after closing, a team is shown its plans and its best corrections" {
+  with_server(() => {
+    (olga, ann, bo) = (log_in("olga"), sign_up("ann"), sign_up("bo"))
+    contest = publish(olga)
+    expect ann.put("{contest}/entry", entry((800, 900), (1, 2))).status() == 200
+    expect bo.put("{contest}/entry", entry((2, 1), (1, 2))).status() == 200
+    expect ann.get("{contest}/report").text_at("error") == "not_closed"
+    expect olga.post("{contest}/close", "").status() == 204
+
+    report = ann.get("{contest}/report")
+    expect report.text_at("team") == "ann" and report.int_at("rank") == 2
+    expect report.int_at("cost") == 918278645 + 15 and report.int_at("best_cost") == 918274345 + 15
+    expect report.json_at("queries.0")
+      == `{"name":"shop","order":["c","o","i"],"estimated_cost":801,"true_cost":918278645,`
+        + `"best_cost":918274345,"correction":{"step":"c+o","estimate":800,"true_count":5000,`
+        + `"order":["o","i","c"],"true_cost":918274345,"saving":4300}}`
+    expect report.json_at("queries.1.correction") == "null"
+    expect bo.get("{contest}/report").int_at("rank") == 1
+    expect olga.get("{contest}/report").status() == 404
+  })
+}
+
+// ## Secrets
+
+// The two worlds differ in the true counts, and in which plan is best. The organizer knows them,
+// and shows it here by the reply to a repeat of her request.
+test "before closing, no reply to a team depends on the true counts" {
+  two_worlds.run(with_server, worlds => {
+    (olga, ann, bo) = (log_in("olga"), sign_up("ann"), sign_up("bo"))
+    keyed = olga.with_header("idempotency-key", "k")
+    created = worlds.secretly_either(
+      owner: keyed,
+      outsiders: [ann, bo, anonymous()],
+      () => keyed.post("/contests", spring),
+      () => keyed.post("/contests", spring.replace("5000", "6").replace("918273645", "0")),
+    )
+
+    _ = keyed.post("/contests", spring)
+
+    // These are right in one world, right in the other, and refused in both.
+    contest = "/contests/{created.text_at("id")}"
+    path = "{contest}/entry"
+    for shop in [(5000, 700), (6, 700), (-1, 700)] { _ = ann.put(path, entry(shop, (10, 40))) }
+    _ = ann.put(path, entry((5000, 700), (10, 40)).replace(`"c+o":5000,`, ""))
+    for outsider in [ann, bo, anonymous()] { _ = outsider.post("{contest}/close", "") }
+  })
+}
+
+test "before closing, nobody else can tell what a team has sealed, or whether it has" {
+  two_worlds.run(with_server, except: ["POST /contests/:id/close"], worlds => {
+    (olga, ann, bo) = (log_in("olga"), sign_up("ann"), sign_up("bo"))
+    path = "{publish(olga)}/entry"
+    _ = worlds.secretly(
+      owner: ann,
+      outsiders: [olga, bo, anonymous()],
+      () => ann.put(path, entry((1, 2), (3, 4))),
+    )
+    _ = bo.put(path, entry((1, 2), (3, 4)))
+  })
+}
+
+// ## Races, faults and generated requests
+
+test "an entry that races with closing is ranked just if it was accepted" {
+  with_server(() => {
+    (olga, teams) = (log_in("olga"), [sign_up("ann"), sign_up("bo")])
+    contest = publish(olga)
+    replies = simulate(only: [], () => tasks.map_index(4, i => {
+      if i % 2 == 1 { return olga.post("{contest}/close", "") }
+      teams[i / 2].put("{contest}/entry", entry((1, 2), (3, 4)))
+    }))
+
+    expect [replies[1].status(), replies[3].status()].sorted() == [204, 409]
+    ranking = olga.get("{contest}/ranking")
+    for (name, reply) in [("ann", replies[0]), ("bo", replies[2])] {
+      expect reply.status() == if ranking.body.contains("\"{name}\"") { 200 } else { 409 }
+    }
+  })
+}
+
+test "whatever fails, an accepted entry is ranked, and a closed contest stays closed" {
+  with_server(() => {
+    (olga, ann) = (log_in("olga"), sign_up("ann"))
+    contest = publish(olga)
+    (sealed, closed) = simulate(() => {
+      (ann.put("{contest}/entry", entry((2, 1), (1, 2))), olga.post("{contest}/close", ""))
+    })
+
+    again = olga.post("{contest}/close", "").status()
+    expect again == 409 or (again == 204 and closed.end is not :status(204))
+    ranking = ann.get("{contest}/ranking")
+    if sealed.end is :status(200) { expect ranking.int_at("standings.0.cost") == 918274360 }
+
+    power_loss()
+    start([])
+    expect ann.get("{contest}/ranking").body == ranking.body
+  })
+}
+
+// A team, which has entered one contest that's open and one that has closed.
+fn set_up_team(name: Str) -> Customer {
+  (olga, team, spare) = (log_in("olga"), sign_up(name), log_in(name))
+  (open, closed) = (publish(olga), publish(olga))
+  for contest in [open, closed] { _ = team.put("{contest}/entry", entry((800, 900), (1, 2))) }
+  _ = olga.post("{closed}/close", "")
+  _ = team.get("{closed}/report")
+  Customer {
+    people: [team],
+    staff: [olga],
+    staff_only: ["POST /contests", "POST /contests/:id/close"],
+    leavers: [(spare, spare.new_request("POST", "/logout", ""))],
+  }
+}
+
+test "each route keeps teams apart" {
+  set_time_limit(5m)
+
+  // Every team may see and enter every contest, and see its results once it has closed.
+  access_test.run(with_server, set_up_team, [
+    :shared("/contests"),
+    :shared_input("GET /contests/:id", "id"),
+    :shared_input("PUT /contests/:id/entry", "id"),
+    :shared("/contests/:id/ranking"),
+    :shared_input("GET /contests/:id/truth", "id"),
+  ])
+}
+
+test "no sequence of requests breaks a rule" (seed: request_search.Seed) {
+  request_search.run(with_server, seed, set_up_team)
 }

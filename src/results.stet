@@ -5,12 +5,14 @@ import server/verbs { Verbs }
 import ./access
 import ./planner
 import ./query { Name, NamedCounts }
-import ./ranking { Ranking }
+import ./ranking { Ranking, Standing }
+import ./report { QueryReport, report_on }
 import ./state { Contest, database }
 
 pub fn add_routes(edit router: http.Router<Text>) {
   router.write("POST /contests/:id/close", close)
   router.read("GET /contests/:id/ranking", show_ranking)
+  router.read("GET /contests/:id/report", show_report)
   router.read("GET /contests/:id/truth", show_truth)
 }
 
@@ -25,9 +27,25 @@ fn close(caller: Staff<Text>, request: Request, id: Str) -> Response {
 }
 
 fn show_ranking(_: SignedIn<Text>, request: Request, id: Str) -> Ranking {
+  database.read(request, state => state.ranking(id))
+}
+
+data Report is Json { team: Text, rank: Int, cost: Int, best_cost: Int, queries: List<QueryReport> }
+
+// All that this reads is fixed once the contest has closed, so it needn't be saved.
+fn show_report(caller: SignedIn<Text>, request: Request, id: Str) -> Report {
   database.read(request, state => {
-    _ = state.closed_contest(id)
-    state.rankings.get(id) else panic("a closed contest has a ranking")
+    (ranking, truth) = (state.ranking(id), access.true_counts(state, id))
+    entry = access.own_entry(state, caller, id)
+    Standing { team, rank, cost } =
+      ranking.standings.first_where(it => it.team == entry.team) else panic("every entry is ranked")
+
+    var queries = List<QueryReport>()
+    for at, query in state.contest(id).queries {
+      queries.push(report_on(query, truth[at], entry.estimates[at]))
+    }
+
+    Report { team, rank, cost, best_cost: ranking.best_cost, queries }
   })
 }
 

@@ -53,6 +53,11 @@ pub fn State.closed_contest(self, id: Str) -> Contest {
   contest
 }
 
+pub fn State.ranking(self, id: Str) -> Ranking {
+  _ = @closed_contest(id)
+  @rankings.get(id) else panic("a closed contest has a ranking")
+}
+
 pub State is saved_state.Stored {
   keeps_members = true
 
