@@ -10,7 +10,8 @@ import ./report { QueryReport, report_on }
 import ./state { Contest, database }
 
 pub fn add_routes(edit router: http.Router<Text>) {
-  router.write("POST /contests/:id/close", close)
+  // Ranking the largest contest takes about 0.15 s, and a slow machine has to be able to close it.
+  router.with(http.Options { cpu: 2s }, group => group.write("POST /contests/:id/close", close))
   router.read("GET /contests/:id/ranking", show_ranking)
   router.read("GET /contests/:id/report", show_report)
   router.read("GET /contests/:id/truth", show_truth)
