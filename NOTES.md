@@ -24,3 +24,17 @@ SPEC.md is a short brief. These are the answers that the program gives until the
 5. A team that cost less than mine ranks above me, and one that cost the same shares my rank.
 6. Nobody else can read or change my entry, and one that was accepted before closing is judged.
 7. The queries and true counts never change, and after closing, nor do the entries or the ranking.
+
+## Other rules
+- An organizer is an account that the server's settings created. Starting with a new name adds
+  another, and any of them may close any contest. No account can be renamed or deleted.
+- Not even an organizer can read the true counts back before closing.
+- A published contest can't be edited or deleted. To mend a mistake, publish another.
+- True counts needn't agree with each other, and nor need estimates. Only their range is checked.
+- An entry with a missing or unknown query or step is refused whole, and the earlier entry stands.
+- An entry can't be withdrawn. A team that's already in a full contest may still replace its entry.
+- A team that didn't enter isn't ranked, and gets 404 for its entry and its report.
+- Teams that tie are listed by name.
+- A join that's listed twice counts once. To join a table to itself, list it under two names.
+- The name of a query or a table is 1 to 32 ASCII letters, digits or underscores, and case matters.
+  A title may take 200 bytes, a description 4,000, and the body of a contest or an entry 4 MiB.

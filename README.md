@@ -1,4 +1,90 @@
 # Estimates judged by their plans
 
-An HTTP service that scores sealed row count estimates by the true cost of the join orders that they
-would have chosen. SPEC.md is the brief, and NOTES.md has the rules.
+An HTTP service for a contest in row count estimation. An organizer publishes small join queries and
+lodges their true counts, and teams seal their estimates. At closing, the service finds the cheapest
+join order under each team's numbers, prices it by the truth and ranks the teams. Each team is also
+shown the single correction that would have helped each query most.
+
+## Running it
+
+    stet build
+    ORGANIZER_NAME=olga ORGANIZER_PASSWORD='a long password' tmp/main
+
+Those two settings create the organizer's account. It listens on `HOST` and `PORT` (127.0.0.1:8080),
+and keeps its data, unencrypted, in the folder `DATA` (data/). Here is a whole contest:
+
+```sh
+api=127.0.0.1:8080
+field() { python3 -c "import json, sys; print(json.load(sys.stdin)['$1'])"; }
+olga=$(curl -s $api/login --json '{"name": "olga", "password": "a long password"}' | field token)
+ann=$(curl -s $api/join --json '{"name": "ann", "password": "another password"}' | field token)
+
+id=$(curl -s $api/contests --oauth2-bearer "$olga" --json '{"title": "Spring", "queries": [{
+  "name": "shop", "description": "Customers in Oslo, with their orders of tea",
+  "tables": ["c", "o", "i"], "joins": [["c", "o"], ["o", "i"]],
+  "true_counts": {"c+o": 5000, "o+i": 700, "c+o+i": 90}}]}' | field id)
+
+curl -s -X PUT $api/contests/$id/entry --oauth2-bearer "$ann" \
+  --json '{"estimates": {"shop": {"c+o": 800, "o+i": 900, "c+o+i": 100}}}'
+
+curl -s -X POST $api/contests/$id/close --oauth2-bearer "$olga"
+curl -s $api/contests/$id/report --oauth2-bearer "$ann"
+```
+```json
+{"team":"ann","rank":1,"cost":5090,"best_cost":790,"queries":[
+  {"name":"shop","order":["c","o","i"],"estimated_cost":900,"true_cost":5090,"best_cost":790,
+   "correction":{"step":"c+o","estimate":800,"true_count":5000,
+                 "order":["o","i","c"],"true_cost":790,"saving":4300}}]}
+```
+
+| Route | For | What it does |
+|-|-|-|
+| `POST /join`, `/login`, `/logout` | anyone | Signs a team up, or anyone in or out. Other routes take the token |
+| `POST /contests` | an organizer | Publishes the queries, and lodges their true counts |
+| `GET /contests?limit=&from=` | all accounts | Lists contests, newest first. Pass `next` as `from` for more |
+| `GET /contests/:id` | all accounts | Shows the queries, with the `steps` to estimate |
+| `PUT /contests/:id/entry` | a team | Seals an estimate for every step, or replaces its entry |
+| `GET /contests/:id/entry` | a team | Shows its own entry |
+| `POST /contests/:id/close` | an organizer | Closes the contest for good, and ranks the teams |
+| `GET /contests/:id/ranking` | all accounts | After closing: each team's rank and cost |
+| `GET /contests/:id/truth` | all accounts | After closing: the true counts and the best plans |
+| `GET /contests/:id/report` | a team | After closing: its own plans and corrections |
+
+`GET /healthz` says that it's up. A refusal is JSON with an `error`, a `message` and, for a bad input,
+its `field`. A request that comes too early gets 409 `not_closed`, and one that's too late 409 `closed`.
+
+## How estimates are judged
+- **A plan** starts with any table, and joins one more at a time. Each has to share a join condition
+  with an earlier one.
+- **A step** is a set of tables that some plan produces by a join. Its name has those tables in the
+  query's order, as in `c+o`.
+- **A plan's cost** is the sum of its steps' row counts, including the last.
+- **The tie-break** goes to the plan that, where they first differ, has the table listed earlier.
+- **A team's cost** is the sum of its plans' true costs. Lowest wins, and ties share a rank (1, 1, 3).
+- **A correction** replaces one estimate with its true count, and plans again. The one that saves
+  most is shown, or of equals the first in `steps`. It's `null` if no single correction saves anything,
+  which can happen to a bad plan that needs two.
+
+A count is a whole number from 0 to 10^12. A contest has up to 50 queries of 2 to 8 tables, and up to
+1,000 teams. One of that size took 0.15 s to close.
+
+## What's proved
+For every query and all counts, in calls that return:
+- The planner's order is the cheapest under the numbers that it's given, and wins the tie-break. A
+  query's score is that order's cost under the truth, and a team's total is the sum of its scores.
+- Perfect estimates score no more than any plan costs. No entry beats them, on a query or in total.
+- A correction saves something, and no other step's would save more. If there's none, none would help.
+- Ranking a list of totals keeps each one, and a team ranks above another just if it cost less.
+
+For every route, taking the server library's word for sign-in and storage:
+- Stored true counts can't be read before closing. So no validation error can depend on them.
+- A stored entry is read only for its own team, or to work out a closed contest's ranking.
+- Only its own team can write an entry, only while the contest is open, and an organizer can't enter.
+- Queries and true counts never change, a closed contest stays closed, and its ranking never changes.
+
+**Checked on every change:** only an organizer creates or closes a contest, and the limit on teams.
+
+**Only tested:** turning a query's joins into its allowed plans and its list of steps, and the choice
+among equal corrections, all against a model that tries every order. Also reading and showing counts by
+name, gathering the entries for a ranking, the fields of each reply, that the organizer's request
+isn't repeated in an error or the log, and that accepted entries survive races and crashes.
