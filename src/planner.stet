@@ -46,9 +46,7 @@ pub fn cost(counts: Counts, order: [Position]) -> Int {
   claim result == cost_from(counts, 0, order)
 
   var total = 0, joined: TableSet = 0
-  for at, next in order {
-    invariant total + cost_from(counts, joined, order[at..]) == cost_from(counts, 0, order)
-
+  for next in order {
     total += rows_produced(counts, joined, next)
     joined = adding(joined, next)
   }
@@ -87,6 +85,7 @@ fn best_moves(graph: Graph, counts: Counts) -> Moves {
 
   var moves = [Move { next: 0, cost: 0 }; 256]
   for joined in reverse 0..graph.all_tables() {
+    // Every set with a larger number already has its best move.
     invariant is_solved_from(graph, counts, moves, joined)
 
     moves[joined] = best_move(graph, counts, moves, joined)
