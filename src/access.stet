@@ -9,6 +9,7 @@ import ./state { Entry, State }
 // There's no exception for an organizer.
 pub fn true_counts(state: State, contest_id: Str) -> List<Counts> {
   claim succeeds == (state.contests.row(contest_id) is some(contest) and contest.is_closed)
+  claim before private_rows.read_as(owner) { owner == contest_id }
 
   _ = state.closed_contest(contest_id)
   stored = state.truths.get(contest_id) else panic("every contest has true counts")
@@ -29,11 +30,15 @@ pub fn ranking_of(state: State, contest_id: Str) -> Ranking {
     state.contests.row(contest_id) is some(contest) and contest.is_closed
   }
 
+  claim before private_rows.read_as(owner) {
+    owner == contest_id or state.entries.row((contest_id, owner)) is not none
+  }
+
   (truth, queries) = (true_counts(state, contest_id), state.contest(contest_id).queries)
   var totals = List<Total>()
   for row in state.entries.all().under(contest_id) {
-    stored = row.value()
-    entry = stored.read(private_rows.read_as(stored.owner)) else panic("that's its owner")
+    (_, team_id) = row.key()
+    entry = row.value().read(private_rows.read_as(team_id)) else panic("a team owns its entry")
     totals.push(Total { team: entry.team, cost: total_score(queries, truth, entry.estimates) })
   }
 
