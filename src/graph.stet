@@ -1,4 +1,5 @@
 // The shape of a query: which of its tables can be joined, and so which join orders it allows.
+part proofs/graph
 
 pub const max_tables = 8
 
@@ -9,6 +10,9 @@ pub type Position = Int where 0 <= it < max_tables
 
 // A bit for each position.
 pub type TableSet = u8
+
+// Tables, in the order that they're joined.
+pub type Order = List<Position>
 
 pub fn has(set: TableSet, position: Position) -> Bool { set & (u8(1) << position) != 0 }
 
@@ -36,15 +40,65 @@ pub fn Links.is_connected(self) -> Bool {
 
 pub type Graph = Links where it.is_connected()
 
+// Whether `order` joins each table that isn't in `joined` once, with no cross product.
+pub spec fn completes(links: Links, joined: TableSet, order: [Position]) -> Bool {
+  next = order.first() else return joined == links.all_tables()
+  links.can_join(joined, next) and completes(links, adding(joined, next), order[1..])
+}
+
+pub spec fn are_joined(joins: [(Position, Position)], one: Position, other: Position) -> Bool {
+  joins.has((one, other)) or joins.has((other, one))
+}
+
+// A plan has each table once, and each but the first is joined to an earlier one. This is what
+// `can_join` is checked against, so it mustn't use that, or any of the bit sets.
+pub spec fn is_plan(size: Int, joins: [(Position, Position)], order: [Position]) -> Bool {
+  order.size == size and every at in 0..size { may_follow(size, joins, order[..at], order[at]) }
+}
+
+pub spec fn may_follow(
+  size: Int,
+  joins: [(Position, Position)],
+  earlier: [Position],
+  next: Position,
+) -> Bool {
+  next < size
+    and not earlier.has(next)
+    and (earlier.is_empty() or any other in earlier { are_joined(joins, other, next) })
+}
+
 // Returns none if the joins don't connect all of the tables.
 pub fn connect(size: TableCount, joins: [(Position, Position)]) -> Graph? {
+  // The orders that the planner chooses among are just those that the joins allow.
+  claim if result is some(graph) {
+    graph.size == size
+      and every order: Order { completes(graph, 0, order) == is_plan(size, joins, order) }
+  }
+
+  claim if result is none {
+    every order: Order { not is_plan(size, joins, order) }
+  }
+
   var neighbors: [TableSet; max_tables] = [0; max_tables]
-  for (left, right) in joins {
+  for at, (left, right) in joins {
+    invariant lists_joins(neighbors, joins[..at])
+
     neighbors[left] = adding(neighbors[left], right)
     neighbors[right] = adding(neighbors[right], left)
   }
 
-  Graph.of(Links { size, neighbors })
+  links = Links { size, neighbors }
+  prove every order: Order { completes(links, 0, order) == is_plan(size, joins, order) } by {
+    completes_just_plans(links, joins, order)
+  }
+
+  prove every order: Order {
+    if is_plan(size, joins, order) { links.is_connected() }
+  } by {
+    a_plan_connects(links, joins, order)
+  }
+
+  Graph.of(links)
 }
 
 // A step is a set of tables that some join order produces by a join. Smaller steps come first.

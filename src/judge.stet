@@ -1,6 +1,6 @@
 // Scores a query's estimates, and finds the correction that would have helped them most.
-import ./graph { Graph, TableSet }
-import ./planner { cheapest_order, completes, cost_from, Counts, Order }
+import ./graph { completes, Graph, Order, TableSet }
+import ./planner { cheapest_order, cost_from, Counts }
 
 // The true cost of the plan that the estimates choose.
 pub fn score(graph: Graph, truth: Counts, estimates: Counts) -> Int {

@@ -1,8 +1,8 @@
 // A slow, plain version of the contest's rules, which lists every join order. It shares no logic
 // with the program.
 import random
-import ./graph { Graph, Position, TableSet }
-import ./planner { Counts, Order, Rows }
+import ./graph { Graph, Order, Position, TableSet }
+import ./planner { Counts, Rows }
 
 pub type FewTables = Int where 2 <= it <= 6
 

@@ -1,22 +1,13 @@
 // The one planner, cost formula and tie-break that every team is judged with.
 part proofs/planner
 
-import ./graph { adding, Graph, Position, TableSet }
+import ./graph { adding, completes, Graph, Order, Position, TableSet }
 
 // With this limit, a whole contest's cost is still exact for a JSON reader that uses floats.
 pub type Rows = Int where 0 <= it <= 1_000_000_000_000
 
 // A number of rows for each set of tables. Only those of a query's steps matter.
 pub type Counts = [Rows; 256]
-
-// Tables, in the order that they're joined.
-pub type Order = List<Position>
-
-// Whether `order` joins each table that isn't in `joined` once, with no cross product.
-pub spec fn completes(graph: Graph, joined: TableSet, order: [Position]) -> Bool {
-  next = order.first() else return joined == graph.all_tables()
-  graph.can_join(joined, next) and completes(graph, adding(joined, next), order[1..])
-}
 
 // The cost formula: the sum of the rows that each join produces. The first table isn't a join.
 pub spec fn cost_from(counts: Counts, joined: TableSet, order: [Position]) -> Int {

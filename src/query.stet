@@ -1,6 +1,8 @@
 // A query as people write it, with names for its tables and steps.
+part proofs/query
+
 import error
-import ./graph { Graph, Position, TableSet }
+import ./graph { completes, Graph, Order, Position, TableSet }
 import ./planner { Counts, Rows }
 
 const name_characters = ascii_set_where(c => c is 'a'..='z' | 'A'..='Z' | '0'..='9' | '_')
@@ -26,10 +28,39 @@ pub fn invalid(field: Str, reason: error.Sentence) -> error.Error {
   error.with_field(error.bad_request(reason), field)
 }
 
+// `graph.is_plan`, for the joins as the organizer wrote them.
+pub spec fn is_allowed(tables: [Name], joins: [Join], order: [Position]) -> Bool {
+  order.size == tables.size
+    and (every next in order { next < tables.size })
+    and every at in 1..order.size {
+      not order[..at].has(order[at]) and any earlier in order[..at] {
+        joins.has((tables[earlier], tables[order[at]]))
+          or joins.has((tables[order[at]], tables[earlier]))
+      }
+    }
+}
+
+pub spec fn joins_two_tables(tables: [Name], join: Join) -> Bool {
+  tables.has(join.0) and tables.has(join.1) and join.0 != join.1
+}
+
 // `field` is where the joins are in the request, for an error to name.
 pub fn connect(tables: Tables, joins: [Join], field: Str) -> Graph {
+  claim if succeeds {
+    result.size == tables.size and every order: Order {
+      completes(result, 0, order) == is_allowed(tables, joins, order)
+    }
+  }
+
+  // Good joins are never refused.
+  claim if fails and every join in joins { joins_two_tables(tables, join) } {
+    every order: Order { not is_allowed(tables, joins, order) }
+  }
+
   var pairs = List<(Position, Position)>()
   for at, (left, right) in joins {
+    invariant are_named(tables, pairs, joins[..at])
+
     (some(from), some(to)) = (tables.find(left), tables.find(right))
       else fail invalid("{field}[{at}]", "names a table that the query doesn't list")
     if from == to {
@@ -37,6 +68,12 @@ pub fn connect(tables: Tables, joins: [Join], field: Str) -> Graph {
     }
 
     pairs.push((from, to))
+  }
+
+  prove every order: Order {
+    graph.is_plan(tables.size, pairs, order) == is_allowed(tables, joins, order)
+  } by {
+    names_allow_the_same(tables, pairs, joins, order)
   }
 
   graph.connect(tables.size, pairs) else fail invalid(field, "must connect all of the tables")
