@@ -101,16 +101,84 @@ pub fn connect(size: TableCount, joins: [(Position, Position)]) -> Graph? {
   Graph.of(links)
 }
 
-// A step is a set of tables that some join order produces by a join. Smaller steps come first.
-pub fn Links.steps(self) -> List<TableSet> {
-  var is_reached = [false; 256], steps = List<TableSet>()
+pub spec fn set_of(tables: [Position]) -> TableSet {
+  claim every position: Position { has(result, position) == tables.has(position) }
+  claim (result == 0) == tables.is_empty()
+
+  last = tables.last() else return 0
+  adding(set_of(tables[..tables.size - 1]), last)
+}
+
+// Whether one of the order's joins produces this set of tables.
+pub spec fn takes(order: [Position], step: TableSet) -> Bool {
+  any size in 2..=order.size { set_of(order[..size]) == step }
+}
+
+// Marks each set of tables that some join order starts with.
+fn Links.reachable_sets(self) -> [Bool; 256] {
+  claim has_reached(self, result, @all_tables())
+
+  var is_reached = [false; 256]
   is_reached[0] = true
-  for joined in 0..=@all_tables() {
+  for joined in 0..@all_tables() {
+    invariant has_reached(self, is_reached, joined)
+
     if not is_reached[joined] { continue }
-    if joined.count_ones() >= 2 { steps.push(joined) }
     for next in 0..@size {
+      invariant has_reached(self, is_reached, joined) and is_reached[joined]
+      invariant every other in 0..next {
+        if @can_join(joined, other) { is_reached[adding(joined, other)] }
+      }
+
       if @can_join(joined, next) { is_reached[adding(joined, next)] = true }
     }
+  }
+
+  is_reached
+}
+
+// A step is a set of tables that some join order produces by a join. Smaller steps come first.
+pub fn Links.steps(self) -> List<TableSet> {
+  claim every order: Order {
+    if completes(self, 0, order) {
+      every size in 2..=order.size { result.has(set_of(order[..size])) }
+    }
+  }
+
+  // Nobody has to estimate a step that no order takes, or the same step twice.
+  claim if @is_connected() {
+    every step in result {
+      any order: Order { completes(self, 0, order) and takes(order, step) }
+    }
+  }
+
+  claim every step in result { result.count_of(step) == 1 }
+
+  is_reached = @reachable_sets()
+  var steps = List<TableSet>()
+  for set in 0..=@all_tables() {
+    invariant every other: TableSet {
+      steps.count_of(other)
+        == if other < set and is_reached[other] and other.count_ones() >= 2 { 1 } else { 0 }
+    }
+
+    if is_reached[set] and set.count_ones() >= 2 { steps.push(set) }
+  }
+
+  prove every order: Order {
+    if completes(self, 0, order) {
+      every size in 2..=order.size { steps.has(set_of(order[..size])) }
+    }
+  } by {
+    each_start_is_reached(self, is_reached, order)
+  }
+
+  prove every step in steps {
+    if @is_connected() {
+      any order: Order { completes(self, 0, order) and takes(order, step) }
+    }
+  } by {
+    some_order_takes(self, step)
   }
 
   steps.sorted_by(step => step.count_ones())
