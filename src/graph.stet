@@ -46,6 +46,13 @@ pub spec fn completes(links: Links, joined: TableSet, order: [Position]) -> Bool
   links.can_join(joined, next) and completes(links, adding(joined, next), order[1..])
 }
 
+pub proof fn has_every_table(links: Links, order: [Position]) {
+  require completes(links, 0, order)
+  claim order.size == links.size and every next in order { next < links.size }
+
+  completes_if_whole(links, order)
+}
+
 pub spec fn are_joined(joins: [(Position, Position)], one: Position, other: Position) -> Bool {
   joins.has((one, other)) or joins.has((other, one))
 }

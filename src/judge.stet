@@ -4,6 +4,7 @@ import ./planner { cheapest_order, cost_from, Counts }
 
 // The true cost of the plan that the estimates choose.
 pub fn score(graph: Graph, truth: Counts, estimates: Counts) -> Int {
+  claim never panics
   claim result == cost_from(truth, 0, cheapest_order(graph, estimates))
 
   planner.cost(truth, cheapest_order(graph, estimates))
@@ -29,7 +30,7 @@ pub fn corrected(truth: Counts, estimates: Counts, step: TableSet) -> Counts {
   counts
 }
 
-fn score_after(graph: Graph, truth: Counts, estimates: Counts, step: TableSet) -> Int {
+pub fn score_after(graph: Graph, truth: Counts, estimates: Counts, step: TableSet) -> Int {
   score(graph, truth, corrected(truth, estimates, step))
 }
 
@@ -46,18 +47,41 @@ pub fn best_correction(graph: Graph, truth: Counts, estimates: Counts) -> Correc
   }
 
   claim if result is some(best) { best.cost >= score(graph, truth, truth) }
-  claim every step in graph.steps() {
-    (result?.cost else score(graph, truth, estimates)) <= score_after(graph, truth, estimates, step)
+
+  // This is about every set of tables, so that it doesn't rest on which of them `steps` lists.
+  claim every set: TableSet {
+    (result?.cost else score(graph, truth, estimates)) <= score_after(graph, truth, estimates, set)
+  }
+
+  claim if result is some(best) and graph.steps().find(best.step) is some(chosen) {
+    every earlier in graph.steps()[..chosen] {
+      best.cost < score_after(graph, truth, estimates, earlier)
+    }
   }
 
   var best: Correction? = none, lowest = score(graph, truth, estimates)
   steps = graph.steps()
+  spec var best_at = 0
   for at, step in steps {
     invariant lowest == (best?.cost else score(graph, truth, estimates))
     invariant every i in 0..at { lowest <= score_after(graph, truth, estimates, steps[i]) }
+    invariant 0 <= best_at <= at
+      and if best is some(found) { best_at < at and steps[best_at] == found.step }
+    invariant every i in 0..best_at { lowest < score_after(graph, truth, estimates, steps[i]) }
 
     cost = score_after(graph, truth, estimates, step)
-    if cost < lowest { (best, lowest) = (Correction { step, cost }, cost) }
+    if cost < lowest {
+      (best, lowest) = (Correction { step, cost }, cost)
+      spec best_at = at
+    }
+  }
+
+  prove every set: TableSet {
+    if not steps.has(set) {
+      score_after(graph, truth, estimates, set) == score(graph, truth, estimates)
+    }
+  } by {
+    planner.only_steps_matter(graph, estimates, corrected(truth, estimates, set))
   }
 
   best

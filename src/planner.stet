@@ -1,7 +1,7 @@
 // The one planner, cost formula and tie-break that every team is judged with.
 part proofs/planner
 
-import ./graph { adding, completes, Graph, Order, Position, TableSet }
+import ./graph { adding, completes, Graph, has_every_table, Order, Position, set_of, TableSet }
 
 // With this limit, a whole contest's cost is still exact for a JSON reader that uses floats.
 pub type Rows = Int where 0 <= it <= 1_000_000_000_000
@@ -36,8 +36,15 @@ fn rows_produced(counts: Counts, joined: TableSet, next: Position) -> Rows {
 pub fn cost(counts: Counts, order: [Position]) -> Int {
   claim result == cost_from(counts, 0, order)
 
+  // The same, without `cost_from`: the first two tables' count, the first three's, and so on.
+  claim result == range_list(2, order.size + 1).sum(size => counts[set_of(order[..size])])
+
   var total = 0, joined: TableSet = 0
-  for next in order {
+  for at, next in order {
+    invariant joined == set_of(order[..at])
+    invariant total + cost_from(counts, joined, order[at..]) == cost_from(counts, 0, order)
+    invariant total == range_list(2, at + 1).sum(size => counts[set_of(order[..size])])
+
     total += rows_produced(counts, joined, next)
     joined = adding(joined, next)
   }
@@ -51,6 +58,8 @@ data Move { next: Position, cost: Int }
 type Moves = [Move; 256]
 
 fn best_move(graph: Graph, counts: Counts, moves: Moves, joined: TableSet) -> Move {
+  proved require joined < graph.all_tables() and are_bounded(moves)
+  claim never panics
   claim is_best_before(graph, counts, moves, joined, result, graph.size)
 
   var best: Move? = none
@@ -72,12 +81,14 @@ fn best_move(graph: Graph, counts: Counts, moves: Moves, joined: TableSet) -> Mo
 
 // Adding a table makes a set's number larger, so each move only depends on ones already found.
 fn best_moves(graph: Graph, counts: Counts) -> Moves {
+  claim never panics
   claim is_solved_from(graph, counts, result, 0)
 
   var moves = [Move { next: 0, cost: 0 }; 256]
   for joined in reverse 0..graph.all_tables() {
     // Every set with a larger number already has its best move.
     invariant is_solved_from(graph, counts, moves, joined)
+    invariant are_bounded(moves)
 
     moves[joined] = best_move(graph, counts, moves, joined)
   }
@@ -86,7 +97,9 @@ fn best_moves(graph: Graph, counts: Counts) -> Moves {
 }
 
 pub fn cheapest_order(graph: Graph, counts: Counts) -> Order {
-  claim completes(graph, 0, result)
+  claim never panics
+  claim terminates
+  claim completes(graph, 0, result) and result.size == graph.size
   claim every other: Order {
     if completes(graph, 0, other) { beats(counts, 0, result, other) }
   }
@@ -94,7 +107,8 @@ pub fn cheapest_order(graph: Graph, counts: Counts) -> Order {
   moves = best_moves(graph, counts)
   var order = Order(), joined: TableSet = 0
   while joined != graph.all_tables() {
-    invariant joined <= graph.all_tables()
+    decreases 255 - joined
+    invariant order.size <= joined <= graph.all_tables()
     invariant order + route(graph, moves, joined) == route(graph, moves, 0)
 
     next = moves[joined].next
@@ -103,6 +117,7 @@ pub fn cheapest_order(graph: Graph, counts: Counts) -> Order {
   }
 
   proof route_completes(graph, counts, moves, 0)
+  proof has_every_table(graph, order)
   prove every other: Order {
     if completes(graph, 0, other) { beats(counts, 0, order, other) }
   } by {
@@ -110,4 +125,18 @@ pub fn cheapest_order(graph: Graph, counts: Counts) -> Order {
   }
 
   order
+}
+
+// So it does no harm that a set which isn't a step is given 0 rows.
+pub proof fn only_steps_matter(graph: Graph, counts: Counts, others: Counts) {
+  require every step in graph.steps() { counts[step] == others[step] }
+  claim every order: Order {
+    if completes(graph, 0, order) { cost_from(counts, 0, order) == cost_from(others, 0, order) }
+  } by {
+    same_steps_cost_the_same(counts, others, order, 0)
+  }
+
+  claim cheapest_order(graph, counts) == cheapest_order(graph, others) by {
+    tie_break_is_strict(cheapest_order(graph, counts), cheapest_order(graph, others))
+  }
 }

@@ -30,6 +30,13 @@ spec fn is_solved_from(graph: Graph, counts: Counts, moves: Moves, first: TableS
   }
 }
 
+// A loose limit, which shows that no cost overflows.
+spec fn are_bounded(moves: Moves) -> Bool {
+  every joined in 0..256 {
+    0 <= moves[joined].cost <= (255 - joined) * 1_000_000_000_000
+  }
+}
+
 // The order that the moves lead to.
 spec fn route(graph: Graph, moves: Moves, joined: TableSet) -> [Position] {
   decreases 255 - joined
@@ -67,4 +74,29 @@ proof fn route_is_best(
     route_completes(graph, counts, moves, adding(joined, next))
     route_is_best(graph, counts, moves, adding(joined, next), other[1..])
   }
+}
+
+proof fn same_steps_cost_the_same(counts: Counts, others: Counts, order: [Position], done: Int) {
+  require every size in 2..=order.size {
+    counts[set_of(order[..size])] == others[set_of(order[..size])]
+  }
+
+  require 0 <= done <= order.size
+  decreases order.size - done
+  claim cost_from(counts, set_of(order[..done]), order[done..])
+    == cost_from(others, set_of(order[..done]), order[done..])
+
+  if done < order.size {
+    same_steps_cost_the_same(counts, others, order, done + 1)
+    prove order[..done + 1][..done] == order[..done]
+    prove set_of(order[..done + 1]) == adding(set_of(order[..done]), order[done])
+    prove order[done..][1..] == order[done + 1..]
+  }
+}
+
+proof fn tie_break_is_strict(one: [Position], other: [Position]) {
+  decreases one.size
+  claim if is_no_later(one, other) and is_no_later(other, one) { one == other }
+
+  if one.size > 0 and other.size > 0 { tie_break_is_strict(one[1..], other[1..]) }
 }
