@@ -146,6 +146,8 @@ fn Links.reachable_sets(self) -> [Bool; 256] {
 
 // A step is a set of tables that some join order produces by a join. Smaller steps come first.
 pub fn Links.steps(self) -> List<TableSet> {
+  claim never panics
+  claim result.size <= 256 and every step in result { step <= @all_tables() }
   claim every order: Order {
     if completes(self, 0, order) {
       every size in 2..=order.size { result.has(set_of(order[..size])) }
@@ -164,6 +166,7 @@ pub fn Links.steps(self) -> List<TableSet> {
   is_reached = @reachable_sets()
   var steps = List<TableSet>()
   for set in 0..=@all_tables() {
+    invariant steps.size <= set
     invariant every other: TableSet {
       steps.count_of(other)
         == if other < set and is_reached[other] and other.count_ones() >= 2 { 1 } else { 0 }

@@ -91,10 +91,24 @@ pub fn Query.joins(self) -> List<Join> {
   joins
 }
 
+// The names of those tables that are in the set.
+pub spec fn names_in(tables: [Name], set: TableSet) -> [Name] {
+  last = tables.last() else return []
+  is_in = tables.size <= graph.max_tables and graph.has(set, tables.size - 1)
+  names_in(tables[..tables.size - 1], set) + if is_in { [last] } else { [] }
+}
+
 // The step's tables in the order that the query lists them, as in "orders+items".
 pub fn Query.step_name(self, step: TableSet) -> Text {
+  claim never panics
+  claim result == names_in(@tables, step).join("+")
+
   var name = ""
   for position, table_name in @tables {
+    invariant name == names_in(@tables[..position], step).join("+")
+    invariant name.size <= 33 * position
+    invariant name.is_empty() == names_in(@tables[..position], step).is_empty()
+
     if not graph.has(step, position) { continue }
     if not name.is_empty() { name.push('+') }
     name.add(table_name)
@@ -103,14 +117,48 @@ pub fn Query.step_name(self, step: TableSet) -> Text {
   name
 }
 
+// So one estimate never stands for two steps.
+pub proof fn steps_have_different_names(query: Query, one: TableSet, other: TableSet) {
+  require query.graph.steps().has(one), query.graph.steps().has(other), one != other
+  claim query.step_name(one) != query.step_name(other)
+
+  if query.step_name(one) == query.step_name(other) {
+    prove every position in 0..query.tables.size {
+      graph.has(one, position) == graph.has(other, position)
+    } by {
+      name_tells_its_tables(query.tables, one, query.tables[position])
+      name_tells_its_tables(query.tables, other, query.tables[position])
+      is_named_if_in(query.tables, one, position)
+      is_named_if_in(query.tables, other, position)
+    }
+
+    same_tables_same_set(query.graph, one, other)
+  }
+}
+
 pub fn Query.step_names(self) -> List<Text> { @graph.steps().map(step => @step_name(step)) }
 
 // Counts as they're sent and shown, by the names of their steps.
 pub type NamedCounts = Map<Text, Rows>
 
+// Whether each step's count is under its name.
+pub spec fn Query.has_counts(self, named: NamedCounts, counts: Counts) -> Bool {
+  every step in @graph.steps() { named.get(@step_name(step)) == counts[step] }
+}
+
+// Whether there's something under each step's name, and under no other.
+pub spec fn Query.has_just_steps(self, named: NamedCounts) -> Bool {
+  (every step in @graph.steps() { named.has(@step_name(step)) }) and every name, _ in named {
+    any step in @graph.steps() { @step_name(step) == name }
+  }
+}
+
 // Requires a count for each step, and nothing else. It has no true counts to compare with, so a
 // refusal can't give one away.
 pub fn Query.read_counts(self, given: NamedCounts, field: Str) -> Counts {
+  claim succeeds == @has_just_steps(given)
+  claim if succeeds { @has_counts(given, result) }
+
   var counts: Counts = [0; 256]
   names = Set.of(@step_names())
   for name, _ in given {
@@ -128,9 +176,25 @@ pub fn Query.read_counts(self, given: NamedCounts, field: Str) -> Counts {
 }
 
 pub fn Query.name_counts(self, counts: Counts) -> NamedCounts {
+  claim @has_just_steps(result) and @has_counts(result, counts)
+
+  prove every one in @graph.steps() {
+    every other in @graph.steps() {
+      if one != other { @step_name(one) != @step_name(other) }
+    }
+  } by {
+    steps_have_different_names(self, one, other)
+  }
+
   Map.of(@graph.steps(), step => (@step_name(step), counts[step]))
 }
 
+pub spec fn Query.spells(self, names: [Name], order: [Position]) -> Bool {
+  names.size == order.size and every at, position in order { @tables.get(position) == names[at] }
+}
+
 pub fn Query.name_order(self, order: [Position]) -> List<Name> {
+  claim @spells(result, order)
+
   order.map(position => @tables[position])
 }
