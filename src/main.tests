@@ -45,6 +45,20 @@ test "only an organizer can create a contest" {
   })
 }
 
+test "signing up can't make an organizer, or take a name that's in use" {
+  with_server(() => {
+    (contest, _) = (publish(log_in("olga")), sign_up("ann"))
+    for taken in ["olga", "OLGA", "ann", "Ann"] {
+      expect anonymous().post("/join", "name={taken}&password=other+password", :form).status()
+        == 409
+    }
+
+    joined = anonymous().post("/join", `{"name":"eve","password":"eve password","role":1}`)
+    expect joined.int_at("role") == 0
+    expect as_user("eve").with_login(joined).post("{contest}/close", "").status() == 403
+  })
+}
+
 test "a team is shown each query and the steps to estimate" {
   with_server(() => {
     (contest, ann) = (publish(log_in("olga")), sign_up("ann"))

@@ -68,7 +68,9 @@ pub State is saved_state.Stored {
     is_organizer = tx.role >= organizer_role
 
     run_by_organizer = contests.all_changes(before.contests, (_, _, _) => is_organizer)
-    tx.guard_rule("only an organizer can change a contest", run_by_organizer)
+    kept_run_by_organizer =
+      tx.keeps_rule("only an organizer can change a contest", run_by_organizer)
+    proved require kept_run_by_organizer
 
     only_closes = contests.all_changes(before.contests, (_, was, now) => match was {
       some(contest) => now == Contest { ..contest, is_closed: true }
