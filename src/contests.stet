@@ -1,7 +1,6 @@
 // The routes that publish contests.
 import json { Json }
 import server/http { Created, Reply, Request, Response, SignedIn, Staff }
-import server/private_rows { Private }
 import server/verbs { Verbs }
 import ./planner { Counts }
 import ./query { Description, Join, Name, NamedCounts, Query, Tables }
@@ -53,8 +52,7 @@ fn create(caller: Staff<Text>, request: Request, new: NewContest) -> Response {
   contest = Contest { title: new.title, queries }
   database.write(request, caller, (state, tx) => {
     id = tx.new_id()
-    state.contests.insert(id, contest)
-    state.truths.insert(id, Private(id, truth))
+    state.publish(id, contest, truth)
     Created(summary(id, contest)).respond()
   })
 }

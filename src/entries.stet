@@ -2,9 +2,7 @@
 import error
 import json { Json }
 import server/http { Request, Response, SignedIn }
-import server/private_rows { Private }
 import server/verbs { Verbs }
-import ./access
 import ./contests
 import ./planner { Counts }
 import ./query { NamedCounts, Query }
@@ -44,10 +42,8 @@ fn seal(caller: SignedIn<Text>, request: Request, id: Str, new: NewEntry) -> Res
       fail error.forbidden("an organizer can't enter a contest", code: "organizer")
     }
 
-    _ = state.open_contest(id)
     team = error.found(tx.members.get(tx.user_id)).name
-    entry = Entry { team, sealed_at: tx.now, estimates }
-    state.entries.put((id, tx.user_id), Private(tx.user_id, entry))
+    state.seal(id, tx.user_id, Entry { team, sealed_at: tx.now, estimates })
     http.json_of(200, Receipt { team, sealed_at: tx.now })
   })
 }
@@ -56,7 +52,7 @@ data EntryView is Json { team: Text, sealed_at: Moment, estimates: Estimates }
 
 fn show(caller: SignedIn<Text>, request: Request, id: Str) -> EntryView {
   database.read(request, state => {
-    entry = access.own_entry(state, caller, id)
+    entry = state.own_entry(caller, id)
     var estimates = Estimates()
     for at, query in state.contest(id).queries {
       estimates[query.name] = query.name_counts(entry.estimates[at])

@@ -10,22 +10,26 @@ import server/http
 import server/members
 import server/private_rows
 import server/saved_state
-import ./access
 import ./accounts
 import ./contests
 import ./entries
 import ./results
 import ./state { database, organizer_role }
 
-// Before closing, no route can read true counts or another team's entry. That takes this claim and
-// those in access.stet.
+// Before closing, no route can read true counts or another team's entry. That takes these claims
+// and those in access.stet.
 // - It doesn't cover the request that brings the counts, or someone who can read the data folder.
-// - `==` could confirm a guess at a whole private row, but no route compares them.
 claim never uses private_rows.read_as except [
-  access.true_counts,
-  access.own_entry,
-  access.ranking_of,
+  state.State.true_counts,
+  state.State.own_entry,
+  state.State.ranking_of,
 ]
+
+claim never uses private_rows.Private.read_for_index
+
+// The rules only see what's saved. Without this, a route could close a copy of the State and read
+// it.
+claim never uses state.State.close except [results.close]
 
 fn add_routes(edit router: http.Router<Text>) {
   accounts.add_routes(edit router)

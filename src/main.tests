@@ -275,6 +275,10 @@ test "before closing, no reply to a team depends on the true counts" {
     path = "{contest}/entry"
     for shop in [(5000, 700), (6, 700), (-1, 700)] { _ = ann.put(path, entry(shop, (10, 40))) }
     _ = ann.put(path, entry((5000, 700), (10, 40)).replace(`"c+o":5000,`, ""))
+
+    // In one world, this is every true count exactly.
+    perfect = entry((5000, 700), (10, 40)).replace(`"c+o+i":1`, `"c+o+i":918273645`)
+    expect ann.put(path, perfect.replace(`"a+r+m":1`, `"a+r+m":5`)).status() == 200
     for outsider in [ann, bo, anonymous()] { _ = outsider.post("{contest}/close", "") }
   })
 }

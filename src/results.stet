@@ -2,12 +2,11 @@
 import json { Json }
 import server/http { Request, Response, SignedIn, Staff }
 import server/verbs { Verbs }
-import ./access
 import ./planner
 import ./query { Name, NamedCounts }
 import ./ranking { Ranking, Standing }
 import ./report { QueryReport, report_on }
-import ./state { Contest, database }
+import ./state { database }
 
 pub fn add_routes(edit router: http.Router<Text>) {
   // Ranking the largest contest takes about 0.15 s, and a slow machine has to be able to close it.
@@ -17,12 +16,9 @@ pub fn add_routes(edit router: http.Router<Text>) {
   router.read("GET /contests/:id/truth", show_truth)
 }
 
-// The ranking is made in the change that closes the contest, so it has every accepted entry.
 fn close(caller: Staff<Text>, request: Request, id: Str) -> Response {
   database.write(request, caller, (state, _) => {
-    contest = state.open_contest(id)
-    state.contests.put(id, Contest { ..contest, is_closed: true })
-    state.rankings.put(id, access.ranking_of(state, id))
+    state.close(id)
     http.empty(204)
   })
 }
@@ -36,8 +32,8 @@ data Report is Json { team: Text, rank: Int, cost: Int, best_cost: Int, queries:
 // All that this reads is fixed once the contest has closed, so it needn't be saved.
 fn show_report(caller: SignedIn<Text>, request: Request, id: Str) -> Report {
   database.read(request, state => {
-    (ranking, truth) = (state.ranking(id), access.true_counts(state, id))
-    entry = access.own_entry(state, caller, id)
+    (ranking, truth) = (state.ranking(id), state.true_counts(id))
+    entry = state.own_entry(caller, id)
     Standing { team, rank, cost } =
       ranking.standings.first_where(it => it.team == entry.team) else panic("every entry is ranked")
 
@@ -55,7 +51,7 @@ data Truth is Json { queries: List<QueryTruth> }
 
 fn show_truth(_: SignedIn<Text>, request: Request, id: Str) -> Truth {
   database.read(request, state => {
-    truth = access.true_counts(state, id)
+    truth = state.true_counts(id)
     var queries = List<QueryTruth>()
     for at, query in state.contest(id).queries {
       best = planner.cheapest_order(query.graph, truth[at])

@@ -1,12 +1,15 @@
 // The stored data, and the rules that every change to it follows. access.stet says who may look
 // inside a private row.
+part access
+
 import error
+import server/http
 import server/private_rows { Private }
 import server/saved_state { Tx }
 import server/store
 import ./planner { Counts }
 import ./query { Query }
-import ./ranking { Ranking }
+import ./ranking { Ranking, Total, total_score }
 
 // Members who sign up are teams, and have role 0.
 pub const organizer_role = 1
@@ -21,12 +24,14 @@ pub data Contest { title: Title, queries: List<Query>, is_closed: Bool = false }
 
 pub data Entry { team: Text, sealed_at: Moment, estimates: List<Counts> }
 
-// A list of Counts has one for each of its contest's queries, in the same order.
+// A list of Counts has one for each of its contest's queries, in the same order. The two secret
+// tables are private, since `==` could confirm a guess at a row, and their keys say who has
+// entered.
 pub type State {
-  pub contests: store.Table<Text, Contest> = store.Table(),
-  pub truths: store.Table<Text, Private<List<Counts>>> = store.Table(),    // by contest, its owner
-  pub entries: store.Table<(Text, Text), Private<Entry>> = store.Table(),  // by contest and team
-  pub rankings: store.Table<Text, Ranking> = store.Table(),                // by contest
+  pub readonly contests: store.Table<Text, Contest> = store.Table(),
+  truths: store.Table<Text, Private<List<Counts>>> = store.Table(),    // by contest, its owner
+  entries: store.Table<(Text, Text), Private<Entry>> = store.Table(),  // by contest and team
+  pub readonly rankings: store.Table<Text, Ranking> = store.Table(),   // by contest
 }
 
 pub State is store.Tables
@@ -56,6 +61,23 @@ pub fn State.closed_contest(self, id: Str) -> Contest {
 pub fn State.ranking(self, id: Str) -> Ranking {
   _ = @closed_contest(id)
   @rankings.get(id) else panic("a closed contest has a ranking")
+}
+
+pub fn State.publish(edit self, id: Str, contest: Contest, truth: List<Counts>) {
+  @contests.insert(id, contest)
+  @truths.insert(id, Private(id, truth))
+}
+
+pub fn State.seal(edit self, id: Str, team_id: Str, entry: Entry) {
+  _ = @open_contest(id)
+  @entries.put((id, team_id), Private(team_id, entry))
+}
+
+// The ranking is made in the change that closes the contest, so it has every accepted entry.
+pub fn State.close(edit self, id: Str) {
+  contest = @open_contest(id)
+  @contests.put(id, Contest { ..contest, is_closed: true })
+  @rankings.put(id, @ranking_of(id))
 }
 
 pub State is saved_state.Stored {
