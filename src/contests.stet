@@ -2,9 +2,10 @@
 import json { Json }
 import server/http { Created, Reply, Request, Response, SignedIn, Staff }
 import server/verbs { Verbs }
+import ./graph { completes, Order }
 import ./planner { Counts }
 import ./query { Description, Join, Name, NamedCounts, Query, Tables }
-import ./state { Contest, database, max_queries, Title }
+import ./state { Contest, database, max_queries, State, Title }
 
 // The largest contest or entry takes about 2 MB of JSON.
 pub const large_bodies: http.Options = http.Options { max_body: 4 << 20, cpu: 2s }
@@ -32,9 +33,30 @@ fn summary(id: Str, contest: Contest) -> Summary {
   Summary { id, title: contest.title, is_closed: contest.is_closed }
 }
 
+// Whether this is the query that the organizer sent, with its own joins and its own true counts.
+spec fn NewQuery.is_kept_as(self, kept: Query, truth: Counts) -> Bool {
+  kept.name == @name
+    and kept.description == @description
+    and kept.tables == @tables
+    and kept.has_counts(@true_counts, truth)
+    and every order: Order {
+      completes(kept.graph, 0, order) == query.is_allowed(@tables, @joins, order)
+    }
+}
+
+spec fn are_kept_as(given: [NewQuery], queries: [Query], truth: [Counts]) -> Bool {
+  queries.size == given.size
+    and truth.size == given.size
+    and every at, sent in given { sent.is_kept_as(queries[at], truth[at]) }
+}
+
 fn read_queries(given: [NewQuery]) -> (List<Query>, List<Counts>) {
+  claim if succeeds { are_kept_as(given, result.0, result.1) }
+
   var queries = List<Query>(), truth = List<Counts>()
   for at, NewQuery { name, description, tables, joins, true_counts } in given {
+    invariant are_kept_as(given[..at], queries, truth)
+
     if queries.any(earlier => earlier.name == name) {
       fail query.invalid("queries[{at}].name", "is the name of an earlier query")
     }
@@ -48,12 +70,15 @@ fn read_queries(given: [NewQuery]) -> (List<Query>, List<Counts>) {
 }
 
 fn create(caller: Staff<Text>, request: Request, new: NewContest) -> Response {
+  claim before State.publish(_, _, _, kept, kept_truth) {
+    are_kept_as(new.queries, kept, kept_truth)
+  }
+
   (queries, truth) = read_queries(new.queries)
-  contest = Contest { title: new.title, queries }
   database.write(request, caller, (state, tx) => {
     id = tx.new_id()
-    state.publish(id, contest, truth)
-    Created(summary(id, contest)).respond()
+    state.publish(id, new.title, queries, truth)
+    Created(summary(id, state.contest(id))).respond()
   })
 }
 

@@ -6,7 +6,7 @@ import server/verbs { Verbs }
 import ./contests
 import ./planner { Counts }
 import ./query { NamedCounts, Query }
-import ./state { database, Entry, organizer_role }
+import ./state { database, Entry, organizer_role, State }
 
 pub fn add_routes(edit router: http.Router<Text>) {
   router.with(contests.large_bodies, group => group.write("PUT /contests/:id/entry", seal))
@@ -16,7 +16,26 @@ pub fn add_routes(edit router: http.Router<Text>) {
 // By the name of each query.
 type Estimates = Map<Text, NamedCounts>
 
+// Whether each query has, at its own place in the list, the counts that were sent under its name.
+spec fn are_kept_as(given: Estimates, queries: [Query], estimates: [Counts]) -> Bool {
+  estimates.size == queries.size and every at, query in queries {
+    given.get(query.name) is some(named) and query.has_counts(named, estimates[at])
+  }
+}
+
+spec fn is_complete(given: Estimates, queries: [Query]) -> Bool {
+  (every name, _ in given {
+    any query in queries { query.name == name }
+  })
+    and every query in queries {
+      given.get(query.name) is some(named) and query.has_just_steps(named)
+    }
+}
+
 fn read_estimates(queries: [Query], given: Estimates) -> List<Counts> {
+  claim succeeds == is_complete(given, queries)
+  claim if succeeds { are_kept_as(given, queries, result) }
+
   for name, _ in given {
     if not queries.any(query => query.name == name) {
       fail query.invalid("estimates.{name}", "isn't one of the contest's queries")
@@ -34,14 +53,22 @@ data NewEntry is Json { estimates: Estimates }
 data Receipt is Json { team: Text, sealed_at: Moment }
 
 fn seal(caller: SignedIn<Text>, request: Request, id: Str, new: NewEntry) -> Response {
+  claim before State.seal(saved, contest_id, _, entry) {
+    contest_id == id
+      and saved.contests.row(id) is some(contest)
+      and are_kept_as(new.estimates, contest.queries, entry.estimates)
+  }
+
   // Queries never change, so this can be done without holding up other writers.
-  estimates = read_estimates(database.state().contest(id).queries, new.estimates)
+  queries = database.state().contest(id).queries
+  estimates = read_estimates(queries, new.estimates)
 
   database.write(request, caller, (state, tx) => {
     if tx.role >= organizer_role {
       fail error.forbidden("an organizer can't enter a contest", code: "organizer")
     }
 
+    if state.contest(id).queries != queries { panic("a contest's queries never change") }
     team = error.found(tx.members.get(tx.user_id)).name
     state.seal(id, tx.user_id, Entry { team, sealed_at: tx.now, estimates })
     http.json_of(200, Receipt { team, sealed_at: tx.now })

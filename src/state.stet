@@ -1,6 +1,6 @@
 // The stored data, and the rules that every change to it follows. access.stet says who may look
 // inside a private row.
-part access
+part access, valid
 
 import error
 import server/http
@@ -24,9 +24,8 @@ pub data Contest { title: Title, queries: List<Query>, is_closed: Bool = false }
 
 pub data Entry { team: Text, sealed_at: Moment, estimates: List<Counts> }
 
-// A list of Counts has one for each of its contest's queries, in the same order. The two secret
-// tables are private, since `==` could confirm a guess at a row, and their keys say who has
-// entered.
+// The two secret tables are private, since `==` could confirm a guess at a row, and their keys say
+// who has entered. valid.stet says how the tables fit together.
 pub type State {
   pub readonly contests: store.Table<Text, Contest> = store.Table(),
   truths: store.Table<Text, Private<List<Counts>>> = store.Table(),    // by contest, its owner
@@ -63,13 +62,20 @@ pub fn State.ranking(self, id: Str) -> Ranking {
   @rankings.get(id) else panic("a closed contest has a ranking")
 }
 
-pub fn State.publish(edit self, id: Str, contest: Contest, truth: List<Counts>) {
-  @contests.insert(id, contest)
+pub fn State.publish(edit self, id: Str, title: Title, queries: List<Query>, truth: List<Counts>) {
+  require truth.size == queries.size
+  claim @contests.row(id) == Contest { title, queries } and @truth(id) == truth
+
+  @contests.insert(id, Contest { title, queries })
   @truths.insert(id, Private(id, truth))
 }
 
 pub fn State.seal(edit self, id: Str, team_id: Str, entry: Entry) {
-  _ = @open_contest(id)
+  claim succeeds == (@contests.row(id)?.is_closed == false)
+  claim if succeeds { @entry(id, team_id) == entry }
+
+  contest = @open_contest(id)
+  if entry.estimates.size != contest.queries.size { panic("an entry has counts for each query") }
   @entries.put((id, team_id), Private(team_id, entry))
 }
 
@@ -144,5 +150,10 @@ pub State is saved_state.Stored {
     has_room =
       entries.all_changes(before.entries, ((id, _), _, _) => entries.count_under(id) <= max_teams)
     tx.guard_rule("a contest has at most 1,000 teams", has_room, message: "The contest is full.")
+
+    // Only the tests that break a rule on purpose skip these.
+    if not tx.skips_proof {
+      proved require if before.is_valid() { after.is_valid() }
+    }
   }
 }
