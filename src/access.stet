@@ -5,6 +5,7 @@ part of state
 pub fn State.true_counts(self, contest_id: Str) -> List<Counts> {
   claim succeeds == (@contests.row(contest_id) is some(contest) and contest.is_closed)
   claim before private_rows.read_as(owner) { owner == contest_id }
+  claim if succeeds { result == @truth(contest_id) }
 
   _ = @closed_contest(contest_id)
   stored = @truths.get(contest_id) else panic("every contest has true counts")
@@ -14,6 +15,7 @@ pub fn State.true_counts(self, contest_id: Str) -> List<Counts> {
 // Fails with 404 if the caller hasn't entered.
 pub fn State.own_entry(self, caller: http.SignedIn<Text>, contest_id: Str) -> Entry {
   claim before private_rows.read_as(owner) { owner == caller.id }
+  claim if succeeds { result == @entry(contest_id, caller.id) }
 
   stored = error.found(@entries.get((contest_id, caller.id)))
   stored.read(private_rows.read_as(caller.id)) else panic("a team owns its entry")
@@ -29,13 +31,21 @@ fn State.ranking_of(self, contest_id: Str) -> Ranking {
     owner == contest_id or @entries.row((contest_id, owner)) is not none
   }
 
+  claim if succeeds { @is_ranking_of(contest_id, result) }
+
   (truth, queries) = (@true_counts(contest_id), @contest(contest_id).queries)
+  keys = @entries.keys_in(:under(contest_id))
   var totals = List<Total>()
-  for row in @entries.all().under(contest_id) {
-    (_, team_id) = row.key()
-    entry = row.value().read(private_rows.read_as(team_id)) else panic("a team owns its entry")
+  for at, key in keys {
+    invariant totals.size == at
+    invariant every i in 0..at { @is_total_of(contest_id, keys[i].1, totals[i]) }
+    invariant every total in totals { total.cost >= total_of(queries, truth, truth) }
+
+    stored = @entries.get(key) else panic("a listed key has a row")
+    entry = stored.read(private_rows.read_as(key.1)) else panic("a team owns its entry")
     totals.push(Total { team: entry.team, cost: total_score(queries, truth, entry.estimates) })
   }
 
+  prove @are_totals_of(contest_id, keys, totals)
   Ranking { best_cost: total_score(queries, truth, truth), standings: ranking.rank(totals) }
 }

@@ -5,6 +5,7 @@ import ./planner { cheapest_order, cost_from, Counts }
 // The true cost of the plan that the estimates choose.
 pub fn score(graph: Graph, truth: Counts, estimates: Counts) -> Int {
   claim never panics
+  claim terminates
   claim result == cost_from(truth, 0, cheapest_order(graph, estimates))
 
   planner.cost(truth, cheapest_order(graph, estimates))

@@ -1,6 +1,6 @@
 // The stored data, and the rules that every change to it follows. access.stet says who may look
 // inside a private row.
-part access, valid
+part access, valid, proofs/state
 
 import error
 import server/http
@@ -9,7 +9,7 @@ import server/saved_state { Tx }
 import server/store
 import ./planner { Counts }
 import ./query { Query }
-import ./ranking { Ranking, Total, total_score }
+import ./ranking { are_ranked, lists_each, Ranking, Total, total_of, total_score }
 
 // Members who sign up are teams, and have role 0.
 pub const organizer_role = 1
@@ -65,25 +65,37 @@ pub fn State.ranking(self, id: Str) -> Ranking {
 pub fn State.publish(edit self, id: Str, title: Title, queries: List<Query>, truth: List<Counts>) {
   require truth.size == queries.size
   claim @contests.row(id) == Contest { title, queries } and @truth(id) == truth
+  claim if (old self).is_valid() { @is_valid() }
 
   @contests.insert(id, Contest { title, queries })
   @truths.insert(id, Private(id, truth))
+  proof other_rankings_stay(old self, self, id)
 }
 
 pub fn State.seal(edit self, id: Str, team_id: Str, entry: Entry) {
   claim succeeds == (@contests.row(id)?.is_closed == false)
   claim if succeeds { @entry(id, team_id) == entry }
+  claim if (old self).is_valid() { @is_valid() }
 
   contest = @open_contest(id)
   if entry.estimates.size != contest.queries.size { panic("an entry has counts for each query") }
   @entries.put((id, team_id), Private(team_id, entry))
+  proof other_rankings_stay(old self, self, id)
 }
 
 // The ranking is made in the change that closes the contest, so it has every accepted entry.
 pub fn State.close(edit self, id: Str) {
+  claim succeeds == ((old self).contests.row(id)?.is_closed == false)
+  claim if (old self).is_valid() { @is_valid() }
+
   contest = @open_contest(id)
   @contests.put(id, Contest { ..contest, is_closed: true })
-  @rankings.put(id, @ranking_of(id))
+  ranking = @ranking_of(id)
+  spec closed = self
+  spec saved = ranking
+  @rankings.put(id, ranking)
+  proof ranking_stays(closed, self, id, saved)
+  proof other_rankings_stay(old self, self, id)
 }
 
 pub State is saved_state.Stored {
@@ -154,6 +166,13 @@ pub State is saved_state.Stored {
     // Only the tests that break a rule on purpose skip these.
     if not tx.skips_proof {
       proved require if before.is_valid() { after.is_valid() }
+
+      // An entry goes by the name of its team's account.
+      proved require every id: Text {
+        if after.entry(id, tx.user_id) is some(entry) and before.entry(id, tx.user_id) != entry {
+          tx.members.get(tx.user_id)?.name == entry.team
+        }
+      }
     }
   }
 }

@@ -26,6 +26,57 @@ pub spec fn State.has_counts_for_each_query(self) -> Bool {
     }
 }
 
-pub spec fn State.is_valid(self) -> Bool { @has_counts_for_each_query() }
+// Whether that team has an entry in the contest, with this name and this total.
+pub spec fn State.is_total_of(self, id: Str, team_id: Str, total: Total) -> Bool {
+  @contests.row(id) is some(contest)
+    and @truth(id) is some(truth)
+    and @entry(id, team_id) is some(entry)
+    and total.team == entry.team
+    and total.cost == total_of(contest.queries, truth, entry.estimates)
+}
+
+// Whether `keys` has each of the contest's entries once, and `totals` has their totals in turn.
+pub spec fn State.are_totals_of(self, id: Str, keys: [(Text, Text)], totals: [Total]) -> Bool {
+  keys.all_distinct(key => key)
+    and totals.size == keys.size
+    and (every team_id: Text {
+      if @entry(id, team_id) is not none { keys.has((id, team_id)) }
+    })
+    and every at, key in keys { key.0 == id and @is_total_of(id, key.1, totals[at]) }
+}
+
+// The ranking has each of the contest's entries exactly once, and nothing else.
+pub spec fn State.is_ranking_of(self, id: Str, ranking: Ranking) -> Bool {
+  opaque
+
+  @contests.row(id) is some(contest)
+    and @truth(id) is some(truth)
+    and ranking.best_cost == total_of(contest.queries, truth, truth)
+    and (every standing in ranking.standings { standing.cost >= ranking.best_cost })
+    and are_ranked(ranking.standings)
+    and any keys: List<(Text, Text)> {
+      any totals: List<Total> {
+        @are_totals_of(id, keys, totals) and lists_each(ranking.standings, totals)
+      }
+    }
+}
+
+// A contest has a ranking just if it has closed, and it's that of the entries which are stored now.
+pub spec fn State.has_right_rankings(self) -> Bool {
+  every id: Text {
+    is_closed = @contests.row(id)?.is_closed == true
+    if @rankings.row(id) is some(ranking) {
+      is_closed and @is_ranking_of(id, ranking)
+    } else {
+      not is_closed
+    }
+  }
+}
+
+pub spec fn State.is_valid(self) -> Bool {
+  opaque
+
+  @has_counts_for_each_query() and @has_right_rankings()
+}
 
 pub proof fn new_state_is_valid() { claim State {}.is_valid() }
