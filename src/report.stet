@@ -1,7 +1,8 @@
 // Tells a team how each of its queries was planned and priced, and what would have helped.
 import json { Json }
-import ./judge
-import ./planner { cheapest_order, cost, Counts }
+import ./graph { TableSet }
+import ./judge { score, score_after }
+import ./planner { cheapest_order, cost, cost_from, Counts }
 import ./query { Name, Query }
 
 // `order` and `true_cost` are those of the plan that the corrected estimates would have chosen.
@@ -25,7 +26,41 @@ pub data QueryReport {
 
 pub QueryReport is Json { writes_null = true }
 
+// Whether the advice names this step, its two counts, and the plan that correcting it leads to.
+pub spec fn Advice.corrects(
+  self,
+  query: Query,
+  truth: Counts,
+  estimates: Counts,
+  step: TableSet,
+) -> Bool {
+  plan = cheapest_order(query.graph, judge.corrected(truth, estimates, step))
+  @step == query.step_name(step)
+    and @estimate == estimates[step]
+    and @true_count == truth[step]
+    and query.spells(@order, plan)
+    and @true_cost == cost_from(truth, 0, plan)
+    and @saving == score(query.graph, truth, estimates) - @true_cost
+}
+
 pub fn report_on(query: Query, truth: Counts, estimates: Counts) -> QueryReport {
+  spec plan = cheapest_order(query.graph, estimates)
+  claim result.name == query.name and query.spells(result.order, plan)
+  claim result.estimated_cost == cost_from(estimates, 0, plan)
+  claim result.true_cost == cost_from(truth, 0, plan)
+  claim result.best_cost == score(query.graph, truth, truth)
+  claim match (result.correction, judge.best_correction(query.graph, truth, estimates)) {
+    (some(advice), some(best)) => advice.corrects(query, truth, estimates, best.step)
+    (none, none) => true
+    else => false
+  }
+
+  // No correction would have saved more than the one that's shown, or anything if none is.
+  claim every set: TableSet {
+    result.true_cost - score_after(query.graph, truth, estimates, set)
+      <= (result.correction?.saving else 0)
+  }
+
   claim result.true_cost >= result.best_cost
 
   // Following the advice never makes things worse, and it never promises more than is possible.
@@ -34,7 +69,7 @@ pub fn report_on(query: Query, truth: Counts, estimates: Counts) -> QueryReport 
   }
 
   order = cheapest_order(query.graph, estimates)
-  true_cost = judge.score(query.graph, truth, estimates)
+  true_cost = score(query.graph, truth, estimates)
   var correction: Advice? = none
   if judge.best_correction(query.graph, truth, estimates) is some(best) {
     corrected = judge.corrected(truth, estimates, best.step)
@@ -53,7 +88,7 @@ pub fn report_on(query: Query, truth: Counts, estimates: Counts) -> QueryReport 
     order: query.name_order(order),
     estimated_cost: cost(estimates, order),
     true_cost,
-    best_cost: judge.score(query.graph, truth, truth),
+    best_cost: score(query.graph, truth, truth),
     correction,
   }
 }

@@ -2,11 +2,12 @@
 import json { Json }
 import server/http { Request, Response, SignedIn, Staff }
 import server/verbs { Verbs }
+import ./judge { score }
 import ./planner
 import ./query { Name, NamedCounts }
-import ./ranking { Ranking, Standing }
+import ./ranking { Ranking, Standing, Total }
 import ./report { QueryReport, report_on }
-import ./state { database }
+import ./state { database, standing_is_an_entry, State }
 
 pub fn add_routes(edit router: http.Router<Text>) {
   // Ranking the largest contest takes about 0.15 s, and a slow machine has to be able to close it.
@@ -29,21 +30,79 @@ fn show_ranking(_: SignedIn<Text>, request: Request, id: Str) -> Ranking {
 
 data Report is Json { team: Text, rank: Int, cost: Int, best_cost: Int, queries: List<QueryReport> }
 
-// All that this reads is fixed once the contest has closed, so it needn't be saved.
-fn show_report(caller: SignedIn<Text>, request: Request, id: Str) -> Report {
-  database.read(request, state => {
-    (ranking, truth) = (state.ranking(id), state.true_counts(id))
-    entry = state.own_entry(caller, id)
-    Standing { team, rank, cost } =
-      ranking.standings.first_where(it => it.team == entry.team) else panic("every entry is ranked")
+// Whether no other entry in the contest goes by this team's name. server/members sees to that.
+spec fn has_own_name(state: State, id: Str, team_id: Str) -> Bool {
+  every other: Text {
+    other == team_id or state.entry(id, other)?.team != state.entry(id, team_id)?.team
+  }
+}
 
-    var queries = List<QueryReport>()
-    for at, query in state.contest(id).queries {
-      queries.push(report_on(query, truth[at], entry.estimates[at]))
+// All that this reads is fixed once the contest has closed, so it needn't be saved.
+fn report_for(state: State, caller: SignedIn<Text>, id: Str) -> Report {
+  claim succeeds
+    == (state.contests.row(id)?.is_closed == true and state.entry(id, caller.id) is not none)
+
+  // It's about the caller's own estimates, for each of the contest's queries in turn.
+  claim if succeeds {
+    state.contests.row(id) is some(contest)
+      and state.truth(id) is some(truth)
+      and state.entry(id, caller.id) is some(entry)
+      and result.team == entry.team
+      and result.queries.size == contest.queries.size
+      and every at, query in contest.queries {
+        result.queries[at] == report_on(query, truth[at], entry.estimates[at])
+      }
+  }
+
+  // Its rank and totals are the ranking's, and its queries' costs add up to them.
+  claim if succeeds {
+    state.rankings.row(id) is some(ranking)
+      and result.best_cost == ranking.best_cost
+      and ranking.standings.has(Standing {
+        rank: result.rank,
+        team: result.team,
+        cost: result.cost,
+      })
+  }
+
+  claim if succeeds and state.is_valid() {
+    result.best_cost == result.queries.sum(it => it.best_cost)
+      and if has_own_name(state, id, caller.id) {
+        result.cost == result.queries.sum(it => it.true_cost)
+      }
+  }
+
+  (ranking, truth) = (state.ranking(id), state.true_counts(id))
+  (entry, contest) = (state.own_entry(caller, id), state.contest(id))
+  Standing { team, rank, cost } =
+    ranking.standings.first_where(it => it.team == entry.team) else panic("every entry is ranked")
+
+  var queries = List<QueryReport>()
+  for at, query in contest.queries {
+    invariant queries.size == at and at <= truth.size and at <= entry.estimates.size
+    invariant every i in 0..at {
+      queries[i] == report_on(contest.queries[i], truth[i], entry.estimates[i])
     }
 
-    Report { team, rank, cost, best_cost: ranking.best_cost, queries }
-  })
+    invariant queries.sum(it => it.true_cost)
+      == range_list(0, at).sum(i => score(contest.queries[i].graph, truth[i], entry.estimates[i]))
+    invariant queries.sum(it => it.best_cost)
+      == range_list(0, at).sum(i => score(contest.queries[i].graph, truth[i], truth[i]))
+
+    queries.push(report_on(query, truth[at], entry.estimates[at]))
+  }
+
+  prove if state.is_valid() {
+    any team_id: Text { state.is_total_of(id, team_id, Total { team, cost }) }
+  } by {
+    standing_is_an_entry(state, id, ranking, Standing { rank, team, cost })
+  }
+
+  Report { team, rank, cost, best_cost: ranking.best_cost, queries }
+}
+
+fn show_report(caller: SignedIn<Text>, request: Request, id: Str) -> Report {
+  database.read(request, state => report_for(state, caller, id))
 }
 
 data QueryTruth { name: Text, true_counts: NamedCounts, best_order: List<Name>, best_cost: Int }

@@ -9,7 +9,7 @@ import server/saved_state { Tx }
 import server/store
 import ./planner { Counts }
 import ./query { Query }
-import ./ranking { are_ranked, lists_each, Ranking, Total, total_of, total_score }
+import ./ranking { are_ranked, lists_each, Ranking, Standing, Total, total_of, total_score }
 
 // Members who sign up are teams, and have role 0.
 pub const organizer_role = 1

@@ -80,3 +80,19 @@ pub spec fn State.is_valid(self) -> Bool {
 }
 
 pub proof fn new_state_is_valid() { claim State {}.is_valid() }
+
+// Nobody is ranked who didn't enter.
+pub proof fn standing_is_an_entry(state: State, id: Str, ranking: Ranking, standing: Standing) {
+  require state.is_ranking_of(id, ranking), ranking.standings.has(standing)
+  claim any team_id: Text {
+    state.is_total_of(id, team_id, Total { team: standing.team, cost: standing.cost })
+  }
+}
+
+// Nobody who entered is left out.
+pub proof fn entry_has_a_standing(state: State, id: Str, ranking: Ranking, team_id: Text) {
+  require state.is_ranking_of(id, ranking), state.entry(id, team_id) is not none
+  claim any standing in ranking.standings {
+    state.is_total_of(id, team_id, Total { team: standing.team, cost: standing.cost })
+  }
+}
