@@ -44,13 +44,14 @@ test "it agrees with trying every correction on every order" (
   guessed_dice: Dice,
 ) {
   (graph, truth, estimates) = (sketch.graph(), true_dice.counts(), guessed_dice.counts())
-  scored = model.score(sketch, truth, estimates)
+  orders = sketch.orders()
+  scored = model.score(orders, truth, estimates)
   expect score(graph, truth, estimates) == scored
 
   tries = graph.steps().map(step => {
     var mended = copy estimates
     mended[step] = truth[step]
-    Correction { step, cost: model.score(sketch, truth, mended) }
+    Correction { step, cost: model.score(orders, truth, mended) }
   })
 
   helpful = tries.filter(each => each.cost < scored).sorted_by(each => each.cost)

@@ -23,6 +23,32 @@ pub fn Sketch.joins(self) -> List<(Position, Position)> {
 
 pub fn Sketch.graph(self) -> Graph { graph.connect(@size, @joins()) else panic("it has a tree") }
 
+pub fn Sketch.orders(self) -> List<Order> { orders(@size, @joins()) }
+
+pub type ManyTables = Int where 7 <= it <= 8
+pub type FewJoins = Int where 0 <= it <= 3
+
+// A large query, with so few joins that most orders are forbidden and the rest can be listed.
+pub data Sparse { size: ManyTables, extra: FewJoins, seed: u64 }
+
+// A tree over the tables in a shuffled order, and then the extra joins.
+pub fn Sparse.joins(self) -> List<(Position, Position)> {
+  var rng = random.new(@seed), tables = List.filled_by(@size, at => Position(at))
+  rng.shuffle(edit tables)
+  var joins = List<(Position, Position)>()
+  for child in 1..@size { joins.push((tables[child], tables[rng.below(child)])) }
+  for _ in 0..@extra {
+    rng.shuffle(edit tables)
+    joins.push((tables[0], tables[1]))
+  }
+
+  joins
+}
+
+pub fn Sparse.graph(self) -> Graph { graph.connect(@size, @joins()) else panic("it has a tree") }
+
+pub fn Sparse.orders(self) -> List<Order> { orders(@size, @joins()) }
+
 // Every order without a cross product, in dictionary order.
 pub fn orders(size: Int, joins: [(Position, Position)]) -> List<List<Position>> {
   var found: List<List<Position>> = [[]]
@@ -49,8 +75,7 @@ pub fn steps_of(order: [Position]) -> List<TableSet> {
 pub fn cost(counts: Counts, order: [Position]) -> Int { steps_of(order).sum(step => counts[step]) }
 
 // The first of the cheapest orders.
-pub fn plan(sketch: Sketch, counts: Counts) -> Order {
-  all = orders(sketch.size, sketch.joins())
+pub fn plan(all: [Order], counts: Counts) -> Order {
   least = all.map(order => cost(counts, order)).min() else panic("it has an order")
   all.first_where(order => cost(counts, order) == least) else panic("it has that cost")
 }
@@ -70,6 +95,6 @@ pub fn counts_of(steps: [(TableSet, Rows)]) -> Counts {
   counts
 }
 
-pub fn score(sketch: Sketch, truth: Counts, estimates: Counts) -> Int {
-  cost(truth, plan(sketch, estimates))
+pub fn score(all: [Order], truth: Counts, estimates: Counts) -> Int {
+  cost(truth, plan(all, estimates))
 }

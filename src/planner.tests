@@ -1,4 +1,4 @@
-import ./model { counts_of, Dice, Sketch }
+import ./model { counts_of, Dice, Sketch, Sparse }
 
 fn chain() -> Graph {
   graph.connect(3, [(0, 1), (1, 2)]) else panic("it's connected")
@@ -30,6 +30,11 @@ test "eight tables may have the largest counts" {
 test "it agrees with trying every order" (sketch: Sketch, dice: Dice) {
   counts = dice.counts()
   order = cheapest_order(sketch.graph(), counts)
-  expect order == model.plan(sketch, counts)
+  expect order == model.plan(sketch.orders(), counts)
   expect cost(counts, order) == model.cost(counts, order)
+}
+
+test "it agrees with trying every order of a large query" (sparse: Sparse, dice: Dice) {
+  counts = dice.counts()
+  expect cheapest_order(sparse.graph(), counts) == model.plan(sparse.orders(), counts)
 }
