@@ -1,10 +1,13 @@
 // These tests run the real server on a simulated network, disk and clock.
-import json
+import json { Json }
 import tasks
 import server/access_test { Customer }
 import server/request_search
-import server/scenarios { TestClient, anonymous, as_user, checkpoint, power_loss, start }
+import server/scenarios { TestClient, anonymous, as_user, checkpoint, kill, power_loss, start }
 import server/two_worlds
+import ./graph { Order, Position, TableSet }
+import ./model { Dice, Sketch, Sparse }
+import ./planner { Counts }
 
 with scenarios
 
@@ -250,6 +253,217 @@ test "after closing, a team is shown its plans and its best corrections" {
     expect report.json_at("queries.1.correction") == "null"
     expect bo.get("{contest}/report").int_at("rank") == 1
     expect olga.get("{contest}/report").status() == 404
+  })
+}
+
+// ## Whole contests, against the model
+
+// Neither the tables nor the queries are in alphabetical order.
+const table_names: List<Text> = ["t", "tt", "z", "b", "t_t", "A", "a", "9"]
+
+data Drawn { name: Text, joins: List<(Position, Position)>, orders: List<Order>, truth: Counts }
+
+fn named(order: [Position]) -> List<Text> { order.map(at => table_names[at]) }
+
+fn step_name(step: TableSet) -> Text {
+  named(List.filled_by(8, at => Position(at)).filter(at => Int(step) / 2.pow(at) % 2 == 1))
+    .join("+")
+}
+
+fn Drawn.steps(self) -> List<TableSet> {
+  Set.of(@orders.flat_map(model.steps_of)).keys().sorted_by(step => (step.count_ones(), step))
+}
+
+fn Drawn.by_name(self, counts: Counts) -> Map<Text, Int> {
+  Map.of(@steps(), step => (step_name(step), Int(counts[step])))
+}
+
+fn Drawn.score(self, estimates: Counts) -> Int { model.score(@orders, @truth, estimates) }
+
+data SentQuery is Json {
+  name: Text,
+  tables: List<Text>,
+  joins: List<List<Text>>,
+  true_counts: Map<Text, Int>,
+}
+
+fn Drawn.sent(self) -> SentQuery {
+  SentQuery {
+    name: @name,
+    tables: copy table_names[..@orders[0].size],
+    joins: @joins
+      .filter(((left, right)) => left != right)
+      .map(((left, right)) => named([left, right])),
+    true_counts: @by_name(@truth),
+  }
+}
+
+// What a team should be told about this query, as JSON.
+fn Drawn.report(self, estimates: Counts) -> Text {
+  (plan, cost) = (model.plan(@orders, estimates), @score(estimates))
+  var correction = "null", lowest = cost
+  for step in @steps() {
+    var mended = copy estimates
+    mended[step] = @truth[step]
+    mended_cost = @score(mended)
+    if mended_cost >= lowest { continue }
+    lowest = mended_cost
+    correction = json.object()
+      .put("step", step_name(step))
+      .put("estimate", Int(estimates[step]))
+      .put("true_count", Int(@truth[step]))
+      .put("order", named(model.plan(@orders, mended)))
+      .put("true_cost", lowest)
+      .put("saving", cost - lowest)
+      .finish()
+  }
+
+  json.object()
+    .put("name", @name)
+    .put("order", named(plan))
+    .put("estimated_cost", model.cost(estimates, plan))
+    .put("true_cost", cost)
+    .put("best_cost", @score(@truth))
+    .raw("correction", correction)
+    .finish()
+}
+
+// A team's estimates differ from one query to the next, so that mixing them up would show.
+fn estimates_for(dice: Dice, query_at: Int) -> Counts {
+  Dice { ..dice, seed: dice.seed +% u64(query_at) }.counts()
+}
+
+fn named_estimates(queries: [Drawn], dice: Dice) -> List<(Text, Map<Text, Int>)> {
+  List.filled_by(
+    queries.size,
+    at => (queries[at].name, queries[at].by_name(estimates_for(dice, at))),
+  )
+}
+
+fn total_cost(queries: [Drawn], dice: Dice) -> Int {
+  List.filled_by(queries.size, at => queries[at].score(estimates_for(dice, at))).sum()
+}
+
+// Returns the new contest's path.
+fn publish_drawn(organizer: TestClient, queries: [Drawn]) -> Text {
+  body = json.object().put("title", "Drawn").put("queries", queries.map(it => it.sent())).finish()
+  path = "/contests/{organizer.post("/contests", body).text_at("id")}"
+  shown = organizer.get(path)
+  for at, query in queries {
+    expect shown.json_at("queries.{at}.steps") == json.encode(query.steps().map(step_name))
+    joins = json.decode<List<List<Text>>>(shown.json_at("queries.{at}.joins"))
+    expect joins.map(it => it.sorted()).sorted()
+      == Set.of(query.sent().joins.map(it => it.sorted())).keys().sorted()
+  }
+
+  path
+}
+
+type Team = cy | ann | bo
+
+// `entries` has the dice that each team's last accepted entry was made from.
+fn check_results(path: Str, queries: [Drawn], entries: Map<Team, Dice>, clients: [TestClient]) {
+  best = queries.sum(it => it.score(it.truth))
+  totals = entries.map((team, dice) => (total_cost(queries, dice), Text(team.name))).sorted()
+  (ranking, truth) = (clients[0].get("{path}/ranking"), clients[0].get("{path}/truth"))
+  expect ranking.int_at("best_cost") == best and ranking.int_at("standings.size") == totals.size
+
+  for at, query in queries {
+    expect truth.json_at("queries.{at}")
+      == json.object()
+        .put("name", query.name)
+        .put("true_counts", query.by_name(query.truth))
+        .put("best_order", named(model.plan(query.orders, query.truth)))
+        .put("best_cost", query.score(query.truth))
+        .finish()
+  }
+
+  for team in Team.all {
+    report = clients[Int(team)].get("{path}/report")
+    expect report.status() == if entries.has(team) { 200 } else { 404 }
+    dice = entries.get(team) else continue
+    cost = total_cost(queries, dice)
+    rank = 1 + (totals.find_where(it => it.0 == cost) else panic("it's listed"))
+    place = totals.find((cost, team.name)) else panic("it's listed")
+    expect ranking.json_at("standings.{place}")
+      == json.object().put("rank", rank).put("team", team.name).put("cost", cost).finish()
+
+    reports = List.filled_by(queries.size, at => queries[at].report(estimates_for(dice, at)))
+    expect report.body
+      == json.object()
+        .put("team", team.name)
+        .put("rank", rank)
+        .put("cost", cost)
+        .put("best_cost", best)
+        .raw("queries", "[{reports.join(",")}]")
+        .finish()
+    expect clients[Int(team)].get("{path}/entry").json_at("estimates")
+      == json.encode(Map.of_pairs(named_estimates(queries, dice)))
+  }
+}
+
+type Which = Int where 0 <= it <= 1
+type Action = seal(Which, Team, Dice) | close(Which) | crash
+type Actions = List<Action> where it.size <= 8
+
+test "two contests agree with the model" (
+  small: Sketch,
+  large: Sparse,
+  dice: [Dice; 2],
+  actions: Actions,
+) {
+  set_time_limit(120s)
+
+  one = Drawn {
+    name: "small",
+    joins: small.joins(),
+    orders: small.orders(),
+    truth: dice[0].counts(),
+  }
+
+  other = Drawn {
+    name: "large",
+    joins: large.joins(),
+    orders: large.orders(),
+    truth: dice[1].counts(),
+  }
+
+  contests: List<List<Drawn>> = [[one, other], [Drawn { ..one, truth: other.truth }]]
+
+  with_server(() => {
+    (olga, clients) = (log_in("olga"), Team.all.map(team => sign_up(team.name)))
+    paths = contests.map(queries => publish_drawn(olga, queries))
+    var entries = [Map<Team, Dice>(), Map<Team, Dice>()], is_closed = [false, false]
+
+    // So that even a short run has something to judge.
+    first: List<Action> = [:seal(0, :bo, dice[0]), :seal(0, :cy, dice[1])]
+    for action in first + actions + [:close(0), :close(1)] {
+      match action {
+        :seal(which, team, guess) => {
+          // The queries are sent in the opposite order to the contest's.
+          sent = Map.of_pairs(named_estimates(contests[which], guess).reversed())
+          reply = clients[Int(team)].put(
+            "{paths[which]}/entry",
+            json.object().put("estimates", sent).finish(),
+          )
+          expect reply.status() == if is_closed[which] { 409 } else { 200 }
+          if not is_closed[which] { entries[which][team] = guess }
+        }
+        :close(which) => {
+          expect olga.post("{paths[which]}/close", "").status()
+            == if is_closed[which] { 409 } else { 204 }
+          is_closed[which] = true
+        }
+        :crash => {
+          kill()
+          start([])
+        }
+      }
+    }
+
+    for which, path in paths {
+      check_results(path, contests[which], entries[which], clients)
+    }
   })
 }
 
