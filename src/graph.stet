@@ -166,7 +166,6 @@ pub fn Links.steps(self) -> List<TableSet> {
   is_reached = @reachable_sets()
   var steps = List<TableSet>()
   for set in 0..=@all_tables() {
-    invariant steps.size <= set
     invariant every other: TableSet {
       steps.count_of(other)
         == if other < set and is_reached[other] and other.count_ones() >= 2 { 1 } else { 0 }

@@ -62,19 +62,12 @@ pub fn best_correction(graph: Graph, truth: Counts, estimates: Counts) -> Correc
 
   var best: Correction? = none, lowest = score(graph, truth, estimates)
   steps = graph.steps()
-  spec var best_at = 0
   for at, step in steps {
     invariant lowest == (best?.cost else score(graph, truth, estimates))
     invariant every i in 0..at { lowest <= score_after(graph, truth, estimates, steps[i]) }
-    invariant 0 <= best_at <= at
-      and if best is some(found) { best_at < at and steps[best_at] == found.step }
-    invariant every i in 0..best_at { lowest < score_after(graph, truth, estimates, steps[i]) }
 
     cost = score_after(graph, truth, estimates, step)
-    if cost < lowest {
-      (best, lowest) = (Correction { step, cost }, cost)
-      spec best_at = at
-    }
+    if cost < lowest { (best, lowest) = (Correction { step, cost }, cost) }
   }
 
   prove every set: TableSet {

@@ -88,7 +88,6 @@ fn best_moves(graph: Graph, counts: Counts) -> Moves {
   for joined in reverse 0..graph.all_tables() {
     // Every set with a larger number already has its best move.
     invariant is_solved_from(graph, counts, moves, joined)
-    invariant are_bounded(moves)
 
     moves[joined] = best_move(graph, counts, moves, joined)
   }

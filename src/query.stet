@@ -59,6 +59,7 @@ pub fn connect(tables: Tables, joins: [Join], field: Str) -> Graph {
 
   var pairs = List<(Position, Position)>()
   for at, (left, right) in joins {
+    // Each pair so far has the positions of its join's two names.
     invariant are_named(tables, pairs, joins[..at])
 
     (some(from), some(to)) = (tables.find(left), tables.find(right))
@@ -127,8 +128,10 @@ pub proof fn steps_have_different_names(query: Query, one: TableSet, other: Tabl
       graph.has(one, position) == graph.has(other, position)
     } by {
       name_tells_its_tables(query.tables, one, query.tables[position])
-      name_tells_its_tables(query.tables, other, query.tables[position])
       is_named_if_in(query.tables, one, position)
+
+      // The same goes for the other step.
+      name_tells_its_tables(query.tables, other, query.tables[position])
       is_named_if_in(query.tables, other, position)
     }
 

@@ -33,10 +33,7 @@ proof fn start_has_its_size(links: Links, order: [Position]) {
   decreases order.size
   claim set_of(order).count_ones() == order.size and set_of(order) <= links.all_tables()
 
-  if order.size > 0 {
-    prove every at in 0..order.size - 1 { order[..order.size - 1][..at] == order[..at] }
-    start_has_its_size(links, order[..order.size - 1])
-  }
+  if order.size > 0 { start_has_its_size(links, order[..order.size - 1]) }
 }
 
 proof fn completes_from(links: Links, order: [Position], done: Int) {
@@ -46,14 +43,7 @@ proof fn completes_from(links: Links, order: [Position], done: Int) {
     == (set_of(order) == links.all_tables()
       and every at in done..order.size { links.can_join(set_of(order[..at]), order[at]) })
 
-  if done < order.size {
-    completes_from(links, order, done + 1)
-    prove order[..done + 1][..done] == order[..done]
-    prove set_of(order[..done + 1]) == adding(set_of(order[..done]), order[done])
-    prove order[done..][1..] == order[done + 1..]
-  } else {
-    prove order[..done] == order
-  }
+  if done < order.size { completes_from(links, order, done + 1) }
 }
 
 proof fn only_all_tables_are_that_many(links: Links, set: TableSet) {
@@ -66,10 +56,7 @@ proof fn completes_if_whole(links: Links, order: [Position]) {
   claim completes(links, 0, order) == (is_start(links, order) and order.size == links.size)
 
   completes_from(links, order, 0)
-  if is_start(links, order) {
-    start_has_its_size(links, order)
-    only_all_tables_are_that_many(links, set_of(order))
-  }
+  if is_start(links, order) { start_has_its_size(links, order) }
 }
 
 proof fn completes_just_plans(links: Links, joins: [(Position, Position)], order: [Position]) {
@@ -102,12 +89,8 @@ proof fn plan_stays_on_one_side(
   decreases at
   claim has(joined, order[at]) == has(joined, order[0])
 
-  prove may_follow(links.size, joins, order[..at], order[at])
-
   if order[..at].find_where(other => are_joined(joins, other, order[at])) is some(before) {
     plan_stays_on_one_side(links, joins, order, joined, before)
-    prove may_follow(links.size, joins, order[..before], order[before])
-    prove not links.can_join(joined, order[at]) and not links.can_join(joined, order[before])
     sets_meet(links.neighbors[order[at]], joined)
     sets_meet(links.neighbors[order[before]], joined)
   }
@@ -127,7 +110,6 @@ proof fn a_plan_connects(links: Links, joins: [(Position, Position)], order: [Po
 
   completes_just_plans(links, joins, order)
   completes_from(links, order, 0)
-  prove set_of(order) == links.all_tables()
   prove every joined in 0..links.all_tables() { not is_stuck(links, joined) } by {
     if joined == 0 {
       prove links.can_join(0, 0)
@@ -176,7 +158,6 @@ proof fn start_is_reached(links: Links, is_reached: [Bool; 256], order: [Positio
 
   if size > 0 {
     start_is_reached(links, is_reached, order, size - 1)
-    prove order[..size][..size - 1] == order[..size - 1]
     prove links.can_join(set_of(order[..size - 1]), order[size - 1])
     prove set_of(order[..size - 1]) < links.all_tables()
   }
@@ -218,8 +199,6 @@ proof fn start_grows(links: Links, start: [Position], next: Position) {
   require is_start(links, start), links.can_join(set_of(start), next)
   claim is_start(links, start + [next])
   claim set_of(start + [next]) == adding(set_of(start), next)
-
-  prove every at in 0..=start.size { (start + [next])[..at] == start[..at] }
 }
 
 proof fn start_is_finished(links: Links, start: [Position]) {
@@ -273,10 +252,7 @@ proof fn some_order_takes(links: Links, step: TableSet) {
       any order: Order { completes(links, 0, order) and takes(order, step) }
     }
   } by {
-    start_has_its_size(links, start)
     start_is_finished(links, start)
     completes_if_whole(links, finished(links, start))
-    prove finished(links, start)[..start.size] == start
-    prove takes(finished(links, start), step)
   }
 }

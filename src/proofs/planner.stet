@@ -86,12 +86,7 @@ proof fn same_steps_cost_the_same(counts: Counts, others: Counts, order: [Positi
   claim cost_from(counts, set_of(order[..done]), order[done..])
     == cost_from(others, set_of(order[..done]), order[done..])
 
-  if done < order.size {
-    same_steps_cost_the_same(counts, others, order, done + 1)
-    prove order[..done + 1][..done] == order[..done]
-    prove set_of(order[..done + 1]) == adding(set_of(order[..done]), order[done])
-    prove order[done..][1..] == order[done + 1..]
-  }
+  if done < order.size { same_steps_cost_the_same(counts, others, order, done + 1) }
 }
 
 proof fn tie_break_is_strict(one: [Position], other: [Position]) {

@@ -7,11 +7,6 @@ spec fn are_named(tables: [Name], pairs: [(Position, Position)], joins: [Join]) 
   }
 }
 
-proof fn names_differ(tables: Tables, one: Position, other: Position) {
-  require one < tables.size, other < tables.size
-  claim (tables[one] == tables[other]) == (one == other)
-}
-
 proof fn names_join_the_same(
   tables: Tables,
   pairs: [(Position, Position)],
@@ -21,11 +16,6 @@ proof fn names_join_the_same(
 ) {
   require are_named(tables, pairs, joins), one < tables.size, other < tables.size
   claim pairs.has((one, other)) == joins.has((tables[one], tables[other]))
-
-  if joins.find((tables[one], tables[other])) is some(at) {
-    names_differ(tables, one, pairs[at].0)
-    names_differ(tables, other, pairs[at].1)
-  }
 }
 
 proof fn names_allow_the_same(
@@ -73,9 +63,6 @@ proof fn is_named_if_in(tables: Tables, set: TableSet, position: Position) {
   claim names_in(tables, set).has(tables[position]) == graph.has(set, position)
 
   names_in_has(tables, set, tables[position])
-  prove every at in 0..tables.size { (tables[at] == tables[position]) == (at == position) } by {
-    names_differ(tables, at, position)
-  }
 }
 
 proof fn same_tables_same_set(links: Graph, one: TableSet, other: TableSet) {

@@ -10,12 +10,6 @@ spec fn is_same_contest(before: State, after: State, id: Str) -> Bool {
 proof fn ranking_stays(before: State, after: State, id: Str, ranking: Ranking) {
   require is_same_contest(before, after, id), before.is_ranking_of(id, ranking)
   claim after.is_ranking_of(id, ranking)
-
-  prove every keys: List<(Text, Text)> {
-    every totals: List<Total> {
-      if before.are_totals_of(id, keys, totals) { after.are_totals_of(id, keys, totals) }
-    }
-  }
 }
 
 proof fn other_rankings_stay(before: State, after: State, changed: Str) {
@@ -26,7 +20,5 @@ proof fn other_rankings_stay(before: State, after: State, changed: Str) {
         and before.is_ranking_of(id, ranking) {
       after.is_ranking_of(id, ranking)
     }
-  } by {
-    if before.rankings.row(id) is some(kept) { ranking_stays(before, after, id, kept) }
   }
 }
