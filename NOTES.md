@@ -17,13 +17,17 @@ SPEC.md is a short brief. These are the answers that the program gives until the
 
 ## Rules that must always hold
 1. Nobody is told a true count before closing, not even by a validation error.
-2. Every team's plan is the cheapest join order under its own numbers, with the same cost formula and
-   tie-break, and is priced by the truth.
+2. Every team's plan is the cheapest under its own numbers, of the join orders that the organizer's
+   joins allow, with the same cost formula and tie-break, and is priced by the truth.
 3. Perfect estimates score the best possible cost, and no entry beats it.
 4. The correction that I'm shown is the one that would have helped that query most.
 5. A team that cost less than mine ranks above me, and one that cost the same shares my rank.
 6. Nobody else can read or change my entry, and one that was accepted before closing is judged.
 7. The queries and true counts never change, and after closing, nor do the entries or the ranking.
+8. I'm asked to estimate every step that an allowed order takes, and each count is used for the query
+   and the step that it was sent for.
+9. The ranking has my entry exactly once, under my name and at my total, and my report adds up to that.
+10. Only an organizer can create or close a contest.
 
 ## Other rules
 - An organizer is an account that the server's settings created. Starting with a new name adds
@@ -34,6 +38,7 @@ SPEC.md is a short brief. These are the answers that the program gives until the
 - An entry with a missing or unknown query or step is refused whole, and the earlier entry stands.
 - An entry can't be withdrawn. A team that's already in a full contest may still replace its entry.
 - A team that didn't enter isn't ranked, and gets 404 for its entry and its report.
+- No two accounts share a name, even in a different case.
 - Teams that tie are listed by name.
 - A join that's listed twice counts once. To join a table to itself, list it under two names.
 - The name of a query or a table is 1 to 32 ASCII letters, digits or underscores, and case matters.

@@ -69,22 +69,57 @@ A count is a whole number from 0 to 10^12. A contest has up to 50 queries of 2 t
 1,000 teams. One of that size took 0.15 s to close.
 
 ## What's proved
-For every query and all counts, in calls that return:
-- The planner's order is the cheapest under the numbers that it's given, and wins the tie-break. A
-  query's score is that order's cost under the truth, and a team's total is the sum of its scores.
-- Perfect estimates score no more than any plan costs. No entry beats them, on a query or in total.
-- A correction saves something, and no other step's would save more. If there's none, none would help.
-- Ranking a list of totals keeps each one, and a team ranks above another just if it cost less.
+These hold for every query of up to 8 tables and all counts, in calls that return.
 
-For every route, taking the server library's word for sign-in and storage:
+**Plans and scores**
+- The planner chooses among just the orders that the organizer's joins allow. Joins that name two of
+  the query's tables each, and that allow some order, are never refused.
+- A query's steps are just the sets of tables that those orders produce, each once and with its own
+  name. No other count affects a plan or its cost.
+- The planner's order is the cheapest under the numbers that it's given, and wins the tie-break. It
+  never panics or loops forever. A query's score is that order's cost under the truth, and a team's
+  total is the sum of its scores.
+- Perfect estimates score no more than any plan costs. No entry beats them, on a query or in total.
+- A correction saves something, no other would save more, and it's the first of its equals in
+  `steps`. If there's none, none would help.
+
+**Requests and reports**
+- Each query is stored with its own joins and true counts, and each estimate under the query and the
+  step that it was sent for. Estimates pass validation just if they have every step of every
+  query, and nothing else.
+- A team's report is about its own entry, and has each query's order, costs and correction as above.
+  Its rank and totals are the ranking's, and its queries' costs add up to them. That takes the server
+  library's word that no two teams share a name.
+
+**Every route,** including any that's added later, taking that library's word for sign-in and storage:
+- Only an organizer can create or close a contest. No route can change an account's role or name.
 - Stored true counts can't be read before closing. So no validation error can depend on them.
 - A stored entry is read only for its own team, or to work out a closed contest's ranking.
-- Only its own team can write an entry, only while the contest is open, and an organizer can't enter.
+- Only its own team can write an entry, only under its account's name, and only while the contest is
+  open. An organizer can't enter.
 - Queries and true counts never change, a closed contest stays closed, and its ranking never changes.
+- Stored true counts and entries have one set of counts for each of their contest's queries.
+- A closed contest's ranking has each of its stored entries exactly once, under that entry's name and
+  at its total, and nothing else. A team's rank is one more than the number that cost less.
 
-**Checked on every change:** only an organizer creates or closes a contest, and the limit on teams.
+**Where the proofs stop.** They start from a request that has been read from JSON, and end before the
+reply is written as JSON. The last two rules are proved of a store that starts empty, and aren't checked
+when one is opened. Secrecy doesn't cover timing, the organizer's own request or the data folder. Code
+in the state module could still confirm an exact guess at a secret row with `==`. None does, and a test
+sends such a guess.
 
-**Only tested:** turning a query's joins into its allowed plans and its list of steps, and the choice
-among equal corrections, all against a model that tries every order. Also reading and showing counts by
-name, gathering the entries for a ranking, the fields of each reply, that the organizer's request
-isn't repeated in an error or the log, and that accepted entries survive races and crashes.
+**Checked on every change:** the limit on teams. The routes also check, before they save them, that
+counts fit the stored contest's queries.
+
+**Only tested**
+- Against a model that tries every order, for drawn queries of up to 6 tables and sparse ones of 7 or
+  8: the order of `steps`, how tied teams are listed, and the fields of the replies that show a contest's
+  joins and steps, an entry, the ranking, the truth and a report.
+- That a valid request is accepted and saved, the status of each refusal, and the list of contests.
+- That signing up can't make an organizer or take a name that's in use.
+- That no reply to a team differs between two sets of true counts before closing, and that the
+  organizer's request isn't repeated in an error or the log.
+- That accepted entries survive races and crashes, and that the largest contest closes in time.
+
+To check it all, run `stet prove --thorough` and `stet test --thorough --scripts`. Without `--thorough`,
+the scripts get a build that isn't optimized, which may be too slow to close the largest contest.
