@@ -467,6 +467,28 @@ test "two contests agree with the model" (
   })
 }
 
+test "a full contest of the largest queries can be closed" {
+  set_time_limit(5m)
+
+  chain = List.filled_by(7, at => (Position(at), Position(at + 1)))
+  query = Drawn { name: "", joins: chain, orders: model.orders(8, chain), truth: [1; 256] }
+  queries = List.filled_by(50, at => Drawn { ..query, name: "q{at}" })
+  body =
+    json.object().put("estimates", Map.of(queries, it => (it.name, it.by_name(it.truth)))).finish()
+
+  with_server(() => {
+    olga = log_in("olga")
+    contest = publish_drawn(olga, queries)
+    for team in 0..1_000 {
+      if team == 500 { scenarios.wait(1h) }  // One address may sign up 600 teams an hour.
+      expect sign_up("team{team}").put("{contest}/entry", body).status() == 200
+    }
+
+    expect olga.post("{contest}/close", "").status() == 204
+    expect olga.get("{contest}/ranking").int_at("standings.size") == 1_000
+  })
+}
+
 // ## Secrets
 
 // The two worlds differ in the true counts, and in which plan is best. The organizer knows them,
