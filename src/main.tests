@@ -467,25 +467,36 @@ test "two contests agree with the model" (
   })
 }
 
-test "a full contest of the largest queries can be closed" {
+// A scene measures a route's CPU limit in steps, so this doesn't depend on the machine or the
+// build. The tables are in a chain, which keeps the bodies short. test/largest.py sends the longest
+// ones.
+test "a contest that's at every limit can be closed, and its results read" {
   set_time_limit(5m)
 
-  chain = List.filled_by(7, at => (Position(at), Position(at + 1)))
-  query = Drawn { name: "", joins: chain, orders: model.orders(8, chain), truth: [1; 256] }
-  queries = List.filled_by(50, at => Drawn { ..query, name: "q{at}" })
+  chain = List.filled_by(graph.max_tables - 1, at => (Position(at), Position(at + 1)))
+  orders = model.orders(graph.max_tables, chain)
+  query = Drawn { name: "", joins: chain, orders, truth: [1; 256] }
+  queries = List.filled_by(state.max_queries, at => Drawn { ..query, name: "q{at}" })
   body =
     json.object().put("estimates", Map.of(queries, it => (it.name, it.by_name(it.truth)))).finish()
 
   with_server(() => {
     olga = log_in("olga")
     contest = publish_drawn(olga, queries)
-    for team in 0..1_000 {
-      if team == 500 { scenarios.wait(1h) }  // One address may sign up 600 teams an hour.
+    for team in 0..state.max_teams {
+      if team % 500 == 0 { scenarios.wait(1h) }  // One address may sign up 600 teams an hour.
       expect sign_up("team{team}").put("{contest}/entry", body).status() == 200
     }
 
     expect olga.post("{contest}/close", "").status() == 204
-    expect olga.get("{contest}/ranking").int_at("standings.size") == 1_000
+    team = log_in("team0")
+    expect team.get("{contest}/ranking").int_at("standings.size") == state.max_teams
+    for result in ["truth", "report"] {
+      expect team.get("{contest}/{result}").int_at("queries.size") == state.max_queries
+    }
+
+    expect team.get("{contest}/entry").json_at("estimates.q0")
+      == json.encode(query.by_name(query.truth))
   })
 }
 
