@@ -66,7 +66,7 @@ its `field`. A request that comes too early gets 409 `not_closed`, and one that'
   which can happen to a bad plan that needs two.
 
 A count is a whole number from 0 to 10^12. A contest has up to 50 queries of 2 to 8 tables, and up to
-1,000 teams. One of that size took 0.15 s to close.
+1,000 teams. One of that size took 0.2 s to close.
 
 ## What's proved
 These hold for every query of up to 8 tables and all counts, in calls that return.
@@ -121,5 +121,4 @@ counts fit the stored contest's queries.
   organizer's request isn't repeated in an error or the log.
 - That accepted entries survive races and crashes, and that the largest contest closes in time.
 
-To check it all, run `stet prove --thorough` and `stet test --thorough --scripts`. Without `--thorough`,
-the scripts get a build that isn't optimized, which may be too slow to close the largest contest.
+To check it all, run `stet prove --thorough` and `stet test --thorough --scripts`.

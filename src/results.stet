@@ -10,8 +10,9 @@ import ./report { QueryReport, report_on }
 import ./state { database, standing_is_an_entry, State }
 
 pub fn add_routes(edit router: http.Router<Text>) {
-  // Ranking the largest contest takes about 0.15 s, and a slow machine has to be able to close it.
-  router.with(http.Options { cpu: 2s }, group => group.write("POST /contests/:id/close", close))
+  // Ranking the largest contest takes about 0.2 s, or 2 s in a build that isn't optimized. A
+  // contest can't be made smaller, so closing may compute for as long as a request may last.
+  router.with(http.Options { cpu: 30s }, group => group.write("POST /contests/:id/close", close))
   router.read("GET /contests/:id/ranking", show_ranking)
   router.read("GET /contests/:id/report", show_report)
   router.read("GET /contests/:id/truth", show_truth)
