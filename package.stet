@@ -12,3 +12,5 @@ limits src/main.stet
   only src/accounts, src/main may use server/members except members.Members.get
   only src/main may use members.add_admin_from_env, members.add_admin_from_env_with
   nobody may use members.set_role, members.set_name, members.remove_account
+  // Other calls rename an account too, or hand it to someone else, so this lists those that are safe.
+  nobody may use server/members except members.Members.get, members.identify_caller, members.sign_up_by_name, members.log_in_by_name, members.log_out, members.add_admin_from_env
