@@ -6,6 +6,8 @@ limits src/main.stet
   may read $BACKUP_SENT
   // `including` lets an operator link a subfolder to another disk, which they name in MORE_DATA.
   may edit ($DATA or data) including $MORE_DATA
+  // The data folder has the true counts, unencrypted.
+  only src/main may use files
   // Every change is held to the proofs of State.rules.
   nobody may use saved_state.Tx.skip_proof
   // An organizer is an account that the settings created, and a team keeps its name.

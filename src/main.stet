@@ -31,6 +31,14 @@ claim never uses private_rows.Private.read_for_index
 // it.
 claim never uses state.State.close except [results.close]
 
+// The state module can mark a copy as closed without that call. So only the routes that give
+// results may ask for true counts at all, and those that validate a request never do.
+claim never uses state.State.true_counts except [
+  results.close,
+  results.report_for,
+  results.show_truth,
+]
+
 fn add_routes(edit router: http.Router<Text>) {
   accounts.add_routes(edit router)
   contests.add_routes(edit router)
