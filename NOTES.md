@@ -11,7 +11,18 @@ SPEC.md is a short brief. These are the answers that the program gives until the
   nothing before then, so replacing an entry gains it nothing but a mended mistake.
 - **When is closing?** When an organizer says so. There's no deadline by the clock.
 - **Who may enter?** Anyone who can reach the service may sign up as a team. Nothing stops one person
-  from signing up as several, or from using up a contest's places that way.
+  from signing up as several, or from using up a contest's places that way. One address can take 600
+  of the 1,000 at once, and the rest within the hour, and nobody can remove an entry. An organizer
+  could also enter under another name. The alternative is for organizers to invite or approve teams.
+- **How is a mistake in a contest mended?** By publishing another, since one can't be edited or
+  withdrawn. The mistaken one then has to stay open, and take entries, until the other closes. Closing
+  it discloses every true count that the two share. The alternative is a way to withdraw a contest.
+- **May names look alike?** Yes. "ann" and "аnn", with a Cyrillic "а", are two teams in a ranking. The
+  alternative is to allow only ASCII.
+- **Can an organizer be dismissed, or a password changed?** No. A new `ORGANIZER_PASSWORD` is ignored
+  for a name that exists. So a leaked password can close any contest, and disclose its counts, for good.
+- **What if the data is restored from before a closing?** The contest is open again, and takes entries,
+  though its true counts are known. Nothing in the restored data shows that it had closed.
 - **What does closing disclose?** The true counts and the ranking, to everyone who's signed in. A
   team's estimates and its report stay its own, and not even an organizer sees them.
 
@@ -30,16 +41,17 @@ SPEC.md is a short brief. These are the answers that the program gives until the
 10. Only an organizer can create or close a contest.
 
 ## Other rules
-- An organizer is an account that the server's settings created. Starting with a new name adds
-  another, and any of them may close any contest. No account can be renamed or deleted.
+- An organizer is an account that the server's settings created. Starting with a name that no account
+  has adds another, and any of them may close any contest. No account can be renamed or deleted.
 - Not even an organizer can read the true counts back before closing.
-- A published contest can't be edited or deleted. To mend a mistake, publish another.
 - True counts needn't agree with each other, and nor need estimates. Only their range is checked.
+- A count may be written as `100` or `100.0`, but not with an exponent, as in `1e2`.
 - An entry with a missing or unknown query or step is refused whole, and the earlier entry stands.
+  It gets 400 even if the contest has closed.
 - An entry can't be withdrawn. A team that's already in a full contest may still replace its entry.
 - A team that didn't enter isn't ranked, and gets 404 for its entry and its report.
 - No two accounts share a name, even in a different case.
-- Teams that tie are listed by name.
+- Teams that tie are listed by the bytes of their names, so "Zed" comes before "ann".
 - A join that's listed twice counts once. To join a table to itself, list it under two names.
 - The name of a query or a table is 1 to 32 ASCII letters, digits or underscores, and case matters.
   A title may take 200 bytes, a description 4,000, and the body of a contest or an entry 4 MiB.

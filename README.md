@@ -66,7 +66,8 @@ its `field`. A request that comes too early gets 409 `not_closed`, and one that'
   which can happen to a bad plan that needs two.
 
 A count is a whole number from 0 to 10^12. A contest has up to 50 queries of 2 to 8 tables, and up to
-1,000 teams. One of that size took 0.2 s to close.
+1,000 teams. One of that size took 0.2 s to close. Entries stay in memory for good, at 2 KB for each
+query however small it is, so a full contest takes 100 MB.
 
 ## What's proved
 These hold for every query of up to 8 tables and all counts, in calls that return.
@@ -93,7 +94,8 @@ These hold for every query of up to 8 tables and all counts, in calls that retur
 
 **Every route,** including any that's added later, taking that library's word for sign-in and storage:
 - Only an organizer can create or close a contest. No route can change an account's role or name.
-- Stored true counts can't be read before closing. So no validation error can depend on them.
+- Stored true counts are read only by the routes that close a contest, show its truth or make a report,
+  and only once it's marked as closed. So validating an entry never reads them.
 - A stored entry is read only for its own team, or to work out a closed contest's ranking.
 - Only its own team can write an entry, only under its account's name, and only while the contest is
   open. An organizer can't enter.
@@ -104,21 +106,23 @@ These hold for every query of up to 8 tables and all counts, in calls that retur
 
 **Where the proofs stop.** They start from a request that has been read from JSON, and end before the
 reply is written as JSON. The last two rules are proved of a store that starts empty, and aren't checked
-when one is opened. Secrecy doesn't cover timing, the organizer's own request or the data folder. Code
-in the state module could still confirm an exact guess at a secret row with `==`. None does, and a test
-sends such a guess.
+when one is opened. Secrecy doesn't cover timing, the organizer's own request, or someone who can read
+the data folder. Two more leaks could be written without breaking a proof, though no code has them:
+- The state module could confirm an exact guess at a secret row with `==`. A test sends such a guess.
+- The organizer's closing route reads the true counts before the closing is saved, so it could show
+  them and then not save it.
 
 **Checked on every change:** the limit on teams. The routes also check, before they save them, that
 counts fit the stored contest's queries.
 
 **Only tested**
 - Against a model that tries every order, for drawn queries of up to 6 tables and sparse ones of 7 or
-  8: the order of `steps`, how tied teams are listed, and the fields of the replies that show a contest's
+  8: the order that steps and teams are listed in, and the fields of the replies that show a contest's
   joins and steps, an entry, the ranking, the truth and a report.
 - That a valid request is accepted and saved, the status of each refusal, and the list of contests.
 - That signing up can't make an organizer or take a name that's in use.
 - That no reply to a team differs between two sets of true counts before closing, and that the
-  organizer's request isn't repeated in an error or the log.
+  counts which the organizer sends aren't repeated in an error or the log.
 - That accepted entries survive races and crashes, and that the largest contest closes in time.
 
 To check it all, run `stet prove --thorough` and `stet test --thorough --scripts`.
