@@ -256,6 +256,33 @@ test "after closing, a team is shown its plans and its best corrections" {
   })
 }
 
+// ## Withdrawing
+
+fn is_refused(reply: scenarios.Reply, status: Int, code: Str) -> Bool {
+  reply.status() == status and reply.text_at("error") == code
+}
+
+test "a mistaken contest can be ended without giving away its replacement" {
+  with_server(() => {
+    (olga, ann) = (log_in("olga"), sign_up("ann"))
+    (mistaken, replacement) = (publish(olga), publish(olga))
+    expect ann.put("{mistaken}/entry", entry((800, 900), (1, 2))).status() == 200
+    expect ann.post("{mistaken}/withdraw", "").status() == 403
+    expect olga.post("/contests/nothing/withdraw", "").status() == 404
+    expect olga.post("{mistaken}/withdraw", "").status() == 204
+
+    expect is_refused(olga.post("{mistaken}/close", ""), 409, "withdrawn")
+    expect is_refused(ann.get("{mistaken}/truth"), 409, "withdrawn")
+
+    estimates = ann.get("{mistaken}/entry").json_at("estimates")
+    expect ann.put("{replacement}/entry", json.object().raw("estimates", estimates).finish())
+        .status()
+      == 200
+    expect olga.post("{replacement}/close", "").status() == 204
+    expect ann.get("{replacement}/report").int_at("cost") == 918278645 + 15
+  })
+}
+
 // ## Whole contests, against the model
 
 // Neither the tables nor the queries are in alphabetical order.
