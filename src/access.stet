@@ -4,6 +4,7 @@ part of state
 // There's no exception for an organizer.
 pub fn State.true_counts(self, contest_id: Str) -> List<Counts> {
   claim succeeds == (@contests.row(contest_id) is some(contest) and contest.is_closed)
+  claim if @contests.row(contest_id)?.is_withdrawn == true { fails }
   claim before private_rows.read_as(owner) { owner == contest_id }
   claim if succeeds { result == @truth(contest_id) }
 

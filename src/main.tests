@@ -430,8 +430,34 @@ fn check_results(path: Str, queries: [Drawn], entries: Map<Team, Dice>, clients:
 }
 
 type Which = Int where 0 <= it <= 1
-type Action = seal(Which, Team, Dice) | close(Which) | crash
+type Action = seal(Which, Team, Dice) | close(Which) | withdraw(Which) | crash
 type Actions = List<Action> where it.size <= 8
+
+// A contest that has ended refuses a request with that ending's name.
+type Ending = closed | withdrawn
+
+// Returns whether the request should have been accepted, which it is only in an open contest.
+fn check_reply(reply: scenarios.Reply, ending: Ending?, status_if_open: Int) -> Bool {
+  match ending {
+    some(how) => expect is_refused(reply, 409, how.name)
+    none => expect reply.status() == status_if_open
+  }
+
+  ending is none
+}
+
+fn check_withdrawn(path: Str, queries: [Drawn], entries: Map<Team, Dice>, clients: [TestClient]) {
+  for team in Team.all {
+    for result in ["ranking", "truth", "report"] {
+      expect is_refused(clients[Int(team)].get("{path}/{result}"), 409, "withdrawn")
+    }
+
+    own = clients[Int(team)].get("{path}/entry")
+    expect own.status() == if entries.has(team) { 200 } else { 404 }
+    dice = entries.get(team) else continue
+    expect own.json_at("estimates") == json.encode(Map.of_pairs(named_estimates(queries, dice)))
+  }
+}
 
 test "two contests agree with the model" (
   small: Sketch,
@@ -460,7 +486,7 @@ test "two contests agree with the model" (
   with_server(() => {
     (olga, clients) = (log_in("olga"), Team.all.map(team => sign_up(team.name)))
     paths = contests.map(queries => publish_drawn(olga, queries))
-    var entries = [Map<Team, Dice>(), Map<Team, Dice>()], is_closed = [false, false]
+    var entries = [Map<Team, Dice>(), Map<Team, Dice>()], endings: List<Ending?> = [none, none]
 
     // So that even a short run has something to judge.
     first: List<Action> = [:seal(0, :bo, dice[0]), :seal(0, :cy, dice[1])]
@@ -473,13 +499,15 @@ test "two contests agree with the model" (
             "{paths[which]}/entry",
             json.object().put("estimates", sent).finish(),
           )
-          expect reply.status() == if is_closed[which] { 409 } else { 200 }
-          if not is_closed[which] { entries[which][team] = guess }
+          if check_reply(reply, endings[which], 200) { entries[which][team] = guess }
         }
         :close(which) => {
-          expect olga.post("{paths[which]}/close", "").status()
-            == if is_closed[which] { 409 } else { 204 }
-          is_closed[which] = true
+          reply = olga.post("{paths[which]}/close", "")
+          if check_reply(reply, endings[which], 204) { endings[which] = :closed }
+        }
+        :withdraw(which) => {
+          reply = olga.post("{paths[which]}/withdraw", "")
+          if check_reply(reply, endings[which], 204) { endings[which] = :withdrawn }
         }
         :crash => {
           kill()
@@ -489,7 +517,11 @@ test "two contests agree with the model" (
     }
 
     for which, path in paths {
-      check_results(path, contests[which], entries[which], clients)
+      if endings[which] == :withdrawn {
+        check_withdrawn(path, contests[which], entries[which], clients)
+      } else {
+        check_results(path, contests[which], entries[which], clients)
+      }
     }
   })
 }

@@ -20,7 +20,14 @@ pub const max_teams = 1_000
 pub type Title = Text where not it.is_blank() and it.size <= 200, "must be 1 to 200 bytes of text"
 
 // Everyone who's signed in may see all of this.
-pub data Contest { title: Title, queries: List<Query>, is_closed: Bool = false }
+pub data Contest {
+  title: Title,
+  queries: List<Query>,
+  is_closed: Bool = false,
+  is_withdrawn: Bool = false,
+} where not (is_closed and is_withdrawn)
+
+pub fn Contest.is_open(self) -> Bool { not @is_closed and not @is_withdrawn }
 
 pub data Entry { team: Text, sealed_at: Moment, estimates: List<Counts> }
 
@@ -112,14 +119,16 @@ pub State is saved_state.Stored {
       tx.keeps_rule("only an organizer can change a contest", run_by_organizer)
     proved require kept_run_by_organizer
 
-    only_closes = contests.all_changes(before.contests, (_, was, now) => match was {
-      some(contest) => now == Contest { ..contest, is_closed: true }
-      none => now?.is_closed == false
+    ends_once = contests.all_changes(before.contests, (_, was, now) => match was {
+      some(contest) => contest.is_open()
+        and (now == Contest { ..contest, is_closed: true }
+          or now == Contest { ..contest, is_withdrawn: true })
+      none => now?.is_open() == true
     })
 
-    kept_only_closes =
-      tx.keeps_rule("a contest starts open, and its only change is to close", only_closes)
-    proved require kept_only_closes
+    kept_ends_once =
+      tx.keeps_rule("a contest starts open, and its only change is to end, once", ends_once)
+    proved require kept_ends_once
 
     truth_is_fixed = truths.all_changes(before.truths, (id, _, now) => {
       not before.contests.has(id) and contests.has(id) and now is some(row) and row.owner == id
@@ -138,7 +147,7 @@ pub State is saved_state.Stored {
     proved require kept_only_own_entry
 
     sealed_in_time = entries.all_changes(before.entries, ((id, _), _, _) => {
-      contests.get(id) is some(contest) and not contest.is_closed
+      contests.get(id) is some(contest) and contest.is_open()
     })
 
     kept_sealed_in_time =

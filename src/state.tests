@@ -20,6 +20,10 @@ fn close(edit state: State) {
   put_ranking(edit state, 0)
 }
 
+fn withdraw(edit state: State) {
+  _ = state.contests.update("c", it => { it.is_withdrawn = true })
+}
+
 fn put_ranking(edit state: State, best_cost: Int) {
   state.rankings.put("c", Ranking { best_cost, standings: [] })
 }
@@ -36,17 +40,40 @@ fn closed() -> State {
   state
 }
 
+fn withdrawn() -> State {
+  var state = opened()
+  withdraw(edit state)
+  state
+}
+
 test "only an organizer can change a contest" {
   expect is_allowed(State {}, "olga", add_contest) and not is_allowed(State {}, "ann", add_contest)
   expect is_allowed(opened(), "olga", close) and not is_allowed(opened(), "ann", close)
+  expect is_allowed(opened(), "olga", withdraw) and not is_allowed(opened(), "ann", withdraw)
 }
 
-test "a contest starts open, and its only change is to close" {
+test "a contest starts open, and its only change is to end, once" {
   expect not is_allowed(State {}, "olga", state => {
     add_contest(edit state)
     close(edit state)
   })
 
+  expect not is_allowed(State {}, "olga", state => {
+    add_contest(edit state)
+    withdraw(edit state)
+  })
+
+  expect not is_allowed(withdrawn(), "olga", state => {
+    _ = state.contests.update("c", it => { it.is_withdrawn = false })
+    close(edit state)
+  })
+
+  expect not is_allowed(closed(), "olga", state => {
+    _ = state.contests.update("c", it => { it.is_closed = false })
+    withdraw(edit state)
+  })
+
+  expect not is_allowed(withdrawn(), "olga", add_contest)
   expect not is_allowed(closed(), "olga", add_contest)
   expect not is_allowed(opened(), "olga", state => state.contests.remove("c"))
   expect not is_allowed(opened(), "olga", state => {
@@ -83,6 +110,7 @@ test "an entry is sealed by its own team, and never removed" {
 
 test "an entry can only change while its contest is open" {
   expect not is_allowed(closed(), "ann", state => seal(edit state, "ann", "ann"))
+  expect not is_allowed(withdrawn(), "ann", state => seal(edit state, "ann", "ann"))
   expect not is_allowed(State {}, "ann", state => seal(edit state, "ann", "ann"))
 }
 
@@ -97,6 +125,7 @@ test "a contest has at most 1,000 teams" {
 
 test "a ranking is saved as its contest closes, and never changes" {
   expect not is_allowed(opened(), "olga", state => put_ranking(edit state, 0))
+  expect not is_allowed(withdrawn(), "olga", state => put_ranking(edit state, 0))
   expect not is_allowed(closed(), "olga", state => put_ranking(edit state, 1))
   expect not is_allowed(closed(), "olga", state => state.rankings.remove("c"))
   expect not is_allowed(opened(), "olga", state => {
