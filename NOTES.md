@@ -14,9 +14,6 @@ SPEC.md is a short brief. These are the answers that the program gives until the
   from signing up as several, or from using up a contest's places that way. One address can take 600
   of the 1,000 at once, and the rest within the hour, and nobody can remove an entry. An organizer
   could also enter under another name. The alternative is for organizers to invite or approve teams.
-- **How is a mistake in a contest mended?** By publishing another, since one can't be edited or
-  withdrawn. The mistaken one then has to stay open, and take entries, until the other closes. Closing
-  it discloses every true count that the two share. The alternative is a way to withdraw a contest.
 - **May names look alike?** Yes. "ann" and "аnn", with a Cyrillic "а", are two teams in a ranking. The
   alternative is to allow only ASCII.
 - **Can an organizer be dismissed, or a password changed?** No. A new `ORGANIZER_PASSWORD` is ignored
@@ -38,16 +35,17 @@ SPEC.md is a short brief. These are the answers that the program gives until the
 8. I'm asked to estimate every step that an allowed order takes, and each count is used for the query
    and the step that it was sent for.
 9. The ranking has my entry exactly once, under my name and at my total, and my report adds up to that.
-10. Only an organizer can create or close a contest.
+10. Only an organizer can create, close or withdraw a contest.
+11. A withdrawn contest never discloses a true count, and is never judged or reopened.
 
 ## Other rules
 - An organizer is an account that the server's settings created. Starting with a name that no account
-  has adds another, and any of them may close any contest. No account can be renamed or deleted.
+  has adds another, and any of them may run any contest. No account can be renamed or deleted.
 - Not even an organizer can read the true counts back before closing.
 - True counts needn't agree with each other, and nor need estimates. Only their range is checked.
 - A count may be written as `100` or `100.0`, but not with an exponent, as in `1e2`.
 - An entry with a missing or unknown query or step is refused whole, and the earlier entry stands.
-  It gets 400 even if the contest has closed.
+  It gets 400 even if the contest has closed or was withdrawn.
 - An entry can't be withdrawn. A team that's already in a full contest may still replace its entry.
 - A team that didn't enter isn't ranked, and gets 404 for its entry and its report.
 - No two accounts share a name, even in a different case.

@@ -46,12 +46,18 @@ curl -s $api/contests/$id/report --oauth2-bearer "$ann"
 | `PUT /contests/:id/entry` | a team | Seals an estimate for every step, or replaces its entry |
 | `GET /contests/:id/entry` | a team | Shows its own entry |
 | `POST /contests/:id/close` | an organizer | Closes the contest for good, and ranks the teams |
+| `POST /contests/:id/withdraw` | an organizer | Ends an open contest for good, without judging it |
 | `GET /contests/:id/ranking` | all accounts | After closing: each team's rank and cost |
 | `GET /contests/:id/truth` | all accounts | After closing: the true counts and the best plans |
 | `GET /contests/:id/report` | a team | After closing: its own plans and corrections |
 
 `GET /healthz` says that it's up. A refusal is JSON with an `error`, a `message` and, for a bad input,
 its `field`. A request that comes too early gets 409 `not_closed`, and one that's too late 409 `closed`.
+
+**Withdraw a mistaken contest, and don't close it.** Closing a contest discloses any true counts that
+another shares. A withdrawn one can still be listed and read, with `is_withdrawn` true and `is_closed`
+false, and a team can still read its own entry, to send it to the replacement. Anything else gets 409
+`withdrawn`.
 
 ## How estimates are judged
 - **A plan** starts with any table, and joins one more at a time. Each has to share a join condition

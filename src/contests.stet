@@ -1,4 +1,5 @@
-// The routes that publish contests.
+// The routes that publish and withdraw contests.
+import format
 import json { Json }
 import server/http { Created, Reply, Request, Response, SignedIn, Staff }
 import server/verbs { Verbs }
@@ -14,6 +15,7 @@ pub fn add_routes(edit router: http.Router<Text>) {
   router.with(large_bodies, group => group.write("POST /contests", create))
   router.read("GET /contests", list)
   router.read("GET /contests/:id", show)
+  router.write("POST /contests/:id/withdraw", withdraw)
 }
 
 data NewQuery {
@@ -27,10 +29,11 @@ data NewQuery {
 type NewQueries = List<NewQuery> where 1 <= it.size <= max_queries, "must have 1 to 50 queries"
 
 data NewContest is Json { title: Title, queries: NewQueries }
-data Summary is Json { id: Text, title: Text, is_closed: Bool }
+data Summary is Json { id: Text, title: Text, is_closed: Bool, is_withdrawn: Bool }
 
 fn summary(id: Str, contest: Contest) -> Summary {
-  Summary { id, title: contest.title, is_closed: contest.is_closed }
+  Contest { title, is_closed, is_withdrawn, .. } = contest
+  Summary { id, title, is_closed, is_withdrawn }
 }
 
 // Whether this is the query that the organizer sent, with its own joins and its own true counts.
@@ -82,6 +85,13 @@ fn create(caller: Staff<Text>, request: Request, new: NewContest) -> Response {
   })
 }
 
+fn withdraw(caller: Staff<Text>, request: Request, id: Str) -> Response {
+  database.write(request, caller, (state, _) => {
+    state.withdraw(id)
+    http.empty(204)
+  })
+}
+
 type PageSize = Int where 1 <= it <= 200
 data Wanted is http.Query { from: Text = "", limit: PageSize = 50 }
 
@@ -103,7 +113,7 @@ data QueryView {
   steps: List<Text>,
 }
 
-data ContestView is Json { id: Text, title: Text, is_closed: Bool, queries: List<QueryView> }
+data ContestView is Json { summary: format.Flat<Summary>, queries: List<QueryView> }
 
 fn show(_: SignedIn<Text>, request: Request, id: Str) -> ContestView {
   database.read(request, state => {
@@ -116,6 +126,6 @@ fn show(_: SignedIn<Text>, request: Request, id: Str) -> ContestView {
       steps: query.step_names(),
     })
 
-    ContestView { id, title: contest.title, is_closed: contest.is_closed, queries }
+    ContestView { summary: format.Flat(summary(id, contest)), queries }
   })
 }

@@ -283,6 +283,26 @@ test "a mistaken contest can be ended without giving away its replacement" {
   })
 }
 
+test "a contest and the list both say how it has ended" {
+  with_server(() => {
+    olga = log_in("olga")
+    (withdrawn, closed, open) = (publish(olga), publish(olga), publish(olga))
+    expect olga.post("{withdrawn}/withdraw", "").status() == 204
+    expect olga.post("{closed}/close", "").status() == 204
+
+    list = olga.get("/contests")
+    for at, contest in [open, closed, withdrawn] {
+      for (field, expected) in [
+        ("is_closed", contest == closed),
+        ("is_withdrawn", contest == withdrawn),
+      ] {
+        expect olga.get(contest).json_at(field) == "{expected}"
+        expect list.json_at("contests.{at}.{field}") == "{expected}"
+      }
+    }
+  })
+}
+
 // ## Whole contests, against the model
 
 // Neither the tables nor the queries are in alphabetical order.
@@ -561,6 +581,12 @@ test "a contest that's at every limit can be closed, and its results read" {
 
 // ## Secrets
 
+fn try_as_organizer(contest: Str, clients: [TestClient]) {
+  for client in clients {
+    for action in ["close", "withdraw"] { _ = client.post("{contest}/{action}", "") }
+  }
+}
+
 // The two worlds differ in the true counts, and in which plan is best. The organizer knows them,
 // and shows it here by the reply to a repeat of her request.
 test "before closing, no reply to a team depends on the true counts" {
@@ -585,7 +611,27 @@ test "before closing, no reply to a team depends on the true counts" {
     // In one world, this is every true count exactly.
     perfect = entry((5000, 700), (10, 40)).replace(`"c+o+i":1`, `"c+o+i":918273645`)
     expect ann.put(path, perfect.replace(`"a+r+m":1`, `"a+r+m":5`)).status() == 200
-    for outsider in [ann, bo, anonymous()] { _ = outsider.post("{contest}/close", "") }
+    try_as_organizer(contest, [ann, bo, anonymous()])
+  })
+}
+
+test "after a withdrawal, no reply to a team depends on the true counts" {
+  two_worlds.run(with_server, worlds => {
+    (olga, ann) = (log_in("olga"), sign_up("ann"))
+    keyed = olga.with_header("idempotency-key", "k")
+    created = worlds.secretly_either(
+      owner: keyed,
+      outsiders: [ann, anonymous()],
+      () => keyed.post("/contests", spring),
+      () => keyed.post("/contests", spring.replace("5000", "6").replace("918273645", "0")),
+    )
+
+    _ = keyed.post("/contests", spring)
+    contest = "/contests/{created.text_at("id")}"
+    expect ann.put("{contest}/entry", entry((5000, 700), (10, 40))).status() == 200
+    expect olga.post("{contest}/withdraw", "").status() == 204
+    try_as_organizer(contest, [olga, ann, anonymous()])
+    for page in ["entry", "ranking", "truth", "report"] { _ = ann.get("{contest}/{page}") }
   })
 }
 
@@ -640,17 +686,38 @@ test "whatever fails, an accepted entry is ranked, and a closed contest stays cl
   })
 }
 
-// A team, which has entered one contest that's open and one that has closed.
+test "of a closing and a withdrawal that race, just one happens" {
+  with_server(() => {
+    olga = log_in("olga")
+    contest = publish(olga)
+    replies = simulate(
+      only: [],
+      () => tasks.map(["close", "withdraw"], it => olga.post("{contest}/{it}", "")),
+    )
+    if replies[0].status() == 204 {
+      expect is_refused(replies[1], 409, "closed") and olga.get("{contest}/truth").status() == 200
+    } else {
+      expect replies[1].status() == 204 and is_refused(replies[0], 409, "withdrawn")
+      expect is_refused(olga.get("{contest}/truth"), 409, "withdrawn")
+    }
+  })
+}
+
+// A team, which has entered a contest that's open, one that has closed and one that was withdrawn.
 fn set_up_team(name: Str) -> Customer {
   (olga, team, spare) = (log_in("olga"), sign_up(name), log_in(name))
-  (open, closed) = (publish(olga), publish(olga))
-  for contest in [open, closed] { _ = team.put("{contest}/entry", entry((800, 900), (1, 2))) }
+  (open, closed, withdrawn) = (publish(olga), publish(olga), publish(olga))
+  for contest in [open, closed, withdrawn] {
+    _ = team.put("{contest}/entry", entry((800, 900), (1, 2)))
+  }
+
   _ = olga.post("{closed}/close", "")
+  _ = olga.post("{withdrawn}/withdraw", "")
   _ = team.get("{closed}/report")
   Customer {
     people: [team],
     staff: [olga],
-    staff_only: ["POST /contests", "POST /contests/:id/close"],
+    staff_only: ["POST /contests", "POST /contests/:id/close", "POST /contests/:id/withdraw"],
     leavers: [(spare, spare.new_request("POST", "/logout", ""))],
   }
 }

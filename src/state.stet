@@ -46,8 +46,17 @@ pub const database = saved_state.Database<State>.new()
 
 pub fn State.contest(self, id: Str) -> Contest { error.found(@contests.get(id)) }
 
-pub fn State.open_contest(self, id: Str) -> Contest {
+fn State.contest_unless_withdrawn(self, id: Str) -> Contest {
   contest = @contest(id)
+  if contest.is_withdrawn {
+    fail error.conflict("the contest was withdrawn", code: "withdrawn")
+  }
+
+  contest
+}
+
+pub fn State.open_contest(self, id: Str) -> Contest {
+  contest = @contest_unless_withdrawn(id)
   if contest.is_closed {
     fail error.conflict("the contest has closed", code: "closed")
   }
@@ -56,7 +65,7 @@ pub fn State.open_contest(self, id: Str) -> Contest {
 }
 
 pub fn State.closed_contest(self, id: Str) -> Contest {
-  contest = @contest(id)
+  contest = @contest_unless_withdrawn(id)
   if not contest.is_closed {
     fail error.conflict("the contest is still open", code: "not_closed")
   }
@@ -80,7 +89,7 @@ pub fn State.publish(edit self, id: Str, title: Title, queries: List<Query>, tru
 }
 
 pub fn State.seal(edit self, id: Str, team_id: Str, entry: Entry) {
-  claim succeeds == (@contests.row(id)?.is_closed == false)
+  claim succeeds == (@contests.row(id)?.is_open() == true)
   claim if succeeds { @entry(id, team_id) == entry }
   claim if (old self).is_valid() { @is_valid() }
 
@@ -92,7 +101,7 @@ pub fn State.seal(edit self, id: Str, team_id: Str, entry: Entry) {
 
 // The ranking is made in the change that closes the contest, so it has every accepted entry.
 pub fn State.close(edit self, id: Str) {
-  claim succeeds == ((old self).contests.row(id)?.is_closed == false)
+  claim succeeds == ((old self).contests.row(id)?.is_open() == true)
   claim if (old self).is_valid() { @is_valid() }
 
   contest = @open_contest(id)
@@ -102,6 +111,16 @@ pub fn State.close(edit self, id: Str) {
   spec saved = ranking
   @rankings.put(id, ranking)
   proof ranking_stays(closed, self, id, saved)
+  proof other_rankings_stay(old self, self, id)
+}
+
+pub fn State.withdraw(edit self, id: Str) {
+  claim succeeds == ((old self).contests.row(id)?.is_open() == true)
+  claim if succeeds { @contests.row(id)?.is_withdrawn == true }
+  claim if (old self).is_valid() { @is_valid() }
+
+  contest = @open_contest(id)
+  @contests.put(id, Contest { ..contest, is_withdrawn: true })
   proof other_rankings_stay(old self, self, id)
 }
 
