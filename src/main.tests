@@ -303,6 +303,33 @@ test "a contest and the list both say how it has ended" {
   })
 }
 
+// ## Invitations
+
+fn publish_invite_only(organizer: TestClient) -> Text {
+  body = spring.replace(`"title"`, `"invite_only": true, "title"`)
+  "/contests/{organizer.post("/contests", body).text_at("id")}"
+}
+
+fn invite(organizer: TestClient, contest: Str, team: Str) -> scenarios.Reply {
+  organizer.post("{contest}/invitations", json.object().put("team", team).finish())
+}
+
+test "strangers can't use up the places in an invite-only contest" {
+  set_time_limit(5m)
+
+  with_server(() => {
+    (olga, ann, body) = (log_in("olga"), sign_up("ann"), entry((1, 2), (3, 4)))
+    contest = publish_invite_only(olga)
+    expect invite(olga, contest, "ann").status() == 204
+    for number in 0..state.max_teams {
+      if number % 500 == 0 { scenarios.wait(1h) }  // One address may sign up 600 teams an hour.
+      expect is_refused(sign_up("team{number}").put("{contest}/entry", body), 403, "not_invited")
+    }
+
+    expect ann.put("{contest}/entry", body).status() == 200
+  })
+}
+
 // ## Whole contests, against the model
 
 // Neither the tables nor the queries are in alphabetical order.
