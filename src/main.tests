@@ -419,8 +419,12 @@ fn total_cost(queries: [Drawn], dice: Dice) -> Int {
 }
 
 // Returns the new contest's path.
-fn publish_drawn(organizer: TestClient, queries: [Drawn]) -> Text {
-  body = json.object().put("title", "Drawn").put("queries", queries.map(it => it.sent())).finish()
+fn publish_drawn(organizer: TestClient, queries: [Drawn], invite_only: Bool = false) -> Text {
+  body = json.object()
+    .put("title", "Drawn")
+    .put("invite_only", invite_only)
+    .put("queries", queries.map(it => it.sent()))
+    .finish()
   path = "/contests/{organizer.post("/contests", body).text_at("id")}"
   shown = organizer.get(path)
   for at, query in queries {
@@ -477,20 +481,25 @@ fn check_results(path: Str, queries: [Drawn], entries: Map<Team, Dice>, clients:
 }
 
 type Which = Int where 0 <= it <= 1
-type Action = seal(Which, Team, Dice) | close(Which) | withdraw(Which) | crash
-type Actions = List<Action> where it.size <= 8
+type Action = seal(Which, Team, Dice) | invite(Which, Team) | close(Which) | withdraw(Which) | crash
+type Actions = List<Action> where it.size <= 12
 
-// A contest that has ended refuses a request with that ending's name.
-type Ending = closed | withdrawn
+// A refusal's name is its `error`.
+table Refusal     | status: Int {
+  closed          | 409
+  withdrawn       | 409
+  not_invite_only | 409
+  not_invited     | 403
+}
 
-// Returns whether the request should have been accepted, which it is only in an open contest.
-fn check_reply(reply: scenarios.Reply, ending: Ending?, status_if_open: Int) -> Bool {
-  match ending {
-    some(how) => expect is_refused(reply, 409, how.name)
-    none => expect reply.status() == status_if_open
+// Returns whether the request was accepted.
+fn check_reply(reply: scenarios.Reply, refusal: Refusal?, status_if_accepted: Int) -> Bool {
+  match refusal {
+    some(why) => expect is_refused(reply, why.status, why.name)
+    none => expect reply.status() == status_if_accepted
   }
 
-  ending is none
+  refusal is none
 }
 
 fn check_withdrawn(path: Str, queries: [Drawn], entries: Map<Team, Dice>, clients: [TestClient]) {
@@ -510,6 +519,7 @@ test "two contests agree with the model" (
   small: Sketch,
   large: Sparse,
   dice: [Dice; 2],
+  invite_only: [Bool; 2],
   actions: Actions,
 ) {
   set_time_limit(120s)
@@ -532,11 +542,17 @@ test "two contests agree with the model" (
 
   with_server(() => {
     (olga, clients) = (log_in("olga"), Team.all.map(team => sign_up(team.name)))
-    paths = contests.map(queries => publish_drawn(olga, queries))
-    var entries = [Map<Team, Dice>(), Map<Team, Dice>()], endings: List<Ending?> = [none, none]
+    paths = [0, 1].map(which => publish_drawn(olga, contests[which], invite_only[which]))
+    var entries = [Map<Team, Dice>(), Map<Team, Dice>()], endings: List<Refusal?> = [none, none]
+    var invited = Set<(Int, Team)>()
 
     // So that even a short run has something to judge.
-    first: List<Action> = [:seal(0, :bo, dice[0]), :seal(0, :cy, dice[1])]
+    first: List<Action> = [
+      :invite(0, :bo),
+      :invite(0, :cy),
+      :seal(0, :bo, dice[0]),
+      :seal(0, :cy, dice[1]),
+    ]
     for action in first + actions + [:close(0), :close(1)] {
       match action {
         :seal(which, team, guess) => {
@@ -546,7 +562,14 @@ test "two contests agree with the model" (
             "{paths[which]}/entry",
             json.object().put("estimates", sent).finish(),
           )
-          if check_reply(reply, endings[which], 200) { entries[which][team] = guess }
+          may_enter = not invite_only[which] or invited.has((which, team))
+          refusal: Refusal? = if may_enter { none } else { :not_invited }
+          if check_reply(reply, endings[which] else refusal, 200) { entries[which][team] = guess }
+        }
+        :invite(which, team) => {
+          reply = invite(olga, paths[which], team.name)
+          refusal: Refusal? = if invite_only[which] { none } else { :not_invite_only }
+          if check_reply(reply, endings[which] else refusal, 204) { invited.add((which, team)) }
         }
         :close(which) => {
           reply = olga.post("{paths[which]}/close", "")

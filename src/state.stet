@@ -25,11 +25,14 @@ pub data Contest {
   queries: List<Query>,
   is_closed: Bool = false,
   is_withdrawn: Bool = false,
+  invite_only: Bool = false,
 } where not (is_closed and is_withdrawn)
 
 pub fn Contest.is_open(self) -> Bool { not @is_closed and not @is_withdrawn }
 
 pub data Entry { team: Text, sealed_at: Moment, estimates: List<Counts> }
+
+data Invitation {}
 
 // The two secret tables are private, since `==` could confirm a guess at a row, and their keys say
 // who has entered. valid.stet says how the tables fit together.
@@ -38,6 +41,7 @@ pub type State {
   truths: store.Table<Text, Private<List<Counts>>> = store.Table(),    // by contest, its owner
   entries: store.Table<(Text, Text), Private<Entry>> = store.Table(),  // by contest and team
   pub readonly rankings: store.Table<Text, Ranking> = store.Table(),   // by contest
+  invitations: store.Table<(Text, Text), Invitation> = store.Table(),  // by contest and team
 }
 
 pub State is store.Tables
@@ -130,7 +134,7 @@ pub State is saved_state.Stored {
   // This runs after every change, whichever route made it. If a rule is broken, nothing is saved.
   fn rules(before: State, after: State, edit tx: Tx) {
     // A new table won't compile until it's listed here.
-    State { contests, truths, entries, rankings } = after
+    State { contests, truths, entries, rankings, invitations } = after
     is_organizer = tx.role >= organizer_role
 
     run_by_organizer = contests.all_changes(before.contests, (_, _, _) => is_organizer)
@@ -173,6 +177,28 @@ pub State is saved_state.Stored {
       tx.keeps_rule("an entry can only change while its contest is open", sealed_in_time)
     proved require kept_sealed_in_time
 
+    only_invited = entries.all_changes(before.entries, ((id, team_id), _, _) => {
+      contests.get(id)?.invite_only == false or invitations.has((id, team_id))
+    })
+
+    kept_only_invited =
+      tx.keeps_rule("only an invited team can enter an invite-only contest", only_invited)
+    proved require kept_only_invited
+
+    invited_by_organizer = invitations.all_changes(before.invitations, ((id, _), _, now) => {
+      is_organizer
+        and now is not none
+        and contests.get(id) is some(contest)
+        and contest.is_open()
+        and contest.invite_only
+    })
+
+    kept_invited_by_organizer = tx.keeps_rule(
+      "an organizer invites a team to an open invite-only contest, for good",
+      invited_by_organizer,
+    )
+    proved require kept_invited_by_organizer
+
     ranked_at_closing = rankings.all_changes(before.rankings, (id, _, _) => {
       before.contests.get(id)?.is_closed == false and contests.get(id)?.is_closed == true
     })
@@ -187,8 +213,14 @@ pub State is saved_state.Stored {
     proved require kept_ranked_at_closing
 
     // A request may break this one, and then gets 409.
-    has_room =
-      entries.all_changes(before.entries, ((id, _), _, _) => entries.count_under(id) <= max_teams)
+    has_room = entries.all_changes(
+      before.entries,
+      ((id, _), _, _) => entries.count_under(id) <= max_teams,
+    )
+      and invitations.all_changes(before.invitations, ((id, _), _, _) => {
+        invitations.count_under(id) <= max_teams
+      })
+
     tx.guard_rule("a contest has at most 1,000 teams", has_room, message: "The contest is full.")
 
     // Only the tests that break a rule on purpose skip these.

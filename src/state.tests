@@ -114,6 +114,49 @@ test "an entry can only change while its contest is open" {
   expect not is_allowed(State {}, "ann", state => seal(edit state, "ann", "ann"))
 }
 
+fn invite_only() -> State {
+  var state = opened()
+  _ = state.contests.update("c", it => { it.invite_only = true })
+  state
+}
+
+fn invite(edit state: State, team_id: Str) { state.invitations.put(("c", team_id), Invitation {}) }
+
+test "only an invited team can enter an invite-only contest" {
+  var contest = invite_only()
+  invite(edit contest, "ann")
+  contest.invitations.put(("d", "bo"), Invitation {})
+  expect is_allowed(contest, "ann", state => seal(edit state, "ann", "ann"))
+  expect not is_allowed(contest, "bo", state => seal(edit state, "bo", "bo"))
+  expect not is_allowed(contest, "olga", state => {
+    _ = state.contests.update("c", it => { it.invite_only = false })
+  })
+}
+
+test "an organizer invites a team to an open invite-only contest, for good" {
+  expect is_allowed(invite_only(), "olga", state => invite(edit state, "ann"))
+  expect not is_allowed(invite_only(), "ann", state => invite(edit state, "ann"))
+
+  var invited = invite_only(), judged = invite_only(), given_up = invite_only()
+  invite(edit invited, "ann")
+  expect not is_allowed(invited, "olga", state => state.invitations.remove(("c", "ann")))
+
+  close(edit judged)
+  withdraw(edit given_up)
+  for contest in [State {}, opened(), judged, given_up] {
+    expect not is_allowed(contest, "olga", state => invite(edit state, "ann"))
+  }
+}
+
+test "a contest has at most 1,000 invitations" {
+  var contest = invite_only()
+  for team in 0..999 { invite(edit contest, "{team}") }
+  expect is_allowed(contest, "olga", state => invite(edit state, "ann"))
+
+  invite(edit contest, "ann")
+  expect not is_allowed(contest, "olga", state => invite(edit state, "bo"))
+}
+
 test "a contest has at most 1,000 teams" {
   var contest = opened()
   for team in 0..999 { seal(edit contest, "{team}", "{team}") }
