@@ -10,10 +10,8 @@ SPEC.md is a short brief. These are the answers that the program gives until the
 - **Is a sealed entry final?** It's hidden, but its team may replace it until closing. A team is told
   nothing before then, so replacing an entry gains it nothing but a mended mistake.
 - **When is closing?** When an organizer says so. There's no deadline by the clock.
-- **Who may enter?** Anyone who can reach the service may sign up as a team. Nothing stops one person
-  from signing up as several, or from using up a contest's places that way. One address can take 600
-  of the 1,000 at once, and the rest within the hour, and nobody can remove an entry. An organizer
-  could also enter under another name. The alternative is for organizers to invite or approve teams.
+- **Who may enter?** Anyone who can reach the service may sign up as a team, and enter any contest
+  that isn't invite-only.
 - **May names look alike?** Yes. "ann" and "аnn", with a Cyrillic "а", are two teams in a ranking. The
   alternative is to allow only ASCII.
 - **Can an organizer be dismissed, or a password changed?** No. A new `ORGANIZER_PASSWORD` is ignored
@@ -35,8 +33,9 @@ SPEC.md is a short brief. These are the answers that the program gives until the
 8. I'm asked to estimate every step that an allowed order takes, and each count is used for the query
    and the step that it was sent for.
 9. The ranking has my entry exactly once, under my name and at my total, and my report adds up to that.
-10. Only an organizer can create, close or withdraw a contest.
+10. Only an organizer can create, close or withdraw a contest, or invite a team to one.
 11. A withdrawn contest never discloses a true count, and is never judged or reopened.
+12. In an invite-only contest only invited teams have entries, and each invited team has a place.
 
 ## Other rules
 - An organizer is an account that the server's settings created. Starting with a name that no account
@@ -46,6 +45,8 @@ SPEC.md is a short brief. These are the answers that the program gives until the
 - A count may be written as `100` or `100.0`, but not with an exponent, as in `1e2`.
 - An entry with a missing or unknown query or step is refused whole, and the earlier entry stands.
   It gets 400 even if the contest has closed or was withdrawn.
+- An invitation with a name that's no team's gets 400 whatever state its contest is in. No route
+  lists a contest's invitations.
 - An entry can't be withdrawn. A team that's already in a full contest may still replace its entry.
 - A team that didn't enter isn't ranked, and gets 404 for its entry and its report.
 - No two accounts share a name, even in a different case.

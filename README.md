@@ -43,6 +43,7 @@ curl -s $api/contests/$id/report --oauth2-bearer "$ann"
 | `POST /contests` | an organizer | Publishes the queries, and lodges their true counts |
 | `GET /contests?limit=&from=` | all accounts | Lists contests, newest first. Pass `next` as `from` for more |
 | `GET /contests/:id` | all accounts | Shows the queries, with the `steps` to estimate |
+| `POST /contests/:id/invitations` | an organizer | Invites a team, as `{"team": "ann"}`, to an invite-only contest |
 | `PUT /contests/:id/entry` | a team | Seals an estimate for every step, or replaces its entry |
 | `GET /contests/:id/entry` | a team | Shows its own entry |
 | `POST /contests/:id/close` | an organizer | Closes the contest for good, and ranks the teams |
@@ -58,6 +59,12 @@ its `field`. A request that comes too early gets 409 `not_closed`, and one that'
 another shares. A withdrawn one can still be listed and read, with `is_withdrawn` true and `is_closed`
 false, and a team can still read its own entry, to send it to the replacement. Anything else gets 409
 `withdrawn`.
+
+**To choose who enters,** publish the contest with `"invite_only": true`, which never changes. Otherwise
+a stranger can sign up as many teams and use up its places. Invite each team once it has signed up, by
+the name that it logs in with, in any case. An invitation is for that contest alone, and can't be taken
+back. A team without one can read the contest as usual, but its entry gets 403 `not_invited`. Inviting
+a 1,001st team gets 409, and inviting one to any other open contest 409 `not_invite_only`.
 
 ## How estimates are judged
 - **A plan** starts with any table, and joins one more at a time. Each has to share a join condition

@@ -1,4 +1,4 @@
-// The routes that publish and withdraw contests.
+// The routes that publish contests, invite teams to them and withdraw them.
 import format
 import json { Json }
 import server/http { Created, Reply, Request, Response, SignedIn, Staff }
@@ -6,7 +6,7 @@ import server/verbs { Verbs }
 import ./graph { completes, Order }
 import ./planner { Counts }
 import ./query { Description, Join, Name, NamedCounts, Query, Tables }
-import ./state { Contest, database, max_queries, State, Title }
+import ./state { Contest, database, max_queries, organizer_role, State, Title }
 
 // The largest contest or entry takes about 2 MB of JSON.
 pub const large_bodies: http.Options = http.Options { max_body: 4 << 20, cpu: 2s }
@@ -15,6 +15,7 @@ pub fn add_routes(edit router: http.Router<Text>) {
   router.with(large_bodies, group => group.write("POST /contests", create))
   router.read("GET /contests", list)
   router.read("GET /contests/:id", show)
+  router.write("POST /contests/:id/invitations", invite)
   router.write("POST /contests/:id/withdraw", withdraw)
 }
 
@@ -28,12 +29,19 @@ data NewQuery {
 
 type NewQueries = List<NewQuery> where 1 <= it.size <= max_queries, "must have 1 to 50 queries"
 
-data NewContest is Json { title: Title, queries: NewQueries }
-data Summary is Json { id: Text, title: Text, is_closed: Bool, is_withdrawn: Bool }
+data NewContest is Json { title: Title, invite_only: Bool = false, queries: NewQueries }
+
+data Summary is Json {
+  id: Text,
+  title: Text,
+  is_closed: Bool,
+  is_withdrawn: Bool,
+  invite_only: Bool,
+}
 
 fn summary(id: Str, contest: Contest) -> Summary {
-  Contest { title, is_closed, is_withdrawn, .. } = contest
-  Summary { id, title, is_closed, is_withdrawn }
+  Contest { title, is_closed, is_withdrawn, invite_only, .. } = contest
+  Summary { id, title, is_closed, is_withdrawn, invite_only }
 }
 
 // Whether this is the query that the organizer sent, with its own joins and its own true counts.
@@ -73,15 +81,32 @@ fn read_queries(given: [NewQuery]) -> (List<Query>, List<Counts>) {
 }
 
 fn create(caller: Staff<Text>, request: Request, new: NewContest) -> Response {
-  claim before State.publish(_, _, _, kept, kept_truth) {
-    are_kept_as(new.queries, kept, kept_truth)
+  claim before State.publish(_, _, _, invite_only, kept, kept_truth) {
+    invite_only == new.invite_only and are_kept_as(new.queries, kept, kept_truth)
   }
 
   (queries, truth) = read_queries(new.queries)
   database.write(request, caller, (state, tx) => {
     id = tx.new_id()
-    state.publish(id, new.title, queries, truth)
+    state.publish(id, new.title, new.invite_only, queries, truth)
     Created(summary(id, state.contest(id))).respond()
+  })
+}
+
+data NewInvitation is Json { team: Text }
+
+fn invite(caller: Staff<Text>, request: Request, id: Str, new: NewInvitation) -> Response {
+  database.write(request, caller, (state, tx) => {
+    _ = state.contest(id)  // As for an entry, 404 comes before 400, and that before 409.
+
+    // `by_name` would miss a team whose name is an email address, since none is ever confirmed.
+    account = tx.members.any_by_name(new.team)
+    if account is some(team) and team.role < organizer_role {
+      state.invite(id, team.id)
+      return http.empty(204)
+    }
+
+    fail query.invalid("team", "isn't the name of a team")
   })
 }
 

@@ -24,6 +24,10 @@ fn log_in(name: Str) -> TestClient {
     .with_login(anonymous().post("/login", "name={name}&password={name}+password", :form))
 }
 
+fn credentials(name: Str, password: Str) -> Text {
+  json.object().put("name", name).put("password", password).finish()
+}
+
 // Two queries, each a chain of three tables.
 const spring = """
   \{"title": "Spring", "queries": [
@@ -305,8 +309,8 @@ test "a contest and the list both say how it has ended" {
 
 // ## Invitations
 
-fn publish_invite_only(organizer: TestClient) -> Text {
-  body = spring.replace(`"title"`, `"invite_only": true, "title"`)
+fn publish_with(organizer: TestClient, invite_only: Bool) -> Text {
+  body = spring.replace(`"title"`, "\"invite_only\": {invite_only}, \"title\"")
   "/contests/{organizer.post("/contests", body).text_at("id")}"
 }
 
@@ -319,7 +323,7 @@ test "strangers can't use up the places in an invite-only contest" {
 
   with_server(() => {
     (olga, ann, body) = (log_in("olga"), sign_up("ann"), entry((1, 2), (3, 4)))
-    contest = publish_invite_only(olga)
+    contest = publish_with(olga, invite_only: true)
     expect invite(olga, contest, "ann").status() == 204
     for number in 0..state.max_teams {
       if number % 500 == 0 { scenarios.wait(1h) }  // One address may sign up 600 teams an hour.
@@ -327,6 +331,82 @@ test "strangers can't use up the places in an invite-only contest" {
     }
 
     expect ann.put("{contest}/entry", body).status() == 200
+  })
+}
+
+test "a team is invited by just the names that it can log in with" {
+  with_server(() => {
+    olga = log_in("olga")
+    for name in ["ann", "Zoë", "bob@uni.example", "ΟΔΟΣ", "two words"] {
+      expect anonymous().post("/join", credentials(name, "team password")).status() == 200
+    }
+
+    for (name, is_team) in [
+      ("ANN", true),
+      (" ann ", true),
+      ("ZOË", true),
+      ("zoe\u{308}", true),
+      ("BOB@uni.EXAMPLE", true),
+      ("οδος", true),
+      ("Two Words", true),
+      ("аnn", false),  // with a Cyrillic "а"
+      ("bob", false),
+      ("olga", false),
+      ("OLGA", false),
+      ("", false),
+      ("ann\0", false),
+      ("a".repeat(60_000), false),
+    ] {
+      contest = publish_with(olga, invite_only: true)
+      invited = invite(olga, contest, name)
+      login = anonymous().post("/login", credentials(name, "team password"))
+      expect (login.status() == 200) == is_team
+      if is_team {
+        expect invited.status() == 204
+        team = as_user("team").with_login(login)
+        expect team.put("{contest}/entry", entry((1, 2), (3, 4))).status() == 200
+      } else {
+        expect invited.status() == 400 and invited.text_at("field") == "team"
+      }
+    }
+  })
+}
+
+test "an invitation or an entry that's bad is told so first" {
+  with_server(() => {
+    (olga, ann) = (log_in("olga"), sign_up("ann"))
+    contest = publish_with(olga, invite_only: true)
+    expect ann.put("{contest}/entry", `{"estimates":{}}`).status() == 400
+    expect is_refused(olga.put("{contest}/entry", entry((1, 2), (3, 4))), 403, "organizer")
+    expect invite(olga, "/contests/nothing", "nobody").status() == 404
+    expect olga.post("{contest}/withdraw", "").status() == 204
+    expect invite(olga, contest, "nobody").status() == 400
+  })
+}
+
+test "each of 1,000 invited teams has a place, and no more can be invited" {
+  set_time_limit(5m)
+
+  with_server(() => {
+    olga = log_in("olga")
+    contest = publish_with(olga, invite_only: true)
+    var teams = List<TestClient>()
+    for number in 0..=state.max_teams {
+      if number % 500 == 0 { scenarios.wait(1h) }  // One address may sign up 600 teams an hour.
+      teams.push(sign_up("team{number}"))
+    }
+
+    for team in teams[2..] { expect invite(olga, contest, team.name).status() == 204 }
+
+    // Two teams are invited to the last place at once.
+    statuses = tasks.map(teams[..2], team => invite(olga, contest, team.name).status())
+    expect statuses.sorted() == [204, 409]
+    expect invite(olga, contest, "TEAM2").status() == 204
+
+    for number, team in teams {
+      expect team.put("{contest}/entry", entry((1, 2), (3, 4))).status()
+        == if statuses.get(number) == 409 { 403 } else { 200 }
+    }
   })
 }
 
@@ -427,6 +507,7 @@ fn publish_drawn(organizer: TestClient, queries: [Drawn], invite_only: Bool = fa
     .finish()
   path = "/contests/{organizer.post("/contests", body).text_at("id")}"
   shown = organizer.get(path)
+  expect shown.json_at("invite_only") == "{invite_only}"
   for at, query in queries {
     expect shown.json_at("queries.{at}.steps") == json.encode(query.steps().map(step_name))
     joins = json.decode<List<List<Text>>>(shown.json_at("queries.{at}.joins"))
@@ -633,6 +714,7 @@ test "a contest that's at every limit can be closed, and its results read" {
 
 fn try_as_organizer(contest: Str, clients: [TestClient]) {
   for client in clients {
+    _ = invite(client, contest, "ann")
     for action in ["close", "withdraw"] { _ = client.post("{contest}/{action}", "") }
   }
 }
@@ -686,14 +768,21 @@ test "after a withdrawal, no reply to a team depends on the true counts" {
 }
 
 test "before closing, nobody else can tell what a team has sealed, or whether it has" {
+  invite_only = each(false, true)
   two_worlds.run(with_server, except: ["POST /contests/:id/close"], worlds => {
     (olga, ann, bo) = (log_in("olga"), sign_up("ann"), sign_up("bo"))
-    path = "{publish(olga)}/entry"
+    contest = publish_with(olga, invite_only)
+    path = "{contest}/entry"
+    _ = invite(olga, contest, "ann")
     _ = worlds.secretly(
       owner: ann,
       outsiders: [olga, bo, anonymous()],
       () => ann.put(path, entry((1, 2), (3, 4))),
     )
+    for outsider in [olga, bo, anonymous()] {
+      for team in ["ann", "bo"] { _ = invite(outsider, contest, team) }
+    }
+
     _ = bo.put(path, entry((1, 2), (3, 4)))
   })
 }
@@ -756,7 +845,9 @@ test "of a closing and a withdrawal that race, just one happens" {
 // A team, which has entered a contest that's open, one that has closed and one that was withdrawn.
 fn set_up_team(name: Str) -> Customer {
   (olga, team, spare) = (log_in("olga"), sign_up(name), log_in(name))
-  (open, closed, withdrawn) = (publish(olga), publish(olga), publish(olga))
+  open = publish_with(olga, invite_only: true)
+  (closed, withdrawn) = (publish(olga), publish_with(olga, invite_only: false))
+  _ = invite(olga, open, name)
   for contest in [open, closed, withdrawn] {
     _ = team.put("{contest}/entry", entry((800, 900), (1, 2)))
   }
@@ -767,7 +858,12 @@ fn set_up_team(name: Str) -> Customer {
   Customer {
     people: [team],
     staff: [olga],
-    staff_only: ["POST /contests", "POST /contests/:id/close", "POST /contests/:id/withdraw"],
+    staff_only: [
+      "POST /contests",
+      "POST /contests/:id/close",
+      "POST /contests/:id/invitations",
+      "POST /contests/:id/withdraw",
+    ],
     leavers: [(spare, spare.new_request("POST", "/logout", ""))],
   }
 }

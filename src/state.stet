@@ -82,22 +82,50 @@ pub fn State.ranking(self, id: Str) -> Ranking {
   @rankings.get(id) else panic("a closed contest has a ranking")
 }
 
-pub fn State.publish(edit self, id: Str, title: Title, queries: List<Query>, truth: List<Counts>) {
+pub fn State.publish(
+  edit self,
+  id: Str,
+  title: Title,
+  invite_only: Bool,
+  queries: List<Query>,
+  truth: List<Counts>,
+) {
   require truth.size == queries.size
-  claim @contests.row(id) == Contest { title, queries } and @truth(id) == truth
+  claim @contests.row(id) == Contest { title, queries, invite_only } and @truth(id) == truth
   claim if (old self).is_valid() { @is_valid() }
 
-  @contests.insert(id, Contest { title, queries })
+  @contests.insert(id, Contest { title, queries, invite_only })
   @truths.insert(id, Private(id, truth))
   proof other_rankings_stay(old self, self, id)
 }
 
+pub fn State.invite(edit self, id: Str, team_id: Str) {
+  claim succeeds
+    == (@contests.row(id) is some(contest) and contest.is_open() and contest.invite_only)
+  claim if succeeds { @is_invited(id, team_id) }
+  claim if (old self).is_valid() { @is_valid() }
+
+  if not @open_contest(id).invite_only {
+    fail error.conflict("any team may enter this contest", code: "not_invite_only")
+  }
+
+  @invitations.put((id, team_id), Invitation {})
+  proof other_rankings_stay(old self, self, id)
+}
+
 pub fn State.seal(edit self, id: Str, team_id: Str, entry: Entry) {
-  claim succeeds == (@contests.row(id)?.is_open() == true)
+  claim succeeds
+    == (@contests.row(id) is some(contest)
+      and contest.is_open()
+      and (not contest.invite_only or @is_invited(id, team_id)))
   claim if succeeds { @entry(id, team_id) == entry }
   claim if (old self).is_valid() { @is_valid() }
 
   contest = @open_contest(id)
+  if contest.invite_only and not @invitations.has((id, team_id)) {
+    fail error.forbidden("only invited teams may enter this contest", code: "not_invited")
+  }
+
   if entry.estimates.size != contest.queries.size { panic("an entry has counts for each query") }
   @entries.put((id, team_id), Private(team_id, entry))
   proof other_rankings_stay(old self, self, id)

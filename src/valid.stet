@@ -2,7 +2,7 @@
 // runs.
 part of state
 
-// Only claims can call a spec function, so these two show nothing to a route.
+// Only claims can call a spec function, so these three show nothing to a route.
 pub spec fn State.truth(self, id: Str) -> List<Counts>? {
   stored = try @truths.row(id)
   stored.read(private_rows.read_as(id))
@@ -11,6 +11,10 @@ pub spec fn State.truth(self, id: Str) -> List<Counts>? {
 pub spec fn State.entry(self, id: Str, team_id: Str) -> Entry? {
   stored = try @entries.row((id, team_id))
   stored.read(private_rows.read_as(team_id))
+}
+
+pub spec fn State.is_invited(self, id: Str, team_id: Str) -> Bool {
+  @invitations.row((id, team_id)) is not none
 }
 
 // A contest's true counts, and each entry in it, have one set of counts for each of its queries.
