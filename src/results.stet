@@ -5,7 +5,7 @@ import server/verbs { Verbs }
 import ./judge { score }
 import ./planner
 import ./query { Name, NamedCounts }
-import ./ranking { Ranking, Standing, Total }
+import ./ranking { Ranking, Standing, Total, total_of }
 import ./report { QueryReport, report_on }
 import ./state { database, standing_is_an_entry, State }
 
@@ -92,6 +92,9 @@ fn report_for(state: State, caller: SignedIn<Text>, id: Str) -> Report {
 
     queries.push(report_on(query, truth[at], entry.estimates[at]))
   }
+
+  // Without this step, the proof that the best costs add up needs a long search.
+  prove if state.is_valid() { ranking.best_cost == total_of(contest.queries, truth, truth) }
 
   prove if state.is_valid() {
     any team_id: Text { state.is_total_of(id, team_id, Total { team, cost }) }

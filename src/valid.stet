@@ -77,10 +77,18 @@ pub spec fn State.has_right_rankings(self) -> Bool {
   }
 }
 
+pub spec fn State.has_only_invited_entries(self) -> Bool {
+  every key: (Text, Text) {
+    if @entries.row(key) is not none and @contests.row(key.0)?.invite_only == true {
+      @is_invited(key.0, key.1)
+    }
+  }
+}
+
 pub spec fn State.is_valid(self) -> Bool {
   opaque
 
-  @has_counts_for_each_query() and @has_right_rankings()
+  @has_counts_for_each_query() and @has_right_rankings() and @has_only_invited_entries()
 }
 
 pub proof fn new_state_is_valid() { claim State {}.is_valid() }
@@ -98,5 +106,16 @@ pub proof fn entry_has_a_standing(state: State, id: Str, ranking: Ranking, team_
   require state.is_ranking_of(id, ranking), state.entry(id, team_id) is not none
   claim any standing in ranking.standings {
     state.is_total_of(id, team_id, Total { team: standing.team, cost: standing.cost })
+  }
+}
+
+// Invitations have the same limit as entries, so an invited team never finds the contest full.
+pub proof fn entries_never_outnumber_invitations(state: State, id: Str) {
+  require state.is_valid(), state.contests.row(id)?.invite_only == true
+  claim if state.entries.keys_in(:under(id)) returns _
+      and state.invitations.keys_in(:under(id)) returns _ {
+    state.entries.count_in(:under(id)) <= state.invitations.count_in(:under(id))
+  } by {
+    pigeonhole(state.entries.keys_in(:under(id)), key => key, state.invitations.keys_in(:under(id)))
   }
 }
