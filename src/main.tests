@@ -359,7 +359,7 @@ test "a team is invited by just the names that it can log in with" {
     ] {
       contest = publish_with(olga, invite_only: true)
       invited = invite(olga, contest, name)
-      login = anonymous().post("/login", credentials(name, "team password"))
+      login = try_log_in(name, "team password")
       expect (login.status() == 200) == is_team
       if is_team {
         expect invited.status() == 204
@@ -407,6 +407,44 @@ test "each of 1,000 invited teams has a place, and no more can be invited" {
       expect team.put("{contest}/entry", entry((1, 2), (3, 4))).status()
         == if statuses.get(number) == 409 { 403 } else { 200 }
     }
+  })
+}
+
+// ## Leaked passwords
+
+fn try_log_in(name: Str, password: Str) -> scenarios.Reply {
+  anonymous().post("/login", credentials(name, password))
+}
+
+fn change_password(client: TestClient, old_password: Str, new_password: Str) -> scenarios.Reply {
+  body = json.object().put("old_password", old_password).put("new_password", new_password)
+  client.post("/password", body.finish())
+}
+
+test "changing a leaked password shuts out whoever has it, or a token" {
+  with_server(() => {
+    (olga, thief) = (log_in("olga"), log_in("olga"))
+    contest = publish(olga)
+    changed = change_password(olga, "olga password", "a safe password")
+    expect changed.status() == 200
+
+    // The settings still have the leaked password.
+    power_loss()
+    start([])
+    expect try_log_in("olga", "olga password").status() == 401
+    for client in [olga, thief] { expect client.post("{contest}/close", "").status() == 401 }
+    expect as_user("olga").with_login(changed).post("{contest}/close", "").status() == 204
+  })
+}
+
+test "dismissing an organizer shuts out a thief, and another runs its contests" {
+  with_server(() => {
+    thief = log_in("olga")
+    contest = publish(thief)
+    start(["DISMISS_ORGANIZER=olga", "ORGANIZER_NAME=pia", "ORGANIZER_PASSWORD=pia password"])
+    expect thief.post("{contest}/close", "").status() == 401
+    expect is_refused(try_log_in("olga", "olga password"), 403, "shut_out")
+    expect log_in("pia").post("{contest}/close", "").status() == 204
   })
 }
 
