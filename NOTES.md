@@ -14,8 +14,6 @@ SPEC.md is a short brief. These are the answers that the program gives until the
   that isn't invite-only.
 - **May names look alike?** Yes. "ann" and "аnn", with a Cyrillic "а", are two teams in a ranking. The
   alternative is to allow only ASCII.
-- **Can an organizer be dismissed, or a password changed?** No. A new `ORGANIZER_PASSWORD` is ignored
-  for a name that exists. So a leaked password can close any contest, and disclose its counts, for good.
 - **What if the data is restored from before a closing?** The contest is open again, and takes entries,
   though its true counts are known. Nothing in the restored data shows that it had closed.
 - **What does closing disclose?** The true counts and the ranking, to everyone who's signed in. A
@@ -36,6 +34,8 @@ SPEC.md is a short brief. These are the answers that the program gives until the
 10. Only an organizer can create, close or withdraw a contest, or invite a team to one.
 11. A withdrawn contest never discloses a true count, and is never judged or reopened.
 12. In an invite-only contest only invited teams have entries, and each invited team has a place.
+13. A dismissed organizer can do nothing, and nor can a password or token from before a password change.
+14. No route can dismiss or rename an account, change its role, or set another account's password.
 
 ## Other rules
 - An organizer is an account that the server's settings created. Starting with a name that no account

@@ -40,6 +40,7 @@ curl -s $api/contests/$id/report --oauth2-bearer "$ann"
 | Route | For | What it does |
 |-|-|-|
 | `POST /join`, `/login`, `/logout` | anyone | Signs a team up, or anyone in or out. Other routes take the token |
+| `POST /password` | all accounts | Takes `old_password` and `new_password`, ends all of the account's sessions, and answers as a login does |
 | `POST /contests` | an organizer | Publishes the queries, and lodges their true counts |
 | `GET /contests?limit=&from=` | all accounts | Lists contests, newest first. Pass `next` as `from` for more |
 | `GET /contests/:id` | all accounts | Shows the queries, with the `steps` to estimate |
@@ -65,6 +66,15 @@ a stranger can sign up as many teams and use up its places. Invite each team onc
 the name that it logs in with, in any case. An invitation is for that contest alone, and can't be taken
 back. A team without one can read the contest as usual, but its entry gets 403 `not_invited`. Inviting
 a 1,001st team gets 409, and inviting one to any other open contest 409 `not_invite_only`.
+
+**If a password leaks,** change it by `POST /password`. A new `ORGANIZER_PASSWORD` is ignored for a name
+that exists. If a thief changed an organizer's first, dismiss that account and add another:
+
+    DISMISS_ORGANIZER=olga ORGANIZER_NAME=pia ORGANIZER_PASSWORD='a new password' tmp/main
+
+That shuts olga out for good, even once the setting is gone. Her tokens get 401, she can't log in, and
+her name stays taken. Any other organizer can run her contests. Read the log after that start: it warns
+if the name to dismiss is no organizer's, or if the new name was already taken.
 
 ## How estimates are judged
 - **A plan** starts with any table, and joins one more at a time. Each has to share a join condition

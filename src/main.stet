@@ -2,6 +2,7 @@
 // orders that those estimates choose. NOTES.md lists the rules that must always hold.
 
 import cores
+import logging
 import settings
 import system
 import server/auth
@@ -9,6 +10,7 @@ import server/config
 import server/http
 import server/members
 import server/private_rows
+import server/rules
 import server/saved_state
 import ./accounts
 import ./contests
@@ -40,6 +42,10 @@ claim never uses state.State.true_counts except [
 ]
 
 fn add_routes(edit router: http.Router<Text>) {
+  // Only the settings can add or dismiss an organizer.
+  claim never uses members.add_admin_from_env
+  claim never uses members.disable
+
   accounts.add_routes(edit router)
   contests.add_routes(edit router)
   entries.add_routes(edit router)
@@ -51,17 +57,42 @@ fn sign_in(request: http.SignInRequest) -> auth.SignIn<Text> {
   members.identify_caller(request, database.members())
 }
 
+// It's for good, since package.stet lets nobody enable an account again.
+fn dismiss_organizer(name: Str) {
+  was_dismissed = database.change(rules.no_caller(), (_, tx) => {
+    // `by_name` would miss an organizer whose name is an email address that isn't confirmed.
+    member = tx.members.any_by_name(name) else return false
+    if member.role < organizer_role { return false }
+    tx.allow_when_full()
+    members.disable(edit tx, member.id, members.allowed_by_app(), database)
+    true
+  })
+
+  if was_dismissed {
+    logging.info("an organizer is dismissed", [("name", "{name}")])
+  } else {
+    logging.warn("DISMISS_ORGANIZER isn't an organizer's name, so nobody was dismissed", [
+      ("name", "{name}"),
+    ])
+  }
+}
+
 // HOSTS lists the names that the server answers to, and DATA is the folder for its data.
 fn main() {
   system.private_file_modes()  // so that this machine's other users can't read the true counts
   host = settings.host("HOST") else "127.0.0.1"
   port = settings.port("PORT") else 8080
+  to_dismiss = settings.text("DISMISS_ORGANIZER")
   http_config = http.Config { max_body: 65_536, staff_role: organizer_role, logged_params: ["id"] }
 
   // Check the settings first, since opening the data may upgrade it, and that can't be undone.
   http_config.validate(host)
   with saved_state.Store = database.open() {
     members.add_admin_from_env("ORGANIZER_NAME", "ORGANIZER_PASSWORD", database, organizer_role)
+
+    // This comes second, so that a start which both adds and dismisses a name leaves it shut out.
+    if to_dismiss is some(name) { dismiss_organizer(name) }
+
     cores.each(config.core_count(port), _ => {
       http.serve(
         host,

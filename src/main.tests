@@ -851,8 +851,9 @@ test "a contest that's at every limit can be closed, and its results read" {
 
 // ## Secrets
 
-fn try_as_organizer(contest: Str, clients: [TestClient]) {
+fn try_other_writes(contest: Str, clients: [TestClient]) {
   for client in clients {
+    _ = change_password(client, "a wrong password", "a new password")
     _ = invite(client, contest, "ann")
     for action in ["close", "withdraw"] { _ = client.post("{contest}/{action}", "") }
   }
@@ -882,7 +883,7 @@ test "before closing, no reply to a team depends on the true counts" {
     // In one world, this is every true count exactly.
     perfect = entry((5000, 700), (10, 40)).replace(`"c+o+i":1`, `"c+o+i":918273645`)
     expect ann.put(path, perfect.replace(`"a+r+m":1`, `"a+r+m":5`)).status() == 200
-    try_as_organizer(contest, [ann, bo, anonymous()])
+    try_other_writes(contest, [ann, bo, anonymous()])
   })
 }
 
@@ -901,7 +902,7 @@ test "after a withdrawal, no reply to a team depends on the true counts" {
     contest = "/contests/{created.text_at("id")}"
     expect ann.put("{contest}/entry", entry((5000, 700), (10, 40))).status() == 200
     expect olga.post("{contest}/withdraw", "").status() == 204
-    try_as_organizer(contest, [olga, ann, anonymous()])
+    try_other_writes(contest, [olga, ann, anonymous()])
     for page in ["entry", "ranking", "truth", "report"] { _ = ann.get("{contest}/{page}") }
   })
 }
@@ -919,6 +920,7 @@ test "before closing, nobody else can tell what a team has sealed, or whether it
       () => ann.put(path, entry((1, 2), (3, 4))),
     )
     for outsider in [olga, bo, anonymous()] {
+      _ = change_password(outsider, "a wrong password", "a new password")
       for team in ["ann", "bo"] { _ = invite(outsider, contest, team) }
     }
 
@@ -983,7 +985,8 @@ test "of a closing and a withdrawal that race, just one happens" {
 
 // A team, which has entered a contest that's open, one that has closed and one that was withdrawn.
 fn set_up_team(name: Str) -> Customer {
-  (olga, team, spare) = (log_in("olga"), sign_up(name), log_in(name))
+  _ = change_password(sign_up(name), "{name} password", "{name} password")
+  (olga, team, spare) = (log_in("olga"), log_in(name), log_in(name))
   open = publish_with(olga, invite_only: true)
   (closed, withdrawn) = (publish(olga), publish_with(olga, invite_only: false))
   _ = invite(olga, open, name)
