@@ -448,6 +448,143 @@ test "dismissing an organizer shuts out a thief, and another runs its contests" 
   })
 }
 
+test "a new password is held to the rules for signing up, and no password is written down" {
+  with_server(() => {
+    (ann, since) = (sign_up("ann"), checkpoint())
+    for bad in ["", "short", "password", "x".repeat(4_097)] {
+      expect is_refused(anonymous().post("/join", credentials("bo", bad)), 400, "bad_password")
+      expect is_refused(change_password(ann, "ann password", bad), 400, "bad_password")
+    }
+
+    expect ann.post("/password", `{"new_password":"a safe password"}`).status() == 400
+    expect change_password(anonymous(), "ann password", "a safe password").status() == 401
+    expect change_password(ann, "ann password", "a safe password").status() == 200
+    for password in ["ann password", "a safe password"] {
+      expect since.places_reached(password).is_empty()
+      expect scenarios.count_writes_containing(password) == 0
+    }
+  })
+}
+
+fn with_key(client: TestClient, key: Str) -> TestClient {
+  client.with_header("idempotency-key", key)
+}
+
+test "repeating a request from before a password change gets no way in" {
+  with_server(() => {
+    sent = credentials("ann", "ann password")
+    _ = with_key(anonymous(), "join").post("/join", sent)
+    logged_in = with_key(anonymous(), "login").post("/login", sent)
+    ann = with_key(as_user("ann").with_login(logged_in), "change")
+    expect change_password(ann, "ann password", "a safe password").status() == 200
+
+    expect change_password(ann, "ann password", "a safe password").status() == 401
+    expect with_key(anonymous(), "join").post("/join", sent).status() == 409
+    expect with_key(anonymous(), "login").post("/login", sent).status() == 401
+  })
+}
+
+test "a request that's still arriving when its password changes saves nothing" {
+  with_server(() => {
+    (ann, thief) = (sign_up("ann"), log_in("ann").with_slow_body(5s))
+    path = "{publish(log_in("olga"))}/entry"
+    (sealed, changed) = tasks.all(
+      () => thief.put(path, entry((1, 2), (3, 4))),
+      () => {
+        scenarios.wait(1s)
+        change_password(ann, "ann password", "a safe password")
+      },
+    )
+
+    expect sealed.status() == 401
+    expect as_user("ann").with_login(changed).get(path).status() == 404
+  })
+}
+
+test "of password changes that race, one wins, and a login that races with them gets nothing" {
+  with_server(() => {
+    (clients, passwords) =
+      ([sign_up("ann"), log_in("ann")], ["a safe password", "a thief's password"])
+    replies = simulate(only: [], () => tasks.map_index(3, i => {
+      if i == 2 { return try_log_in("ann", "ann password") }
+      change_password(clients[i], "ann password", passwords[i])
+    }))
+
+    expect replies[..2].count(it => it.status() == 200) == 1
+    for i, password in passwords {
+      expect (try_log_in("ann", password).status() == 200) == (replies[i].status() == 200)
+    }
+
+    for i, reply in replies {
+      if reply.status() != 200 { continue }
+      expect as_user("ann").with_login(reply).get("/contests").status()
+        == if i == 2 { 401 } else { 200 }
+    }
+  })
+}
+
+test "whatever fails, a password changes just if its earlier tokens end" {
+  with_server(() => {
+    (ann, thief) = (sign_up("ann"), log_in("ann"))
+    changed = simulate(() => change_password(ann, "ann password", "a safe password"))
+    power_loss()
+    start([])
+
+    has_changed = try_log_in("ann", "a safe password").status() == 200
+    expect has_changed or changed.end is not :status(200)
+    for reply in [thief.get("/contests"), try_log_in("ann", "ann password")] {
+      expect reply.status() == if has_changed { 401 } else { 200 }
+    }
+  })
+}
+
+test "a name that's no organizer's dismisses nobody, and is warned of" {
+  with_server(() => {
+    clients = [log_in("olga"), sign_up("ann")]
+    for name in ["ann", "nobody", "olg"] {
+      since = checkpoint()
+      start(["DISMISS_ORGANIZER={name}"])
+      expect since.was_logged("nobody was dismissed")
+      for client in clients { expect client.get("/contests").status() == 200 }
+    }
+  })
+}
+
+test "an organizer is dismissed by any name that it logs in with, even as it's added" {
+  with_server(() => {
+    start(["ORGANIZER_NAME=pia@uni.example", "DISMISS_ORGANIZER=PIA@uni.example"])
+    expect is_refused(try_log_in("pia@uni.example", "olga password"), 403, "shut_out")
+
+    since = checkpoint()
+    start([])
+    expect not since.was_logged("nobody was dismissed")
+  })
+}
+
+test "what an organizer did stands once it's dismissed, and it can't repeat it" {
+  with_server(() => {
+    (olga, ann) = (log_in("olga"), sign_up("ann"))
+    (contest, keyed) = (publish_with(olga, invite_only: true), with_key(olga, "k"))
+    expect invite(keyed, contest, "ann").status() == 204
+    start(["DISMISS_ORGANIZER=olga"])
+    expect invite(keyed, contest, "ann").status() == 401
+    expect ann.put("{contest}/entry", entry((1, 2), (3, 4))).status() == 200
+  })
+}
+
+test "whatever fails, a server that was told to dismiss an organizer never serves it" {
+  with_server(() => {
+    olga = log_in("olga")
+    reply = simulate(() => {
+      start(["DISMISS_ORGANIZER=olga"])
+      olga.get("/contests")
+    })
+
+    expect reply.end is not :status(200)
+    expect olga.get("/contests").status() == 401
+  })
+}
+
 type Account = olga | pia | ann  // Ann is a team, and the others are organizers.
 type Word = first | second | third
 
