@@ -686,6 +686,123 @@ test "only an account's latest password and later tokens work, until it's dismis
   })
 }
 
+// ## A season of contests, on one server
+
+// README.md's contest. `extra` is put before its title.
+fn publish_shop(organizer: TestClient, extra: Str) -> (Text, scenarios.Reply) {
+  reply = organizer.post(
+    "/contests",
+    """
+      \{{extra}"title": "Spring", "queries": [\{
+        "name": "shop", "tables": ["c", "o", "i"], "joins": [["c", "o"], ["o", "i"]],
+        "true_counts": \{"c+o": 5000, "o+i": 700, "c+o+i": 90}}]}
+      """,
+  )
+  ("/contests/{reply.text_at("id")}", reply)
+}
+
+const poor_entry = `{"estimates": {"shop": {"c+o": 800, "o+i": 900, "c+o+i": 100}}}`
+const perfect_entry = `{"estimates": {"shop": {"c+o": 5000, "o+i": 700, "c+o+i": 90}}}`
+
+fn flags(reply: scenarios.Reply, prefix: Str = "") -> Text {
+  ["is_closed", "is_withdrawn", "invite_only"]
+    .map(flag => reply.json_at("{prefix}{flag}"))
+    .join(" ")
+}
+
+test "contests are withdrawn and invited to, a password changes, and the organizer is replaced" {
+  with_server(() => {
+    (olga, ann, bob) = (log_in("olga"), sign_up("ann"), sign_up("bob"))
+    uni_bob = sign_up("bob@uni.example")
+
+    // A is withdrawn.
+    (a, published) = publish_shop(olga, "")
+    expect flags(published) == "false false false"
+    expect ann.put("{a}/entry", poor_entry).status() == 200
+    expect ann.post("{a}/withdraw", "").status() == 403
+    expect olga.post("{a}/withdraw", "").status() == 204
+    expect flags(ann.get("/contests"), "contests.0.") == "false true false"
+    expect flags(ann.get(a)) == "false true false"
+
+    start([])
+    for client in [olga, ann] {
+      for result in ["truth", "ranking", "report"] {
+        expect is_refused(client.get("{a}/{result}"), 409, "withdrawn")
+      }
+    }
+
+    for reply in [
+      olga.post("{a}/close", ""),
+      olga.post("{a}/withdraw", ""),
+      invite(olga, a, "ann"),
+      bob.put("{a}/entry", perfect_entry),
+    ] {
+      expect is_refused(reply, 409, "withdrawn")
+    }
+
+    expect ann.get("{a}/entry").int_at("estimates.shop.c+o") == 800
+    expect bob.get("{a}/entry").status() == 404
+
+    // B is invite-only.
+    (b, published_b) = publish_shop(olga, `"invite_only": true, `)
+    expect flags(published_b) == "false false true"
+    expect flags(ann.get("/contests"), "contests.0.") == "false false true"
+    expect is_refused(ann.put("{b}/entry", poor_entry), 403, "not_invited")
+    expect ann.get("{b}/entry").status() == 404
+    expect invite(ann, b, "ann").status() == 403
+    for name in ["ANN", "ann", "bob@uni.example"] { expect invite(olga, b, name).status() == 204 }
+    for name in ["nobody", "olga"] {
+      reply = invite(olga, b, name)
+      expect reply.status() == 400 and reply.text_at("field") == "team"
+    }
+
+    start([])
+    expect ann.put("{b}/entry", poor_entry).status() == 200
+    expect uni_bob.put("{b}/entry", perfect_entry).status() == 200
+    expect is_refused(bob.put("{b}/entry", perfect_entry), 403, "not_invited")
+    expect olga.post("{b}/close", "").status() == 204
+    expect bob.get("{b}/ranking").json_at("standings")
+      == `[{"rank":1,"team":"bob@uni.example","cost":790},{"rank":2,"team":"ann","cost":5090}]`
+    expect is_refused(olga.post("{b}/withdraw", ""), 409, "closed")
+    expect is_refused(invite(olga, b, "bob"), 409, "closed")
+    expect is_refused(bob.get("{a}/truth"), 409, "withdrawn")
+
+    // C is open to all, and an invitation to B doesn't count for D.
+    (c, d) = (publish_shop(olga, "").0, publish_shop(olga, `"invite_only": true, `).0)
+    expect is_refused(invite(olga, c, "ann"), 409, "not_invite_only")
+    expect bob.put("{c}/entry", poor_entry).status() == 200
+    expect is_refused(ann.put("{d}/entry", poor_entry), 403, "not_invited")
+
+    // Ann changes her password.
+    (earlier, report) = ([log_in("ann"), log_in("ann")], ann.get("{b}/report").body)
+    expect change_password(earlier[0], "a wrong password", "a third password").status() == 403
+    expect change_password(earlier[0], "ann password", "short").status() == 400
+    for client in earlier { expect client.get("/contests").status() == 200 }
+    changed = change_password(earlier[0], "ann password", "a third password")
+    expect changed.status() == 200
+    for client in earlier { expect client.get("/contests").status() == 401 }
+    expect try_log_in("ann", "ann password").status() == 401
+    expect try_log_in("ann", "a third password").status() == 200
+    new_ann = as_user("ann").with_login(changed)
+    expect new_ann.get("{b}/report").body == report
+
+    // Pia replaces Olga.
+    start(["DISMISS_ORGANIZER=ann"])
+    for client in [new_ann, olga] { expect client.get("/contests").status() == 200 }
+    start(["DISMISS_ORGANIZER=olga", "ORGANIZER_NAME=pia", "ORGANIZER_PASSWORD=pia password"])
+    expect olga.get("/contests").status() == 401
+    expect try_log_in("olga", "olga password").status() == 403
+    pia = log_in("pia")
+    expect pia.post("{c}/close", "").status() == 204
+    expect bob.get("{c}/report").int_at("rank") == 1
+
+    start(["DISMISS_ORGANIZER=", "ORGANIZER_NAME=olga", "ORGANIZER_PASSWORD=olga password"])
+    expect try_log_in("olga", "olga password").status() == 403
+    expect anonymous().post("/join", credentials("olga", "other password")).status() == 409
+    expect pia.post("{d}/withdraw", "").status() == 204
+  })
+}
+
 // ## Whole contests, against the model
 
 // Neither the tables nor the queries are in alphabetical order.
