@@ -1,6 +1,8 @@
 #!/usr/bin/env python3
 """Runs the largest contest through the built server, and checks one query against every join order.
 
+Then it invites the most teams to another, withdraws it, and replaces the organizer.
+
 PROGRAM is the server, which is started in the current folder on PORT.
 """
 import itertools
@@ -23,13 +25,13 @@ server = None
 slowest = {}
 
 
-def restart():
+def restart(**changed_settings):
     global server
     if server:
         server.kill()
         server.wait()
     settings = {"ORGANIZER_NAME": "olga", "ORGANIZER_PASSWORD": PASSWORD, "DATA": "data"}
-    environment = os.environ | settings
+    environment = os.environ | settings | changed_settings
     server = subprocess.Popen([os.environ["PROGRAM"]], env=environment, stdout=subprocess.PIPE)
     assert server.stdout.readline(), "the server didn't start"
 
@@ -68,6 +70,33 @@ def cost(rows, order):
 
 def plan(rows):
     return list(min(itertools.permutations(TABLES), key=lambda order: cost(rows, order)))
+
+
+def invite_and_withdraw(organizer, queries, last_team):
+    body = {"title": "t" * 200, "invite_only": True, "queries": queries}
+    contest = f"/contests/{call('POST', '/contests', organizer, body, 201)['id']}"
+    entry = {"estimates": counts(1)}
+    call("PUT", f"{contest}/entry", last_team, entry, 403)
+    for number in range(MAX_TEAMS + 1):
+        status = 204 if number < MAX_TEAMS else 409
+        call("POST", f"{contest}/invitations", organizer, {"team": f"team{number}"}, status)
+    call("PUT", f"{contest}/entry", last_team, entry)
+    call("POST", f"{contest}/withdraw", organizer, status=204)
+    restart()
+    assert call("GET", f"{contest}/truth", last_team, status=409)["error"] == "withdrawn"
+    assert call("GET", f"{contest}/entry", last_team)["estimates"] == counts(1)
+
+
+def change_password_and_dismiss(organizer):
+    longest = "a long password " * 256
+    body = {"old_password": PASSWORD, "new_password": longest}
+    token = call("POST", "/password", organizer, body)["token"]
+    call("GET", "/contests", organizer, status=401)
+    call("GET", "/contests", token)
+    restart(DISMISS_ORGANIZER="olga")
+    restart()
+    call("GET", "/contests", token, status=401)
+    call("POST", "/login", body={"name": "olga", "password": longest}, status=403)
 
 
 def run():
@@ -114,6 +143,9 @@ def run():
     assert query["best_cost"] == cost(real, plan(real))
     assert advice["order"] == plan(guessed | {advice["step"]: real[advice["step"]]})
     assert advice["saving"] == query["true_cost"] - cost(real, advice["order"])
+
+    invite_and_withdraw(organizer, queries, teams[-1])
+    change_password_and_dismiss(organizer)
 
     server.terminate()
     assert server.wait(30) == 0, "the server didn't stop cleanly"
