@@ -3,6 +3,7 @@
 
 import cores
 import logging
+import net
 import settings
 import system
 import server/auth
@@ -42,10 +43,6 @@ claim never uses state.State.true_counts except [
 ]
 
 fn add_routes(edit router: http.Router<Text>) {
-  // Only the settings can add or dismiss an organizer.
-  claim never uses members.add_admin_from_env
-  claim never uses members.disable
-
   accounts.add_routes(edit router)
   contests.add_routes(edit router)
   entries.add_routes(edit router)
@@ -55,6 +52,22 @@ fn add_routes(edit router: http.Router<Text>) {
 
 fn sign_in(request: http.SignInRequest) -> auth.SignIn<Text> {
   members.identify_caller(request, database.members())
+}
+
+fn serve(host: net.Host, port: net.Port, http_config: http.Config) {
+  // Only the settings can add or dismiss an organizer, and no request can.
+  claim never uses members.add_admin_from_env
+  claim never uses members.disable
+
+  http.serve(
+    host,
+    port,
+    http_config,
+    sign_in,
+    http.coded_errors,
+    add_routes,
+    store: database.upkeep(),
+  )
 }
 
 // It's for good, since package.stet lets nobody enable an account again.
@@ -93,16 +106,6 @@ fn main() {
     // This comes second, so that a start which both adds and dismisses a name leaves it shut out.
     if to_dismiss is some(name) { dismiss_organizer(name) }
 
-    cores.each(config.core_count(port), _ => {
-      http.serve(
-        host,
-        port,
-        http_config,
-        sign_in,
-        http.coded_errors,
-        add_routes,
-        store: database.upkeep(),
-      )
-    })
+    cores.each(config.core_count(port), _ => serve(host, port, http_config))
   }
 }
