@@ -255,6 +255,13 @@ pub State is saved_state.Stored {
     if not tx.skips_proof {
       proved require if before.is_valid() { after.is_valid() }
 
+      // A withdrawn contest stays as it was. This doesn't rest on `is_open`, as the rules above do.
+      proved require every id: Text {
+        if before.contests.row(id)?.is_withdrawn == true {
+          is_same_contest(before, after, id) and after.rankings.row(id) == before.rankings.row(id)
+        }
+      }
+
       // An entry goes by the name of its team's account.
       proved require every id: Text {
         if after.entry(id, tx.user_id) is some(entry) and before.entry(id, tx.user_id) != entry {
