@@ -1,23 +1,13 @@
 # Notes
 
 ## Open questions
-SPEC.md is a short brief. These are the answers that the program gives until the owner says otherwise.
+These are the answers that the program gives until the owner says otherwise.
 
-- **Which plans and which cost?** A plan joins one table at a time, with no cross products. It costs
-  the sum of the rows that its joins produce. Bushy plans aren't considered.
-- **How do queries add up?** Teams are ranked by the plain sum of their plans' true costs, which
-  keeps every score a whole number. So a query with large counts weighs more than one with small ones.
-- **Is a sealed entry final?** It's hidden, but its team may replace it until closing. A team is told
-  nothing before then, so replacing an entry gains it nothing but a mended mistake.
-- **When is closing?** When an organizer says so. There's no deadline by the clock.
-- **Who may enter?** Anyone who can reach the service may sign up as a team, and enter any contest
-  that isn't invite-only.
-- **May names look alike?** Yes. "ann" and "аnn", with a Cyrillic "а", are two teams in a ranking. The
-  alternative is to allow only ASCII.
-- **What if the data is restored from before a closing?** The contest is open again, and takes entries,
-  though its true counts are known. Nothing in the restored data shows that it had closed.
-- **What does closing disclose?** The true counts and the ranking, to everyone who's signed in. A
-  team's estimates and its report stay its own, and not even an organizer sees them.
+- **What if a thief changes a team's password first?** The team has lost that account, since only an
+  organizer can be dismissed. It can sign up under another name and be invited again, but the thief
+  keeps the old name's invitations and entries.
+- **Do a dismissed organizer's invitations stand?** Yes, since none can be taken back. So a thief who
+  invited their own teams keeps those places, and the cure is to withdraw the contest.
 
 ## Rules that must always hold
 1. Nobody is told a true count before closing, not even by a validation error.
@@ -38,8 +28,24 @@ SPEC.md is a short brief. These are the answers that the program gives until the
 14. No route can dismiss or rename an account, change its role, or set another account's password.
 
 ## Other rules
+- A plan joins one table at a time, with no cross products, so bushy plans aren't considered. It costs
+  the sum of the rows that its joins produce.
+- Teams are ranked by the plain sum of their plans' true costs. So a query with large counts weighs
+  more than one with small ones.
+- A sealed entry is hidden, but its team may replace it while the contest is open.
+- A contest closes when an organizer says so. There's no deadline by the clock.
+- Anyone who can reach the service may sign up as a team, or as several, and enter any contest that
+  isn't invite-only. So may an organizer, under another name.
+- Closing discloses the true counts and the ranking to everyone who's signed in, invited or not. A
+  team's estimates and its report stay its own, and not even an organizer sees them.
+- Names may look alike. "ann" and "аnn", with a Cyrillic "а", are two teams.
+- Restored data is taken as it is. A contest that ended after the backup is open again, even if its
+  true counts are known.
 - An organizer is an account that the server's settings created. Starting with a name that no account
   has adds another, and any of them may run any contest. No account can be renamed or deleted.
+- `DISMISS_ORGANIZER` takes one name, in any case. It may be the last organizer's, or the one that the
+  same start adds. A dismissed organizer's login gets 403 `shut_out`, or 401 with a wrong password.
+- A wrong `old_password` gets 403 `bad_password`. The new password may be the same as the old one.
 - Not even an organizer can read the true counts back before closing.
 - True counts needn't agree with each other, and nor need estimates. Only their range is checked.
 - A count may be written as `100` or `100.0`, but not with an exponent, as in `1e2`.

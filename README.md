@@ -58,8 +58,8 @@ its `field`. A request that comes too early gets 409 `not_closed`, and one that'
 
 **Withdraw a mistaken contest, and don't close it.** Closing a contest discloses any true counts that
 another shares. A withdrawn one can still be listed and read, with `is_withdrawn` true and `is_closed`
-false, and a team can still read its own entry, to send it to the replacement. Anything else gets 409
-`withdrawn`.
+false, and a team can still read its own entry, to send it to the replacement. Sealing, closing, inviting,
+withdrawing again, and asking for its ranking, truth or report get 409 `withdrawn`.
 
 **To choose who enters,** publish the contest with `"invite_only": true`, which never changes. Otherwise
 a stranger can sign up as many teams and use up its places. Invite each team once it has signed up, by
@@ -92,6 +92,13 @@ A count is a whole number from 0 to 10^12. A contest has up to 50 queries of 2 t
 1,000 teams. One of that size took 0.2 s to close. Entries stay in memory for good, at 2 KB for each
 query however small it is, so a full contest takes 100 MB.
 
+## Limits
+- **Names may look alike.** "ann" and "аnn", with a Cyrillic "а", are two teams in a ranking. So get
+  the name to invite from the team itself.
+- **Restored data forgets all that came after its backup.** A contest that has since closed is open
+  again, and takes entries, though its true counts are known. Withdraw it. Later withdrawals, password
+  changes and dismissals are undone too, and have to be repeated.
+
 ## What's proved
 These hold for every query of up to 8 tables and all counts, in calls that return.
 
@@ -116,27 +123,34 @@ These hold for every query of up to 8 tables and all counts, in calls that retur
   library's word that no two teams share a name.
 
 **Every route,** including any that's added later, taking that library's word for sign-in and storage:
-- Only an organizer can create or close a contest. No route can change an account's role or name.
+- Only an organizer can create, close or withdraw a contest, or invite a team to one.
+- No route can dismiss or rename an account, change its role, or set another account's password.
 - Stored true counts are read only by the routes that close a contest, show its truth or make a report,
   and only once it's marked as closed. So validating an entry never reads them.
+- A withdrawn contest is never closed, ranked or reopened, and its entries never change. Its true
+  counts are never read.
 - A stored entry is read only for its own team, or to work out a closed contest's ranking.
 - Only its own team can write an entry, only under its account's name, and only while the contest is
   open. An organizer can't enter.
 - Queries and true counts never change, a closed contest stays closed, and its ranking never changes.
+- A contest is invite-only just if it was published so. Only an open one of those takes invitations,
+  and none is ever removed.
+- In an invite-only contest only invited teams have entries, so there are no more entries than
+  invitations. With the limit below, an invited team never finds it full.
 - Stored true counts and entries have one set of counts for each of their contest's queries.
 - A closed contest's ranking has each of its stored entries exactly once, under that entry's name and
   at its total, and nothing else. A team's rank is one more than the number that cost less.
 
 **Where the proofs stop.** They start from a request that has been read from JSON, and end before the
-reply is written as JSON. The last two rules are proved of a store that starts empty, and aren't checked
+reply is written as JSON. The last three rules are proved of a store that starts empty, and aren't checked
 when one is opened. Secrecy doesn't cover timing, the organizer's own request, or someone who can read
 the data folder. Two more leaks could be written without breaking a proof, though no code has them:
 - The state module could confirm an exact guess at a secret row with `==`. A test sends such a guess.
 - The organizer's closing route reads the true counts before the closing is saved, so it could show
   them and then not save it.
 
-**Checked on every change:** the limit on teams. The routes also check, before they save them, that
-counts fit the stored contest's queries.
+**Checked on every change:** the limit of 1,000 on a contest's entries, and on its invitations. The
+routes also check, before they save them, that counts fit the stored contest's queries.
 
 **Only tested**
 - Against a model that tries every order, for drawn queries of up to 6 tables and sparse ones of 7 or
@@ -144,8 +158,12 @@ counts fit the stored contest's queries.
   joins and steps, an entry, the ranking, the truth and a report.
 - That a valid request is accepted and saved, the status of each refusal, and the list of contests.
 - That signing up can't make an organizer or take a name that's in use.
-- That no reply to a team differs between two sets of true counts before closing, and that the
-  counts which the organizer sends aren't repeated in an error or the log.
+- That an invitation goes to the team that logs in by that name, and that replies show `is_closed`,
+  `is_withdrawn` and `invite_only` as they're stored.
+- That a password change ends the old password and its tokens, and that `DISMISS_ORGANIZER` shuts out
+  just that organizer, for good. Both are tested against a model, and through crashes and repeats.
+- That no reply to a team differs between two sets of true counts before closing or after a
+  withdrawal, and that the counts which the organizer sends aren't repeated in an error or the log.
 - That accepted entries survive races and crashes, and that the largest contest closes in time.
 
 To check it all, run `stet prove --thorough` and `stet test --thorough --scripts`.
