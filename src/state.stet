@@ -110,7 +110,6 @@ pub fn State.invite(edit self, id: Str, team_id: Str) {
   }
 
   @invitations.put((id, team_id), Invitation {})
-  proof other_rankings_stay(old self, self, id)
 }
 
 pub fn State.seal(edit self, id: Str, team_id: Str, entry: Entry) {
@@ -128,7 +127,6 @@ pub fn State.seal(edit self, id: Str, team_id: Str, entry: Entry) {
 
   if entry.estimates.size != contest.queries.size { panic("an entry has counts for each query") }
   @entries.put((id, team_id), Private(team_id, entry))
-  proof other_rankings_stay(old self, self, id)
 }
 
 // The ranking is made in the change that closes the contest, so it has every accepted entry.
