@@ -62,10 +62,10 @@ false, and a team can still read its own entry, to send it to the replacement. S
 withdrawing again, and asking for its ranking, truth or report get 409 `withdrawn`.
 
 **To choose who enters,** publish the contest with `"invite_only": true`, which never changes. Otherwise
-a stranger can sign up as many teams and use up its places. Invite each team once it has signed up, by
+one stranger can sign up enough teams to use up its places. Invite each team once it has signed up, by
 the name that it logs in with, in any case. An invitation is for that contest alone, and can't be taken
 back. A team without one can read the contest as usual, but its entry gets 403 `not_invited`. Inviting
-a 1,001st team gets 409, and inviting one to any other open contest 409 `not_invite_only`.
+a 1,001st team gets 409. An open contest that isn't invite-only answers 409 `not_invite_only`.
 
 **If a password leaks,** change it by `POST /password`. A new `ORGANIZER_PASSWORD` is ignored for a name
 that exists. If a thief changed an organizer's first, dismiss that account and add another:
