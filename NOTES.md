@@ -3,19 +3,20 @@
 ## Open questions
 These are the answers that the program gives until the owner says otherwise.
 
-- **What if a thief changes a team's password first?** The team has lost that account, since only an
-  organizer can be dismissed. It can sign up under another name and be invited again, but the thief
-  keeps the old name's invitations and entries.
-- **Do a dismissed organizer's invitations stand?** Yes, since none can be taken back. So a thief who
-  invited their own teams keeps those places, and the cure is to withdraw the contest.
+- **Should a contest without open results hide its totals too?** It doesn't. The ranking shows each
+  team's `cost` and any `score`, and the true counts are disclosed, so a rival can sometimes work out
+  a team's cost on a query, and from that its plan. With one query, the total is that cost. Rule 16 is
+  taken to be about what's shown, and not about what can be worked out from the ranking.
 
 ## Rules that must always hold
 1. Nobody is told a true count before closing, not even by a validation error.
 2. Every team's plan is the cheapest under its own numbers, of the join orders that the organizer's
    joins allow, with the same cost formula and tie-break, and is priced by the truth.
-3. Perfect estimates score the best possible cost, and no entry beats it.
-4. The correction that I'm shown is the one that would have helped that query most.
-5. A team that cost less than mine ranks above me, and one that cost the same shares my rank.
+3. Perfect estimates score the best possible cost, or 1000 by ratio, and no entry beats them.
+4. The correction that I'm shown is the one that would have helped that query most, and `fix_first`
+   names the query whose correction would have helped my result most, under the contest's scoring.
+5. In a sum contest, a team that cost less than mine ranks above me, and one that cost the same shares
+   my rank. In a ratio contest that goes for the product of our exact ratios, however small the difference.
 6. Nobody else can read or change my entry, and one that was accepted before closing is judged.
 7. The queries and true counts never change, and after closing, nor do the entries or the ranking.
 8. I'm asked to estimate every step that an allowed order takes, and each count is used for the query
@@ -26,18 +27,21 @@ These are the answers that the program gives until the owner says otherwise.
 12. In an invite-only contest only invited teams have entries, and each invited team has a place.
 13. A dismissed organizer can do nothing, and nor can a password or token from before a password change.
 14. No route can dismiss or rename an account, change its role, or set another account's password.
+15. A contest's `scoring` and `open_results` never change.
+16. Nobody else sees my plan or my cost on a query, unless the contest was published with open results
+    and has closed. Even then, my estimates stay my own.
+17. The results by query agree with my report, and my costs in them add up to my cost in the ranking.
 
 ## Other rules
 - A plan joins one table at a time, with no cross products, so bushy plans aren't considered. It costs
   the sum of the rows that its joins produce.
-- Teams are ranked by the plain sum of their plans' true costs. So a query with large counts weighs
-  more than one with small ones.
 - A sealed entry is hidden, but its team may replace it while the contest is open.
 - A contest closes when an organizer says so. There's no deadline by the clock.
 - Anyone who can reach the service may sign up as a team, or as several, and enter any contest that
   isn't invite-only. So may an organizer, under another name.
 - Closing discloses the true counts and the ranking to everyone who's signed in, invited or not. A
-  team's estimates and its report stay its own, and not even an organizer sees them.
+  team's estimates and its report stay its own, and not even an organizer sees them. With open results,
+  the same people see each team's order, true cost and ratio on each query.
 - Names may look alike. "ann" and "аnn", with a Cyrillic "а", are two teams.
 - Restored data is taken as it is. A contest that ended after the backup is open again, even if its
   true counts are known.
@@ -45,6 +49,11 @@ These are the answers that the program gives until the owner says otherwise.
   has adds another, and any of them may run any contest. No account can be renamed or deleted.
 - `DISMISS_ORGANIZER` takes one name, in any case. It may be the last organizer's, or the one that the
   same start adds. A dismissed organizer's login gets 403 `shut_out`, or 401 with a wrong password.
+- A dismissed organizer's invitations stand. So a thief who invited their own teams keeps those places,
+  and the cure is to withdraw the contest.
+- A team whose password a thief changes first has lost that account, since only an organizer can be
+  dismissed. It can sign up under another name and be invited again, but the thief keeps the old name's
+  invitations and entries.
 - A wrong `old_password` gets 403 `bad_password`. The new password may be the same as the old one.
 - Not even an organizer can read the true counts back before closing.
 - True counts needn't agree with each other, and nor need estimates. Only their range is checked.
