@@ -252,7 +252,8 @@ test "after closing, a team is shown its plans and its best corrections" {
     expect report.int_at("cost") == 918278645 + 15 and report.int_at("best_cost") == 918274345 + 15
     expect report.json_at("queries.0")
       == `{"name":"shop","order":["c","o","i"],"estimated_cost":801,"true_cost":918278645,`
-        + `"best_cost":918274345,"correction":{"step":"c+o","estimate":800,"true_count":5000,`
+        + `"best_cost":918274345,"ratio":1001,`
+        + `"correction":{"step":"c+o","estimate":800,"true_count":5000,`
         + `"order":["o","i","c"],"true_cost":918274345,"saving":4300}}`
     expect report.json_at("queries.1.correction") == "null"
     expect bo.get("{contest}/report").int_at("rank") == 1
@@ -871,6 +872,7 @@ fn Drawn.report(self, estimates: Counts) -> Text {
     .put("estimated_cost", model.cost(estimates, plan))
     .put("true_cost", cost)
     .put("best_cost", @score(@truth))
+    .put("ratio", model.ratio(cost, @score(@truth)).thousandths())
     .raw("correction", correction)
     .finish()
 }

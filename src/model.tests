@@ -1,5 +1,6 @@
 // A slow, plain version of the contest's rules, which lists every join order. It shares no logic
 // with the program.
+import big { Integer }
 import random
 import ./graph { Graph, Order, Position, TableSet }
 import ./planner { Counts, Rows }
@@ -97,4 +98,19 @@ pub fn counts_of(steps: [(TableSet, Rows)]) -> Counts {
 
 pub fn score(all: [Order], truth: Counts, estimates: Counts) -> Int {
   cost(truth, plan(all, estimates))
+}
+
+pub data Fraction { top: Integer, bottom: Integer }
+
+pub fn fraction(top: Int, bottom: Int) -> Fraction {
+  Fraction { top: Integer.from_int(top), bottom: Integer.from_int(bottom) }
+}
+
+pub fn ratio(true_cost: Int, best_cost: Int) -> Fraction { fraction(true_cost + 1, best_cost + 1) }
+
+// Rounded up.
+pub fn Fraction.thousandths(self) -> Int {
+  division = @top.mul_int(1000).div_rem_floor(@bottom) else panic("the bottom isn't 0")
+  whole = division.quotient.to_int() else panic("it fits")
+  if division.remainder.is_zero() { whole } else { whole + 1 }
 }

@@ -4,6 +4,7 @@ import ./graph { TableSet }
 import ./judge { score, score_after }
 import ./planner { cheapest_order, cost, cost_from, Counts }
 import ./query { Name, Query }
+import ./ratio
 
 // `order` and `true_cost` are those of the plan that the corrected estimates would have chosen.
 pub data Advice {
@@ -21,6 +22,7 @@ pub data QueryReport {
   estimated_cost: Int,
   true_cost: Int,
   best_cost: Int,
+  ratio: Int,
   correction: Advice?,
 }
 
@@ -49,6 +51,7 @@ pub fn report_on(query: Query, truth: Counts, estimates: Counts) -> QueryReport 
   claim result.estimated_cost == cost_from(estimates, 0, plan)
   claim result.true_cost == cost_from(truth, 0, plan)
   claim result.best_cost == score(query.graph, truth, truth)
+  claim result.ratio == ratio.thousandths(result.true_cost, result.best_cost)
   claim match (result.correction, judge.best_correction(query.graph, truth, estimates)) {
     (some(advice), some(best)) => advice.corrects(query, truth, estimates, best.step)
     (none, none) => true
@@ -70,6 +73,7 @@ pub fn report_on(query: Query, truth: Counts, estimates: Counts) -> QueryReport 
 
   order = cheapest_order(query.graph, estimates)
   true_cost = score(query.graph, truth, estimates)
+  best_cost = score(query.graph, truth, truth)
   var correction: Advice? = none
   if judge.best_correction(query.graph, truth, estimates) is some(best) {
     corrected = judge.corrected(truth, estimates, best.step)
@@ -88,7 +92,8 @@ pub fn report_on(query: Query, truth: Counts, estimates: Counts) -> QueryReport 
     order: query.name_order(order),
     estimated_cost: cost(estimates, order),
     true_cost,
-    best_cost: score(query.graph, truth, truth),
+    best_cost,
+    ratio: ratio.thousandths(true_cost, best_cost),
     correction,
   }
 }
