@@ -114,3 +114,31 @@ pub fn Fraction.thousandths(self) -> Int {
   whole = division.quotient.to_int() else panic("it fits")
   if division.remainder.is_zero() { whole } else { whole + 1 }
 }
+
+pub fn Fraction.times(self, other: Fraction) -> Fraction {
+  Fraction { top: @top.mul(other.top), bottom: @bottom.mul(other.bottom) }
+}
+
+pub fn Fraction.is_less_than(self, other: Fraction) -> Bool {
+  @top.mul(other.bottom).compare(other.top.mul(@bottom)) < 0
+}
+
+pub fn product(fractions: [Fraction]) -> Fraction {
+  var all = fraction(1, 1)
+  for each in fractions { all = all.times(each) }
+  all
+}
+
+// The geometric mean in thousandths, rounded up. It builds the largest number that's too low, a
+// decimal digit at a time.
+pub fn mean(ratios: [Fraction]) -> Int {
+  whole = product(ratios)
+  var too_low = 0
+  for place in reverse 0..16 {
+    while product(ratios.map(_ => fraction(too_low + 10.pow(place), 1000))).is_less_than(whole) {
+      too_low += 10.pow(place)
+    }
+  }
+
+  too_low + 1
+}
