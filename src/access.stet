@@ -34,7 +34,9 @@ fn State.ranking_of(self, contest_id: Str) -> Ranking {
 
   claim if succeeds { @is_ranking_of(contest_id, result) }
 
-  (truth, queries) = (@true_counts(contest_id), @contest(contest_id).queries)
+  truth = @true_counts(contest_id)
+  Contest { queries, scoring, .. } = @contest(contest_id)
+  best_costs = true_costs(queries, truth, truth)
   keys = @entries.keys_in(:under(contest_id))
   var totals = List<Total>()
   for at, key in keys {
@@ -44,9 +46,10 @@ fn State.ranking_of(self, contest_id: Str) -> Ranking {
 
     stored = @entries.get(key) else panic("a listed key has a row")
     entry = stored.read(private_rows.read_as(key.1)) else panic("a team owns its entry")
-    totals.push(Total { team: entry.team, cost: total_score(queries, truth, entry.estimates) })
+    costs = true_costs(queries, truth, entry.estimates)
+    totals.push(ranking.total_for(entry.team, scoring, costs, best_costs))
   }
 
   prove @are_totals_of(contest_id, keys, totals)
-  Ranking { best_cost: total_score(queries, truth, truth), standings: ranking.rank(totals) }
+  Ranking { best_cost: best_costs.sum(), standings: ranking.rank(totals) }
 }

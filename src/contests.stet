@@ -6,6 +6,7 @@ import server/verbs { Verbs }
 import ./graph { completes, Order }
 import ./planner { Counts }
 import ./query { Description, Join, Name, NamedCounts, Query, Tables }
+import ./ranking { Scoring }
 import ./state { Contest, database, max_queries, organizer_role, State, Title }
 
 // The largest contest or entry takes about 2 MB of JSON.
@@ -29,7 +30,12 @@ data NewQuery {
 
 type NewQueries = List<NewQuery> where 1 <= it.size <= max_queries, "must have 1 to 50 queries"
 
-data NewContest is Json { title: Title, invite_only: Bool = false, queries: NewQueries }
+data NewContest is Json {
+  title: Title,
+  invite_only: Bool = false,
+  scoring: Scoring = :sum,
+  queries: NewQueries,
+}
 
 data Summary is Json {
   id: Text,
@@ -37,11 +43,12 @@ data Summary is Json {
   is_closed: Bool,
   is_withdrawn: Bool,
   invite_only: Bool,
+  scoring: Scoring,
 }
 
 fn summary(id: Str, contest: Contest) -> Summary {
-  Contest { title, is_closed, is_withdrawn, invite_only, .. } = contest
-  Summary { id, title, is_closed, is_withdrawn, invite_only }
+  Contest { title, is_closed, is_withdrawn, invite_only, scoring, .. } = contest
+  Summary { id, title, is_closed, is_withdrawn, invite_only, scoring }
 }
 
 // Whether this is the query that the organizer sent, with its own joins and its own true counts.
@@ -81,14 +88,17 @@ fn read_queries(given: [NewQuery]) -> (List<Query>, List<Counts>) {
 }
 
 fn create(caller: Staff<Text>, request: Request, new: NewContest) -> Response {
-  claim before State.publish(_, _, _, invite_only, kept, kept_truth) {
-    invite_only == new.invite_only and are_kept_as(new.queries, kept, kept_truth)
+  claim before State.publish(_, _, kept, kept_truth) {
+    kept.invite_only == new.invite_only
+      and kept.scoring == new.scoring
+      and are_kept_as(new.queries, kept.queries, kept_truth)
   }
 
+  NewContest { title, invite_only, scoring, .. } = new
   (queries, truth) = read_queries(new.queries)
   database.write(request, caller, (state, tx) => {
     id = tx.new_id()
-    state.publish(id, new.title, new.invite_only, queries, truth)
+    state.publish(id, Contest { title, queries, invite_only, scoring }, truth)
     Created(summary(id, state.contest(id))).respond()
   })
 }

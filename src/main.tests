@@ -6,8 +6,9 @@ import server/request_search
 import server/scenarios { TestClient, anonymous, as_user, checkpoint, kill, power_loss, start }
 import server/two_worlds
 import ./graph { Order, Position, TableSet }
-import ./model { Dice, Sketch, Sparse }
+import ./model { Dice, Fraction, Sketch, Sparse }
 import ./planner { Counts }
+import ./ranking { Scoring }
 
 with scenarios
 
@@ -39,9 +40,12 @@ const spring = """
   ]}
   """
 
+// `extra` is put before the title.
+fn spring_with(extra: Str) -> Text { spring.replace(`"title"`, "{extra}\"title\"") }
+
 // Returns the new contest's path.
-fn publish(organizer: TestClient) -> Text {
-  "/contests/{organizer.post("/contests", spring).text_at("id")}"
+fn publish(organizer: TestClient, extra: Str = "") -> Text {
+  "/contests/{organizer.post("/contests", spring_with(extra)).text_at("id")}"
 }
 
 test "only an organizer can create a contest" {
@@ -103,6 +107,28 @@ test "a contest with a bad query is refused" {
     }
 
     expect olga.post("/contests", `{"title":"Empty","queries":[]}`).status() == 400
+    expect olga.get("/contests").int_at("contests.size") == 0
+  })
+}
+
+test "a contest with a bad option is refused" {
+  with_server(() => {
+    olga = log_in("olga")
+    for bad in [
+      `"mean"`,
+      `"Ratio"`,
+      `""`,
+      "null",
+      "1",
+      "true",
+      `["ratio"]`,
+      `{"ratio": []}`,
+      `{"ratio": null}`,
+    ] {
+      reply = olga.post("/contests", spring_with("\"scoring\": {bad}, "))
+      expect reply.status() == 400 and reply.text_at("field") == "scoring"
+    }
+
     expect olga.get("/contests").int_at("contests.size") == 0
   })
 }
@@ -311,8 +337,7 @@ test "a contest and the list both say how it has ended" {
 // ## Invitations
 
 fn publish_with(organizer: TestClient, invite_only: Bool) -> Text {
-  body = spring.replace(`"title"`, "\"invite_only\": {invite_only}, \"title\"")
-  "/contests/{organizer.post("/contests", body).text_at("id")}"
+  publish(organizer, "\"invite_only\": {invite_only}, ")
 }
 
 fn invite(organizer: TestClient, contest: Str, team: Str) -> scenarios.Reply {
@@ -828,6 +853,10 @@ fn Drawn.by_name(self, counts: Counts) -> Map<Text, Int> {
 
 fn Drawn.score(self, estimates: Counts) -> Int { model.score(@orders, @truth, estimates) }
 
+fn Drawn.ratio(self, estimates: Counts) -> Fraction {
+  model.ratio(@score(estimates), @score(@truth))
+}
+
 data SentQuery is Json {
   name: Text,
   tables: List<Text>,
@@ -872,7 +901,7 @@ fn Drawn.report(self, estimates: Counts) -> Text {
     .put("estimated_cost", model.cost(estimates, plan))
     .put("true_cost", cost)
     .put("best_cost", @score(@truth))
-    .put("ratio", model.ratio(cost, @score(@truth)).thousandths())
+    .put("ratio", @ratio(estimates).thousandths())
     .raw("correction", correction)
     .finish()
 }
@@ -893,16 +922,32 @@ fn total_cost(queries: [Drawn], dice: Dice) -> Int {
   List.filled_by(queries.size, at => queries[at].score(estimates_for(dice, at))).sum()
 }
 
+fn ratios(queries: [Drawn], dice: Dice) -> List<Fraction> {
+  List.filled_by(queries.size, at => queries[at].ratio(estimates_for(dice, at)))
+}
+
+fn does_better(queries: [Drawn], scoring: Scoring, one: Dice, other: Dice) -> Bool {
+  match scoring {
+    :sum => total_cost(queries, one) < total_cost(queries, other)
+    :ratio =>
+      model.product(ratios(queries, one)).is_less_than(model.product(ratios(queries, other)))
+  }
+}
+
+data Options { invite_only: Bool = false, scoring: Scoring = :sum }
+
 // Returns the new contest's path.
-fn publish_drawn(organizer: TestClient, queries: [Drawn], invite_only: Bool = false) -> Text {
+fn publish_drawn(organizer: TestClient, queries: [Drawn], options: Options) -> Text {
   body = json.object()
     .put("title", "Drawn")
-    .put("invite_only", invite_only)
+    .put("invite_only", options.invite_only)
+    .put("scoring", options.scoring.name)
     .put("queries", queries.map(it => it.sent()))
     .finish()
   path = "/contests/{organizer.post("/contests", body).text_at("id")}"
   shown = organizer.get(path)
-  expect shown.json_at("invite_only") == "{invite_only}"
+  expect shown.json_at("invite_only") == "{options.invite_only}"
+  expect shown.text_at("scoring") == options.scoring.name
   for at, query in queries {
     expect shown.json_at("queries.{at}.steps") == json.encode(query.steps().map(step_name))
     joins = json.decode<List<List<Text>>>(shown.json_at("queries.{at}.joins"))
@@ -916,11 +961,23 @@ fn publish_drawn(organizer: TestClient, queries: [Drawn], invite_only: Bool = fa
 type Team = cy | ann | bo
 
 // `entries` has the dice that each team's last accepted entry was made from.
-fn check_results(path: Str, queries: [Drawn], entries: Map<Team, Dice>, clients: [TestClient]) {
+fn check_results(
+  path: Str,
+  queries: [Drawn],
+  options: Options,
+  entries: Map<Team, Dice>,
+  clients: [TestClient],
+) {
   best = queries.sum(it => it.score(it.truth))
-  totals = entries.map((team, dice) => (total_cost(queries, dice), Text(team.name))).sorted()
+  places = entries
+    .map((team, dice) => {
+      ahead = entries.count((_, other) => does_better(queries, options.scoring, other, dice))
+      (1 + ahead, Text(team.name))
+    })
+    .sorted()
+
   (ranking, truth) = (clients[0].get("{path}/ranking"), clients[0].get("{path}/truth"))
-  expect ranking.int_at("best_cost") == best and ranking.int_at("standings.size") == totals.size
+  expect ranking.int_at("best_cost") == best and ranking.int_at("standings.size") == places.size
 
   for at, query in queries {
     expect truth.json_at("queries.{at}")
@@ -937,20 +994,20 @@ fn check_results(path: Str, queries: [Drawn], entries: Map<Team, Dice>, clients:
     expect report.status() == if entries.has(team) { 200 } else { 404 }
     dice = entries.get(team) else continue
     cost = total_cost(queries, dice)
-    rank = 1 + (totals.find_where(it => it.0 == cost) else panic("it's listed"))
-    place = totals.find((cost, team.name)) else panic("it's listed")
-    expect ranking.json_at("standings.{place}")
-      == json.object().put("rank", rank).put("team", team.name).put("cost", cost).finish()
+    place = places.find_where(it => it.1 == team.name) else panic("it's listed")
+    rank = places[place].0
+    var standing = json.object().put("rank", rank).put("team", team.name).put("cost", cost)
+    var heading = json.object().put("team", team.name).put("rank", rank).put("cost", cost)
+    if options.scoring is :ratio {
+      score = model.mean(ratios(queries, dice))
+      (standing, heading) = (standing.put("score", score), heading.put("score", score))
+    }
+
+    expect ranking.json_at("standings.{place}") == standing.finish()
 
     reports = List.filled_by(queries.size, at => queries[at].report(estimates_for(dice, at)))
     expect report.body
-      == json.object()
-        .put("team", team.name)
-        .put("rank", rank)
-        .put("cost", cost)
-        .put("best_cost", best)
-        .raw("queries", "[{reports.join(",")}]")
-        .finish()
+      == heading.put("best_cost", best).raw("queries", "[{reports.join(",")}]").finish()
     expect clients[Int(team)].get("{path}/entry").json_at("estimates")
       == json.encode(Map.of_pairs(named_estimates(queries, dice)))
   }
@@ -995,7 +1052,7 @@ test "two contests agree with the model" (
   small: Sketch,
   large: Sparse,
   dice: [Dice; 2],
-  invite_only: [Bool; 2],
+  options: [Options; 2],
   actions: Actions,
 ) {
   set_time_limit(120s)
@@ -1018,7 +1075,7 @@ test "two contests agree with the model" (
 
   with_server(() => {
     (olga, clients) = (log_in("olga"), Team.all.map(team => sign_up(team.name)))
-    paths = [0, 1].map(which => publish_drawn(olga, contests[which], invite_only[which]))
+    paths = [0, 1].map(which => publish_drawn(olga, contests[which], options[which]))
     var entries = [Map<Team, Dice>(), Map<Team, Dice>()], endings: List<Refusal?> = [none, none]
     var invited = Set<(Int, Team)>()
 
@@ -1038,13 +1095,13 @@ test "two contests agree with the model" (
             "{paths[which]}/entry",
             json.object().put("estimates", sent).finish(),
           )
-          may_enter = not invite_only[which] or invited.has((which, team))
+          may_enter = not options[which].invite_only or invited.has((which, team))
           refusal: Refusal? = if may_enter { none } else { :not_invited }
           if check_reply(reply, endings[which] else refusal, 200) { entries[which][team] = guess }
         }
         :invite(which, team) => {
           reply = invite(olga, paths[which], team.name)
-          refusal: Refusal? = if invite_only[which] { none } else { :not_invite_only }
+          refusal: Refusal? = if options[which].invite_only { none } else { :not_invite_only }
           if check_reply(reply, endings[which] else refusal, 204) { invited.add((which, team)) }
         }
         :close(which) => {
@@ -1066,7 +1123,7 @@ test "two contests agree with the model" (
       if endings[which] == :withdrawn {
         check_withdrawn(path, contests[which], entries[which], clients)
       } else {
-        check_results(path, contests[which], entries[which], clients)
+        check_results(path, contests[which], options[which], entries[which], clients)
       }
     }
   })
@@ -1087,7 +1144,7 @@ test "a contest that's at every limit can be closed, and its results read" {
 
   with_server(() => {
     olga = log_in("olga")
-    contest = publish_drawn(olga, queries)
+    contest = publish_drawn(olga, queries, Options {})
     for team in 0..state.max_teams {
       if team % 500 == 0 { scenarios.wait(1h) }  // One address may sign up 600 teams an hour.
       expect sign_up("team{team}").put("{contest}/entry", body).status() == 200
@@ -1244,7 +1301,8 @@ fn set_up_team(name: Str) -> Customer {
   _ = change_password(sign_up(name), "{name} password", "{name} password")
   (olga, team, spare) = (log_in("olga"), log_in(name), log_in(name))
   open = publish_with(olga, invite_only: true)
-  (closed, withdrawn) = (publish(olga), publish_with(olga, invite_only: false))
+  (closed, withdrawn) =
+    (publish(olga, `"scoring": "ratio", `), publish_with(olga, invite_only: false))
   _ = invite(olga, open, name)
   for contest in [open, closed, withdrawn] {
     _ = team.put("{contest}/entry", entry((800, 900), (1, 2)))

@@ -1,8 +1,13 @@
 // Adds up a team's scores, and ranks the teams.
+import big { Integer }
 import json { Json }
 import ./judge { score }
 import ./planner { Counts }
 import ./query { Query }
+import ./ratio
+
+// Whether a contest goes by the sum of a team's costs, or by the geometric mean of its ratios.
+pub type Scoring = sum | ratio
 
 // The sum of the queries' scores, or -1 if a list has the wrong size.
 pub spec fn total_of(queries: [Query], truth: [Counts], estimates: [Counts]) -> Int {
@@ -10,59 +15,99 @@ pub spec fn total_of(queries: [Query], truth: [Counts], estimates: [Counts]) -> 
   range_list(0, queries.size).sum(i => score(queries[i].graph, truth[i], estimates[i]))
 }
 
-pub fn total_score(queries: [Query], truth: [Counts], estimates: [Counts]) -> Int {
-  require truth.size == queries.size and estimates.size == queries.size
-  claim result == total_of(queries, truth, estimates)
-
-  // No entry beats perfect estimates over a whole contest either.
-  claim result >= total_of(queries, truth, truth)
-
-  var total = 0
-  for at, query in queries {
-    invariant total == range_list(0, at).sum(i => score(queries[i].graph, truth[i], estimates[i]))
-    invariant total >= range_list(0, at).sum(i => score(queries[i].graph, truth[i], truth[i]))
-
-    proof judge.nothing_beats_perfect_estimates(query.graph, truth[at], estimates[at])
-    total += score(query.graph, truth[at], estimates[at])
-  }
-
-  total
+// Each query's score, or nothing if a list has the wrong size.
+pub spec fn costs_of(queries: [Query], truth: [Counts], estimates: [Counts]) -> [Int] {
+  if truth.size != queries.size or estimates.size != queries.size { return [] }
+  range_list(0, queries.size).map(i => score(queries[i].graph, truth[i], estimates[i]))
 }
 
-pub data Total { team: Text, cost: Int }
-pub data Standing { rank: Int, team: Text, cost: Int }
+pub fn true_costs(queries: [Query], truth: [Counts], estimates: [Counts]) -> List<Int> {
+  require truth.size == queries.size and estimates.size == queries.size
+  claim result == costs_of(queries, truth, estimates)
+  claim result.sum() == total_of(queries, truth, estimates)
 
-// `best_cost` is what perfect estimates would score.
+  // No entry beats perfect estimates over a whole contest either.
+  claim result.sum() >= total_of(queries, truth, truth)
+
+  var costs = List<Int>()
+  for at, query in queries {
+    invariant costs == range_list(0, at).map(i => score(queries[i].graph, truth[i], estimates[i]))
+    invariant costs.sum() >= range_list(0, at).sum(i => score(queries[i].graph, truth[i], truth[i]))
+
+    proof judge.nothing_beats_perfect_estimates(query.graph, truth[at], estimates[at])
+    costs.push(score(query.graph, truth[at], estimates[at]))
+  }
+
+  costs
+}
+
+// What a team is ranked by, lowest first. Every team's ratios have the same best costs below the
+// line, so their means are in the order of what's above it.
+pub spec fn measure_of(scoring: Scoring, costs: [Int]) -> Int {
+  match scoring {
+    :sum => costs.sum()
+    :ratio => ratio.product_of(costs)
+  }
+}
+
+// `score` is only for showing, since it's rounded. A sum contest has none.
+pub data Total { team: Text, cost: Int, score: Int?, measure: Integer }
+
+pub spec fn Total.is_of(self, scoring: Scoring, costs: [Int], best_costs: [Int]) -> Bool {
+  @cost == costs.sum() and @measure.value() == measure_of(scoring, costs) and match scoring {
+    :sum => @score is none
+    :ratio => @score is some(mean) and ratio.is_mean(costs, best_costs, mean)
+  }
+}
+
+pub fn total_for(team: Str, scoring: Scoring, costs: [Int], best_costs: [Int]) -> Total {
+  claim result.team == team and result.is_of(scoring, costs, best_costs)
+
+  cost = costs.sum()
+  match scoring {
+    :sum => Total { team, cost, score: none, measure: Integer.from_int(cost) }
+    :ratio => Total {
+      team,
+      cost,
+      score: ratio.mean(costs, best_costs),
+      measure: ratio.product(costs),
+    }
+  }
+}
+
+pub data Standing { rank: Int, team: Text, cost: Int, score: Int? = none }
+
+// `best_cost` is what perfect estimates would cost.
 pub data Ranking { best_cost: Int, standings: List<Standing> }
 pub Ranking is Json
 
-pub spec fn lists_each(standings: [Standing], totals: [Total]) -> Bool {
-  is_permutation(standings.map(it => Total { team: it.team, cost: it.cost }), totals)
+pub spec fn Total.standing_among(self, totals: [Total]) -> Standing {
+  rank = 1 + totals.count(other => other.measure.value() < @measure.value())
+  Standing { rank, team: @team, cost: @cost, score: @score }
 }
 
-pub spec fn are_ranked(standings: [Standing]) -> Bool {
-  every standing in standings {
-    standing.rank == 1 + standings.count(other => other.cost < standing.cost)
-  }
+pub spec fn ranks_each(standings: [Standing], totals: [Total]) -> Bool {
+  is_permutation(standings, totals.map(total => total.standing_among(totals)))
 }
 
 // Teams that tie share a rank, as in 1, 1, 3, and are listed by name.
 pub fn rank(totals: [Total]) -> List<Standing> {
-  claim lists_each(result, totals)
-  claim every standing in result {
-    standing.rank == 1 + totals.count(other => other.cost < standing.cost)
-  }
-
-  claim are_ranked(result)
+  claim ranks_each(result, totals)
 
   // The harm that mustn't happen: being placed behind a team that did no better.
-  claim every one in result {
-    every other in result { (one.rank < other.rank) == (one.cost < other.cost) }
+  claim every one in totals {
+    every other in totals {
+      (one.standing_among(totals).rank < other.standing_among(totals).rank)
+        == (one.measure.value() < other.measure.value())
+    }
   }
 
-  totals.sorted_by(total => (total.cost, total.team[..])).map(total => Standing {
-    rank: 1 + totals.count(other => other.cost < total.cost),
+  standings = totals.map(total => Standing {
+    rank: 1 + totals.count(other => other.measure.compare(total.measure) < 0),
     team: total.team,
     cost: total.cost,
+    score: total.score,
   })
+
+  standings.sorted_by(standing => (standing.rank, standing.team[..]))
 }

@@ -5,7 +5,7 @@ import server/verbs { Verbs }
 import ./judge { score }
 import ./planner
 import ./query { Name, NamedCounts }
-import ./ranking { Ranking, Standing, Total, total_of }
+import ./ranking { Ranking, Standing, total_of }
 import ./report { QueryReport, report_on }
 import ./state { database, standing_is_an_entry, State }
 
@@ -29,7 +29,14 @@ fn show_ranking(_: SignedIn<Text>, request: Request, id: Str) -> Ranking {
   database.read(request, state => state.ranking(id))
 }
 
-data Report is Json { team: Text, rank: Int, cost: Int, best_cost: Int, queries: List<QueryReport> }
+data Report is Json {
+  team: Text,
+  rank: Int,
+  cost: Int,
+  score: Int?,
+  best_cost: Int,
+  queries: List<QueryReport>,
+}
 
 // Whether no other entry in the contest goes by this team's name. server/members sees to that.
 spec fn has_own_name(state: State, id: Str, team_id: Str) -> Bool {
@@ -63,6 +70,7 @@ fn report_for(state: State, caller: SignedIn<Text>, id: Str) -> Report {
         rank: result.rank,
         team: result.team,
         cost: result.cost,
+        score: result.score,
       })
   }
 
@@ -75,7 +83,7 @@ fn report_for(state: State, caller: SignedIn<Text>, id: Str) -> Report {
 
   (ranking, truth) = (state.ranking(id), state.true_counts(id))
   (entry, contest) = (state.own_entry(caller, id), state.contest(id))
-  Standing { team, rank, cost } =
+  standing =
     ranking.standings.first_where(it => it.team == entry.team) else panic("every entry is ranked")
 
   var queries = List<QueryReport>()
@@ -97,12 +105,13 @@ fn report_for(state: State, caller: SignedIn<Text>, id: Str) -> Report {
   prove if state.is_valid() { ranking.best_cost == total_of(contest.queries, truth, truth) }
 
   prove if state.is_valid() {
-    any team_id: Text { state.is_total_of(id, team_id, Total { team, cost }) }
+    any team_id: Text { state.is_standing_of(id, team_id, standing) }
   } by {
-    standing_is_an_entry(state, id, ranking, Standing { rank, team, cost })
+    standing_is_an_entry(state, id, ranking, standing)
   }
 
-  Report { team, rank, cost, best_cost: ranking.best_cost, queries }
+  Standing { team, rank, cost, .. } = standing
+  Report { team, rank, cost, score: standing.score, best_cost: ranking.best_cost, queries }
 }
 
 fn show_report(caller: SignedIn<Text>, request: Request, id: Str) -> Report {

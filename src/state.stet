@@ -9,7 +9,7 @@ import server/saved_state { Tx }
 import server/store
 import ./planner { Counts }
 import ./query { Query }
-import ./ranking { are_ranked, lists_each, Ranking, Standing, Total, total_of, total_score }
+import ./ranking { costs_of, Ranking, ranks_each, Scoring, Standing, Total, total_of, true_costs }
 
 // Members who sign up are teams, and have role 0.
 pub const organizer_role = 1
@@ -26,6 +26,7 @@ pub data Contest {
   is_closed: Bool = false,
   is_withdrawn: Bool = false,
   invite_only: Bool = false,
+  scoring: Scoring = :sum,
 } where not (is_closed and is_withdrawn)
 
 pub fn Contest.is_open(self) -> Bool { not @is_closed and not @is_withdrawn }
@@ -82,19 +83,12 @@ pub fn State.ranking(self, id: Str) -> Ranking {
   @rankings.get(id) else panic("a closed contest has a ranking")
 }
 
-pub fn State.publish(
-  edit self,
-  id: Str,
-  title: Title,
-  invite_only: Bool,
-  queries: List<Query>,
-  truth: List<Counts>,
-) {
-  require truth.size == queries.size
-  claim @contests.row(id) == Contest { title, queries, invite_only } and @truth(id) == truth
+pub fn State.publish(edit self, id: Str, contest: Contest, truth: List<Counts>) {
+  require contest.is_open() and truth.size == contest.queries.size
+  claim @contests.row(id) == contest and @truth(id) == truth
   claim if (old self).is_valid() { @is_valid() }
 
-  @contests.insert(id, Contest { title, queries, invite_only })
+  @contests.insert(id, contest)
   @truths.insert(id, Private(id, truth))
   proof other_rankings_stay(old self, self, id)
 }

@@ -79,6 +79,11 @@ test "a contest starts open, and its only change is to end, once" {
   expect not is_allowed(opened(), "olga", state => {
     _ = state.contests.update("c", contest => { contest.title = "Fall" })
   })
+
+  expect not is_allowed(opened(), "olga", state => {
+    _ = state.contests.update("c", contest => { contest.scoring = :ratio })
+    close(edit state)
+  })
 }
 
 test "true counts come with their contest, and never change" {

@@ -37,6 +37,19 @@ pub spec fn State.is_total_of(self, id: Str, team_id: Str, total: Total) -> Bool
     and @entry(id, team_id) is some(entry)
     and total.team == entry.team
     and total.cost == total_of(contest.queries, truth, entry.estimates)
+    and total.is_of(
+      contest.scoring,
+      costs_of(contest.queries, truth, entry.estimates),
+      costs_of(contest.queries, truth, truth),
+    )
+}
+
+// Whether the standing has that team's name, cost and score.
+pub spec fn State.is_standing_of(self, id: Str, team_id: Str, standing: Standing) -> Bool {
+  any total: Total {
+    @is_total_of(id, team_id, total)
+      and (standing.team, standing.cost, standing.score) == (total.team, total.cost, total.score)
+  }
 }
 
 // Whether `keys` has each of the contest's entries once, and `totals` has their totals in turn.
@@ -57,10 +70,9 @@ pub spec fn State.is_ranking_of(self, id: Str, ranking: Ranking) -> Bool {
     and @truth(id) is some(truth)
     and ranking.best_cost == total_of(contest.queries, truth, truth)
     and (every standing in ranking.standings { standing.cost >= ranking.best_cost })
-    and are_ranked(ranking.standings)
     and any keys: List<(Text, Text)> {
       any totals: List<Total> {
-        @are_totals_of(id, keys, totals) and lists_each(ranking.standings, totals)
+        @are_totals_of(id, keys, totals) and ranks_each(ranking.standings, totals)
       }
     }
 }
@@ -96,17 +108,13 @@ pub proof fn new_state_is_valid() { claim State {}.is_valid() }
 // Nobody is ranked who didn't enter.
 pub proof fn standing_is_an_entry(state: State, id: Str, ranking: Ranking, standing: Standing) {
   require state.is_ranking_of(id, ranking), ranking.standings.has(standing)
-  claim any team_id: Text {
-    state.is_total_of(id, team_id, Total { team: standing.team, cost: standing.cost })
-  }
+  claim any team_id: Text { state.is_standing_of(id, team_id, standing) }
 }
 
 // Nobody who entered is left out.
 pub proof fn entry_has_a_standing(state: State, id: Str, ranking: Ranking, team_id: Text) {
   require state.is_ranking_of(id, ranking), state.entry(id, team_id) is not none
-  claim any standing in ranking.standings {
-    state.is_total_of(id, team_id, Total { team: standing.team, cost: standing.cost })
-  }
+  claim any standing in ranking.standings { state.is_standing_of(id, team_id, standing) }
 }
 
 // Invitations have the same limit as entries, so an invited team never finds the contest full.
