@@ -875,13 +875,18 @@ fn Drawn.sent(self) -> SentQuery {
   }
 }
 
+fn Drawn.mended(self, estimates: Counts, step: TableSet) -> Counts {
+  var mended = copy estimates
+  mended[step] = @truth[step]
+  mended
+}
+
 // What a team should be told about this query, as JSON.
 fn Drawn.report(self, estimates: Counts) -> Text {
   (plan, cost) = (model.plan(@orders, estimates), @score(estimates))
   var correction = "null", lowest = cost
   for step in @steps() {
-    var mended = copy estimates
-    mended[step] = @truth[step]
+    mended = @mended(estimates, step)
     mended_cost = @score(mended)
     if mended_cost >= lowest { continue }
     lowest = mended_cost
@@ -932,6 +937,26 @@ fn does_better(queries: [Drawn], scoring: Scoring, one: Dice, other: Dice) -> Bo
     :ratio =>
       model.product(ratios(queries, one)).is_less_than(model.product(ratios(queries, other)))
   }
+}
+
+// The name of the query to fix first, as JSON. This tries every step of every query.
+fn fix_first(queries: [Drawn], scoring: Scoring, dice: Dice) -> Text {
+  var name = "null", most = model.fraction(if scoring is :sum { 0 } else { 1 }, 1)
+  for at, query in queries {
+    estimates = estimates_for(dice, at)
+    before = query.score(estimates)
+    for step in query.steps() {
+      after = query.score(query.mended(estimates, step))
+      gain = match scoring {
+        :sum => model.fraction(before - after, 1)
+        :ratio => model.fraction(before + 1, after + 1)
+      }
+
+      if most.is_less_than(gain) { (name, most) = (json.quote(query.name), gain) }
+    }
+  }
+
+  name
 }
 
 data Options { invite_only: Bool = false, scoring: Scoring = :sum }
@@ -1007,7 +1032,10 @@ fn check_results(
 
     reports = List.filled_by(queries.size, at => queries[at].report(estimates_for(dice, at)))
     expect report.body
-      == heading.put("best_cost", best).raw("queries", "[{reports.join(",")}]").finish()
+      == heading.put("best_cost", best)
+        .raw("fix_first", fix_first(queries, options.scoring, dice))
+        .raw("queries", "[{reports.join(",")}]")
+        .finish()
     expect clients[Int(team)].get("{path}/entry").json_at("estimates")
       == json.encode(Map.of_pairs(named_estimates(queries, dice)))
   }

@@ -4,6 +4,7 @@ import ./graph { TableSet }
 import ./judge { score, score_after }
 import ./planner { cheapest_order, cost, cost_from, Counts }
 import ./query { Name, Query }
+import ./ranking { measure_of, Scoring }
 import ./ratio
 
 // `order` and `true_cost` are those of the plan that the corrected estimates would have chosen.
@@ -96,4 +97,55 @@ pub fn report_on(query: Query, truth: Counts, estimates: Counts) -> QueryReport 
     ratio: ratio.thousandths(true_cost, best_cost),
     correction,
   }
+}
+
+fn QueryReport.corrected_cost(self) -> Int { @correction?.true_cost else @true_cost }
+
+// Whether correcting this query would improve a team's result more than correcting the other.
+fn QueryReport.gains_more_than(self, other: QueryReport, scoring: Scoring) -> Bool {
+  match scoring {
+    :sum => @true_cost - @corrected_cost() > other.true_cost - other.corrected_cost()
+    // The two fractions are cross-multiplied, so that nothing is rounded.
+    :ratio => (i128(@true_cost) + 1) * (i128(other.corrected_cost()) + 1)
+      > (i128(other.true_cost) + 1) * (i128(@corrected_cost()) + 1)
+  }
+}
+
+// What the team would be ranked by if it had made the correction for the query at `fixed`.
+pub spec fn measure_after(scoring: Scoring, reports: [QueryReport], fixed: Int) -> Int {
+  corrected_cost = reports.get(fixed)?.corrected_cost() else 0
+  measure_of(scoring, reports.map(it => it.true_cost).with_item_at(fixed, corrected_cost))
+}
+
+// Whether no other query's correction leads to a better result, and no earlier one's to as good a
+// one.
+pub spec fn is_first_to_fix(scoring: Scoring, reports: [QueryReport], chosen: Int) -> Bool {
+  reports.get(chosen)?.correction is not none and every at, report in reports {
+    if report.correction is not none {
+      (after_chosen, after_this) =
+        (measure_after(scoring, reports, chosen), measure_after(scoring, reports, at))
+      if at < chosen { after_chosen < after_this } else { after_chosen <= after_this }
+    }
+  }
+}
+
+// Returns the position of the query whose correction would improve the team's result most.
+pub fn first_to_fix(scoring: Scoring, reports: [QueryReport]) -> Int? {
+  proved require every report in reports { 0 <= report.corrected_cost() <= report.true_cost }
+  claim match result {
+    some(chosen) => is_first_to_fix(scoring, reports, chosen)
+    none => every report in reports { report.correction is none }
+  }
+
+  var chosen: Int? = none
+  for at, report in reports {
+    if report.correction is none { continue }
+    if chosen is some(earlier) and not report.gains_more_than(reports[earlier], scoring) {
+      continue
+    }
+
+    chosen = at
+  }
+
+  chosen
 }

@@ -6,7 +6,7 @@ import ./judge { score }
 import ./planner
 import ./query { Name, NamedCounts }
 import ./ranking { Ranking, Standing, total_of }
-import ./report { QueryReport, report_on }
+import ./report { first_to_fix, is_first_to_fix, QueryReport, report_on }
 import ./state { database, standing_is_an_entry, State }
 
 pub fn add_routes(edit router: http.Router<Text>) {
@@ -35,6 +35,7 @@ data Report is Json {
   cost: Int,
   score: Int?,
   best_cost: Int,
+  fix_first: Text??,  // It's null, and not left out, if there's nothing to fix.
   queries: List<QueryReport>,
 }
 
@@ -60,6 +61,17 @@ fn report_for(state: State, caller: SignedIn<Text>, id: Str) -> Report {
       and every at, query in contest.queries {
         result.queries[at] == report_on(query, truth[at], entry.estimates[at])
       }
+  }
+
+  // It names the query to fix first under the contest's own scoring, unless none has a correction.
+  claim if succeeds {
+    state.contests.row(id) is some(contest) and match result.fix_first {
+      some(some(name)) => any at, query in result.queries {
+        query.name == name and is_first_to_fix(contest.scoring, result.queries, at)
+      }
+      some(none) => every query in result.queries { query.correction is none }
+      none => false
+    }
   }
 
   // Its rank and totals are the ranking's, and its queries' costs add up to them.
@@ -111,7 +123,16 @@ fn report_for(state: State, caller: SignedIn<Text>, id: Str) -> Report {
   }
 
   Standing { team, rank, cost, .. } = standing
-  Report { team, rank, cost, score: standing.score, best_cost: ranking.best_cost, queries }
+  fix_first = first_to_fix(contest.scoring, queries).map(at => queries[at].name)
+  Report {
+    team,
+    rank,
+    cost,
+    score: standing.score,
+    best_cost: ranking.best_cost,
+    fix_first: some(fix_first),
+    queries,
+  }
 }
 
 fn show_report(caller: SignedIn<Text>, request: Request, id: Str) -> Report {
