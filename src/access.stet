@@ -53,3 +53,31 @@ fn State.ranking_of(self, contest_id: Str) -> Ranking {
   prove @are_totals_of(contest_id, keys, totals)
   Ranking { best_cost: best_costs.sum(), standings: ranking.rank(totals) }
 }
+
+// Opens every entry to plan one query, and lets only the join orders out. There's no exception for
+// an organizer, since teams that enter a contest without open results expect privacy.
+pub fn State.plans(self, contest_id: Str, query_at: Int) -> List<Plan> {
+  spec is_disclosed = @contests.row(contest_id) is some(it) and it.is_closed and it.open_results
+  claim succeeds == is_disclosed
+  claim before private_rows.read_as(owner) {
+    is_disclosed and @entries.row((contest_id, owner)) is not none
+  }
+
+  claim if succeeds { @are_plans_of(contest_id, query_at, result) }
+
+  contest = @closed_contest(contest_id)
+  if not contest.open_results {
+    fail error.forbidden("this contest's results by query are private", code: "private_results")
+  }
+
+  graph = contest.queries[query_at].graph
+  keys = @entries.keys_in(:under(contest_id))
+  var plans = List<Plan>()
+  for key in keys {
+    stored = @entries.get(key) else panic("a listed key has a row")
+    entry = stored.read(private_rows.read_as(key.1)) else panic("a team owns its entry")
+    plans.push(Plan { team: entry.team, order: cheapest_order(graph, entry.estimates[query_at]) })
+  }
+
+  plans
+}

@@ -34,6 +34,7 @@ data NewContest is Json {
   title: Title,
   invite_only: Bool = false,
   scoring: Scoring = :sum,
+  open_results: Bool = false,
   queries: NewQueries,
 }
 
@@ -44,11 +45,12 @@ data Summary is Json {
   is_withdrawn: Bool,
   invite_only: Bool,
   scoring: Scoring,
+  open_results: Bool,
 }
 
 fn summary(id: Str, contest: Contest) -> Summary {
-  Contest { title, is_closed, is_withdrawn, invite_only, scoring, .. } = contest
-  Summary { id, title, is_closed, is_withdrawn, invite_only, scoring }
+  Contest { title, is_closed, is_withdrawn, invite_only, scoring, open_results, .. } = contest
+  Summary { id, title, is_closed, is_withdrawn, invite_only, scoring, open_results }
 }
 
 // Whether this is the query that the organizer sent, with its own joins and its own true counts.
@@ -91,14 +93,15 @@ fn create(caller: Staff<Text>, request: Request, new: NewContest) -> Response {
   claim before State.publish(_, _, kept, kept_truth) {
     kept.invite_only == new.invite_only
       and kept.scoring == new.scoring
+      and kept.open_results == new.open_results
       and are_kept_as(new.queries, kept.queries, kept_truth)
   }
 
-  NewContest { title, invite_only, scoring, .. } = new
+  NewContest { title, invite_only, scoring, open_results, .. } = new
   (queries, truth) = read_queries(new.queries)
   database.write(request, caller, (state, tx) => {
     id = tx.new_id()
-    state.publish(id, Contest { title, queries, invite_only, scoring }, truth)
+    state.publish(id, Contest { title, queries, invite_only, scoring, open_results }, truth)
     Created(summary(id, state.contest(id))).respond()
   })
 }

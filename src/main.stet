@@ -26,6 +26,7 @@ claim never uses private_rows.read_as except [
   state.State.true_counts,
   state.State.own_entry,
   state.State.ranking_of,
+  state.State.plans,
 ]
 
 claim never uses private_rows.Private.read_for_index
@@ -38,9 +39,13 @@ claim never uses state.State.close except [results.close]
 // results may ask for true counts at all, and those that validate a request never do.
 claim never uses state.State.true_counts except [
   results.close,
+  results.query_ranking,
   results.report_for,
   results.show_truth,
 ]
+
+// The same goes for other teams' plans.
+claim never uses state.State.plans except [results.query_ranking]
 
 fn add_routes(edit router: http.Router<Text>) {
   accounts.add_routes(edit router)

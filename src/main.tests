@@ -129,6 +129,11 @@ test "a contest with a bad option is refused" {
       expect reply.status() == 400 and reply.text_at("field") == "scoring"
     }
 
+    for bad in [`"yes"`, `"true"`, "1", "null"] {
+      reply = olga.post("/contests", spring_with("\"open_results\": {bad}, "))
+      expect reply.status() == 400 and reply.text_at("field") == "open_results"
+    }
+
     expect olga.get("/contests").int_at("contests.size") == 0
   })
 }
@@ -432,6 +437,41 @@ test "each of 1,000 invited teams has a place, and no more can be invited" {
     for number, team in teams {
       expect team.put("{contest}/entry", entry((1, 2), (3, 4))).status()
         == if statuses.get(number) == 409 { 403 } else { 200 }
+    }
+  })
+}
+
+// ## Results by query
+
+test "a query's ranking is refused for an unknown name, then for being early, then for privacy" {
+  open_results = each(false, true)
+  with_server(() => {
+    (olga, ann) = (log_in("olga"), sign_up("ann"))
+    [open, withdrawn, closed] = List.filled_by(
+      3,
+      _ => publish(olga, "\"open_results\": {open_results}, "),
+    ) else panic("there are three")
+    expect ann.put("{closed}/entry", entry((1, 2), (3, 4))).status() == 200
+    expect olga.post("{withdrawn}/withdraw", "").status() == 204
+    expect olga.post("{closed}/close", "").status() == 204
+
+    expect anonymous().get("{closed}/queries/shop/ranking").status() == 401
+    for client in [olga, ann] {
+      expect client.get("/contests/nothing/queries/shop/ranking").status() == 404
+      for contest in [open, withdrawn, closed] {
+        for name in ["nope", "SHOP", "c+o", "x".repeat(33)] {
+          expect client.get("{contest}/queries/{name}/ranking").status() == 404
+        }
+      }
+
+      expect is_refused(client.get("{open}/queries/shop/ranking"), 409, "not_closed")
+      expect is_refused(client.get("{withdrawn}/queries/shop/ranking"), 409, "withdrawn")
+      shown = client.get("{closed}/queries/shop/ranking")
+      expect if open_results {
+        shown.status() == 200
+      } else {
+        is_refused(shown, 403, "private_results")
+      }
     }
   })
 }
@@ -959,7 +999,7 @@ fn fix_first(queries: [Drawn], scoring: Scoring, dice: Dice) -> Text {
   name
 }
 
-data Options { invite_only: Bool = false, scoring: Scoring = :sum }
+data Options { invite_only: Bool = false, scoring: Scoring = :sum, open_results: Bool = false }
 
 // Returns the new contest's path.
 fn publish_drawn(organizer: TestClient, queries: [Drawn], options: Options) -> Text {
@@ -967,12 +1007,14 @@ fn publish_drawn(organizer: TestClient, queries: [Drawn], options: Options) -> T
     .put("title", "Drawn")
     .put("invite_only", options.invite_only)
     .put("scoring", options.scoring.name)
+    .put("open_results", options.open_results)
     .put("queries", queries.map(it => it.sent()))
     .finish()
   path = "/contests/{organizer.post("/contests", body).text_at("id")}"
   shown = organizer.get(path)
   expect shown.json_at("invite_only") == "{options.invite_only}"
   expect shown.text_at("scoring") == options.scoring.name
+  expect shown.json_at("open_results") == "{options.open_results}"
   for at, query in queries {
     expect shown.json_at("queries.{at}.steps") == json.encode(query.steps().map(step_name))
     joins = json.decode<List<List<Text>>>(shown.json_at("queries.{at}.joins"))
@@ -984,6 +1026,30 @@ fn publish_drawn(organizer: TestClient, queries: [Drawn], options: Options) -> T
 }
 
 type Team = cy | ann | bo
+
+// What everyone should be told about the query at `at`, as JSON.
+fn query_ranking(queries: [Drawn], at: Int, entries: Map<Team, Dice>) -> Text {
+  query = queries[at]
+  costs =
+    entries.map((team, dice) => (query.score(estimates_for(dice, at)), Text(team.name))).sorted()
+  standings = costs.map(((cost, name)) => {
+    dice = entries.get(Team.from_name(name) else panic("it's a team")) else panic("it entered")
+    estimates = estimates_for(dice, at)
+    json.object()
+      .put("rank", 1 + (costs.find_where(it => it.0 == cost) else panic("it's listed")))
+      .put("team", name)
+      .put("order", named(model.plan(query.orders, estimates)))
+      .put("true_cost", cost)
+      .put("ratio", query.ratio(estimates).thousandths())
+      .finish()
+  })
+
+  json.object()
+    .put("name", query.name)
+    .put("best_cost", query.score(query.truth))
+    .raw("standings", "[{standings.join(",")}]")
+    .finish()
+}
 
 // `entries` has the dice that each team's last accepted entry was made from.
 fn check_results(
@@ -1012,6 +1078,15 @@ fn check_results(
         .put("best_order", named(model.plan(query.orders, query.truth)))
         .put("best_cost", query.score(query.truth))
         .finish()
+
+    for client in clients {
+      shown = client.get("{path}/queries/{query.name}/ranking")
+      if options.open_results {
+        expect shown.body == query_ranking(queries, at, entries)
+      } else {
+        expect is_refused(shown, 403, "private_results")
+      }
+    }
   }
 
   for team in Team.all {
@@ -1065,7 +1140,7 @@ fn check_reply(reply: scenarios.Reply, refusal: Refusal?, status_if_accepted: In
 
 fn check_withdrawn(path: Str, queries: [Drawn], entries: Map<Team, Dice>, clients: [TestClient]) {
   for team in Team.all {
-    for result in ["ranking", "truth", "report"] {
+    for result in ["ranking", "truth", "report", "queries/small/ranking"] {
       expect is_refused(clients[Int(team)].get("{path}/{result}"), 409, "withdrawn")
     }
 
@@ -1329,8 +1404,10 @@ fn set_up_team(name: Str) -> Customer {
   _ = change_password(sign_up(name), "{name} password", "{name} password")
   (olga, team, spare) = (log_in("olga"), log_in(name), log_in(name))
   open = publish_with(olga, invite_only: true)
-  (closed, withdrawn) =
-    (publish(olga, `"scoring": "ratio", `), publish_with(olga, invite_only: false))
+  (closed, withdrawn) = (
+    publish(olga, `"scoring": "ratio", "open_results": true, `),
+    publish(olga, `"invite_only": false, "scoring": "sum", "open_results": false, `),
+  )
   _ = invite(olga, open, name)
   for contest in [open, closed, withdrawn] {
     _ = team.put("{contest}/entry", entry((800, 900), (1, 2)))
@@ -1339,6 +1416,7 @@ fn set_up_team(name: Str) -> Customer {
   _ = olga.post("{closed}/close", "")
   _ = olga.post("{withdrawn}/withdraw", "")
   _ = team.get("{closed}/report")
+  _ = team.get("{closed}/queries/shop/ranking")
   Customer {
     people: [team],
     staff: [olga],
@@ -1361,6 +1439,7 @@ test "each route keeps teams apart" {
     :shared_input("GET /contests/:id", "id"),
     :shared_input("PUT /contests/:id/entry", "id"),
     :shared("/contests/:id/ranking"),
+    :shared("/contests/:id/queries/:name/ranking"),
     :shared_input("GET /contests/:id/truth", "id"),
   ])
 }

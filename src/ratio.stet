@@ -5,10 +5,14 @@ import big { Integer, power }
 // A ratio is shown in thousandths, so this is what a best plan shows.
 pub const perfect = 1000
 
-// Rounded up.
+// Whether `shown` is the ratio in thousandths, rounded up.
+pub spec fn is_ratio(cost: Int, best_cost: Int, shown: Int) -> Bool {
+  (shown - 1) * (best_cost + 1) < 1000 * (cost + 1) <= shown * (best_cost + 1)
+}
+
 pub fn thousandths(cost: Int, best_cost: Int) -> Int {
   require 0 <= best_cost <= cost
-  claim (result - 1) * (best_cost + 1) < 1000 * (cost + 1) <= result * (best_cost + 1)
+  claim is_ratio(cost, best_cost, result)
 
   // No plan looks better than a best one, and no other plan looks as good.
   claim result >= 1000 and (result == 1000) == (cost == best_cost)

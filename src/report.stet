@@ -52,7 +52,7 @@ pub fn report_on(query: Query, truth: Counts, estimates: Counts) -> QueryReport 
   claim result.estimated_cost == cost_from(estimates, 0, plan)
   claim result.true_cost == cost_from(truth, 0, plan)
   claim result.best_cost == score(query.graph, truth, truth)
-  claim result.ratio == ratio.thousandths(result.true_cost, result.best_cost)
+  claim ratio.is_ratio(result.true_cost, result.best_cost, result.ratio)
   claim match (result.correction, judge.best_correction(query.graph, truth, estimates)) {
     (some(advice), some(best)) => advice.corrects(query, truth, estimates, best.step)
     (none, none) => true

@@ -1,7 +1,9 @@
 // The routes that close a contest, and show what was hidden until then.
+import error
 import json { Json }
 import server/http { Request, Response, SignedIn, Staff }
 import server/verbs { Verbs }
+import ./by_query { QueryRanking }
 import ./judge { score }
 import ./planner
 import ./query { Name, NamedCounts }
@@ -14,6 +16,7 @@ pub fn add_routes(edit router: http.Router<Text>) {
   // contest can't be made smaller, so closing may compute for as long as a request may last.
   router.with(http.Options { cpu: 30s }, group => group.write("POST /contests/:id/close", close))
   router.read("GET /contests/:id/ranking", show_ranking)
+  router.read("GET /contests/:id/queries/:name/ranking", show_query_ranking)
   router.read("GET /contests/:id/report", show_report)
   router.read("GET /contests/:id/truth", show_truth)
 }
@@ -137,6 +140,23 @@ fn report_for(state: State, caller: SignedIn<Text>, id: Str) -> Report {
 
 fn show_report(caller: SignedIn<Text>, request: Request, id: Str) -> Report {
   database.read(request, state => report_for(state, caller, id))
+}
+
+fn query_ranking(state: State, id: Str, name: Str) -> QueryRanking {
+  claim succeeds
+    == (state.contests.row(id) is some(contest)
+      and contest.queries.any(query => query.name == name)
+      and contest.is_closed
+      and contest.open_results)
+
+  queries = state.contest(id).queries
+  at = error.found(queries.find_where(query => query.name == name))
+  plans = state.plans(id, at)
+  by_query.rank(queries[at], state.true_counts(id)[at], plans)
+}
+
+fn show_query_ranking(_: SignedIn<Text>, request: Request, id: Str, name: Str) -> QueryRanking {
+  database.read(request, state => query_ranking(state, id, name))
 }
 
 data QueryTruth { name: Text, true_counts: NamedCounts, best_order: List<Name>, best_cost: Int }

@@ -7,7 +7,8 @@ import server/http
 import server/private_rows { Private }
 import server/saved_state { Tx }
 import server/store
-import ./planner { Counts }
+import ./by_query { Plan }
+import ./planner { cheapest_order, Counts }
 import ./query { Query }
 import ./ranking { costs_of, Ranking, ranks_each, Scoring, Standing, Total, total_of, true_costs }
 
@@ -27,6 +28,7 @@ pub data Contest {
   is_withdrawn: Bool = false,
   invite_only: Bool = false,
   scoring: Scoring = :sum,
+  open_results: Bool = false,
 } where not (is_closed and is_withdrawn)
 
 pub fn Contest.is_open(self) -> Bool { not @is_closed and not @is_withdrawn }

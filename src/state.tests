@@ -84,6 +84,10 @@ test "a contest starts open, and its only change is to end, once" {
     _ = state.contests.update("c", contest => { contest.scoring = :ratio })
     close(edit state)
   })
+
+  expect not is_allowed(closed(), "olga", state => {
+    _ = state.contests.update("c", contest => { contest.open_results = true })
+  })
 }
 
 test "true counts come with their contest, and never change" {

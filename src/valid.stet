@@ -52,14 +52,39 @@ pub spec fn State.is_standing_of(self, id: Str, team_id: Str, standing: Standing
   }
 }
 
-// Whether `keys` has each of the contest's entries once, and `totals` has their totals in turn.
-pub spec fn State.are_totals_of(self, id: Str, keys: [(Text, Text)], totals: [Total]) -> Bool {
+// Whether `keys` has each of the contest's entries once, and nothing else.
+pub spec fn State.are_entries_of(self, id: Str, keys: [(Text, Text)]) -> Bool {
   keys.all_distinct(key => key)
-    and totals.size == keys.size
     and (every team_id: Text {
       if @entry(id, team_id) is not none { keys.has((id, team_id)) }
     })
-    and every at, key in keys { key.0 == id and @is_total_of(id, key.1, totals[at]) }
+    and every key in keys { key.0 == id and @entry(id, key.1) is not none }
+}
+
+// Whether `keys` has the contest's entries, and `totals` has their totals in turn.
+pub spec fn State.are_totals_of(self, id: Str, keys: [(Text, Text)], totals: [Total]) -> Bool {
+  @are_entries_of(id, keys)
+    and totals.size == keys.size
+    and every at, key in keys { @is_total_of(id, key.1, totals[at]) }
+}
+
+// Whether that team has an entry in the contest, with this name, that chooses this order for the
+// query.
+pub spec fn State.is_plan_of(self, id: Str, team_id: Str, query_at: Int, plan: Plan) -> Bool {
+  @contests.row(id)?.queries.get(query_at) is some(query)
+    and @entry(id, team_id) is some(entry)
+    and entry.estimates.get(query_at) is some(estimates)
+    and plan.team == entry.team
+    and plan.order == cheapest_order(query.graph, estimates)
+}
+
+// Whether there's a plan for each of the contest's entries, and no other.
+pub spec fn State.are_plans_of(self, id: Str, query_at: Int, plans: [Plan]) -> Bool {
+  any keys: List<(Text, Text)> {
+    @are_entries_of(id, keys)
+      and plans.size == keys.size
+      and every at, key in keys { @is_plan_of(id, key.1, query_at, plans[at]) }
+  }
 }
 
 // The ranking has each of the contest's entries exactly once, and nothing else.

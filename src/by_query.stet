@@ -1,0 +1,56 @@
+// Ranks the teams on one query. It's given their plans, and never their estimates.
+import json { Json }
+import ./graph { Order }
+import ./judge { score }
+import ./planner { cost, cost_from, Counts }
+import ./query { Name, Query }
+import ./ratio
+
+pub data Plan { team: Text, order: Order }
+
+pub data QueryStanding { rank: Int, team: Text, order: List<Name>, true_cost: Int, ratio: Int }
+
+pub data QueryRanking { name: Text, best_cost: Int, standings: List<QueryStanding> }
+pub QueryRanking is Json
+
+pub spec fn QueryStanding.shows(self, query: Query, truth: Counts, plan: Plan) -> Bool {
+  @team == plan.team
+    and query.spells(@order, plan.order)
+    and @true_cost == cost_from(truth, 0, plan.order)
+    and ratio.is_ratio(@true_cost, score(query.graph, truth, truth), @ratio)
+}
+
+pub spec fn are_ranked(standings: [QueryStanding]) -> Bool {
+  every standing in standings {
+    standing.rank == 1 + standings.count(other => other.true_cost < standing.true_cost)
+  }
+}
+
+// As in the contest's ranking, teams that tie share a rank and are listed by name.
+pub fn rank(query: Query, truth: Counts, plans: [Plan]) -> QueryRanking {
+  claim result.name == query.name and result.best_cost == score(query.graph, truth, truth)
+  claim are_ranked(result.standings) and result.standings.size == plans.size
+  claim every plan in plans {
+    any standing in result.standings { standing.shows(query, truth, plan) }
+  }
+
+  claim every standing in result.standings {
+    any plan in plans { standing.shows(query, truth, plan) }
+  }
+
+  best_cost = score(query.graph, truth, truth)
+  costs = plans.map(plan => cost(truth, plan.order))
+  var standings = List<QueryStanding>()
+  for at, plan in plans {
+    standings.push(QueryStanding {
+      rank: 1 + costs.count(other => other < costs[at]),
+      team: plan.team,
+      order: query.name_order(plan.order),
+      true_cost: costs[at],
+      ratio: ratio.thousandths(costs[at], best_cost),
+    })
+  }
+
+  standings.sort_by(standing => (standing.rank, standing.team[..]))
+  QueryRanking { name: query.name, best_cost, standings }
+}
