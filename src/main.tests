@@ -771,9 +771,7 @@ const poor_entry = `{"estimates": {"shop": {"c+o": 800, "o+i": 900, "c+o+i": 100
 const perfect_entry = `{"estimates": {"shop": {"c+o": 5000, "o+i": 700, "c+o+i": 90}}}`
 
 fn flags(reply: scenarios.Reply, prefix: Str = "") -> Text {
-  ["is_closed", "is_withdrawn", "invite_only"]
-    .map(flag => reply.json_at("{prefix}{flag}"))
-    .join(" ")
+  fields(reply, ["is_closed", "is_withdrawn", "invite_only"], prefix)
 }
 
 test "contests are withdrawn and invited to, a password changes, and the organizer is replaced" {
@@ -866,6 +864,172 @@ test "contests are withdrawn and invited to, a password changes, and the organiz
     expect try_log_in("olga", "olga password").status() == 403
     expect anonymous().post("/join", credentials("olga", "other password")).status() == 409
     expect pia.post("{d}/withdraw", "").status() == 204
+  })
+}
+
+// ## Ratios and open results, on one server
+
+// A query with the shop's tables and joins: its name, and its true counts for c+o, o+i and c+o+i.
+type Shop = (Text, Int, Int, Int)
+
+fn shop_counts(shop: Shop) -> Map<Text, Int> {
+  Map.of_pairs([("c+o", shop.1), ("o+i", shop.2), ("c+o+i", shop.3)])
+}
+
+// `extra` is put before the title.
+fn post_shops(organizer: TestClient, extra: Str, shops: [Shop]) -> scenarios.Reply {
+  queries = shops.map(shop => SentQuery {
+    name: shop.0,
+    tables: ["c", "o", "i"],
+    joins: [["c", "o"], ["o", "i"]],
+    true_counts: shop_counts(shop),
+  })
+
+  organizer.post("/contests", "\{{extra}\"title\": \"Shops\", \"queries\": {json.encode(queries)}}")
+}
+
+fn publish_shops(organizer: TestClient, extra: Str, shops: [Shop]) -> Text {
+  "/contests/{post_shops(organizer, extra, shops).text_at("id")}"
+}
+
+// The estimates are all true, except that c+o is 0 in each query that's missed.
+fn enter_shops(team: TestClient, contest: Str, shops: [Shop], missed: [Text]) -> scenarios.Reply {
+  estimates = Map.of(shops, shop => {
+    (shop.0, shop_counts((shop.0, if missed.has(shop.0) { 0 } else { shop.1 }, shop.2, shop.3)))
+  })
+
+  reply = team.put("{contest}/entry", json.object().put("estimates", estimates).finish())
+  expect reply.status() == 200
+  reply
+}
+
+// The named fields of a reply as JSON, with spaces between them.
+fn fields(reply: scenarios.Reply, names: [Text], prefix: Str = "") -> Text {
+  names.map(name => reply.json_at("{prefix}{name}")).join(" ")
+}
+
+fn standings(reply: scenarios.Reply, names: [Text]) -> List<Text> {
+  List.filled_by(reply.int_at("standings.size"), at => fields(reply, names, "standings.{at}."))
+}
+
+test "contests are ranked by sum or by ratio, and some show their results by query" {
+  with_server(() => {
+    (olga, ann, bob) = (log_in("olga"), sign_up("ann"), sign_up("bob"))
+    (cy, dee, eve) = (sign_up("cy"), sign_up("dee"), sign_up("eve"))
+    options: List<Text> = ["scoring", "open_results"]
+    scored: List<Text> = ["rank", "team", "cost", "score"]
+    planned: List<Text> = ["rank", "team", "order", "true_cost", "ratio"]
+
+    // A has neither option.
+    two: List<Shop> = [("shop", 5000, 700, 90), ("big", 1_100_000, 1_000_000, 0)]
+    misses: List<(TestClient, List<Text>)> = [
+      (ann, ["shop"]),
+      (bob, ["big"]),
+      (cy, ["shop", "big"]),
+      (dee, []),
+    ]
+    a = publish_shops(olga, "", two)
+    expect fields(ann.get(a), options) == `"sum" false`
+    for (team, missed) in misses { _ = enter_shops(team, a, two, missed) }
+    expect olga.post("{a}/close", "").status() == 204
+    expect standings(ann.get("{a}/ranking"), ["team", "cost"])
+      == [`"dee" 1000790`, `"ann" 1005090`, `"bob" 1100790`, `"cy" 1105090`]
+    for result in ["ranking", "report"] { expect not cy.get("{a}/{result}").body.contains("score") }
+
+    hints: List<Text> = ["queries.0.ratio", "queries.1.ratio", "fix_first"]
+    expect fields(cy.get("{a}/report"), hints) == `6437 1100 "big"`
+    expect fields(dee.get("{a}/report"), hints) == "1000 1000 null"
+    for client in [ann, olga] {
+      expect is_refused(client.get("{a}/queries/shop/ranking"), 403, "private_results")
+    }
+
+    // B has both.
+    for (bad, field) in [
+      (`"scoring": "mean", `, "scoring"),
+      (`"open_results": "yes", `, "open_results"),
+    ] {
+      reply = post_shops(olga, bad, two)
+      expect reply.status() == 400 and reply.text_at("field") == field
+    }
+
+    published = post_shops(olga, `"scoring": "ratio", "open_results": true, `, two)
+    b = "/contests/{published.text_at("id")}"
+    for reply in [published, ann.get(b)] { expect fields(reply, options) == `"ratio" true` }
+    expect fields(ann.get("/contests"), options, "contests.0.") == `"ratio" true`
+    for (team, missed) in misses { _ = enter_shops(team, b, two, missed) }
+    for client in [ann, olga] {
+      expect is_refused(client.get("{b}/queries/shop/ranking"), 409, "not_closed")
+      expect client.get("{b}/queries/nope/ranking").status() == 404
+    }
+
+    start([])
+    expect olga.post("{b}/close", "").status() == 204
+    expect ann.get("{b}/ranking").int_at("best_cost") == 1_000_790
+    expect standings(ann.get("{b}/ranking"), scored) == [
+      `1 "dee" 1000790 1000`,
+      `2 "bob" 1100790 1049`,
+      `3 "ann" 1005090 2537`,
+      `4 "cy" 1105090 2661`,
+    ]
+    report = cy.get("{b}/report")
+    expect fields(report, ["rank", "score", "fix_first"]) == `4 2661 "shop"`
+    expect report.json_at("queries") == cy.get("{a}/report").json_at("queries")
+    expect fields(report, ["0.correction.saving", "1.correction.saving"], "queries.")
+      == "4300 100000"
+
+    start([])
+    shop = eve.get("{b}/queries/shop/ranking")
+    expect fields(shop, ["name", "best_cost"]) == `"shop" 790`
+    expect standings(shop, planned) == [
+      `1 "bob" ["o","i","c"] 790 1000`,
+      `1 "dee" ["o","i","c"] 790 1000`,
+      `3 "ann" ["c","o","i"] 5090 6437`,
+      `3 "cy" ["c","o","i"] 5090 6437`,
+    ]
+    expect standings(eve.get("{b}/queries/big/ranking"), planned) == [
+      `1 "ann" ["o","i","c"] 1000000 1000`,
+      `1 "dee" ["o","i","c"] 1000000 1000`,
+      `3 "bob" ["c","o","i"] 1100000 1100`,
+      `3 "cy" ["c","o","i"] 1100000 1100`,
+    ]
+
+    // In C, two teams tie by ratio at different costs.
+    three: List<Shop> = [("p", 1, 0, 0), ("q", 7, 0, 0), ("r", 15, 0, 0)]
+    c = publish_shops(olga, `"scoring": "ratio", `, three)
+    _ = enter_shops(ann, c, three, ["r"])
+    _ = enter_shops(bob, c, three, ["p", "q"])
+    _ = enter_shops(cy, c, three, ["q"])
+    _ = enter_shops(dee, c, three, ["p", "q", "r"])
+    expect olga.post("{c}/close", "").status() == 204
+    expect standings(ann.get("{c}/ranking"), scored)
+      == [`1 "cy" 7 2000`, `2 "ann" 15 2520`, `2 "bob" 8 2520`, `4 "dee" 23 6350`]
+    expect is_refused(ann.get("{c}/queries/p/ranking"), 403, "private_results")
+
+    // In D, two teams with the same cost and score don't tie.
+    four: List<Shop> = [
+      ("w", 999_999_999_999, 0, 0),
+      ("x", 999_999_999_999, 0, 0),
+      ("y", 1_000_000_000_000, 0, 0),
+      ("z", 999_999_999_998, 0, 0),
+    ]
+    d = publish_shops(olga, `"scoring": "ratio", `, four)
+    _ = enter_shops(ann, d, four, ["w", "x"])
+    _ = enter_shops(bob, d, four, ["y", "z"])
+    expect olga.post("{d}/close", "").status() == 204
+    expect standings(ann.get("{d}/ranking"), scored)
+      == [`1 "bob" 1999999999998 1000000000`, `2 "ann" 1999999999998 1000000000`]
+    expect ann.get("{d}/report").text_at("fix_first") == "w"
+    expect fields(bob.get("{d}/report"), ["fix_first", "queries.2.ratio"]) == `"y" 1000000000001000`
+
+    // E is withdrawn, and F has no entries.
+    e = publish_shops(olga, `"open_results": true, `, two[..1])
+    f = publish_shops(olga, `"open_results": true, `, two[..1])
+    _ = enter_shops(ann, e, two[..1], ["shop"])
+    expect olga.post("{e}/withdraw", "").status() == 204
+    expect is_refused(ann.get("{e}/queries/shop/ranking"), 409, "withdrawn")
+    expect olga.post("{f}/close", "").status() == 204
+    expect ann.get("{f}/queries/shop/ranking").body
+      == `{"name":"shop","best_cost":790,"standings":[]}`
   })
 }
 
