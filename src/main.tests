@@ -1431,10 +1431,16 @@ test "a contest that's at every limit can be closed, and its results read" {
 
 // ## Secrets
 
-fn try_other_writes(contest: Str, clients: [TestClient]) {
+fn try_account_writes(contest: Str, clients: [TestClient]) {
   for client in clients {
     _ = change_password(client, "a wrong password", "a new password")
     _ = invite(client, contest, "ann")
+  }
+}
+
+fn try_other_writes(contest: Str, clients: [TestClient]) {
+  try_account_writes(contest, clients)
+  for client in clients {
     for action in ["close", "withdraw"] { _ = client.post("{contest}/{action}", "") }
   }
 }
@@ -1442,17 +1448,18 @@ fn try_other_writes(contest: Str, clients: [TestClient]) {
 // The two worlds differ in the true counts, and in which plan is best. The organizer knows them,
 // and shows it here by the reply to a repeat of her request.
 test "before closing, no reply to a team depends on the true counts" {
+  body = spring_with(each("", `"scoring": "ratio", "open_results": true, `))
   two_worlds.run(with_server, worlds => {
     (olga, ann, bo) = (log_in("olga"), sign_up("ann"), sign_up("bo"))
     keyed = olga.with_header("idempotency-key", "k")
     created = worlds.secretly_either(
       owner: keyed,
       outsiders: [ann, bo, anonymous()],
-      () => keyed.post("/contests", spring),
-      () => keyed.post("/contests", spring.replace("5000", "6").replace("918273645", "0")),
+      () => keyed.post("/contests", body),
+      () => keyed.post("/contests", body.replace("5000", "6").replace("918273645", "0")),
     )
 
-    _ = keyed.post("/contests", spring)
+    _ = keyed.post("/contests", body)
 
     // These are right in one world, right in the other, and refused in both.
     contest = "/contests/{created.text_at("id")}"
@@ -1463,27 +1470,31 @@ test "before closing, no reply to a team depends on the true counts" {
     // In one world, this is every true count exactly.
     perfect = entry((5000, 700), (10, 40)).replace(`"c+o+i":1`, `"c+o+i":918273645`)
     expect ann.put(path, perfect.replace(`"a+r+m":1`, `"a+r+m":5`)).status() == 200
+    _ = ann.get("{contest}/queries/shop/ranking")
     try_other_writes(contest, [ann, bo, anonymous()])
   })
 }
 
 test "after a withdrawal, no reply to a team depends on the true counts" {
+  body = spring_with(each("", `"scoring": "ratio", "open_results": true, `))
   two_worlds.run(with_server, worlds => {
     (olga, ann) = (log_in("olga"), sign_up("ann"))
     keyed = olga.with_header("idempotency-key", "k")
     created = worlds.secretly_either(
       owner: keyed,
       outsiders: [ann, anonymous()],
-      () => keyed.post("/contests", spring),
-      () => keyed.post("/contests", spring.replace("5000", "6").replace("918273645", "0")),
+      () => keyed.post("/contests", body),
+      () => keyed.post("/contests", body.replace("5000", "6").replace("918273645", "0")),
     )
 
-    _ = keyed.post("/contests", spring)
+    _ = keyed.post("/contests", body)
     contest = "/contests/{created.text_at("id")}"
     expect ann.put("{contest}/entry", entry((5000, 700), (10, 40))).status() == 200
     expect olga.post("{contest}/withdraw", "").status() == 204
     try_other_writes(contest, [olga, ann, anonymous()])
-    for page in ["entry", "ranking", "truth", "report"] { _ = ann.get("{contest}/{page}") }
+    for page in ["entry", "ranking", "truth", "report", "queries/shop/ranking"] {
+      _ = ann.get("{contest}/{page}")
+    }
   })
 }
 
@@ -1505,6 +1516,51 @@ test "before closing, nobody else can tell what a team has sealed, or whether it
     }
 
     _ = bo.put(path, entry((1, 2), (3, 4)))
+  })
+}
+
+const twins: List<Shop> = [("one", 5000, 700, 90), ("other", 5000, 700, 90)]
+
+// Ann's total and score are the same whichever she misses, so the ranking doesn't tell.
+test "nobody else can tell which query a team missed, until open results have closed" {
+  (extra, ending) = each(
+    (`"scoring": "sum", `, "close"),
+    (`"scoring": "ratio", `, "close"),
+    (`"open_results": true, `, "withdraw"),
+    (`"open_results": true, `, "nothing"),
+  )
+
+  two_worlds.run(with_server, except: ["POST /contests/:id/close"], worlds => {
+    (olga, ann, bo) = (log_in("olga"), sign_up("ann"), sign_up("bo"))
+    contest = publish_shops(olga, extra, twins)
+    _ = worlds.secretly_either(
+      owner: ann,
+      outsiders: [olga, bo, anonymous()],
+      () => enter_shops(ann, contest, twins, ["one"]),
+      () => enter_shops(ann, contest, twins, ["other"]),
+    )
+
+    if ending != "nothing" { expect olga.post("{contest}/{ending}", "").status() == 204 }
+    worlds.also_get(["{contest}/queries/one/ranking"])
+    try_account_writes(contest, [olga, bo, anonymous()])
+  })
+}
+
+// The two entries choose the same plans, but differ in every estimate, and in their corrections.
+test "open results show nothing of a team's estimates but their plans" {
+  two_worlds.run(with_server, worlds => {
+    (olga, ann, bo) = (log_in("olga"), sign_up("ann"), sign_up("bo"))
+    contest = publish(olga, `"scoring": "ratio", "open_results": true, `)
+    _ = worlds.secretly_either(
+      owner: ann,
+      outsiders: [olga, bo, anonymous()],
+      () => ann.put("{contest}/entry", entry((800, 900), (1, 2))),
+      () => ann.put("{contest}/entry", entry((5, 6000), (3, 4)).replace(`":1}`, `":7}`)),
+    )
+
+    expect olga.post("{contest}/close", "").status() == 204
+    expect bo.get("{contest}/queries/shop/ranking").text_at("standings.0.team") == "ann"
+    try_account_writes(contest, [olga, bo, anonymous()])
   })
 }
 
