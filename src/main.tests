@@ -1404,14 +1404,21 @@ test "a contest that's at every limit can be closed, and its results read" {
 
   chain = List.filled_by(graph.max_tables - 1, at => (Position(at), Position(at + 1)))
   orders = model.orders(graph.max_tables, chain)
-  query = Drawn { name: "", joins: chain, orders, truth: [1; 256] }
+
+  // The best plan costs nothing, and the one that equal estimates choose costs 6 * 10^12. The
+  // search for a mean takes longest when the ratios are that large.
+  dear_steps = model.steps_of(orders[0]).filter(step => step != u8.max_value())
+  truth = model.counts_of(dear_steps.map(step => (step, planner.Rows(1_000_000_000_000))))
+  estimates: Counts = [1; 256]
+  query = Drawn { name: "", joins: chain, orders, truth }
   queries = List.filled_by(state.max_queries, at => Drawn { ..query, name: "q{at}" })
   body =
-    json.object().put("estimates", Map.of(queries, it => (it.name, it.by_name(it.truth)))).finish()
+    json.object().put("estimates", Map.of(queries, it => (it.name, it.by_name(estimates)))).finish()
 
   with_server(() => {
     olga = log_in("olga")
-    contest = publish_drawn(olga, queries, Options {})
+    contest =
+      publish_drawn(olga, queries, Options { scoring: each(Scoring.all), open_results: true })
     for team in 0..state.max_teams {
       if team % 500 == 0 { scenarios.wait(1h) }  // One address may sign up 600 teams an hour.
       expect sign_up("team{team}").put("{contest}/entry", body).status() == 200
@@ -1419,13 +1426,17 @@ test "a contest that's at every limit can be closed, and its results read" {
 
     expect olga.post("{contest}/close", "").status() == 204
     team = log_in("team0")
-    expect team.get("{contest}/ranking").int_at("standings.size") == state.max_teams
+    for result in ["ranking", "queries/q49/ranking"] {
+      expect team.get("{contest}/{result}").int_at("standings.size") == state.max_teams
+    }
+
+    expect team.get("{contest}/report").int_at("queries.49.ratio") == 6_000_000_000_001_000
     for result in ["truth", "report"] {
       expect team.get("{contest}/{result}").int_at("queries.size") == state.max_queries
     }
 
     expect team.get("{contest}/entry").json_at("estimates.q0")
-      == json.encode(query.by_name(query.truth))
+      == json.encode(query.by_name(estimates))
   })
 }
 

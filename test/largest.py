@@ -1,12 +1,16 @@
 #!/usr/bin/env python3
 """Runs the largest contest through the built server, and checks one query against every join order.
 
-Then it invites the most teams to another, withdraws it, and replaces the organizer.
+Then it ranks another by the largest ratios, and checks that against Python's exact fractions. Last, it
+invites the most teams to a third, withdraws it, and replaces the organizer.
 
 PROGRAM is the server, which is started in the current folder on PORT.
 """
+import bisect
+import collections
 import itertools
 import json
+import math
 import os
 import random
 import subprocess
@@ -14,6 +18,7 @@ import time
 import urllib.error
 import urllib.request
 from concurrent.futures import ThreadPoolExecutor
+from fractions import Fraction
 
 MAX_TEAMS, MAX_QUERIES, MAX_ROWS = 1000, 50, 10**12
 PASSWORD = "a long password"
@@ -70,6 +75,80 @@ def cost(rows, order):
 
 def plan(rows):
     return list(min(itertools.permutations(TABLES), key=lambda order: cost(rows, order)))
+
+
+def enter_by_ratio(organizer, teams):
+    """Each query has one plan that costs nothing, and every other step has nearly the most rows."""
+    tables = list("abcdefgh")  # Short names keep the bodies small. Judging never reads them.
+    steps = ["+".join(step) for size in range(2, 9) for step in itertools.combinations(tables, size)]
+    free = {"+".join(tables[:size]) for size in range(2, 9)}
+    dice = random.Random(0)
+
+    def dear_counts():
+        return {step: 0 if step in free else MAX_ROWS - dice.randrange(3) for step in steps}
+
+    truth = {name: dear_counts() for name in QUERIES}
+    shape = {"tables": tables, "joins": list(itertools.combinations(tables, 2))}
+    queries = [shape | {"name": name, "true_counts": truth[name]} for name in QUERIES]
+    body = {"title": "Ratios", "scoring": "ratio", "open_results": True, "queries": queries}
+    contest = f"/contests/{call('POST', '/contests', organizer, body, 201)['id']}"
+
+    # Team 0 is perfect. The others avoid the free steps, so many tie, and many nearly do.
+    guesses = [{step: MAX_ROWS if step in free else dice.randrange(9) for step in steps} for _ in range(99)]
+    entries = [truth] + [{name: dice.choice(guesses) for name in QUERIES} for _ in teams[1:]]
+
+    def enter(team, estimates):
+        call("PUT", f"{contest}/entry", team, {"estimates": estimates})
+
+    with ThreadPoolExecutor(3) as pool:
+        list(pool.map(enter, teams, entries))
+    return contest
+
+
+def assert_ranked(standings, measure):
+    places = sorted((measure(standing), standing["team"]) for standing in standings)
+    measures = [place[0] for place in places]
+    expected = [(1 + bisect.bisect_left(measures, value), team) for value, team in places]
+    assert [(standing["rank"], standing["team"]) for standing in standings] == expected
+    assert len({team for _, team in places}) == len(places) == MAX_TEAMS
+
+
+def rank_by_ratio(organizer, teams):
+    contest = enter_by_ratio(organizer, teams)
+    call("POST", f"{contest}/close", organizer, status=204)
+
+    def query_ranking(name):
+        return call("GET", f"{contest}/queries/{name}/ranking", teams[1])
+
+    with ThreadPoolExecutor(8) as pool:
+        by_query = list(pool.map(query_ranking, QUERIES))
+    rows = collections.defaultdict(list)
+    for query in by_query:
+        assert_ranked(query["standings"], lambda standing: standing["true_cost"])
+        for row in query["standings"]:
+            exact = Fraction(row["true_cost"] + 1, query["best_cost"] + 1)
+            assert row["ratio"] == math.ceil(1000 * exact)
+            rows[row["team"]].append(row | {"exact": exact})
+
+    products = {team: math.prod(row["exact"] for row in rows[team]) for team in rows}
+    standings = call("GET", f"{contest}/ranking", teams[1])["standings"]
+    assert_ranked(standings, lambda standing: products[standing["team"]])
+    assert standings[0] == {"rank": 1, "team": "team0", "cost": 0, "score": 1000}
+    for standing in standings:
+        team, score = standing["team"], standing["score"]
+        assert standing["cost"] == sum(row["true_cost"] for row in rows[team])
+        assert (score - 1) ** MAX_QUERIES < 1000**MAX_QUERIES * products[team] <= score**MAX_QUERIES
+
+    report = call("GET", f"{contest}/report", teams[1])
+    assert {field: report[field] for field in ("rank", "team", "cost", "score")} in standings
+    for query, row in zip(report["queries"], rows["team1"], strict=True):
+        assert all(query[field] == row[field] for field in ("order", "true_cost", "ratio"))
+
+    def gain(query):
+        return Fraction(query["true_cost"] + 1, query["correction"]["true_cost"] + 1)
+
+    fixable = [query for query in report["queries"] if query["correction"]]
+    assert report["fix_first"] == max(fixable, key=gain)["name"]
 
 
 def invite_and_withdraw(organizer, queries, last_team):
@@ -144,6 +223,7 @@ def run():
     assert advice["order"] == plan(guessed | {advice["step"]: real[advice["step"]]})
     assert advice["saving"] == query["true_cost"] - cost(real, advice["order"])
 
+    rank_by_ratio(organizer, teams)
     invite_and_withdraw(organizer, queries, teams[-1])
     change_password_and_dismiss(organizer)
 
