@@ -73,11 +73,15 @@ pub fn State.plans(self, contest_id: Str, query_at: Int) -> List<Plan> {
   graph = contest.queries[query_at].graph
   keys = @entries.keys_in(:under(contest_id))
   var plans = List<Plan>()
-  for key in keys {
+  for at, key in keys {
+    invariant plans.size == at
+    invariant every i in 0..at { @is_plan_of(contest_id, keys[i].1, query_at, plans[i]) }
+
     stored = @entries.get(key) else panic("a listed key has a row")
     entry = stored.read(private_rows.read_as(key.1)) else panic("a team owns its entry")
     plans.push(Plan { team: entry.team, order: cheapest_order(graph, entry.estimates[query_at]) })
   }
 
+  prove @are_entries_of(contest_id, keys)
   plans
 }

@@ -42,6 +42,11 @@ pub fn rank(query: Query, truth: Counts, plans: [Plan]) -> QueryRanking {
   costs = plans.map(plan => cost(truth, plan.order))
   var standings = List<QueryStanding>()
   for at, plan in plans {
+    invariant standings.map(it => it.true_cost) == costs[..at]
+    invariant standings.size == at
+    invariant every i in 0..at { standings[i].shows(query, truth, plans[i]) }
+    invariant every it in standings { it.rank == 1 + costs.count(other => other < it.true_cost) }
+
     standings.push(QueryStanding {
       rank: 1 + costs.count(other => other < costs[at]),
       team: plan.team,
@@ -51,6 +56,7 @@ pub fn rank(query: Query, truth: Counts, plans: [Plan]) -> QueryRanking {
     })
   }
 
+  prove are_ranked(standings)
   standings.sort_by(standing => (standing.rank, standing.team[..]))
   QueryRanking { name: query.name, best_cost, standings }
 }

@@ -81,33 +81,46 @@ pub data Standing { rank: Int, team: Text, cost: Int, score: Int? = none }
 pub data Ranking { best_cost: Int, standings: List<Standing> }
 pub Ranking is Json
 
-pub spec fn Total.standing_among(self, totals: [Total]) -> Standing {
-  rank = 1 + totals.count(other => other.measure.value() < @measure.value())
-  Standing { rank, team: @team, cost: @cost, score: @score }
+pub spec fn Standing.shows(self, total: Total) -> Bool {
+  @team == total.team and @cost == total.cost and @score == total.score
 }
 
+pub spec fn rank_among(totals: [Total], total: Total) -> Int {
+  1 + totals.count(other => other.measure.value() < total.measure.value())
+}
+
+spec fn ranks_in_turn(standings: [Standing], totals: [Total]) -> Bool {
+  standings.size == totals.size and every at, total in totals {
+    standings[at].shows(total) and standings[at].rank == rank_among(totals, total)
+  }
+}
+
+// Whether each total has a standing of its own, at its rank, and there's no other.
 pub spec fn ranks_each(standings: [Standing], totals: [Total]) -> Bool {
-  is_permutation(standings, totals.map(total => total.standing_among(totals)))
+  any unsorted: List<Standing> {
+    is_permutation(standings, unsorted) and ranks_in_turn(unsorted, totals)
+  }
+}
+
+// The harm that mustn't happen: being placed behind a team that did no better.
+pub proof fn ranks_follow_measures(totals: [Total], one: Total, other: Total) {
+  require totals.has(one), totals.has(other)
+  claim (rank_among(totals, one) < rank_among(totals, other))
+    == (one.measure.value() < other.measure.value())
+}
+
+fn standing_for(total: Total, totals: [Total]) -> Standing {
+  claim result.shows(total) and result.rank == rank_among(totals, total)
+
+  rank = 1 + totals.count(other => other.measure.compare(total.measure) < 0)
+  Standing { rank, team: total.team, cost: total.cost, score: total.score }
 }
 
 // Teams that tie share a rank, as in 1, 1, 3, and are listed by name.
 pub fn rank(totals: [Total]) -> List<Standing> {
   claim ranks_each(result, totals)
 
-  // The harm that mustn't happen: being placed behind a team that did no better.
-  claim every one in totals {
-    every other in totals {
-      (one.standing_among(totals).rank < other.standing_among(totals).rank)
-        == (one.measure.value() < other.measure.value())
-    }
-  }
-
-  standings = totals.map(total => Standing {
-    rank: 1 + totals.count(other => other.measure.compare(total.measure) < 0),
-    team: total.team,
-    cost: total.cost,
-    score: total.score,
-  })
-
+  standings = totals.map(total => standing_for(total, totals))
+  prove ranks_in_turn(standings, totals)
   standings.sorted_by(standing => (standing.rank, standing.team[..]))
 }

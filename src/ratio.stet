@@ -1,5 +1,7 @@
 // Compares a plan's true cost with the best plan's, as (cost + 1) / (best cost + 1). The 1 is added
 // so that a cost of 0 needs no exception.
+part proofs/ratio
+
 import big { Integer, power }
 
 // A ratio is shown in thousandths, so this is what a best plan shows.
@@ -64,10 +66,21 @@ pub fn mean(costs: [Int], best_costs: [Int]) -> Int {
 
   count = costs.size
   (top, bottom) = (Integer.from_int(perfect).pow(count).mul(product(costs)), product(best_costs))
+  proof mean_is_above_999(costs, best_costs)
+  proof only_best_costs_reach_1000(costs, best_costs)
   var too_low = perfect - 1, enough = perfect
-  while not is_root_at_most(top, bottom, count, enough) { (too_low, enough) = (enough, 2 * enough) }
+  while not is_root_at_most(top, bottom, count, enough) {
+    invariant 999 <= too_low < enough and not is_mean_at_most(costs, best_costs, too_low)
+    invariant enough == 1000 or costs != best_costs
+
+    (too_low, enough) = (enough, 2 * enough)
+  }
 
   while enough - too_low > 1 {
+    invariant 999 <= too_low < enough and not is_mean_at_most(costs, best_costs, too_low)
+    invariant enough == 1000 or costs != best_costs
+    invariant is_mean_at_most(costs, best_costs, enough)
+
     middle = (too_low + enough) / 2
     if is_root_at_most(top, bottom, count, middle) { enough = middle } else { too_low = middle }
   }

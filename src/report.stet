@@ -1,4 +1,6 @@
 // Tells a team how each of its queries was planned and priced, and what would have helped.
+part proofs/report
+
 import json { Json }
 import ./graph { TableSet }
 import ./judge { score, score_after }
@@ -139,7 +141,13 @@ pub fn first_to_fix(scoring: Scoring, reports: [QueryReport]) -> Int? {
 
   var chosen: Int? = none
   for at, report in reports {
+    invariant match chosen {
+      some(best) => is_best_before(scoring, reports, best, at)
+      none => every i in 0..at { reports[i].correction is none }
+    }
+
     if report.correction is none { continue }
+    proof gaining_more_ends_better(scoring, reports, at, chosen else at)
     if chosen is some(earlier) and not report.gains_more_than(reports[earlier], scoring) {
       continue
     }

@@ -10,7 +10,10 @@ import server/store
 import ./by_query { Plan }
 import ./planner { cheapest_order, Counts }
 import ./query { Query }
-import ./ranking { costs_of, Ranking, ranks_each, Scoring, Standing, Total, total_of, true_costs }
+import ./ranking {
+  costs_of, measure_of, rank_among, Ranking, ranks_follow_measures, ranks_each, Scoring, Standing,
+  Total, total_of, true_costs,
+}
 
 // Members who sign up are teams, and have role 0.
 pub const organizer_role = 1

@@ -44,12 +44,16 @@ pub spec fn State.is_total_of(self, id: Str, team_id: Str, total: Total) -> Bool
     )
 }
 
+// What that team is ranked by, or -1 if it has no entry.
+pub spec fn State.measure(self, id: Str, team_id: Str) -> Int {
+  (some(contest), some(truth), some(entry)) =
+    (@contests.row(id), @truth(id), @entry(id, team_id)) else return -1
+  measure_of(contest.scoring, costs_of(contest.queries, truth, entry.estimates))
+}
+
 // Whether the standing has that team's name, cost and score.
 pub spec fn State.is_standing_of(self, id: Str, team_id: Str, standing: Standing) -> Bool {
-  any total: Total {
-    @is_total_of(id, team_id, total)
-      and (standing.team, standing.cost, standing.score) == (total.team, total.cost, total.score)
-  }
+  any total: Total { @is_total_of(id, team_id, total) and standing.shows(total) }
 }
 
 // Whether `keys` has each of the contest's entries once, and nothing else.
@@ -140,6 +144,38 @@ pub proof fn standing_is_an_entry(state: State, id: Str, ranking: Ranking, stand
 pub proof fn entry_has_a_standing(state: State, id: Str, ranking: Ranking, team_id: Text) {
   require state.is_ranking_of(id, ranking), state.entry(id, team_id) is not none
   claim any standing in ranking.standings { state.is_standing_of(id, team_id, standing) }
+}
+
+// Of any two teams that entered, one is ranked above the other just if it did better, by however
+// little. So two that did equally well share a rank.
+pub proof fn better_entries_rank_higher(
+  state: State,
+  id: Str,
+  ranking: Ranking,
+  one_id: Text,
+  other_id: Text,
+) {
+  require state.is_ranking_of(id, ranking)
+  require state.entry(id, one_id) is not none, state.entry(id, other_id) is not none
+  claim any one in ranking.standings {
+    any other in ranking.standings {
+      state.is_standing_of(id, one_id, one)
+        and state.is_standing_of(id, other_id, other)
+        and (one.rank < other.rank) == (state.measure(id, one_id) < state.measure(id, other_id))
+        and (one.rank == other.rank) == (state.measure(id, one_id) == state.measure(id, other_id))
+    }
+  }
+
+  prove every totals: List<Total> {
+    every one in totals {
+      every other in totals {
+        (rank_among(totals, one) < rank_among(totals, other))
+          == (one.measure.value() < other.measure.value())
+      }
+    }
+  } by {
+    ranks_follow_measures(totals, one, other)
+  }
 }
 
 // Invitations have the same limit as entries, so an invited team never finds the contest full.
