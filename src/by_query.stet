@@ -20,6 +20,21 @@ pub spec fn QueryStanding.shows(self, query: Query, truth: Counts, plan: Plan) -
     and ratio.is_ratio(@true_cost, score(query.graph, truth, truth), @ratio)
 }
 
+pub spec fn show_each(
+  standings: [QueryStanding],
+  query: Query,
+  truth: Counts,
+  plans: [Plan],
+) -> Bool {
+  standings.size == plans.size
+    and (every plan in plans {
+      any standing in standings { standing.shows(query, truth, plan) }
+    })
+    and every standing in standings {
+      any plan in plans { standing.shows(query, truth, plan) }
+    }
+}
+
 pub spec fn are_ranked(standings: [QueryStanding]) -> Bool {
   every standing in standings {
     standing.rank == 1 + standings.count(other => other.true_cost < standing.true_cost)
@@ -29,14 +44,7 @@ pub spec fn are_ranked(standings: [QueryStanding]) -> Bool {
 // As in the contest's ranking, teams that tie share a rank and are listed by name.
 pub fn rank(query: Query, truth: Counts, plans: [Plan]) -> QueryRanking {
   claim result.name == query.name and result.best_cost == score(query.graph, truth, truth)
-  claim are_ranked(result.standings) and result.standings.size == plans.size
-  claim every plan in plans {
-    any standing in result.standings { standing.shows(query, truth, plan) }
-  }
-
-  claim every standing in result.standings {
-    any plan in plans { standing.shows(query, truth, plan) }
-  }
+  claim are_ranked(result.standings) and show_each(result.standings, query, truth, plans)
 
   best_cost = score(query.graph, truth, truth)
   costs = plans.map(plan => cost(truth, plan.order))

@@ -50,13 +50,34 @@ pub spec fn measure_of(scoring: Scoring, costs: [Int]) -> Int {
   }
 }
 
+pub proof fn nothing_ranks_above_perfect_estimates(
+  scoring: Scoring,
+  queries: [Query],
+  truth: [Counts],
+  estimates: [Counts],
+) {
+  require truth.size == queries.size and estimates.size == queries.size
+  claim measure_of(scoring, costs_of(queries, truth, truth))
+    <= measure_of(scoring, costs_of(queries, truth, estimates))
+
+  (costs, best_costs) = (costs_of(queries, truth, estimates), costs_of(queries, truth, truth))
+  prove every at, query in queries { 0 <= best_costs[at] <= costs[at] } by {
+    judge.nothing_beats_perfect_estimates(query.graph, truth[at], estimates[at])
+  }
+
+  ratio.product_grows_with_costs(costs, best_costs)
+}
+
 // `score` is only for showing, since it's rounded. A sum contest has none.
 pub data Total { team: Text, cost: Int, score: Int?, measure: Integer }
 
 pub spec fn Total.is_of(self, scoring: Scoring, costs: [Int], best_costs: [Int]) -> Bool {
   @cost == costs.sum() and @measure.value() == measure_of(scoring, costs) and match scoring {
     :sum => @score is none
-    :ratio => @score is some(mean) and ratio.is_mean(costs, best_costs, mean)
+    :ratio => @score is some(mean)
+      and ratio.is_mean(costs, best_costs, mean)
+      and mean >= 1000
+      and (mean == 1000) == (costs == best_costs)
   }
 }
 

@@ -1,12 +1,14 @@
 // The routes that close a contest, and show what was hidden until then.
+part proofs/results
+
 import error
 import json { Json }
 import server/http { Request, Response, SignedIn, Staff }
 import server/verbs { Verbs }
-import ./by_query { QueryRanking }
+import ./by_query { are_ranked, Plan, QueryRanking, QueryStanding }
 import ./judge { score }
-import ./planner
-import ./query { Name, NamedCounts }
+import ./planner { Counts }
+import ./query { Name, NamedCounts, Query }
 import ./ranking { Ranking, Standing, total_of }
 import ./report { first_to_fix, is_first_to_fix, QueryReport, report_on }
 import ./state { database, standing_is_an_entry, State }
@@ -142,6 +144,43 @@ fn show_report(caller: SignedIn<Text>, request: Request, id: Str) -> Report {
   database.read(request, state => report_for(state, caller, id))
 }
 
+// Whether that team has an entry, and the standing has its name and says what its report does.
+spec fn agrees_with_report(
+  state: State,
+  id: Str,
+  team_id: Str,
+  at: Int,
+  standing: QueryStanding,
+) -> Bool {
+  opaque
+
+  state.contests.row(id)?.queries.get(at) is some(query)
+    and state.truth(id)?.get(at) is some(truth)
+    and state.entry(id, team_id) is some(entry)
+    and entry.estimates.get(at) is some(estimates)
+    and standing.team == entry.team
+    and if report_on(query, truth, estimates) returns own {
+      standing.order == own.order
+        and standing.true_cost == own.true_cost
+        and standing.ratio == own.ratio
+    }
+}
+
+// Whether there's a standing for each entry and no other, and each agrees with that team's report.
+spec fn agree_with_reports(state: State, id: Str, at: Int, standings: [QueryStanding]) -> Bool {
+  (any keys: List<(Text, Text)> {
+    state.are_entries_of(id, keys) and keys.size == standings.size
+  })
+    and (every team_id: Text {
+      if state.entry(id, team_id) is not none {
+        any standing in standings { agrees_with_report(state, id, team_id, at, standing) }
+      }
+    })
+    and every standing in standings {
+      any team_id: Text { agrees_with_report(state, id, team_id, at, standing) }
+    }
+}
+
 fn query_ranking(state: State, id: Str, name: Str) -> QueryRanking {
   claim succeeds
     == (state.contests.row(id) is some(contest)
@@ -149,10 +188,23 @@ fn query_ranking(state: State, id: Str, name: Str) -> QueryRanking {
       and contest.is_closed
       and contest.open_results)
 
+  claim if succeeds { result.name == name and are_ranked(result.standings) }
+
+  claim if succeeds {
+    state.contests.row(id) is some(contest)
+      and contest.queries.find_where(query => query.name == name) is some(at)
+      and state.truth(id)?.get(at) is some(truth)
+      and result.best_cost == score(contest.queries[at].graph, truth, truth)
+      and agree_with_reports(state, id, at, result.standings)
+  }
+
   queries = state.contest(id).queries
   at = error.found(queries.find_where(query => query.name == name))
   plans = state.plans(id, at)
-  by_query.rank(queries[at], state.true_counts(id)[at], plans)
+  truth = state.true_counts(id)[at]
+  ranked = by_query.rank(queries[at], truth, plans)
+  proof shown_plans_agree(state, id, at, queries[at], truth, plans, ranked.standings)
+  ranked
 }
 
 fn show_query_ranking(_: SignedIn<Text>, request: Request, id: Str, name: Str) -> QueryRanking {

@@ -1,12 +1,12 @@
 // How a product of ratios moves with its costs.
 part of ratio
 
-spec fn are_no_less(costs: [Int], best_costs: [Int]) -> Bool {
+pub spec fn are_no_less(costs: [Int], best_costs: [Int]) -> Bool {
   costs.size == best_costs.size
     and every at, best_cost in best_costs { 0 <= best_cost <= costs[at] }
 }
 
-proof fn product_grows_with_costs(costs: [Int], best_costs: [Int]) {
+pub proof fn product_grows_with_costs(costs: [Int], best_costs: [Int]) {
   require are_no_less(costs, best_costs)
   claim 0 < product_of(best_costs) <= product_of(costs)
   claim if costs != best_costs { product_of(best_costs) < product_of(costs) }
