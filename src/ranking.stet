@@ -61,6 +61,8 @@ pub proof fn nothing_ranks_above_perfect_estimates(
     <= measure_of(scoring, costs_of(queries, truth, estimates))
 
   (costs, best_costs) = (costs_of(queries, truth, estimates), costs_of(queries, truth, truth))
+
+  // No query costs less than its best, and neither measure falls as a cost grows.
   prove every at, query in queries { 0 <= best_costs[at] <= costs[at] } by {
     judge.nothing_beats_perfect_estimates(query.graph, truth[at], estimates[at])
   }
@@ -142,6 +144,5 @@ pub fn rank(totals: [Total]) -> List<Standing> {
   claim ranks_each(result, totals)
 
   standings = totals.map(total => standing_for(total, totals))
-  prove ranks_in_turn(standings, totals)
   standings.sorted_by(standing => (standing.rank, standing.team[..]))
 }

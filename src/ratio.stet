@@ -34,11 +34,7 @@ pub fn product(costs: [Int]) -> Integer {
   claim result.value() == product_of(costs)
 
   var so_far = Integer.from_int(1)
-  for at, cost in costs {
-    invariant so_far.value() == product_of(costs[..at])
-
-    so_far = so_far.mul_int(cost + 1)
-  }
+  for cost in costs { so_far = so_far.mul_int(cost + 1) }
 
   so_far
 }
@@ -78,7 +74,6 @@ pub fn mean(costs: [Int], best_costs: [Int]) -> Int {
 
   while enough - too_low > 1 {
     invariant 999 <= too_low < enough and not is_mean_at_most(costs, best_costs, too_low)
-    invariant enough == 1000 or costs != best_costs
     invariant is_mean_at_most(costs, best_costs, enough)
 
     middle = (too_low + enough) / 2

@@ -166,6 +166,7 @@ pub proof fn better_entries_rank_higher(
     }
   }
 
+  // The ranking was made from some list of totals, and this holds of any.
   prove every totals: List<Total> {
     every one in totals {
       every other in totals {

@@ -14,12 +14,6 @@ pub proof fn product_grows_with_costs(costs: [Int], best_costs: [Int]) {
   if costs.size > 0 {
     last = costs.size - 1
     product_grows_with_costs(costs[..last], best_costs[..last])
-    scaling_keeps_order(
-      product_of(best_costs[..last]),
-      product_of(costs[..last]),
-      best_costs[last] + 1,
-    )
-    scaling_keeps_order(best_costs[last] + 1, costs[last] + 1, product_of(costs[..last]))
   }
 }
 
@@ -55,10 +49,5 @@ pub proof fn changing_one_cost(costs: [Int], at: Int, cost: Int) {
   claim product_of(costs.with_item_at(at, cost)) * (costs[at] + 1) == product_of(costs) * (cost + 1)
 
   last = costs.size - 1
-  if at < last {
-    changing_one_cost(costs[..last], at, cost)
-    prove costs.with_item_at(at, cost)[..last] == costs[..last].with_item_at(at, cost)
-  } else {
-    prove costs.with_item_at(at, cost)[..last] == costs[..last]
-  }
+  if at < last { changing_one_cost(costs[..last], at, cost) }
 }

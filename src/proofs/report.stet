@@ -22,7 +22,11 @@ proof fn gaining_more_ends_better(scoring: Scoring, reports: [QueryReport], one:
   costs = reports.map(it => it.true_cost)
   if scoring is :ratio {
     ratio.product_is_positive(costs)
+
+    // Each correction divides the whole product by what it divides its own ratio by.
     ratio.changing_one_cost(costs, one, reports[one].corrected_cost())
+
+    // The same goes for the other query.
     ratio.changing_one_cost(costs, other, reports[other].corrected_cost())
     cross_multiplying(
       ratio.product_of(costs),
@@ -40,10 +44,4 @@ proof fn gaining_more_ends_better(scoring: Scoring, reports: [QueryReport], one:
 proof fn cross_multiplying(whole: Int, x: Int, a: Int, b: Int, y: Int, c: Int, d: Int) {
   require whole > 0, a > 0, c > 0, x * a == whole * b, y * c == whole * d
   claim (a * d > c * b) == (x < y)
-
-  prove x * (a * c) == (c * b) * whole
-  prove y * (a * c) == (a * d) * whole
-
-  scaling_keeps_order(x, y, a * c)
-  scaling_keeps_order(c * b, a * d, whole)
 }

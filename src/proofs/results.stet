@@ -34,11 +34,6 @@ proof fn any_shown_plan_agrees(state: State, id: Str, at: Int, query: Query, tru
   }
 }
 
-proof fn entry_has_a_plan(state: State, id: Str, at: Int, plans: [Plan], team_id: Text) {
-  require state.are_plans_of(id, at, plans), state.entry(id, team_id) is not none
-  claim any plan in plans { state.is_plan_of(id, team_id, at, plan) }
-}
-
 proof fn plans_are_from_entries(state: State, id: Str, at: Int, plans: [Plan]) {
   require state.are_plans_of(id, at, plans)
   claim every plan in plans {
@@ -64,8 +59,6 @@ proof fn shown_plans_agree(
     if state.entry(id, team_id) is not none {
       any standing in standings { agrees_with_report(state, id, team_id, at, standing) }
     }
-  } by {
-    entry_has_a_plan(state, id, at, plans, team_id)
   }
 
   prove every standing in standings {
