@@ -16,7 +16,8 @@ These are the answers that the program gives until the owner says otherwise.
 4. The correction that I'm shown is the one that would have helped that query most, and `fix_first`
    names the query whose correction would have helped my result most, under the contest's scoring.
 5. In a sum contest, a team that cost less than mine ranks above me, and one that cost the same shares
-   my rank. In a ratio contest that goes for the product of our exact ratios, however small the difference.
+   my rank. In a ratio contest that goes for the product of our exact ratios, however small the
+   difference.
 6. Nobody else can read or change my entry, and one that was accepted before closing is judged.
 7. The queries and true counts never change, and after closing, nor do the entries or the ranking.
 8. I'm asked to estimate every step that an allowed order takes, and each count is used for the query

@@ -3,7 +3,7 @@
 An HTTP service for a contest in row count estimation. An organizer publishes small join queries and
 lodges their true counts, and teams seal their estimates. At closing, the service finds the cheapest
 join order under each team's numbers, prices it by the truth and ranks the teams. Each team is also
-shown the single correction that would have helped each query most.
+shown the single correction that would have helped each query most, and which query to fix first.
 
 ## Running it
 
@@ -31,8 +31,9 @@ curl -s -X POST $api/contests/$id/close --oauth2-bearer "$olga"
 curl -s $api/contests/$id/report --oauth2-bearer "$ann"
 ```
 ```json
-{"team":"ann","rank":1,"cost":5090,"best_cost":790,"queries":[
+{"team":"ann","rank":1,"cost":5090,"best_cost":790,"fix_first":"shop","queries":[
   {"name":"shop","order":["c","o","i"],"estimated_cost":900,"true_cost":5090,"best_cost":790,
+   "ratio":6437,
    "correction":{"step":"c+o","estimate":800,"true_count":5000,
                  "order":["o","i","c"],"true_cost":790,"saving":4300}}]}
 ```
@@ -49,7 +50,8 @@ curl -s $api/contests/$id/report --oauth2-bearer "$ann"
 | `GET /contests/:id/entry` | a team | Shows its own entry |
 | `POST /contests/:id/close` | an organizer | Closes the contest for good, and ranks the teams |
 | `POST /contests/:id/withdraw` | an organizer | Ends an open contest for good, without judging it |
-| `GET /contests/:id/ranking` | all accounts | After closing: each team's rank and cost |
+| `GET /contests/:id/ranking` | all accounts | After closing: each team's rank and cost, and its score in a ratio contest |
+| `GET /contests/:id/queries/:name/ranking` | all accounts | After closing, with open results: each team's plan for one query |
 | `GET /contests/:id/truth` | all accounts | After closing: the true counts and the best plans |
 | `GET /contests/:id/report` | a team | After closing: its own plans and corrections |
 
@@ -58,14 +60,20 @@ its `field`. A request that comes too early gets 409 `not_closed`, and one that'
 
 **Withdraw a mistaken contest, and don't close it.** Closing a contest discloses any true counts that
 another shares. A withdrawn one can still be listed and read, with `is_withdrawn` true and `is_closed`
-false, and a team can still read its own entry, to send it to the replacement. Sealing, closing, inviting,
-withdrawing again, and asking for its ranking, truth or report get 409 `withdrawn`.
+false, and a team can still read its own entry, to send it to the replacement. Sealing, closing,
+inviting, withdrawing again, and asking for any ranking, its truth or a report get 409 `withdrawn`.
 
 **To choose who enters,** publish the contest with `"invite_only": true`, which never changes. Otherwise
 one stranger can sign up enough teams to use up its places. Invite each team once it has signed up, by
 the name that it logs in with, in any case. An invitation is for that contest alone, and can't be taken
 back. A team without one can read the contest as usual, but its entry gets 403 `not_invited`. Inviting
 a 1,001st team gets 409. An open contest that isn't invite-only answers 409 `not_invite_only`.
+
+**To show the results by query,** publish the contest with `"open_results": true`, which never changes.
+Once it has closed, a query's ranking has its `name`, its `best_cost` and `standings`. Those give each
+team's `rank` by true cost on that query, and its `order`, `true_cost` and `ratio`, but never its
+estimates or corrections. An unknown query gets 404, before any 409. A closed contest without open
+results answers 403 `private_results`, even to an organizer.
 
 **If a password leaks,** change it by `POST /password`. A new `ORGANIZER_PASSWORD` is ignored for a name
 that exists. If a thief changed an organizer's first, dismiss that account and add another:
@@ -83,18 +91,43 @@ if the name to dismiss is no organizer's, or if the new name was already taken.
   query's order, as in `c+o`.
 - **A plan's cost** is the sum of its steps' row counts, including the last.
 - **The tie-break** goes to the plan that, where they first differ, has the table listed earlier.
-- **A team's cost** is the sum of its plans' true costs. Lowest wins, and ties share a rank (1, 1, 3).
+- **A team's cost** is the sum of its plans' true costs.
+- **A plan's ratio** is (its true cost + 1) / (the query's best cost + 1). It's shown in thousandths,
+  rounded up, so only a best plan shows 1000.
 - **A correction** replaces one estimate with its true count, and plans again. The one that saves
   most is shown, or of equals the first in `steps`. It's `null` if no single correction saves anything,
   which can happen to a bad plan that needs two.
 
+A contest is published with one of two kinds of `scoring`, which never changes. Under both, the lowest
+wins, and teams that tie share a rank (1, 1, 3) and are listed by name.
+- **`"sum"`,** the default, ranks teams by their cost. So the largest query tends to decide.
+- **`"ratio"`** ranks them by the geometric mean of their exact ratios, so every query counts alike. The
+  ranking and the report show that mean as `score`, in thousandths, rounded up. Teams tie only if their
+  means are exactly equal, so two may show the same score and have different ranks.
+
+Say that the query shop has the best cost 790, and big has 1,000,000. ann misses one, and bob the other:
+
+| Team | On shop | On big | `cost` | Rank by sum | `score` | Rank by ratio |
+|-|-|-|-|-|-|-|
+| ann | 5,090 (ratio 6437) | 1,000,000 (1000) | 1,005,090 | 1 | 2537 | 2 |
+| bob | 790 (1000) | 1,100,000 (1100) | 1,100,790 | 2 | 1049 | 1 |
+
+ann's score is 1000 × √(5091/791 × 1), rounded up.
+
+**`fix_first`** in a report names the query whose correction would improve the team's result most. By sum
+that's the largest saving, and by ratio the largest (true cost + 1) / (corrected true cost + 1). So a
+team that missed both queries above is told big in a sum contest, and shop in a ratio contest. Of
+equals it's the earliest query, and it's `null` if no query has a correction.
+
 A count is a whole number from 0 to 10^12. A contest has up to 50 queries of 2 to 8 tables, and up to
-1,000 teams. One of that size took 0.2 s to close. Entries stay in memory for good, at 2 KB for each
-query however small it is, so a full contest takes 100 MB.
+1,000 teams. One of that size took at most 0.3 s to close, under either scoring. Entries stay in memory
+for good, at 2 KB for each query however small it is, so a full contest takes 100 MB.
 
 ## Limits
 - **Names may look alike.** "ann" and "аnn", with a Cyrillic "а", are two teams in a ranking. So get
   the name to invite from the team itself.
+- **A total can give away its parts,** even without open results. The ranking and the true counts may be
+  enough to work out a team's cost on a query. With one query, the total is that cost.
 - **Restored data forgets all that came after its backup.** A contest that has since closed is open
   again, and takes entries, though its true counts are known. Withdraw it. Later withdrawals, password
   changes and dismissals are undone too, and have to be repeated.
@@ -108,43 +141,54 @@ These hold for every query of up to 8 tables and all counts, in calls that retur
 - A query's steps are just the sets of tables that those orders produce, each once and with its own
   name. No other count affects a plan or its cost.
 - The planner's order is the cheapest under the numbers that it's given, and wins the tie-break. It
-  never panics or loops forever. A query's score is that order's cost under the truth, and a team's
-  total is the sum of its scores.
-- Perfect estimates score no more than any plan costs. No entry beats them, on a query or in total.
+  never panics or loops forever. A query's true cost is that order's cost under the truth, and a team's
+  total is the sum of those.
+- A ratio, and a ratio contest's score, are the exact values in thousandths, rounded up. Each is at least
+  1000, and is 1000 just if its plans all have the best cost. That takes the big integer library's word.
+- Perfect estimates cost no more than any plan. No entry beats them, on a query or under either scoring.
 - A correction saves something, no other would save more, and it's the first of its equals in
   `steps`. If there's none, none would help.
+- No other query's correction would leave a team with a better result, under the contest's scoring, than
+  that of `fix_first`, and no earlier query's with as good a one. It's `null` just if none has a
+  correction.
 
 **Requests and reports**
 - Each query is stored with its own joins and true counts, and each estimate under the query and the
   step that it was sent for. Estimates pass validation just if they have every step of every
   query, and nothing else.
-- A team's report is about its own entry, and has each query's order, costs and correction as above.
-  Its rank and totals are the ranking's, and its queries' costs add up to them. That takes the server
-  library's word that no two teams share a name.
+- A team's report is about its own entry, and has each query's order, costs, ratio and correction as
+  above. Its rank, totals and score are the ranking's, and its queries' costs add up to the totals. That
+  takes the server library's word that no two teams share a name.
+- A query's ranking is given just if the contest has that query and open results, and has closed. It has
+  a standing for each entry and no other, with the order, true cost and ratio of that team's report, so
+  those costs add up to the team's total. A rank there is one more than the number that cost less.
 
 **Every route,** including any that's added later, taking that library's word for sign-in and storage:
 - Only an organizer can create, close or withdraw a contest, or invite a team to one.
 - No route can dismiss or rename an account, change its role, or set another account's password.
-- Stored true counts are read only by the routes that close a contest, show its truth or make a report,
-  and only once it's marked as closed. So validating an entry never reads them.
+- Stored true counts are read only by the routes that close a contest, show its truth, rank a query or
+  make a report, and only once it's marked as closed. So validating an entry never reads them.
 - A withdrawn contest is never closed, ranked or reopened, and its entries never change. Its true
   counts are never read.
-- A stored entry is read only for its own team, or to work out a closed contest's ranking.
+- A stored entry is read only for its own team, to work out a closed contest's ranking, or to plan a
+  query of a closed contest with open results. That last gives out just the team's name and join order.
 - Only its own team can write an entry, only under its account's name, and only while the contest is
   open. An organizer can't enter.
 - Queries and true counts never change, a closed contest stays closed, and its ranking never changes.
-- A contest is invite-only just if it was published so. Only an open one of those takes invitations,
-  and none is ever removed.
+- A contest's `scoring`, `open_results` and `invite_only` are as it was published, for good.
+- Only an open invite-only contest takes invitations, and none is ever removed.
 - In an invite-only contest only invited teams have entries, so there are no more entries than
   invitations. With the limit below, an invited team never finds it full.
 - Stored true counts and entries have one set of counts for each of their contest's queries.
 - A closed contest's ranking has each of its stored entries exactly once, under that entry's name and
-  at its total, and nothing else. A team's rank is one more than the number that cost less.
+  with its total and any score, and nothing else. A team's rank is one more than the number that cost
+  less, or in a ratio contest, whose exact ratios multiply to less.
 
 **Where the proofs stop.** They start from a request that has been read from JSON, and end before the
-reply is written as JSON. The last three rules are proved of a store that starts empty, and aren't checked
-when one is opened. Secrecy doesn't cover timing, the organizer's own request, or someone who can read
-the data folder. Two more leaks could be written without breaking a proof, though no code has them:
+reply is written as JSON. The last three rules are proved of a store that starts empty, and aren't
+checked when one is opened. Secrecy doesn't cover timing, the organizer's own request, or someone who
+can read the data folder. Two more leaks could be written without breaking a proof, though no code has
+them:
 - The state module could confirm an exact guess at a secret row with `==`. A test sends such a guess.
 - The organizer's closing route reads the true counts before the closing is saved, so it could show
   them and then not save it.
@@ -155,15 +199,17 @@ routes also check, before they save them, that counts fit the stored contest's q
 **Only tested**
 - Against a model that tries every order, for drawn queries of up to 6 tables and sparse ones of 7 or
   8: the order that steps and teams are listed in, and the fields of the replies that show a contest's
-  joins and steps, an entry, the ranking, the truth and a report.
+  joins and steps, an entry, the ranking, a query's ranking, the truth and a report.
 - That a valid request is accepted and saved, the status of each refusal, and the list of contests.
 - That signing up can't make an organizer or take a name that's in use.
 - That an invitation goes to the team that logs in by that name, and that replies show `is_closed`,
-  `is_withdrawn` and `invite_only` as they're stored.
+  `is_withdrawn` and a contest's three options as they're stored.
 - That a password change ends the old password and its tokens, and that `DISMISS_ORGANIZER` shuts out
   just that organizer, for good. Both are tested against a model, and through crashes and repeats.
 - That no reply to a team differs between two sets of true counts before closing or after a
   withdrawal, and that the counts which the organizer sends aren't repeated in an error or the log.
+- That no reply to anyone else differs between two entries with the same total and score, without open
+  results, or between two with the same plans, with them.
 - That accepted entries survive races and crashes, and that the largest contest closes in time.
 
 To check it all, run `stet prove --thorough` and `stet test --thorough --scripts`.
