@@ -1,15 +1,10 @@
 # Notes
 
 ## Open questions
-These are the answers that the program gives until the owner says otherwise.
-
-- **Should a contest without open results hide its totals too?** It doesn't. The ranking shows each
-  team's `cost` and any `score`, and the true counts are disclosed, so a rival can sometimes work out
-  a team's cost on a query, and from that its plan. With one query, the total is that cost. Rule 16 is
-  taken to be about what's shown, and not about what can be worked out from the ranking.
+None.
 
 ## Rules that must always hold
-1. Nobody is told a true count before closing, not even by a validation error.
+1. Nobody is told a true count before closing, not even by a validation error or a trial.
 2. Every team's plan is the cheapest under its own numbers, of the join orders that the organizer's
    joins allow, with the same cost formula and tie-break, and is priced by the truth.
 3. Perfect estimates score the best possible cost, or 1000 by ratio, and no entry beats them.
@@ -29,9 +24,14 @@ These are the answers that the program gives until the owner says otherwise.
 13. A dismissed organizer can do nothing, and nor can a password or token from before a password change.
 14. No route can dismiss or rename an account, change its role, or set another account's password.
 15. A contest's `scoring` and `open_results` never change.
-16. Nobody else sees my plan or my cost on a query, unless the contest was published with open results
-    and has closed. Even then, my estimates stay my own.
+16. Nobody else is shown my plan or my cost on a query, unless the contest was published with open
+    results and has closed. Even then, my estimates stay my own.
 17. The results by query agree with my report, and my costs in them add up to my cost in the ranking.
+18. The ranking shows every team's totals, with or without open results. That holds even where a rival
+    can work out a plan or a cost from them, as in a contest with one query.
+19. A trial is judged just as an entry is. If I try the estimates that I sealed, each of its fields is
+    the same as in my report.
+20. A trial changes no entry, ranking or report, and nobody else sees the estimates that I tried.
 
 ## Other rules
 - A plan joins one table at a time, with no cross products, so bushy plans aren't considered. It costs
@@ -61,6 +61,9 @@ These are the answers that the program gives until the owner says otherwise.
 - A count may be written as `100` or `100.0`, but not with an exponent, as in `1e2`.
 - An entry with a missing or unknown query or step is refused whole, and the earlier entry stands.
   It gets 400 even if the contest has closed or was withdrawn.
+- Only a closed contest takes trials, since they disclose true counts (rules 1 and 11). An open one
+  answers 409 `not_closed` and a withdrawn one 409 `withdrawn`, even to an organizer. As for an entry, a
+  bad body gets its 400 first.
 - An invitation with a name that's no team's gets 400 whatever state its contest is in. No route
   lists a contest's invitations.
 - An entry can't be withdrawn. A team that's already in a full contest may still replace its entry.
@@ -69,4 +72,5 @@ These are the answers that the program gives until the owner says otherwise.
 - Teams that tie are listed by the bytes of their names, so "Zed" comes before "ann".
 - A join that's listed twice counts once. To join a table to itself, list it under two names.
 - The name of a query or a table is 1 to 32 ASCII letters, digits or underscores, and case matters.
-  A title may take 200 bytes, a description 4,000, and the body of a contest or an entry 4 MiB.
+  A title may take 200 bytes, a description 4,000, and the body of a contest, an entry or a trial
+  4 MiB.
