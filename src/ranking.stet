@@ -83,19 +83,23 @@ pub spec fn Total.is_of(self, scoring: Scoring, costs: [Int], best_costs: [Int])
   }
 }
 
+pub fn shown_score(scoring: Scoring, costs: [Int], best_costs: [Int]) -> Int? {
+  match scoring {
+    :sum => none
+    :ratio => ratio.mean(costs, best_costs)
+  }
+}
+
 pub fn total_for(team: Str, scoring: Scoring, costs: [Int], best_costs: [Int]) -> Total {
   claim result.team == team and result.is_of(scoring, costs, best_costs)
 
   cost = costs.sum()
-  match scoring {
-    :sum => Total { team, cost, score: none, measure: Integer.from_int(cost) }
-    :ratio => Total {
-      team,
-      cost,
-      score: ratio.mean(costs, best_costs),
-      measure: ratio.product(costs),
-    }
+  measure = match scoring {
+    :sum => Integer.from_int(cost)
+    :ratio => ratio.product(costs)
   }
+
+  Total { team, cost, score: shown_score(scoring, costs, best_costs), measure }
 }
 
 pub data Standing { rank: Int, team: Text, cost: Int, score: Int? = none }

@@ -6,7 +6,7 @@ import ./graph { TableSet }
 import ./judge { score, score_after }
 import ./planner { cheapest_order, cost, cost_from, Counts }
 import ./query { Name, Query }
-import ./ranking { measure_of, Scoring }
+import ./ranking { measure_of, Scoring, total_of }
 import ./ratio
 
 // `order` and `true_cost` are those of the plan that the corrected estimates would have chosen.
@@ -101,6 +101,29 @@ pub fn report_on(query: Query, truth: Counts, estimates: Counts) -> QueryReport 
   }
 }
 
+pub fn reports_on(queries: [Query], truth: [Counts], estimates: [Counts]) -> List<QueryReport> {
+  require truth.size == queries.size and estimates.size == queries.size
+  claim result.size == queries.size
+    and every at, query in queries { result[at] == report_on(query, truth[at], estimates[at]) }
+
+  claim result.sum(it => it.true_cost) == total_of(queries, truth, estimates)
+  claim result.sum(it => it.best_cost) == total_of(queries, truth, truth)
+
+  var reports = List<QueryReport>()
+  for at, query in queries {
+    invariant reports.size == at
+    invariant every i in 0..at { reports[i] == report_on(queries[i], truth[i], estimates[i]) }
+    invariant reports.sum(it => it.true_cost)
+      == range_list(0, at).sum(i => score(queries[i].graph, truth[i], estimates[i]))
+    invariant reports.sum(it => it.best_cost)
+      == range_list(0, at).sum(i => score(queries[i].graph, truth[i], truth[i]))
+
+    reports.push(report_on(query, truth[at], estimates[at]))
+  }
+
+  reports
+}
+
 fn QueryReport.corrected_cost(self) -> Int { @correction?.true_cost else @true_cost }
 
 // Whether correcting this query would improve a team's result more than correcting the other.
@@ -156,4 +179,10 @@ pub fn first_to_fix(scoring: Scoring, reports: [QueryReport]) -> Int? {
   }
 
   chosen
+}
+
+pub fn name_to_fix(scoring: Scoring, reports: [QueryReport]) -> Text? {
+  proved require every report in reports { 0 <= report.corrected_cost() <= report.true_cost }
+
+  first_to_fix(scoring, reports).map(at => reports[at].name)
 }

@@ -10,7 +10,7 @@ import ./judge { score }
 import ./planner { Counts }
 import ./query { Name, NamedCounts, Query }
 import ./ranking { Ranking, Standing, total_of }
-import ./report { first_to_fix, is_first_to_fix, QueryReport, report_on }
+import ./report { is_first_to_fix, name_to_fix, QueryReport, report_on, reports_on }
 import ./state { database, standing_is_an_entry, State }
 
 pub fn add_routes(edit router: http.Router<Text>) {
@@ -103,20 +103,7 @@ fn report_for(state: State, caller: SignedIn<Text>, id: Str) -> Report {
   standing =
     ranking.standings.first_where(it => it.team == entry.team) else panic("every entry is ranked")
 
-  var queries = List<QueryReport>()
-  for at, query in contest.queries {
-    invariant queries.size == at and at <= truth.size and at <= entry.estimates.size
-    invariant every i in 0..at {
-      queries[i] == report_on(contest.queries[i], truth[i], entry.estimates[i])
-    }
-
-    invariant queries.sum(it => it.true_cost)
-      == range_list(0, at).sum(i => score(contest.queries[i].graph, truth[i], entry.estimates[i]))
-    invariant queries.sum(it => it.best_cost)
-      == range_list(0, at).sum(i => score(contest.queries[i].graph, truth[i], truth[i]))
-
-    queries.push(report_on(query, truth[at], entry.estimates[at]))
-  }
+  queries = reports_on(contest.queries, truth, entry.estimates)
 
   // Without this step, the proof that the best costs add up needs a long search.
   prove if state.is_valid() { ranking.best_cost == total_of(contest.queries, truth, truth) }
@@ -128,14 +115,13 @@ fn report_for(state: State, caller: SignedIn<Text>, id: Str) -> Report {
   }
 
   Standing { team, rank, cost, .. } = standing
-  fix_first = first_to_fix(contest.scoring, queries).map(at => queries[at].name)
   Report {
     team,
     rank,
     cost,
     score: standing.score,
     best_cost: ranking.best_cost,
-    fix_first: some(fix_first),
+    fix_first: some(name_to_fix(contest.scoring, queries)),
     queries,
   }
 }
