@@ -14,7 +14,7 @@ pub fn add_routes(edit router: http.Router<Text>) {
 }
 
 // By the name of each query.
-type Estimates = Map<Text, NamedCounts>
+pub type Estimates = Map<Text, NamedCounts>
 
 // Whether each query has, at its own place in the list, the counts that were sent under its name.
 spec fn are_kept_as(given: Estimates, queries: [Query], estimates: [Counts]) -> Bool {
@@ -32,7 +32,7 @@ spec fn is_complete(given: Estimates, queries: [Query]) -> Bool {
     }
 }
 
-fn read_estimates(queries: [Query], given: Estimates) -> List<Counts> {
+pub fn read_estimates(queries: [Query], given: Estimates) -> List<Counts> {
   claim succeeds == is_complete(given, queries)
   claim if succeeds { are_kept_as(given, queries, result) }
 
@@ -49,7 +49,7 @@ fn read_estimates(queries: [Query], given: Estimates) -> List<Counts> {
   })
 }
 
-data NewEntry is Json { estimates: Estimates }
+pub data NewEntry is Json { estimates: Estimates }
 data Receipt is Json { team: Text, sealed_at: Moment }
 
 fn seal(caller: SignedIn<Text>, request: Request, id: Str, new: NewEntry) -> Response {

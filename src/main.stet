@@ -42,6 +42,7 @@ claim never uses state.State.true_counts except [
   results.query_ranking,
   results.report_for,
   results.show_truth,
+  results.trial_for,
 ]
 
 // The same goes for other teams' plans.

@@ -892,13 +892,15 @@ fn publish_shops(organizer: TestClient, extra: Str, shops: [Shop]) -> Text {
   "/contests/{post_shops(organizer, extra, shops).text_at("id")}"
 }
 
+// The body of an entry or a trial that has these counts as its estimates.
+fn estimating(shops: [Shop]) -> Text {
+  json.object().put("estimates", Map.of(shops, shop => (shop.0, shop_counts(shop)))).finish()
+}
+
 // The estimates are all true, except that c+o is 0 in each query that's missed.
 fn enter_shops(team: TestClient, contest: Str, shops: [Shop], missed: [Text]) -> scenarios.Reply {
-  estimates = Map.of(shops, shop => {
-    (shop.0, shop_counts((shop.0, if missed.has(shop.0) { 0 } else { shop.1 }, shop.2, shop.3)))
-  })
-
-  reply = team.put("{contest}/entry", json.object().put("estimates", estimates).finish())
+  guesses = shops.map(shop => (shop.0, if missed.has(shop.0) { 0 } else { shop.1 }, shop.2, shop.3))
+  reply = team.put("{contest}/entry", estimating(guesses))
   expect reply.status() == 200
   reply
 }
@@ -1030,6 +1032,123 @@ test "contests are ranked by sum or by ratio, and some show their results by que
     expect olga.post("{f}/close", "").status() == 204
     expect ann.get("{f}/queries/shop/ranking").body
       == `{"name":"shop","best_cost":790,"standings":[]}`
+  })
+}
+
+// ## Trials
+
+fn try_shops(client: TestClient, contest: Str, guesses: [Shop]) -> scenarios.Reply {
+  client.post("{contest}/trial", estimating(guesses))
+}
+
+test "estimates are tried on closed contests, and leave them as they were" {
+  with_server(() => {
+    (olga, ann, bob, eve) = (log_in("olga"), sign_up("ann"), sign_up("bob"), sign_up("eve"))
+    shop: Shop = ("shop", 5000, 700, 90)
+
+    // A is a sum contest, in which ann's plan needs two corrections.
+    a = publish_shops(olga, "", [shop])
+    expect ann.put("{a}/entry", estimating([("shop", 100, 9000, 90)])).status() == 200
+    expect bob.put("{a}/entry", estimating([shop])).status() == 200
+    expect olga.post("{a}/close", "").status() == 204
+    before = own_pages(a, [ann, bob])
+
+    sealed = try_shops(ann, a, [("shop", 100, 9000, 90)])
+    expect sealed.status() == 200
+    expect sealed.body
+      == `{"cost":5090,"best_cost":790,"fix_first":null,"queries":[`
+        + `{"name":"shop","order":["c","o","i"],"estimated_cost":190,"true_cost":5090,`
+        + `"best_cost":790,"ratio":6437,"correction":null}]}`
+    expect sealed.json_at("queries") == ann.get("{a}/report").json_at("queries")
+
+    once = try_shops(ann, a, [("shop", 5000, 9000, 90)])
+    expect fields(once, ["order", "estimated_cost", "true_cost"], "queries.0.")
+      == `["c","o","i"] 5090 5090`
+    expect once.text_at("fix_first") == "shop"
+    expect once.json_at("queries.0.correction")
+      == `{"step":"o+i","estimate":9000,"true_count":700,`
+        + `"order":["o","i","c"],"true_cost":790,"saving":4300}`
+
+    twice = try_shops(ann, a, [shop])
+    expect fields(twice, ["cost", "queries.0.order", "queries.0.ratio", "fix_first"])
+      == `790 ["o","i","c"] 1000 null`
+
+    tied = try_shops(bob, a, [("shop", 700, 700, 90)])
+    expect fields(tied, ["order", "estimated_cost", "true_cost"], "queries.0.")
+      == `["c","o","i"] 790 5090`
+    expect fields(tied, ["step", "estimate", "true_count", "saving"], "queries.0.correction.")
+      == `"c+o" 700 5000 4300`
+
+    for restarts in [false, true] {
+      if restarts { start([]) }
+      expect own_pages(a, [ann, bob]) == before
+      expect standings(eve.get("{a}/ranking"), ["team", "cost"]) == [`"bob" 790`, `"ann" 5090`]
+    }
+
+    // B is a ratio contest that nobody was invited to.
+    b = publish_shops(olga, `"invite_only": true, "scoring": "ratio", `, [
+      shop,
+      ("big", 1_100_000, 1_000_000, 0),
+    ])
+    expect olga.post("{b}/close", "").status() == 204
+    guesses: List<Shop> = [("shop", 0, 700, 90), ("big", 0, 1_000_000, 0)]
+    tried = try_shops(eve, b, guesses)
+    expect fields(tried, ["cost", "best_cost", "score", "fix_first"])
+      == `1105090 1000790 2661 "shop"`
+    expect fields(tried, ["0.ratio", "1.ratio"], "queries.") == "6437 1100"
+    expect try_shops(olga, b, guesses).body == tried.body
+    for page in ["entry", "report"] { expect eve.get("{b}/{page}").status() == 404 }
+    expect eve.get("{b}/ranking").json_at("standings") == "[]"
+
+    for (bad, field) in [
+      (estimating(guesses[..1]), "estimates.big"),
+      (estimating([("shop", 1_000_000_000_001, 700, 90), guesses[1]]), "estimates.shop.c+o"),
+    ] {
+      for reply in [eve.post("{b}/trial", bad), eve.put("{b}/entry", bad)] {
+        expect reply.status() == 400 and reply.text_at("field") == field
+      }
+    }
+
+    expect try_shops(eve, "/contests/nothing", guesses).status() == 404
+    expect try_shops(anonymous(), b, guesses).status() == 401
+  })
+}
+
+// Each team's entry and report, in full.
+fn own_pages(contest: Str, teams: [TestClient]) -> List<Text> {
+  teams.flat_map(team => ["entry", "report"].map(page => team.get("{contest}/{page}").body))
+}
+
+test "a trial is refused for a bad body as an entry is, and then unless the contest has closed" {
+  with_server(() => {
+    (olga, ann, good) = (log_in("olga"), sign_up("ann"), entry((11, 22), (33, 44)))
+    (open, withdrawn, closed) = (publish(olga), publish(olga), publish(olga))
+    expect olga.post("{withdrawn}/withdraw", "").status() == 204
+    expect olga.post("{closed}/close", "").status() == 204
+
+    for client in [olga, ann] {
+      expect is_refused(client.post("{open}/trial", good), 409, "not_closed")
+      expect is_refused(client.post("{withdrawn}/trial", good), 409, "withdrawn")
+      expect client.post("{closed}/trial", good).status() == 200
+    }
+
+    for bad in [
+      "",
+      `{}`,
+      `{"estimates":{}}`,
+      good.replace(`{"estimates"`, `{"team":"ann","estimates"`),
+      good.replace("film", "movie"),
+      good.replace(`"r+m":44,`, ""),
+      good.replace(`"r+m":44`, `"a+m":44`),
+      good.replace(`"r+m":44`, `"r+m":44,"r+m":45`),
+      good.replace("44", "-1"),
+      good.replace("44", "4.5"),
+    ] {
+      for contest in [open, withdrawn, closed] {
+        (tried, sealed) = (ann.post("{contest}/trial", bad), ann.put("{contest}/entry", bad))
+        expect tried.status() == 400 and tried.body == sealed.body
+      }
+    }
   })
 }
 
@@ -1648,6 +1767,7 @@ fn set_up_team(name: Str) -> Customer {
   _ = olga.post("{withdrawn}/withdraw", "")
   _ = team.get("{closed}/report")
   _ = team.get("{closed}/queries/shop/ranking")
+  _ = team.post("{closed}/trial", entry((5, 6), (7, 8)))
   Customer {
     people: [team],
     staff: [olga],
@@ -1664,7 +1784,8 @@ fn set_up_team(name: Str) -> Customer {
 test "each route keeps teams apart" {
   set_time_limit(5m)
 
-  // Every team may see and enter every contest, and see its results once it has closed.
+  // Every team may see and enter every contest, and once it has closed, see its results and try
+  // estimates on it.
   access_test.run(with_server, set_up_team, [
     :shared("/contests"),
     :shared_input("GET /contests/:id", "id"),
@@ -1672,6 +1793,7 @@ test "each route keeps teams apart" {
     :shared("/contests/:id/ranking"),
     :shared("/contests/:id/queries/:name/ranking"),
     :shared_input("GET /contests/:id/truth", "id"),
+    :shared_input("POST /contests/:id/trial", "id"),
   ])
 }
 

@@ -6,12 +6,14 @@ import json { Json }
 import server/http { Request, Response, SignedIn, Staff }
 import server/verbs { Verbs }
 import ./by_query { are_ranked, Plan, QueryRanking, QueryStanding }
+import ./contests
+import ./entries { NewEntry, read_estimates }
 import ./judge { score }
 import ./planner { Counts }
 import ./query { Name, NamedCounts, Query }
-import ./ranking { Ranking, Standing, total_of }
+import ./ranking { Ranking, shown_score, Standing, total_of, true_costs }
 import ./report { is_first_to_fix, name_to_fix, QueryReport, report_on, reports_on }
-import ./state { database, standing_is_an_entry, State }
+import ./state { Contest, database, standing_is_an_entry, State }
 
 pub fn add_routes(edit router: http.Router<Text>) {
   // Ranking the largest contest takes about 0.2 s, or 2 s in a build that isn't optimized. A
@@ -21,6 +23,9 @@ pub fn add_routes(edit router: http.Router<Text>) {
   router.read("GET /contests/:id/queries/:name/ranking", show_query_ranking)
   router.read("GET /contests/:id/report", show_report)
   router.read("GET /contests/:id/truth", show_truth)
+
+  // A trial is a POST only for its body. As a `read`, it can't save anything.
+  router.with(contests.large_bodies, group => group.read("POST /contests/:id/trial", show_trial))
 }
 
 fn close(caller: Staff<Text>, request: Request, id: Str) -> Response {
@@ -128,6 +133,37 @@ fn report_for(state: State, caller: SignedIn<Text>, id: Str) -> Report {
 
 fn show_report(caller: SignedIn<Text>, request: Request, id: Str) -> Report {
   database.read(request, state => report_for(state, caller, id))
+}
+
+// A report, without the team and its rank.
+data Trial is Json {
+  cost: Int,
+  score: Int?,
+  best_cost: Int,
+  fix_first: Text??,
+  queries: List<QueryReport>,
+}
+
+// A trial gives true counts away, so it's refused until the contest has closed.
+fn trial_for(state: State, id: Str, estimates: [Counts]) -> Trial {
+  truth = state.true_counts(id)
+  Contest { queries, scoring, .. } = state.contest(id)
+  (costs, best_costs) = (true_costs(queries, truth, estimates), true_costs(queries, truth, truth))
+  reports = reports_on(queries, truth, estimates)
+  Trial {
+    cost: costs.sum(),
+    score: shown_score(scoring, costs, best_costs),
+    best_cost: best_costs.sum(),
+    fix_first: some(name_to_fix(scoring, reports)),
+    queries: reports,
+  }
+}
+
+fn show_trial(_: SignedIn<Text>, request: Request, id: Str, new: NewEntry) -> Trial {
+  database.read(request, state => {
+    estimates = read_estimates(state.contest(id).queries, new.estimates)
+    trial_for(state, id, estimates)
+  })
 }
 
 // Whether that team has an entry, and the standing has its name and says what its report does.
