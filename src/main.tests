@@ -1282,6 +1282,25 @@ fn fix_first(queries: [Drawn], scoring: Scoring, dice: Dice) -> Text {
   name
 }
 
+// What a trial should answer, as JSON.
+fn trial(queries: [Drawn], scoring: Scoring, dice: Dice) -> Text {
+  var heading = json.object().put("cost", total_cost(queries, dice))
+  if scoring is :ratio {
+    heading = heading.put("score", model.mean(ratios(queries, dice)))
+  }
+
+  reports = List.filled_by(queries.size, at => queries[at].report(estimates_for(dice, at)))
+  heading.put("best_cost", queries.sum(it => it.score(it.truth)))
+    .raw("fix_first", fix_first(queries, scoring, dice))
+    .raw("queries", "[{reports.join(",")}]")
+    .finish()
+}
+
+// The queries are sent in the opposite order to the contest's.
+fn drawn_entry(queries: [Drawn], dice: Dice) -> Text {
+  json.object().put("estimates", Map.of_pairs(named_estimates(queries, dice).reversed())).finish()
+}
+
 data Options { invite_only: Bool = false, scoring: Scoring = :sum, open_results: Bool = false }
 
 // Returns the new contest's path.
@@ -1396,16 +1415,29 @@ fn check_results(
         .finish()
     expect clients[Int(team)].get("{path}/entry").json_at("estimates")
       == json.encode(Map.of_pairs(named_estimates(queries, dice)))
+
+    // A trial of the sealed estimates is the report, less its first two fields.
+    tried = clients[Int(team)].post("{path}/trial", drawn_entry(queries, dice))
+    expect report.body == "\{\"team\":\"{team.name}\",\"rank\":{rank},{tried.body[1..]}"
   }
 }
 
 type Which = Int where 0 <= it <= 1
-type Action = seal(Which, Team, Dice) | invite(Which, Team) | close(Which) | withdraw(Which) | crash
+
+type Action =
+  | seal(Which, Team, Dice)
+  | trial(Which, Team, Dice)
+  | invite(Which, Team)
+  | close(Which)
+  | withdraw(Which)
+  | crash
+
 type Actions = List<Action> where it.size <= 12
 
 // A refusal's name is its `error`.
 table Refusal     | status: Int {
   closed          | 409
+  not_closed      | 409
   withdrawn       | 409
   not_invite_only | 409
   not_invited     | 403
@@ -1472,18 +1504,28 @@ test "two contests agree with the model" (
       :seal(0, :bo, dice[0]),
       :seal(0, :cy, dice[1]),
     ]
-    for action in first + actions + [:close(0), :close(1)] {
+    last: List<Action> = [:close(0), :close(1), :trial(0, :bo, dice[1]), :trial(1, :ann, dice[0])]
+    for action in first + actions + last {
       match action {
         :seal(which, team, guess) => {
-          // The queries are sent in the opposite order to the contest's.
-          sent = Map.of_pairs(named_estimates(contests[which], guess).reversed())
-          reply = clients[Int(team)].put(
-            "{paths[which]}/entry",
-            json.object().put("estimates", sent).finish(),
-          )
+          sent = drawn_entry(contests[which], guess)
+          reply = clients[Int(team)].put("{paths[which]}/entry", sent)
           may_enter = not options[which].invite_only or invited.has((which, team))
           refusal: Refusal? = if may_enter { none } else { :not_invited }
           if check_reply(reply, endings[which] else refusal, 200) { entries[which][team] = guess }
+        }
+        :trial(which, team, guess) => {
+          sent = drawn_entry(contests[which], guess)
+          reply = clients[Int(team)].post("{paths[which]}/trial", sent)
+          refusal = if endings[which] == :closed {
+            none
+          } else {
+            some(endings[which] else :not_closed)
+          }
+
+          if check_reply(reply, refusal, 200) {
+            expect reply.body == trial(contests[which], options[which].scoring, guess)
+          }
         }
         :invite(which, team) => {
           reply = invite(olga, paths[which], team.name)
