@@ -567,6 +567,23 @@ test "a request that's still arriving when its password changes saves nothing" {
   })
 }
 
+test "a trial that's still arriving when its password changes isn't answered" {
+  with_server(() => {
+    (olga, ann, thief) = (log_in("olga"), sign_up("ann"), log_in("ann").with_slow_body(5s))
+    contest = publish(olga)
+    expect olga.post("{contest}/close", "").status() == 204
+    (tried, changed) = tasks.all(
+      () => thief.post("{contest}/trial", entry((1, 2), (3, 4))),
+      () => {
+        scenarios.wait(1s)
+        change_password(ann, "ann password", "a safe password")
+      },
+    )
+
+    expect changed.status() == 200 and tried.status() == 401
+  })
+}
+
 test "of password changes that race, one wins, and a login that races with them gets nothing" {
   with_server(() => {
     (clients, passwords) =
@@ -1617,6 +1634,17 @@ fn try_other_writes(contest: Str, clients: [TestClient]) {
   }
 }
 
+// In the next two tests, these are right in one world, right in the other, and refused in both.
+fn shop_guesses() -> List<Text> {
+  [(5000, 700), (6, 700), (-1, 700)].map(shop => entry(shop, (10, 40)))
+}
+
+fn send_trials(contest: Str, clients: [TestClient], bodies: [Text]) {
+  for client in clients {
+    for body in bodies { _ = client.post("{contest}/trial", body) }
+  }
+}
+
 // The two worlds differ in the true counts, and in which plan is best. The organizer knows them,
 // and shows it here by the reply to a repeat of her request.
 test "before closing, no reply to a team depends on the true counts" {
@@ -1633,16 +1661,16 @@ test "before closing, no reply to a team depends on the true counts" {
 
     _ = keyed.post("/contests", body)
 
-    // These are right in one world, right in the other, and refused in both.
     contest = "/contests/{created.text_at("id")}"
     path = "{contest}/entry"
-    for shop in [(5000, 700), (6, 700), (-1, 700)] { _ = ann.put(path, entry(shop, (10, 40))) }
+    for guess in shop_guesses() { _ = ann.put(path, guess) }
     _ = ann.put(path, entry((5000, 700), (10, 40)).replace(`"c+o":5000,`, ""))
 
     // In one world, this is every true count exactly.
     perfect = entry((5000, 700), (10, 40)).replace(`"c+o+i":1`, `"c+o+i":918273645`)
     expect ann.put(path, perfect.replace(`"a+r+m":1`, `"a+r+m":5`)).status() == 200
     _ = ann.get("{contest}/queries/shop/ranking")
+    send_trials(contest, [ann, bo, anonymous()], shop_guesses())
     try_other_writes(contest, [ann, bo, anonymous()])
   })
 }
@@ -1664,6 +1692,7 @@ test "after a withdrawal, no reply to a team depends on the true counts" {
     expect ann.put("{contest}/entry", entry((5000, 700), (10, 40))).status() == 200
     expect olga.post("{contest}/withdraw", "").status() == 204
     try_other_writes(contest, [olga, ann, anonymous()])
+    send_trials(contest, [ann, anonymous()], shop_guesses())
     for page in ["entry", "ranking", "truth", "report", "queries/shop/ranking"] {
       _ = ann.get("{contest}/{page}")
     }
@@ -1688,6 +1717,7 @@ test "before closing, nobody else can tell what a team has sealed, or whether it
     }
 
     _ = bo.put(path, entry((1, 2), (3, 4)))
+    send_trials(contest, [olga, bo, anonymous()], [entry((1, 2), (3, 4))])
   })
 }
 
@@ -1714,6 +1744,7 @@ test "nobody else can tell which query a team missed, until open results have cl
 
     if ending != "nothing" { expect olga.post("{contest}/{ending}", "").status() == 204 }
     worlds.also_get(["{contest}/queries/one/ranking"])
+    send_trials(contest, [olga, bo, anonymous()], [estimating([("one", 0, 700, 90), twins[1]])])
     try_account_writes(contest, [olga, bo, anonymous()])
   })
 }
@@ -1732,7 +1763,52 @@ test "open results show nothing of a team's estimates but their plans" {
 
     expect olga.post("{contest}/close", "").status() == 204
     expect bo.get("{contest}/queries/shop/ranking").text_at("standings.0.team") == "ann"
+    send_trials(contest, [olga, bo, anonymous()], [entry((800, 900), (1, 2))])
     try_account_writes(contest, [olga, bo, anonymous()])
+  })
+}
+
+test "nobody else can tell what a team has tried, even with the same idempotency key" {
+  two_worlds.run(with_server, worlds => {
+    (olga, ann, bo) = (log_in("olga"), with_key(sign_up("ann"), "k"), sign_up("bo"))
+    contest = publish(olga, `"scoring": "ratio", "open_results": true, `)
+    expect bo.put("{contest}/entry", entry((1, 2), (3, 4))).status() == 200
+    expect olga.post("{contest}/close", "").status() == 204
+    (one, other) = (entry((800, 900), (1, 2)), entry((2, 1), (4, 3)))
+    var hers = one
+    _ = worlds.secretly_either(
+      owner: ann,
+      outsiders: [olga, bo, anonymous()],
+      () => ann.post("{contest}/trial", one),
+      () => {
+        hers = other
+        ann.post("{contest}/trial", other)
+      },
+    )
+
+    // Nothing is kept for her to read, so she shows that the worlds differ by trying it again.
+    expect ann.post("{contest}/trial", hers).status() == 200
+    send_trials(contest, [olga, bo, with_key(bo, "k"), anonymous()], [one, other])
+    try_account_writes(contest, [olga, bo, anonymous()])
+  })
+}
+
+test "a trial changes no row, and its estimates reach neither the disk nor the log" {
+  with_server(() => {
+    (olga, ann, secret) = (log_in("olga"), sign_up("ann"), 564738291)
+    (open, closed) = (publish(olga), publish(olga))
+    expect ann.put("{closed}/entry", entry((1, 2), (3, 4))).status() == 200
+    expect olga.post("{closed}/close", "").status() == 204
+
+    (rows, since, keyed) = (scenarios.stored_rows(), checkpoint(), with_key(ann, "k"))
+    tried = keyed.post("{closed}/trial", entry((5000, secret), (3, 4)))
+    expect tried.int_at("queries.0.correction.estimate") == secret
+    expect keyed.post("{open}/trial", entry((5000, secret), (3, 4))).status() == 409
+    expect keyed.post("{closed}/trial", entry((5000, -secret), (3, 4))).status() == 400
+
+    expect scenarios.stored_rows() == rows
+    expect since.places_reached("{secret}").is_empty()
+    expect scenarios.count_writes_containing("{secret}") == 0
   })
 }
 
@@ -1751,6 +1827,25 @@ test "an entry that races with closing is ranked just if it was accepted" {
     ranking = olga.get("{contest}/ranking")
     for (name, reply) in [("ann", replies[0]), ("bo", replies[2])] {
       expect reply.status() == if ranking.body.contains("\"{name}\"") { 200 } else { 409 }
+    }
+  })
+}
+
+test "trials that race with each other, and with the contest's end, get their own answers or none" {
+  ending = each("close", "withdraw")
+  with_server(() => {
+    (olga, teams) = (log_in("olga"), [sign_up("ann"), sign_up("bo")])
+    (contest, guesses) = (publish(olga), [entry((1, 2), (3, 4)), entry((2, 1), (4, 3))])
+    replies = simulate(only: [], () => tasks.map_index(3, i => {
+      if i == 2 { return olga.post("{contest}/{ending}", "") }
+      teams[i].post("{contest}/trial", guesses[i])
+    }))
+
+    expect replies[2].status() == 204
+    for i, guess in guesses {
+      later = olga.post("{contest}/trial", guess)
+      expect later.status() == if ending == "close" { 200 } else { 409 }
+      expect replies[i].body == later.body or is_refused(replies[i], 409, "not_closed")
     }
   })
 }
