@@ -1613,6 +1613,8 @@ test "a contest that's at every limit can be closed, and its results read" {
       expect team.get("{contest}/{result}").int_at("queries.size") == state.max_queries
     }
 
+    expect olga.post("{contest}/trial", body).json_at("queries")
+      == team.get("{contest}/report").json_at("queries")
     expect team.get("{contest}/entry").json_at("estimates.q0")
       == json.encode(query.by_name(estimates))
   })

@@ -2,7 +2,8 @@
 """Runs the largest contest through the built server, and checks one query against every join order.
 
 Then it ranks another by the largest ratios, and checks that against Python's exact fractions. Last, it
-invites the most teams to a third, withdraws it, and replaces the organizer.
+invites the most teams to a third, withdraws it, and replaces the organizer. Each of the three is sent
+trials too.
 
 PROGRAM is the server, which is started in the current folder on PORT.
 """
@@ -77,6 +78,16 @@ def plan(rows):
     return list(min(itertools.permutations(TABLES), key=lambda order: cost(rows, order)))
 
 
+def assert_trials_match_reports(contest, organizer, teams):
+    """The organizer tries eight teams' sealed estimates, all at once."""
+    bodies = [{"estimates": call("GET", f"{contest}/entry", team)["estimates"]} for team in teams[:8]]
+    with ThreadPoolExecutor(8) as pool:
+        trials = list(pool.map(lambda body: call("POST", f"{contest}/trial", organizer, body), bodies))
+    for team, trial in zip(teams, trials):
+        report = call("GET", f"{contest}/report", team)
+        assert trial == {field: report[field] for field in report.keys() - {"team", "rank"}}
+
+
 def enter_by_ratio(organizer, teams):
     """Each query has one plan that costs nothing, and every other step has nearly the most rows."""
     tables = list("abcdefgh")  # Short names keep the bodies small. Judging never reads them.
@@ -149,6 +160,7 @@ def rank_by_ratio(organizer, teams):
 
     fixable = [query for query in report["queries"] if query["correction"]]
     assert report["fix_first"] == max(fixable, key=gain)["name"]
+    assert_trials_match_reports(contest, organizer, teams)
 
 
 def invite_and_withdraw(organizer, queries, last_team):
@@ -163,6 +175,7 @@ def invite_and_withdraw(organizer, queries, last_team):
     call("POST", f"{contest}/withdraw", organizer, status=204)
     restart()
     assert call("GET", f"{contest}/truth", last_team, status=409)["error"] == "withdrawn"
+    assert call("POST", f"{contest}/trial", last_team, entry, 409)["error"] == "withdrawn"
     assert call("GET", f"{contest}/entry", last_team)["estimates"] == counts(1)
 
 
@@ -204,6 +217,7 @@ def run():
 
     assert call("GET", f"{contest}/entry", teams[1])["estimates"] == counts(1)
     call("GET", f"{contest}/truth", teams[1], status=409)
+    call("POST", f"{contest}/trial", teams[1], {"estimates": counts(1)}, 409)
     call("POST", f"{contest}/close", organizer, status=204)
     restart()
 
@@ -222,6 +236,7 @@ def run():
     assert query["best_cost"] == cost(real, plan(real))
     assert advice["order"] == plan(guessed | {advice["step"]: real[advice["step"]]})
     assert advice["saving"] == query["true_cost"] - cost(real, advice["order"])
+    assert_trials_match_reports(contest, organizer, teams)
 
     rank_by_ratio(organizer, teams)
     invite_and_withdraw(organizer, queries, teams[-1])
