@@ -16,11 +16,19 @@ pub fn add_routes(edit router: http.Router<Text>) {
 // By the name of each query.
 pub type Estimates = Map<Text, NamedCounts>
 
-// Whether each query has, at its own place in the list, the counts that were sent under its name.
-spec fn are_kept_as(given: Estimates, queries: [Query], estimates: [Counts]) -> Bool {
+// Whether each query has, at its own place in the list, the counts that were sent under its name,
+// and no others.
+pub spec fn are_kept_as(given: Estimates, queries: [Query], estimates: [Counts]) -> Bool {
   estimates.size == queries.size and every at, query in queries {
-    given.get(query.name) is some(named) and query.has_counts(named, estimates[at])
+    given.get(query.name) is some(named)
+      and query.has_counts(named, estimates[at])
+      and query.is_zero_off_steps(estimates[at])
   }
+}
+
+pub proof fn kept_just_one_way(given: Estimates, queries: [Query], one: [Counts], other: [Counts]) {
+  require are_kept_as(given, queries, one), are_kept_as(given, queries, other)
+  claim one == other
 }
 
 spec fn is_complete(given: Estimates, queries: [Query]) -> Bool {

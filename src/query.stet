@@ -149,6 +149,10 @@ pub spec fn Query.has_counts(self, named: NamedCounts, counts: Counts) -> Bool {
   every step in @graph.steps() { named.get(@step_name(step)) == counts[step] }
 }
 
+pub spec fn Query.is_zero_off_steps(self, counts: Counts) -> Bool {
+  every set: TableSet { @graph.steps().has(set) or counts[set] == 0 }
+}
+
 // Whether there's something under each step's name, and under no other.
 pub spec fn Query.has_just_steps(self, named: NamedCounts) -> Bool {
   (every step in @graph.steps() { named.has(@step_name(step)) }) and every name, _ in named {
@@ -160,7 +164,7 @@ pub spec fn Query.has_just_steps(self, named: NamedCounts) -> Bool {
 // refusal can't give one away.
 pub fn Query.read_counts(self, given: NamedCounts, field: Str) -> Counts {
   claim succeeds == @has_just_steps(given)
-  claim if succeeds { @has_counts(given, result) }
+  claim if succeeds { @has_counts(given, result) and @is_zero_off_steps(result) }
 
   var counts: Counts = [0; 256]
   names = Set.of(@step_names())

@@ -73,17 +73,48 @@ pub proof fn nothing_ranks_above_perfect_estimates(
 // `score` is only for showing, since it's rounded. A sum contest has none.
 pub data Total { team: Text, cost: Int, score: Int?, measure: Integer }
 
-pub spec fn Total.is_of(self, scoring: Scoring, costs: [Int], best_costs: [Int]) -> Bool {
-  @cost == costs.sum() and @measure.value() == measure_of(scoring, costs) and match scoring {
-    :sum => @score is none
-    :ratio => @score is some(mean)
+pub spec fn is_score(scoring: Scoring, costs: [Int], best_costs: [Int], shown: Int?) -> Bool {
+  match scoring {
+    :sum => shown is none
+    :ratio => shown is some(mean)
       and ratio.is_mean(costs, best_costs, mean)
       and mean >= 1000
       and (mean == 1000) == (costs == best_costs)
   }
 }
 
+pub proof fn only_one_score(
+  scoring: Scoring,
+  queries: [Query],
+  truth: [Counts],
+  estimates: [Counts],
+) {
+  spec costs = costs_of(queries, truth, estimates)
+  spec best_costs = costs_of(queries, truth, truth)
+  claim every one: Int? {
+    every other: Int? {
+      if is_score(scoring, costs, best_costs, one) and is_score(scoring, costs, best_costs, other) {
+        one == other
+      }
+    }
+  } by {
+    ratio.product_is_positive(best_costs)
+    if one is some(a) and other is some(b) {
+      ratio.mean_is_least(costs, best_costs, a, b)
+      ratio.mean_is_least(costs, best_costs, b, a)
+    }
+  }
+}
+
+pub spec fn Total.is_of(self, scoring: Scoring, costs: [Int], best_costs: [Int]) -> Bool {
+  @cost == costs.sum()
+    and @measure.value() == measure_of(scoring, costs)
+    and is_score(scoring, costs, best_costs, @score)
+}
+
 pub fn shown_score(scoring: Scoring, costs: [Int], best_costs: [Int]) -> Int? {
+  claim is_score(scoring, costs, best_costs, result)
+
   match scoring {
     :sum => none
     :ratio => ratio.mean(costs, best_costs)

@@ -183,6 +183,12 @@ pub fn first_to_fix(scoring: Scoring, reports: [QueryReport]) -> Int? {
 
 pub fn name_to_fix(scoring: Scoring, reports: [QueryReport]) -> Text? {
   proved require every report in reports { 0 <= report.corrected_cost() <= report.true_cost }
+  claim match result {
+    some(name) => any at, report in reports {
+      report.name == name and is_first_to_fix(scoring, reports, at)
+    }
+    none => every report in reports { report.correction is none }
+  }
 
   first_to_fix(scoring, reports).map(at => reports[at].name)
 }

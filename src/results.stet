@@ -4,14 +4,17 @@ part proofs/results
 import error
 import json { Json }
 import server/http { Request, Response, SignedIn, Staff }
+import server/private_rows
 import server/verbs { Verbs }
 import ./by_query { are_ranked, Plan, QueryRanking, QueryStanding }
 import ./contests
-import ./entries { NewEntry, read_estimates }
+import ./entries { are_kept_as, NewEntry, read_estimates }
 import ./judge { score }
 import ./planner { Counts }
 import ./query { Name, NamedCounts, Query }
-import ./ranking { Ranking, shown_score, Standing, total_of, true_costs }
+import ./ranking {
+  costs_of, is_score, only_one_score, Ranking, shown_score, Standing, total_of, true_costs,
+}
 import ./report { is_first_to_fix, name_to_fix, QueryReport, report_on, reports_on }
 import ./state { Contest, database, standing_is_an_entry, State }
 
@@ -84,6 +87,11 @@ fn report_for(state: State, caller: SignedIn<Text>, id: Str) -> Report {
     }
   }
 
+  claim if succeeds {
+    state.contests.row(id) is some(contest)
+      and result.fix_first == some(name_to_fix(contest.scoring, result.queries))
+  }
+
   // Its rank and totals are the ranking's, and its queries' costs add up to them.
   claim if succeeds {
     state.rankings.row(id) is some(ranking)
@@ -101,6 +109,20 @@ fn report_for(state: State, caller: SignedIn<Text>, id: Str) -> Report {
       and if has_own_name(state, id, caller.id) {
         result.cost == result.queries.sum(it => it.true_cost)
       }
+  }
+
+  claim if succeeds and state.is_valid() and has_own_name(state, id, caller.id) {
+    state.contests.row(id) is some(contest)
+      and state.truth(id) is some(truth)
+      and state.entry(id, caller.id) is some(entry)
+      and result.cost == total_of(contest.queries, truth, entry.estimates)
+      and result.best_cost == total_of(contest.queries, truth, truth)
+      and is_score(
+        contest.scoring,
+        costs_of(contest.queries, truth, entry.estimates),
+        costs_of(contest.queries, truth, truth),
+        result.score,
+      )
   }
 
   (ranking, truth) = (state.ranking(id), state.true_counts(id))
@@ -146,6 +168,33 @@ data Trial is Json {
 
 // A trial gives true counts away, so it's refused until the contest has closed.
 fn trial_for(state: State, id: Str, estimates: [Counts]) -> Trial {
+  claim succeeds == (state.contests.row(id)?.is_closed == true)
+  claim if state.contests.row(id)?.is_withdrawn == true { fails }
+
+  // Each query is reported on as for an entry, and the totals are those that closing gives one.
+  claim if succeeds {
+    state.contests.row(id) is some(contest)
+      and state.truth(id) is some(truth)
+      and result.queries.size == contest.queries.size
+      and (every at, query in contest.queries {
+        result.queries[at] == report_on(query, truth[at], estimates[at])
+      })
+      and result.cost == total_of(contest.queries, truth, estimates)
+      and result.best_cost == total_of(contest.queries, truth, truth)
+      and is_score(
+        contest.scoring,
+        costs_of(contest.queries, truth, estimates),
+        costs_of(contest.queries, truth, truth),
+        result.score,
+      )
+      and result.fix_first == some(name_to_fix(contest.scoring, result.queries))
+  }
+
+  // No trial beats perfect estimates, and its queries' costs add up.
+  claim if succeeds {
+    result.best_cost <= result.cost and result.cost == result.queries.sum(it => it.true_cost)
+  }
+
   truth = state.true_counts(id)
   Contest { queries, scoring, .. } = state.contest(id)
   (costs, best_costs) = (true_costs(queries, truth, estimates), true_costs(queries, truth, truth))
@@ -159,7 +208,47 @@ fn trial_for(state: State, id: Str, estimates: [Counts]) -> Trial {
   }
 }
 
+// If a team tries the body that it sealed, each field of the answer is the same as in its report.
+// `entries.seal` and `show_trial` each claim that their counts are kept as the body has them.
+pub proof fn trial_agrees_with_report(
+  state: State,
+  caller: SignedIn<Text>,
+  id: Str,
+  body: NewEntry,
+  estimates: List<Counts>,
+) {
+  require state.is_valid(), has_own_name(state, id, caller.id)
+  require state.contests.row(id) is some(contest)
+    and state.entry(id, caller.id) is some(entry)
+    and are_kept_as(body.estimates, contest.queries, entry.estimates)
+    and are_kept_as(body.estimates, contest.queries, estimates)
+  claim if report_for(state, caller, id) returns own
+      and trial_for(state, id, estimates) returns tried {
+    tried.cost == own.cost
+      and tried.score == own.score
+      and tried.best_cost == own.best_cost
+      and tried.fix_first == own.fix_first
+      and tried.queries == own.queries
+  }
+
+  if state.contests.row(id) is some(contest)
+      and state.truth(id) is some(truth)
+      and state.entry(id, caller.id) is some(entry) {
+    entries.kept_just_one_way(body.estimates, contest.queries, entry.estimates, estimates)
+    only_one_score(contest.scoring, contest.queries, truth, estimates)
+  }
+}
+
 fn show_trial(_: SignedIn<Text>, request: Request, id: Str, new: NewEntry) -> Trial {
+  claim before trial_for(state, contest_id, estimates) {
+    contest_id == id
+      and state.contests.row(id) is some(contest)
+      and are_kept_as(new.estimates, contest.queries, estimates)
+  }
+
+  // It reads nobody's entry.
+  claim never uses private_rows.read_as except [State.true_counts]
+
   database.read(request, state => {
     estimates = read_estimates(state.contest(id).queries, new.estimates)
     trial_for(state, id, estimates)

@@ -44,6 +44,17 @@ pub proof fn product_is_positive(costs: [Int]) {
   claim product_of(costs) > 0
 }
 
+pub proof fn mean_is_least(costs: [Int], best_costs: [Int], mean: Int, shown: Int) {
+  require product_of(best_costs) > 0
+  claim if is_mean(costs, best_costs, mean)
+      and shown > 0
+      and is_mean_at_most(costs, best_costs, shown) {
+    mean <= shown
+  }
+
+  if 0 < shown < mean - 1 and costs.size > 0 { power_grows(shown, mean - 1, costs.size) }
+}
+
 pub proof fn changing_one_cost(costs: [Int], at: Int, cost: Int) {
   require 0 <= at < costs.size
   claim product_of(costs.with_item_at(at, cost)) * (costs[at] + 1) == product_of(costs) * (cost + 1)
