@@ -132,7 +132,7 @@ pub proof fn steps_have_different_names(query: Query, one: TableSet, other: Tabl
 
       // The same goes for the other step.
       name_tells_its_tables(query.tables, other, query.tables[position])
-      is_named_if_in(query.tables, other, position)
+      is_named_if_in(query.tables, other, position)  // So each has the table just if it's named.
     }
 
     same_tables_same_set(query.graph, one, other)

@@ -74,6 +74,8 @@ pub fn mean(costs: [Int], best_costs: [Int]) -> Int {
 
   while enough - too_low > 1 {
     invariant 999 <= too_low < enough and not is_mean_at_most(costs, best_costs, too_low)
+
+    // So the mean is always above `too_low`, and at most `enough`.
     invariant is_mean_at_most(costs, best_costs, enough)
 
     middle = (too_low + enough) / 2

@@ -92,7 +92,7 @@ proof fn plan_stays_on_one_side(
   if order[..at].find_where(other => are_joined(joins, other, order[at])) is some(before) {
     plan_stays_on_one_side(links, joins, order, joined, before)
     sets_meet(links.neighbors[order[at]], joined)
-    sets_meet(links.neighbors[order[before]], joined)
+    sets_meet(links.neighbors[order[before]], joined)  // The join may cross in either direction.
   }
 }
 
