@@ -4,6 +4,7 @@ An HTTP service for a contest in row count estimation. An organizer publishes sm
 lodges their true counts, and teams seal their estimates. At closing, the service finds the cheapest
 join order under each team's numbers, prices it by the truth and ranks the teams. Each team is also
 shown the single correction that would have helped each query most, and which query to fix first.
+After that, anyone who's signed in can try other estimates, and see how they would have done.
 
 ## Running it
 
@@ -54,6 +55,7 @@ curl -s $api/contests/$id/report --oauth2-bearer "$ann"
 | `GET /contests/:id/queries/:name/ranking` | all accounts | After closing, with open results: each team's plan for one query |
 | `GET /contests/:id/truth` | all accounts | After closing: the true counts and the best plans |
 | `GET /contests/:id/report` | a team | After closing: its own plans and corrections |
+| `POST /contests/:id/trial` | all accounts | After closing: judges the estimates that it's sent, and keeps nothing |
 
 `GET /healthz` says that it's up. A refusal is JSON with an `error`, a `message` and, for a bad input,
 its `field`. A request that comes too early gets 409 `not_closed`, and one that's too late 409 `closed`.
@@ -61,7 +63,8 @@ its `field`. A request that comes too early gets 409 `not_closed`, and one that'
 **Withdraw a mistaken contest, and don't close it.** Closing a contest discloses any true counts that
 another shares. A withdrawn one can still be listed and read, with `is_withdrawn` true and `is_closed`
 false, and a team can still read its own entry, to send it to the replacement. Sealing, closing,
-inviting, withdrawing again, and asking for any ranking, its truth or a report get 409 `withdrawn`.
+inviting, withdrawing again, and asking for any ranking, its truth, a report or a trial get 409
+`withdrawn`.
 
 **To choose who enters,** publish the contest with `"invite_only": true`, which never changes. Otherwise
 one stranger can sign up enough teams to use up its places. Invite each team once it has signed up, by
@@ -123,6 +126,34 @@ A count is a whole number from 0 to 10^12. A contest has up to 50 queries of 2 t
 1,000 teams. One of that size took at most 0.3 s to close, under either scoring. Entries stay in memory
 for good, at 2 KB for each query however small it is, so a full contest takes 100 MB.
 
+## Trying other estimates
+A trial takes the body of an entry, and answers as a report on it would, without `team` and `rank`. You
+needn't have entered or been invited, and may try as often as you like. It has to wait until the contest
+has closed, since its answer gives true counts away. One for the largest contest took under 0.2 s.
+
+In the contest above, these estimates choose a bad plan that no single correction mends:
+
+```sh
+try() { curl -s $api/contests/$id/trial --oauth2-bearer "$ann" --json "{\"estimates\": {\"shop\": $1}}"; }
+try '{"c+o": 100, "o+i": 9000, "c+o+i": 90}'
+```
+```json
+{"cost":5090,"best_cost":790,"fix_first":null,"queries":[
+  {"name":"shop","order":["c","o","i"],"estimated_cost":190,"true_cost":5090,"best_cost":790,
+   "ratio":6437,"correction":null}]}
+```
+
+With `c+o` corrected to 5000, or `o+i` to 700, `c+o` still looks the smaller. Correcting both mends it:
+
+```sh
+try '{"c+o": 5000, "o+i": 700, "c+o+i": 90}'
+```
+```json
+{"cost":790,"best_cost":790,"fix_first":null,"queries":[
+  {"name":"shop","order":["o","i","c"],"estimated_cost":790,"true_cost":790,"best_cost":790,
+   "ratio":1000,"correction":null}]}
+```
+
 ## Limits
 - **Names may look alike.** "ann" and "аnn", with a Cyrillic "а", are two teams in a ranking. So get
   the name to invite from the team itself.
@@ -162,12 +193,16 @@ These hold for every query of up to 8 tables and all counts, in calls that retur
 - A query's ranking is given just if the contest has that query and open results, and has closed. It has
   a standing for each entry and no other, with the order, true cost and ratio of that team's report, so
   those costs add up to the team's total. A rank there is one more than the number that cost less.
+- A trial's estimates are judged just if the contest has closed. Its plans, costs, ratios, corrections,
+  score and `fix_first` are as above, and it reads nobody's entry. For the body that a team sealed, each
+  of its fields is the same as in that team's report, again taking the word that no two share a name.
 
 **Every route,** including any that's added later, taking that library's word for sign-in and storage:
 - Only an organizer can create, close or withdraw a contest, or invite a team to one.
 - No route can dismiss or rename an account, change its role, or set another account's password.
-- Stored true counts are read only by the routes that close a contest, show its truth, rank a query or
-  make a report, and only once it's marked as closed. So validating an entry never reads them.
+- Stored true counts are read only by the routes that close a contest, show its truth, rank a query, make
+  a report or judge a trial, and only once it's marked as closed. So validating an entry or a trial never
+  reads them.
 - A withdrawn contest is never closed, ranked or reopened, and its entries never change. Its true
   counts are never read.
 - A stored entry is read only for its own team, to work out a closed contest's ranking, or to plan a
@@ -199,7 +234,7 @@ routes also check, before they save them, that counts fit the stored contest's q
 **Only tested**
 - Against a model that tries every order, for drawn queries of up to 6 tables and sparse ones of 7 or
   8: the order that steps and teams are listed in, and the fields of the replies that show a contest's
-  joins and steps, an entry, the ranking, a query's ranking, the truth and a report.
+  joins and steps, an entry, the ranking, a query's ranking, the truth, a report and a trial.
 - That a valid request is accepted and saved, the status of each refusal, and the list of contests.
 - That signing up can't make an organizer or take a name that's in use.
 - That an invitation goes to the team that logs in by that name, and that replies show `is_closed`,
@@ -210,6 +245,9 @@ routes also check, before they save them, that counts fit the stored contest's q
   withdrawal, and that the counts which the organizer sends aren't repeated in an error or the log.
 - That no reply to anyone else differs between two entries with the same total and score, without open
   results, or between two with the same plans, with them.
-- That accepted entries survive races and crashes, and that the largest contest closes in time.
+- That a trial changes no row, that its estimates reach neither the disk nor the log, and that no reply to
+  anyone else differs with them. The compiler also checks that its route can't save.
+- That accepted entries survive races and crashes, and that the largest contest closes in time. The
+  time that a trial takes was only measured.
 
 To check it all, run `stet prove --thorough` and `stet test --thorough --scripts`.
