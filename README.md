@@ -164,7 +164,8 @@ try '{"c+o": 5000, "o+i": 700, "c+o+i": 90}'
   changes and dismissals are undone too, and have to be repeated.
 
 ## What's proved
-These hold for every query of up to 8 tables and all counts, in calls that return.
+These hold for every query of up to 8 tables and all counts, whenever the code gives an answer. They
+trust Stet's libraries for big integers, storage and sign-in, and that no two accounts share a name.
 
 **Plans and scores**
 - The planner chooses among just the orders that the organizer's joins allow. Joins that name two of
@@ -175,58 +176,64 @@ These hold for every query of up to 8 tables and all counts, in calls that retur
   never panics or loops forever. A query's true cost is that order's cost under the truth, and a team's
   total is the sum of those.
 - A ratio, and a ratio contest's score, are the exact values in thousandths, rounded up. Each is at least
-  1000, and is 1000 just if its plans all have the best cost. That takes the big integer library's word.
+  1000, and is 1000 just if its plans all have the best cost.
 - Perfect estimates cost no more than any plan. No entry beats them, on a query or under either scoring.
 - A correction saves something, no other would save more, and it's the first of its equals in
   `steps`. If there's none, none would help.
-- No other query's correction would leave a team with a better result, under the contest's scoring, than
-  that of `fix_first`, and no earlier query's with as good a one. It's `null` just if none has a
-  correction.
+- `fix_first` names the query whose correction helps most under the contest's scoring, or the earliest
+  of equals. It's `null` just if no query has a correction. That it goes by the corrected costs shown
+  in the report is only tested.
 
 **Requests and reports**
 - Each query is stored with its own joins and true counts, and each estimate under the query and the
   step that it was sent for. Estimates pass validation just if they have every step of every
   query, and nothing else.
 - A team's report is about its own entry, and has each query's order, costs, ratio and correction as
-  above. Its rank, totals and score are the ranking's, and its queries' costs add up to the totals. That
-  takes the server library's word that no two teams share a name.
+  above. Its rank, totals and score are the ranking's, and its queries' costs add up to the totals.
 - A query's ranking is given just if the contest has that query and open results, and has closed. It has
   a standing for each entry and no other, with the order, true cost and ratio of that team's report, so
   those costs add up to the team's total. A rank there is one more than the number that cost less.
 - A trial's estimates are judged just if the contest has closed. Its plans, costs, ratios, corrections,
   score and `fix_first` are as above, and it reads nobody's entry. For the body that a team sealed, each
-  of its fields is the same as in that team's report, again taking the word that no two share a name.
+  of its fields is the same as in that team's report.
 
-**Every route,** including any that's added later, taking that library's word for sign-in and storage:
+**Every route,** including any that's added later
 - Only an organizer can create, close or withdraw a contest, or invite a team to one.
 - No route can dismiss or rename an account, change its role, or set another account's password.
 - Stored true counts are read only by the routes that close a contest, show its truth, rank a query, make
   a report or judge a trial, and only once it's marked as closed. So validating an entry or a trial never
   reads them.
 - A withdrawn contest is never closed, ranked or reopened, and its entries never change. Its true
-  counts are never read.
+  counts can't be read while it's marked as withdrawn.
 - A stored entry is read only for its own team, to work out a closed contest's ranking, or to plan a
-  query of a closed contest with open results. That last gives out just the team's name and join order.
+  query of a closed contest with open results. Planning gives out just the team's name and join order.
 - Only its own team can write an entry, only under its account's name, and only while the contest is
   open. An organizer can't enter.
 - Queries and true counts never change, a closed contest stays closed, and its ranking never changes.
 - A contest's `scoring`, `open_results` and `invite_only` are as it was published, for good.
 - Only an open invite-only contest takes invitations, and none is ever removed.
 - In an invite-only contest only invited teams have entries, so there are no more entries than
-  invitations. With the limit below, an invited team never finds it full.
+  invitations. Both are limited to 1,000, so an invited team always has a place.
 - Stored true counts and entries have one set of counts for each of their contest's queries.
 - A closed contest's ranking has each of its stored entries exactly once, under that entry's name and
   with its total and any score, and nothing else. A team's rank is one more than the number that cost
   less, or in a ratio contest, whose exact ratios multiply to less.
 
-**Where the proofs stop.** They start from a request that has been read from JSON, and end before the
-reply is written as JSON. The last three rules are proved of a store that starts empty, and aren't
-checked when one is opened. Secrecy doesn't cover timing, the organizer's own request, or someone who
-can read the data folder. Two more leaks could be written without breaking a proof, though no code has
-them:
-- The state module could confirm an exact guess at a secret row with `==`. A test sends such a guess.
-- The organizer's closing route reads the true counts before the closing is saved, so it could show
-  them and then not save it.
+**Where the proofs stop**
+- They start from a request that has been read from JSON, and end once a result has been worked out.
+  That a route asks for the right result, and sends it unchanged, is only tested.
+- They assume that the data began empty, and that only this service has changed it. When it opens a data
+  folder, it doesn't check that the rankings, entries and invitations there agree.
+- **Secrecy is only partly proved.** No code has these three leaks, but the proofs would allow them:
+  - A route that shows results could use an unsaved copy of the data, in which a contest is marked as
+    closed or as having open results. That would disclose true counts or plans, even after a withdrawal.
+    Tests look for this.
+  - The organizer's closing route could show the true counts, and then not save the closing.
+  - The code that stores true counts and entries could confirm an exact guess at them. A test sends such
+    a guess.
+- The secrecy rules cover what's stored. They don't cover the requests that bring counts or estimates,
+  timing, or someone who can read the data folder. That sealing keeps a team's estimates out of the log
+  is neither proved nor tested.
 
 **Checked on every change:** the limit of 1,000 on a contest's entries, and on its invitations. The
 routes also check, before they save them, that counts fit the stored contest's queries.
