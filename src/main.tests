@@ -769,6 +769,79 @@ test "only an account's latest password and later tokens work, until it's dismis
   })
 }
 
+// ## Leaked tokens
+
+fn log_out_everywhere(client: TestClient) -> scenarios.Reply { client.post("/logout/all", "") }
+
+// Sends 40 wrong passwords a second, without waiting for the replies, until it's canceled.
+fn guess_passwords(thief: TestClient) {
+  tasks.each_index(40 * 130, guess => {
+    if tasks.sleep(25ms * guess) is :woke {
+      _ = change_password(thief, "guess {guess}", "a thief's password")
+    }
+  })
+}
+
+test "logging out everywhere shuts out a stolen token that's holding up a password change" {
+  set_time_limit(120s)
+
+  with_server(() => {
+    start(["STET_BEHIND_PROXY=http"])  // so that the thief can be at another address
+    (olga, stolen, ann) = (log_in("olga"), sign_up("ann"), log_in("ann"))
+    (contest, _) = publish_shop(olga, "")
+    expect ann.put("{contest}/entry", perfect_entry).status() == 200
+
+    tasks.cancel_when(
+      () => {
+        scenarios.wait(10s)
+        expect change_password(ann, "ann password", "a safe password").status() == 429
+        expect log_out_everywhere(ann).status() == 204
+        for client in [stolen, ann] {
+          expect client.put("{contest}/entry", poor_entry).status() == 401
+        }
+
+        (again, started) = (log_in("ann"), Clock.monotonic())
+        var changed = change_password(again, "ann password", "a safe password")
+        while changed.status() == 429 and Clock.monotonic() - started < 2m {
+          scenarios.wait(1s * (changed.header("retry-after").to_int() else panic("it's seconds")))
+          changed = change_password(again, "ann password", "a safe password")
+        }
+
+        expect changed.status() == 200 and Clock.monotonic() - started < 2m
+      },
+      () => guess_passwords(stolen.with_header("x-forwarded-for", "203.0.113.7")),
+    )
+
+    expect olga.post("{contest}/close", "").status() == 204
+    expect olga.get("{contest}/ranking").json_at("standings")
+      == `[{"rank":1,"team":"ann","cost":790}]`
+  })
+}
+
+test "logging out everywhere ends one account's tokens, for good" {
+  with_server(() => {
+    (anns, olgas) = ([sign_up("ann"), log_in("ann")], [log_in("olga"), log_in("olga")])
+    bob = sign_up("bob")
+    expect log_out_everywhere(anonymous()).status() == 401
+    expect log_out_everywhere(anns[0]).status() == 204
+    for ann in anns {
+      expect ann.get("/contests").status() == 401 and log_out_everywhere(ann).status() == 401
+    }
+
+    for client in [olgas[0], olgas[1], bob] { expect client.get("/contests").status() == 200 }
+    expect log_out_everywhere(olgas[1]).status() == 204
+
+    power_loss()
+    start([])
+    for client in [anns[0], anns[1], olgas[0], olgas[1]] {
+      expect client.get("/contests").status() == 401
+    }
+
+    expect bob.get("/contests").status() == 200
+    expect log_in("olga").post("/contests", spring).status() == 201
+  })
+}
+
 // ## A season of contests, on one server
 
 // README.md's contest. `extra` is put before its title.
