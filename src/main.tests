@@ -1,5 +1,6 @@
 // These tests run the real server on a simulated network, disk and clock.
 import json { Json }
+import runtime
 import tasks
 import server/access_test { Customer }
 import server/request_search
@@ -676,6 +677,7 @@ fn Word.password(self) -> Text { "{@name} password" }
 type AccountAction =
   | log_in(Account, Word)
   | change_password(Account, Word, Word)
+  | log_out_everywhere(Account)
   | configure(Account, Word)
   | dismiss(Account)
   | crash
@@ -730,7 +732,7 @@ test "only an account's latest password and later tokens work, until it's dismis
         :change_password(account, given, chosen) => {
           latest = sessions.last_where(it => it.account == account) else panic("each logged in")
           reply = change_password(latest.client, given.password(), chosen.password())
-          if dismissed.has(account) {
+          if not latest.is_live {
             expect reply.status() == 401
           } else if given != words[Int(account)] {
             expect is_refused(reply, 403, "bad_password")
@@ -739,6 +741,12 @@ test "only an account's latest password and later tokens work, until it's dismis
             end_sessions(edit sessions, account)
             sessions.push(session_from(account, reply))
           }
+        }
+        :log_out_everywhere(account) => {
+          latest = sessions.last_where(it => it.account == account) else panic("each logged in")
+          expect log_out_everywhere(latest.client).status()
+            == if latest.is_live { 204 } else { 401 }
+          end_sessions(edit sessions, account)
         }
         :configure(account, word) => configure(account, word)
         :dismiss(account) => {
@@ -839,6 +847,88 @@ test "logging out everywhere ends one account's tokens, for good" {
 
     expect bob.get("/contests").status() == 200
     expect log_in("olga").post("/contests", spring).status() == 201
+  })
+}
+
+type Misuse = seal | trial | read_entry | guess_password | know_password | log_out
+type Tenths = Int where 0 <= it <= 20
+
+// It's sent at `at`, and any body takes `over` to arrive. Both are in tenths of a second.
+data Attempt { misuse: Misuse, at: Tenths, over: Tenths, has_key: Bool }
+type Attempts = List<Attempt> where it.size <= 12
+
+fn Attempt.send(self, stolen: TestClient, open: Str, closed: Str) -> scenarios.Reply {
+  scenarios.wait(100ms * @at)
+  thief = if @has_key { with_key(stolen, "k") } else { stolen }
+  slowly = thief.with_slow_body(100ms * @over)
+  match @misuse {
+    :seal => slowly.put("{open}/entry", poor_entry)
+    :trial => slowly.post("{closed}/trial", poor_entry)
+    :read_entry => thief.get("{open}/entry")
+    :guess_password => change_password(slowly, "a wrong password", "a thief's password")
+    :know_password => change_password(slowly, "ann password", "ann password")
+    :log_out => thief.post("/logout", "")
+  }
+}
+
+test "whatever a stolen token keeps sending, none of it works once its account has logged out" (
+  attempts: Attempts,
+  ann_has_key: Bool,
+) {
+  set_time_limit(120s)
+
+  with_server(() => {
+    (olga, stolen) = (log_in("olga"), sign_up("ann"))
+    (open, closed) = (publish_shop(olga, "").0, publish_shop(olga, "").0)
+    expect olga.post("{closed}/close", "").status() == 204
+
+    (replies, (again, logged_out_at)) = tasks.all(
+      () => tasks.map(attempts, it => (it.send(stolen, open, closed), Clock.monotonic())),
+      () => {
+        scenarios.wait(1050ms)
+        ann = log_in("ann")
+        expect log_out_everywhere(if ann_has_key { with_key(ann, "k") } else { ann }).status()
+          == 204
+        (ended_at, later) = (Clock.monotonic(), log_in("ann"))
+        expect later.put("{open}/entry", perfect_entry).status() == 200
+        (later, ended_at)
+      },
+    )
+
+    // A guess that was waiting for its turn is still told that it's wrong, as a login would be.
+    for at, (reply, answered_at) in replies {
+      is_guess = attempts[at].misuse is :guess_password and is_refused(reply, 403, "bad_password")
+      if answered_at > logged_out_at and not is_guess { expect reply.status() == 401 }
+    }
+
+    expect stolen.get("/contests").status() == 401
+    expect again.get("{open}/entry").int_at("estimates.shop.c+o") == 5000
+  })
+}
+
+test "logging out everywhere works each time, even under a used key or with memory full" {
+  with_server(() => {
+    (_, is_full) = (sign_up("ann"), each(false, true))
+    for _ in 0..2 {
+      (ann, thief) = (with_key(log_in("ann"), "k"), log_in("ann"))
+      runtime.simulate_memory_shortage(is_full)
+      expect log_out_everywhere(ann).status() == 204
+      runtime.simulate_memory_shortage(false)
+      expect thief.get("/contests").status() == 401
+    }
+  })
+}
+
+test "whatever fails, an account's tokens end together, and for good if it was told so" {
+  with_server(() => {
+    (ann, thief) = (sign_up("ann"), log_in("ann"))
+    logged_out = simulate(() => log_out_everywhere(ann))
+    power_loss()
+    start([])
+
+    status = thief.get("/contests").status()
+    expect status == 401 or (status == 200 and logged_out.end is not :status(204))
+    expect ann.get("/contests").status() == status
   })
 }
 
