@@ -32,6 +32,8 @@ None.
 19. A trial is judged just as an entry is. If I try the estimates that I sealed, each of its fields is
     the same as in my report.
 20. A trial changes no entry, ranking or report, and nobody else sees the estimates that I tried.
+21. Once I've logged out everywhere, no earlier token of mine can do anything, whatever its holder keeps
+    sending. Wrong passwords never hold that logout up.
 
 ## Other rules
 - A plan joins one table at a time, with no cross products, so bushy plans aren't considered. It costs
@@ -56,6 +58,7 @@ None.
   dismissed. It can sign up under another name and be invited again, but the thief keeps the old name's
   invitations and entries.
 - A wrong `old_password` gets 403 `bad_password`. The new password may be the same as the old one.
+- `POST /logout/all` ignores an `idempotency-key`, so it runs each time, and it works when memory is full.
 - Not even an organizer can read the true counts back before closing.
 - True counts needn't agree with each other, and nor need estimates. Only their range is checked.
 - A count may be written as `100` or `100.0`, but not with an exponent, as in `1e2`.

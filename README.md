@@ -42,6 +42,7 @@ curl -s $api/contests/$id/report --oauth2-bearer "$ann"
 | Route | For | What it does |
 |-|-|-|
 | `POST /join`, `/login`, `/logout` | anyone | Signs a team up, or anyone in or out. Other routes take the token |
+| `POST /logout/all` | all accounts | Ends all of the account's tokens for good, including the caller's. It takes no password |
 | `POST /password` | all accounts | Takes `old_password` and `new_password`, ends all of the account's sessions, and answers as a login does |
 | `POST /contests` | an organizer | Publishes the queries, and lodges their true counts |
 | `GET /contests?limit=&from=` | all accounts | Lists contests, newest first. Pass `next` as `from` for more |
@@ -77,6 +78,10 @@ Once it has closed, a query's ranking has its `name`, its `best_cost` and `stand
 team's `rank` by true cost on that query, and its `order`, `true_cost` and `ratio`, but never its
 estimates or corrections. An unknown query gets 404, before any 409. A closed contest without open
 results answers 403 `private_results`, even to an organizer.
+
+**If a token leaks,** send `POST /logout/all` with any token of that account, and log in again. Wrong
+passwords never hold that up, though a thief's guesses can hold up a password change until it's done.
+Then check your entries, since one that the thief sealed stands until you replace it.
 
 **If a password leaks,** change it by `POST /password`. A new `ORGANIZER_PASSWORD` is ignored for a name
 that exists. If a thief changed an organizer's first, dismiss that account and add another:
@@ -160,8 +165,8 @@ try '{"c+o": 5000, "o+i": 700, "c+o+i": 90}'
 - **A total can give away its parts,** even without open results. The ranking and the true counts may be
   enough to work out a team's cost on a query. With one query, the total is that cost.
 - **Restored data forgets all that came after its backup.** A contest that has since closed is open
-  again, and takes entries, though its true counts are known. Withdraw it. Later withdrawals, password
-  changes and dismissals are undone too, and have to be repeated.
+  again, and takes entries, though its true counts are known. Withdraw it. Later withdrawals, logouts,
+  password changes and dismissals are undone too, and have to be repeated.
 
 ## What's proved
 These hold for every query of up to 8 tables and all counts, whenever the code gives an answer. They
@@ -248,6 +253,8 @@ routes also check, before they save them, that counts fit the stored contest's q
   `is_withdrawn` and a contest's three options as they're stored.
 - That a password change ends the old password and its tokens, and that `DISMISS_ORGANIZER` shuts out
   just that organizer, for good. Both are tested against a model, and through crashes and repeats.
+- That logging out everywhere ends just that account's tokens, for good, and that their requests which
+  are still arriving or waiting are refused too.
 - That no reply to a team differs between two sets of true counts before closing or after a
   withdrawal, and that the counts which the organizer sends aren't repeated in an error or the log.
 - That no reply to anyone else differs between two entries with the same total and score, without open

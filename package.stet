@@ -10,10 +10,12 @@ limits src/main.stet
   only src/main may use files
   // Every change is held to the proofs of State.rules.
   nobody may use saved_state.Tx.skip_proof
+  // So every read checks that its caller hasn't been logged out meanwhile.
+  only src/reading may use saved_state.Database.read
   // An organizer is an account that the settings created, and a team keeps its name.
-  only src/accounts, src/main may use server/members except members.Members.get, members.Members.any_by_name
+  only src/accounts, src/main may use server/members except members.Members.get, members.Members.any_by_name, members.Members.list_sessions
   only src/main may use members.add_admin_from_env, members.add_admin_from_env_with
   only src/main may use members.disable, members.allowed_by_app
   nobody may use members.set_role, members.set_name, members.remove_account
   // Other calls rename an account too, or hand it to someone else, so this lists those that are safe.
-  nobody may use server/members except members.Members.get, members.Members.any_by_name, members.identify_caller, members.sign_up_by_name, members.log_in_by_name, members.log_out, members.new_password, members.Member.to_response, members.add_admin_from_env, members.disable, members.allowed_by_app
+  nobody may use server/members except members.Members.get, members.Members.any_by_name, members.Members.list_sessions, members.identify_caller, members.sign_up_by_name, members.log_in_by_name, members.log_out, members.end_sessions, members.as_self, members.new_password, members.Member.to_response, members.add_admin_from_env, members.disable, members.allowed_by_app

@@ -7,6 +7,7 @@ import ./graph { completes, Order }
 import ./planner { Counts }
 import ./query { Description, Join, Name, NamedCounts, Query, Tables }
 import ./ranking { Scoring }
+import ./reading
 import ./state { Contest, database, max_queries, organizer_role, State, Title }
 
 // The largest contest or entry takes about 2 MB of JSON.
@@ -136,8 +137,8 @@ data Wanted is http.Query { from: Text = "", limit: PageSize = 50 }
 data Listing { contests: List<Summary>, next: Text? }
 Listing is Json { writes_null = true }
 
-fn list(_: SignedIn<Text>, request: Request, wanted: Wanted) -> Listing {
-  database.read(request, state => {
+fn list(caller: SignedIn<Text>, request: Request, wanted: Wanted) -> Listing {
+  reading.read(caller, request, state => {
     page = state.contests.all().reversed().page(wanted.from, wanted.limit, summary)
     Listing { contests: page.items, next: page.next }
   })
@@ -153,8 +154,8 @@ data QueryView {
 
 data ContestView is Json { summary: format.Flat<Summary>, queries: List<QueryView> }
 
-fn show(_: SignedIn<Text>, request: Request, id: Str) -> ContestView {
-  database.read(request, state => {
+fn show(caller: SignedIn<Text>, request: Request, id: Str) -> ContestView {
+  reading.read(caller, request, state => {
     contest = state.contest(id)
     queries = contest.queries.map(query => QueryView {
       name: query.name,

@@ -6,6 +6,7 @@ import server/verbs { Verbs }
 import ./contests
 import ./planner { Counts }
 import ./query { NamedCounts, Query }
+import ./reading
 import ./state { database, Entry, organizer_role, State }
 
 pub fn add_routes(edit router: http.Router<Text>) {
@@ -86,7 +87,7 @@ fn seal(caller: SignedIn<Text>, request: Request, id: Str, new: NewEntry) -> Res
 data EntryView is Json { team: Text, sealed_at: Moment, estimates: Estimates }
 
 fn show(caller: SignedIn<Text>, request: Request, id: Str) -> EntryView {
-  database.read(request, state => {
+  reading.read(caller, request, state => {
     entry = state.own_entry(caller, id)
     var estimates = Estimates()
     for at, query in state.contest(id).queries {

@@ -15,6 +15,7 @@ import ./query { Name, NamedCounts, Query }
 import ./ranking {
   costs_of, is_score, only_one_score, Ranking, shown_score, Standing, total_of, true_costs,
 }
+import ./reading
 import ./report { is_first_to_fix, name_to_fix, QueryReport, report_on, reports_on }
 import ./state { Contest, database, standing_is_an_entry, State }
 
@@ -38,8 +39,8 @@ fn close(caller: Staff<Text>, request: Request, id: Str) -> Response {
   })
 }
 
-fn show_ranking(_: SignedIn<Text>, request: Request, id: Str) -> Ranking {
-  database.read(request, state => state.ranking(id))
+fn show_ranking(caller: SignedIn<Text>, request: Request, id: Str) -> Ranking {
+  reading.read(caller, request, state => state.ranking(id))
 }
 
 data Report is Json {
@@ -154,7 +155,7 @@ fn report_for(state: State, caller: SignedIn<Text>, id: Str) -> Report {
 }
 
 fn show_report(caller: SignedIn<Text>, request: Request, id: Str) -> Report {
-  database.read(request, state => report_for(state, caller, id))
+  reading.read(caller, request, state => report_for(state, caller, id))
 }
 
 // A report, without the team and its rank.
@@ -239,7 +240,7 @@ pub proof fn trial_agrees_with_report(
   }
 }
 
-fn show_trial(_: SignedIn<Text>, request: Request, id: Str, new: NewEntry) -> Trial {
+fn show_trial(caller: SignedIn<Text>, request: Request, id: Str, new: NewEntry) -> Trial {
   claim before trial_for(state, contest_id, estimates) {
     contest_id == id
       and state.contests.row(id) is some(contest)
@@ -249,7 +250,7 @@ fn show_trial(_: SignedIn<Text>, request: Request, id: Str, new: NewEntry) -> Tr
   // It reads nobody's entry.
   claim never uses private_rows.read_as except [State.true_counts]
 
-  database.read(request, state => {
+  reading.read(caller, request, state => {
     estimates = read_estimates(state.contest(id).queries, new.estimates)
     trial_for(state, id, estimates)
   })
@@ -318,15 +319,20 @@ fn query_ranking(state: State, id: Str, name: Str) -> QueryRanking {
   ranked
 }
 
-fn show_query_ranking(_: SignedIn<Text>, request: Request, id: Str, name: Str) -> QueryRanking {
-  database.read(request, state => query_ranking(state, id, name))
+fn show_query_ranking(
+  caller: SignedIn<Text>,
+  request: Request,
+  id: Str,
+  name: Str,
+) -> QueryRanking {
+  reading.read(caller, request, state => query_ranking(state, id, name))
 }
 
 data QueryTruth { name: Text, true_counts: NamedCounts, best_order: List<Name>, best_cost: Int }
 data Truth is Json { queries: List<QueryTruth> }
 
-fn show_truth(_: SignedIn<Text>, request: Request, id: Str) -> Truth {
-  database.read(request, state => {
+fn show_truth(caller: SignedIn<Text>, request: Request, id: Str) -> Truth {
+  reading.read(caller, request, state => {
     truth = state.true_counts(id)
     var queries = List<QueryTruth>()
     for at, query in state.contest(id).queries {
