@@ -4,65 +4,21 @@
 Then it ranks another by the largest ratios, and checks that against Python's exact fractions. Last, it
 invites the most teams to a third, withdraws it, and replaces the organizer. Each of the three is sent
 trials too.
-
-PROGRAM is the server, which is started in the current folder on PORT.
 """
 import bisect
 import collections
 import itertools
-import json
 import math
-import os
 import random
-import subprocess
-import time
-import urllib.error
-import urllib.request
 from concurrent.futures import ThreadPoolExecutor
 from fractions import Fraction
 
+from service import PASSWORD, call, restart, serving, sign_in, slowest
+
 MAX_TEAMS, MAX_QUERIES, MAX_ROWS = 1000, 50, 10**12
-PASSWORD = "a long password"
 TABLES = [letter * 32 for letter in "abcdefgh"]
 QUERIES = [f"q{number:031}" for number in range(MAX_QUERIES)]
 STEPS = ["+".join(step) for size in range(2, 9) for step in itertools.combinations(TABLES, size)]
-
-server = None
-slowest = {}
-
-
-def restart(**changed_settings):
-    global server
-    if server:
-        server.kill()
-        server.wait()
-    settings = {"ORGANIZER_NAME": "olga", "ORGANIZER_PASSWORD": PASSWORD, "DATA": "data"}
-    environment = os.environ | settings | changed_settings
-    server = subprocess.Popen([os.environ["PROGRAM"]], env=environment, stdout=subprocess.PIPE)
-    assert server.stdout.readline(), "the server didn't start"
-
-
-def call(method, path, token=None, body=None, status=200):
-    headers = {"content-type": "application/json"}
-    if token:
-        headers["authorization"] = f"Bearer {token}"
-    data = None if body is None else json.dumps(body).encode()
-    url = f"http://127.0.0.1:{os.environ['PORT']}{path}"
-    request = urllib.request.Request(url, data, headers, method=method)
-    started = time.monotonic()
-    try:
-        reply = urllib.request.urlopen(request, timeout=120)
-    except urllib.error.HTTPError as refusal:
-        reply = refusal
-    text = reply.read()
-    route = f"{method} {'/'.join(part for part in path.split('/') if len(part) < 32)}"
-    slowest[route] = max(slowest.get(route, 0), time.monotonic() - started)
-    assert reply.status == status, (route, reply.status, text[:300])
-    return json.loads(text) if text else None
-
-
-def sign_in(path, name):
-    return call("POST", path, body={"name": name, "password": PASSWORD})["token"]
 
 
 def counts(seed):
@@ -192,7 +148,6 @@ def change_password_and_dismiss(organizer):
 
 
 def run():
-    restart()
     organizer = sign_in("/login", "olga")
     truth = counts(0)  # Team 0 sends these too.
     joins = list(itertools.combinations(TABLES, 2))
@@ -242,14 +197,9 @@ def run():
     invite_and_withdraw(organizer, queries, teams[-1])
     change_password_and_dismiss(organizer)
 
-    server.terminate()
-    assert server.wait(30) == 0, "the server didn't stop cleanly"
     for route, seconds in slowest.items():
         print(f"{route}: at most {seconds * 1000:.0f} ms")
 
 
-try:
+with serving():
     run()
-finally:
-    if server:
-        server.kill()
