@@ -1,9 +1,13 @@
 #!/usr/bin/env python3
 """Has strangers fill a small server's memory with entries, and checks what's left for invited teams."""
 import json
+import random
+import uuid
 from concurrent.futures import ThreadPoolExecutor
 
-from service import call, send, serving, sign_in, sign_up_teams
+from service import all_at_once, call, send, serving, sign_in, sign_up_teams
+
+QUERY_BYTES = 2048  # what an entry keeps for each query
 
 
 def publish(organizer, size, invite_only=False):
@@ -19,7 +23,7 @@ def entry(size, rows=1):
 
 
 def is_accepted(team, contest, size):
-    reply = send("PUT", f"{contest}/entry", team, entry(size))
+    reply = send("PUT", f"{contest}/entry", team, entry(size), {"idempotency-key": uuid.uuid4().hex})
     assert reply.status == 200 or (reply.status, json.loads(reply.body)["error"]) == (507, "memory"), reply
     return reply.status == 200
 
@@ -60,5 +64,48 @@ def strangers_leave_room_for_everything_else():
     assert ranked == sorted(["bob"] + entered)
 
 
+def fill(contest, size, teams):
+    """Returns the teams that got in before memory ran out."""
+    entered = []
+    for team in teams:
+        if not is_accepted(team, contest, size):
+            return entered
+        entered.append(team)
+    raise AssertionError("memory never ran out")
+
+
+def invited_teams_keep_their_share(limit, dice):
+    """Any write may be refused at 75% of the limit, so the quarter above half is the invited teams'."""
+    olga, teams = sign_in("/login", "olga"), sign_up_teams(300)
+    invited = publish(olga, 50, invite_only=True)
+    for number in range(len(teams)):
+        call("POST", f"{invited}/invitations", olga, {"team": f"team{number}"}, 204)
+
+    # All of the teams come at once to one contest after another, until none of them gets in.
+    taken, entries = 0, []
+    while True:
+        size = dice.choice([1, 7, 23, 50, 50, 50]) if entries else 1
+        contest = publish(olga, size)
+        accepted = all_at_once(lambda team: is_accepted(team, contest, size), teams)
+        entries += [(team, contest, size) for team, is_in in zip(teams, accepted) if is_in]
+        taken += sum(accepted) * size * QUERY_BYTES
+        if not any(accepted):
+            break
+
+    # A team that's in may go on replacing its entry, each time under a new key.
+    with ThreadPoolExecutor(8) as pool:
+        assert all(pool.map(lambda it: is_accepted(*it), dice.choices(entries, k=20_000)))
+
+    left = len(fill(invited, 50, teams)) * 50 * QUERY_BYTES
+    print(f"of {limit >> 20} MB, strangers took {taken / limit:.0%}, and invited teams {left / limit:.0%}")
+
+    # These sums leave out the accounts, and the store's own third more on top of each entry.
+    assert 0.25 * limit <= taken <= 0.5 * limit and left >= 0.18 * limit
+
+
 with serving(STET_MEMORY="200M"):
     strangers_leave_room_for_everything_else()
+
+for megabytes in [64, 100]:
+    with serving(STET_MEMORY=f"{megabytes}M"):
+        invited_teams_keep_their_share(megabytes << 20, random.Random(megabytes))
