@@ -34,6 +34,7 @@ None.
 20. A trial changes no entry, ranking or report, and nobody else sees the estimates that I tried.
 21. Once I've logged out everywhere, no earlier token of mine can do anything, whatever its holder keeps
     sending. Wrong passwords never hold that logout up.
+22. Entries in contests that are open to all never take the memory that's left for invited teams.
 
 ## Other rules
 - A plan joins one table at a time, with no cross products, so bushy plans aren't considered. It costs
@@ -70,6 +71,8 @@ None.
 - An invitation with a name that's no team's gets 400 whatever state its contest is in. No route
   lists a contest's invitations.
 - An entry can't be withdrawn. A team that's already in a full contest may still replace its entry.
+- Once half of memory is used, an `idempotency-key` only counts on 10 of a team's entries a day in contests
+  that are open to all, since keys take memory too (rule 22). The others are sealed as if they had no key.
 - A team that didn't enter isn't ranked, and gets 404 for its entry and its report.
 - No two accounts share a name, even in a different case.
 - Teams that tie are listed by the bytes of their names, so "Zed" comes before "ann".

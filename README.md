@@ -128,8 +128,7 @@ team that missed both queries above is told big in a sum contest, and shop in a 
 equals it's the earliest query, and it's `null` if no query has a correction.
 
 A count is a whole number from 0 to 10^12. A contest has up to 50 queries of 2 to 8 tables, and up to
-1,000 teams. One of that size took at most 0.3 s to close, under either scoring. Entries stay in memory
-for good, at 2 KB for each query however small it is, so a full contest takes 100 MB.
+1,000 teams. One of that size took at most 0.3 s to close, under either scoring.
 
 ## Trying other estimates
 A trial takes the body of an entry, and answers as a report on it would, without `team` and `rank`. You
@@ -160,6 +159,13 @@ try '{"c+o": 5000, "o+i": 700, "c+o+i": 90}'
 ```
 
 ## Limits
+- **A full contest needs about 135 MB of memory, for good.** Entries stay there even once a contest has
+  ended, at up to 2.7 KB for each query however small it is. The service's limit is `STET_MEMORY`, or else
+  the machine's. Allow 300 MB for each full contest of 50 queries that's open to all.
+- **Contests that are open to all only get half of memory.** Once the service is using half of its limit,
+  or is within about 2 MB of that, a team's first entry in one gets 507 `memory`, and nothing is kept. Any
+  other refusal comes first. The rest is left for invited teams, replaced entries, signing up and
+  everything else, which are refused from three quarters. Restart with a higher limit to make room.
 - **Names may look alike.** "ann" and "аnn", with a Cyrillic "а", are two teams in a ranking. So get
   the name to invite from the team itself.
 - **A total can give away its parts,** even without open results. The ranking and the true counts may be
@@ -261,6 +267,8 @@ routes also check, before they save them, that counts fit the stored contest's q
   results, or between two with the same plans, with them.
 - That a trial changes no row, that its estimates reach neither the disk nor the log, and that no reply to
   anyone else differs with them. The compiler also checks that its route can't save.
+- That entries in contests that are open to all stop at half of memory and leave the rest, even when many
+  come at once or are replaced over and over.
 - That accepted entries survive races and crashes, and that the largest contest closes in time. The
   time that a trial takes was only measured.
 

@@ -2,12 +2,14 @@
 import error
 import json { Json }
 import server/http { Request, Response, SignedIn }
+import server/rules
 import server/verbs { Verbs }
 import ./contests
+import ./memory
 import ./planner { Counts }
 import ./query { NamedCounts, Query }
 import ./reading
-import ./state { database, Entry, organizer_role, State }
+import ./state { Contest, database, Entry, organizer_role, State }
 
 pub fn add_routes(edit router: http.Router<Text>) {
   router.with(contests.large_bodies, group => group.write("PUT /contests/:id/entry", seal))
@@ -62,25 +64,30 @@ pub data NewEntry is Json { estimates: Estimates }
 data Receipt is Json { team: Text, sealed_at: Moment }
 
 fn seal(caller: SignedIn<Text>, request: Request, id: Str, new: NewEntry) -> Response {
-  claim before State.seal(saved, contest_id, _, entry) {
+  claim before State.seal(saved, contest_id, _, entry, _) {
     contest_id == id
       and saved.contests.row(id) is some(contest)
       and are_kept_as(new.estimates, contest.queries, entry.estimates)
   }
 
   // Queries never change, so this can be done without holding up other writers.
-  queries = database.state().contest(id).queries
+  Contest { queries, invite_only, .. } = database.state().contest(id)
   estimates = read_estimates(queries, new.estimates)
 
-  database.write(request, caller, (state, tx) => {
-    if tx.role >= organizer_role {
-      fail error.forbidden("an organizer can't enter a contest", code: "organizer")
-    }
+  // No entry is ever removed, so a team that isn't a newcomer now won't be one in the change.
+  is_newcomer = database.state().is_newcomer(id, caller.id)
+  author = if invite_only { rules.caller(caller) } else { memory.rationing_keys(caller) }
+  memory.measure_for(is_newcomer, is_memory_short => {
+    database.write(request, author, (state, tx) => {
+      if tx.role >= organizer_role {
+        fail error.forbidden("an organizer can't enter a contest", code: "organizer")
+      }
 
-    if state.contest(id).queries != queries { panic("a contest's queries never change") }
-    team = error.found(tx.members.get(tx.user_id)).name
-    state.seal(id, tx.user_id, Entry { team, sealed_at: tx.now, estimates })
-    http.json_of(200, Receipt { team, sealed_at: tx.now })
+      if state.contest(id).queries != queries { panic("a contest's queries never change") }
+      team = error.found(tx.members.get(tx.user_id)).name
+      state.seal(id, tx.user_id, Entry { team, sealed_at: tx.now, estimates }, is_memory_short)
+      http.json_of(200, Receipt { team, sealed_at: tx.now })
+    })
   })
 }
 

@@ -111,17 +111,38 @@ pub fn State.invite(edit self, id: Str, team_id: Str) {
   @invitations.put((id, team_id), Invitation {})
 }
 
-pub fn State.seal(edit self, id: Str, team_id: Str, entry: Entry) {
+// Whether this would be the team's first entry in a contest that's open to all.
+pub fn State.is_newcomer(self, id: Str, team_id: Str) -> Bool {
+  @contests.get(id)?.invite_only == false and not @entries.has((id, team_id))
+}
+
+pub fn State.seal(edit self, id: Str, team_id: Str, entry: Entry, is_memory_short: Bool) {
   claim succeeds
     == (@contests.row(id) is some(contest)
       and contest.is_open()
-      and (not contest.invite_only or @is_invited(id, team_id)))
+      and if contest.invite_only {
+        @is_invited(id, team_id)
+      } else {
+        not is_memory_short
+          or (old self).entries.row((id, team_id)) is not none
+          or (old self).entries.count_in(:under(id)) >= max_teams
+      })
+
   claim if succeeds { @entry(id, team_id) == entry }
   claim if (old self).is_valid() { @is_valid() }
 
   contest = @open_contest(id)
   if contest.invite_only and not @invitations.has((id, team_id)) {
     fail error.forbidden("only invited teams may enter this contest", code: "not_invited")
+  }
+
+  // A full contest gets the 409 of its rule instead, since any other refusal comes first.
+  if is_memory_short and @is_newcomer(id, team_id) and @entries.count_under(id) < max_teams {
+    refusal = error.new(507, "half of memory is used, and the rest is kept", code: "memory")
+    fail error.with_client_message(
+      refusal,
+      "there's no room for more entries in contests that are open to all",
+    )
   }
 
   if entry.estimates.size != contest.queries.size { panic("an entry has counts for each query") }

@@ -175,6 +175,24 @@ test "a contest has at most 1,000 teams" {
   expect not is_allowed(contest, "bo", state => seal(edit state, "bo", "bo"))
 }
 
+test "a shortage of memory refuses just a first entry in a contest that's open to all and has a place" {
+  entry = Entry { team: "ann", sealed_at: Moment.epoch(), estimates: [] }
+  var open = opened(), invited = invite_only()
+  for team in 0..999 { seal(edit open, "{team}", "{team}") }
+  expect open.seal("c", "ann", entry, is_memory_short: true) fails error.Error { status: 507, .. }
+  expect open.entries.count_under("c") == 999
+  open.seal("c", "ann", entry, is_memory_short: false)
+  open.seal("c", "ann", entry, is_memory_short: true)
+
+  // The contest is full now, which is for its rule to say.
+  expect not is_allowed(open, "bo", state => {
+    state.seal("c", "bo", entry, is_memory_short: true) catch _ { panic("the 409 comes first") }
+  })
+
+  invite(edit invited, "ann")
+  invited.seal("c", "ann", entry, is_memory_short: true)
+}
+
 test "a ranking is saved as its contest closes, and never changes" {
   expect not is_allowed(opened(), "olga", state => put_ranking(edit state, 0))
   expect not is_allowed(withdrawn(), "olga", state => put_ranking(edit state, 0))

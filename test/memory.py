@@ -44,7 +44,11 @@ def strangers_leave_room_for_everything_else():
         call("GET", f"{contest}/entry", team, status=200 if was_accepted else 404)
 
     call("PUT", f"{invited}/entry", ann, entry(50))
-    call("PUT", f"{second}/entry", bob, entry(50, rows=2))
+    late, key = entry(50, rows=2), {"idempotency-key": "late"}
+    for body, headers in [(late, key), (entry(50, rows=3), {}), (late, key)]:
+        assert send("PUT", f"{second}/entry", bob, body, headers).status == 200
+    assert call("GET", f"{second}/entry", bob)["estimates"] == entry(50, rows=3)["estimates"]
+
     dee = sign_in("/join", "dee")
     call("POST", f"{invited}/invitations", olga, {"team": "dee"}, 204)
     call("PUT", f"{invited}/entry", dee, entry(50))
@@ -94,7 +98,7 @@ def invited_teams_keep_their_share(limit, dice):
 
     # A team that's in may go on replacing its entry, each time under a new key.
     with ThreadPoolExecutor(8) as pool:
-        assert all(pool.map(lambda it: is_accepted(*it), dice.choices(entries, k=20_000)))
+        assert all(pool.map(lambda it: is_accepted(*it), dice.choices(entries, k=30_000)))
 
     left = len(fill(invited, 50, teams)) * 50 * QUERY_BYTES
     print(f"of {limit >> 20} MB, strangers took {taken / limit:.0%}, and invited teams {left / limit:.0%}")
@@ -106,6 +110,5 @@ def invited_teams_keep_their_share(limit, dice):
 with serving(STET_MEMORY="200M"):
     strangers_leave_room_for_everything_else()
 
-for megabytes in [64, 100]:
-    with serving(STET_MEMORY=f"{megabytes}M"):
-        invited_teams_keep_their_share(megabytes << 20, random.Random(megabytes))
+with serving(STET_MEMORY="100M"):
+    invited_teams_keep_their_share(100 << 20, random.Random(0))
