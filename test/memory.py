@@ -4,6 +4,7 @@ import json
 import random
 import uuid
 from concurrent.futures import ThreadPoolExecutor
+from functools import partial
 
 from service import all_at_once, call, send, serving, sign_in, sign_up_teams
 
@@ -22,8 +23,9 @@ def entry(size, rows=1):
     return {"estimates": {f"q{number}": {"a+b": rows} for number in range(size)}}
 
 
-def is_accepted(team, contest, size):
-    reply = send("PUT", f"{contest}/entry", team, entry(size), {"idempotency-key": uuid.uuid4().hex})
+def is_accepted(team, contest, size, **options):
+    key = {"idempotency-key": uuid.uuid4().hex}
+    reply = send("PUT", f"{contest}/entry", team, entry(size), key, **options)
     assert reply.status == 200 or (reply.status, json.loads(reply.body)["error"]) == (507, "memory"), reply
     return reply.status == 200
 
@@ -90,7 +92,7 @@ def invited_teams_keep_their_share(limit, dice):
     while True:
         size = dice.choice([1, 7, 23, 50, 50, 50]) if entries else 1
         contest = publish(olga, size)
-        accepted = all_at_once(lambda team: is_accepted(team, contest, size), teams)
+        accepted = all_at_once(partial(is_accepted, contest=contest, size=size), teams)
         entries += [(team, contest, size) for team, is_in in zip(teams, accepted) if is_in]
         taken += sum(accepted) * size * QUERY_BYTES
         if not any(accepted):

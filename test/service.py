@@ -50,16 +50,19 @@ def serving(**more_settings):
                 server.wait()
 
 
-def send(method, path, token=None, body=None, headers={}):
+def send(method, path, token=None, body=None, headers={}, wait_for_others=lambda: None):
     """`body` is sent as JSON, unless it's bytes already."""
     headers = {"content-type": "application/json"} | headers
     if token:
         headers["authorization"] = f"Bearer {token}"
     data = body if body is None or isinstance(body, bytes) else json.dumps(body).encode()
-    started = time.monotonic()
     connection = http.client.HTTPConnection("127.0.0.1", int(os.environ["PORT"]), timeout=120)
     with contextlib.closing(connection):
+        connection.connect()
+        wait_for_others()
+        started = time.monotonic()
         connection.request(method, path, data, headers)
+        wait_for_others()
         reply = connection.getresponse()
         return Reply(reply.status, reply.headers, reply.read(), time.monotonic() - started)
 
@@ -89,11 +92,7 @@ def sign_up_teams(count):
 
 
 def all_at_once(ask, askers):
-    everyone = threading.Barrier(len(askers))
-
-    def ask_with_the_rest(asker):
-        everyone.wait()
-        return ask(asker)
-
+    """`ask` passes its second argument to `send`, so that no reply is read until all have asked."""
+    everyone = threading.Barrier(len(askers), timeout=120)
     with ThreadPoolExecutor(len(askers)) as pool:
-        return list(pool.map(ask_with_the_rest, askers))
+        return list(pool.map(lambda asker: ask(asker, wait_for_others=everyone.wait), askers))

@@ -1,0 +1,19 @@
+#!/usr/bin/env python3
+"""Has all 1,000 teams of the largest contest ask for each of its results at the same moment.
+
+It takes a few minutes, and needs 4 cores to itself:
+
+    stet build && PROGRAM=tmp/main PORT=8080 slow/crowds.py
+"""
+import os
+import sys
+
+sys.path.insert(0, os.path.join(os.path.dirname(__file__), "../test"))
+
+from crowd import Contest, assert_all_answered
+from service import serving
+
+with serving():
+    contest = Contest(queries=50, tables=[letter * 32 for letter in "abcdefgh"])
+    for page in ["/report", "/truth", "/ranking", "/queries/q49/ranking", "/trial"]:
+        assert_all_answered(contest, page)
