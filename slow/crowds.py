@@ -15,5 +15,5 @@ from service import serving
 
 with serving():
     contest = Contest(queries=50, tables=[letter * 32 for letter in "abcdefgh"])
-    for page in ["/report", "/truth", "/ranking", "/queries/q49/ranking", "/trial"]:
+    for page in ["/report", "/truth", "/ranking", "/queries/q49/ranking", "/trial", "/entry", ""]:
         assert_all_answered(contest, page)

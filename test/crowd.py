@@ -6,7 +6,6 @@ import json
 import random
 import threading
 from concurrent.futures import ThreadPoolExecutor
-from functools import partial
 
 from service import all_at_once, call, send, sign_in, sign_up_teams
 
@@ -45,9 +44,16 @@ class Contest:
         return reply._replace(body=hashlib.sha256(reply.body).digest())
 
 
-def assert_all_answered(contest, page):
-    """Each team gets the answer that it gets alone, in a minute. Meanwhile, others seal in another contest."""
+def assert_all_answered(contest, *pages):
+    """Each team asks for one of the pages, and within a minute gets the answer that it gets alone.
+
+    Meanwhile, each entry in another contest is sealed within five seconds.
+    """
+    wanted = dict(zip(contest.teams, itertools.cycle(pages)))
     other, has_dispersed = contest.publish(), threading.Event()
+
+    def ask(team, **options):
+        return contest.ask(team, wanted[team], **options)
 
     def keep_sealing():
         waits = []
@@ -61,14 +67,15 @@ def assert_all_answered(contest, page):
     with ThreadPoolExecutor(4) as pool:
         sealing = pool.submit(keep_sealing)
         try:
-            replies = all_at_once(partial(contest.ask, page=page), contest.teams)
+            replies = all_at_once(ask, contest.teams)
         finally:
             has_dispersed.set()
 
         statuses = collections.Counter(reply.status for reply in replies)
         answered_in, sealed_in = max(reply.seconds for reply in replies), sealing.result()
-        print(f"/contests/:id{page}: {dict(statuses)} in {answered_in:.1f} s, and sealing took {sealed_in:.1f} s")
+        name = f"/contests/:id{pages[0]}" if len(pages) == 1 else f"{len(pages)} pages"
+        print(f"{name}: {dict(statuses)} in {answered_in:.1f} s, and sealing took {sealed_in:.1f} s")
         assert statuses == {200: MAX_TEAMS} and answered_in < 60 and sealed_in < 5
 
-        alone = pool.map(lambda team: contest.ask(team, page).body, contest.teams)
+        alone = pool.map(lambda team: ask(team).body, contest.teams)
         assert [reply.body for reply in replies] == list(alone)
