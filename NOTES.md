@@ -35,6 +35,8 @@ None.
 21. Once I've logged out everywhere, no earlier token of mine can do anything, whatever its holder keeps
     sending. Wrong passwords never hold that logout up.
 22. Entries in contests that are open to all never take the memory that's left for invited teams.
+23. If all 1,000 teams of the largest contest ask for a result at once, each is answered within a minute
+    on 4 cores, and sealing in another contest still takes under five seconds.
 
 ## Other rules
 - A plan joins one table at a time, with no cross products, so bushy plans aren't considered. It costs

@@ -166,6 +166,12 @@ try '{"c+o": 5000, "o+i": 700, "c+o+i": 90}'
   or is within about 2 MB of that, a team's first entry in one gets 507 `memory`, and nothing is kept. Any
   other refusal comes first. The rest is left for invited teams, replaced entries, signing up and
   everything else, which are refused from three quarters. Restart with a higher limit to make room.
+- **A crowd waits its turn.** On 4 cores, when all 1,000 teams of the largest contest asked at once, their
+  reports or trials took up to 22 s, and anything else up to 7 s. Sealing in another contest took at most 1 s.
+  A request that has waited for a minute gets 503 with `retry-after`, so a larger crowd may have to try again.
+- **A crowd's trials wait in memory,** of which large bodies may take a quarter. With the longest names,
+  1,000 trials come to 2 GB. So with a limit under 8 GB, they can hold up an entry of over 64 KB, by 20 s
+  in a test with 500 MB.
 - **Names may look alike.** "ann" and "аnn", with a Cyrillic "а", are two teams in a ranking. So get
   the name to invite from the team itself.
 - **A total can give away its parts,** even without open results. The ranking and the true counts may be
@@ -270,6 +276,9 @@ routes also check, before they save them, that counts fit the stored contest's q
 - That entries in contests that are open to all stop at half of memory and leave the rest, even when many
   come at once or are replaced over and over.
 - That accepted entries survive races and crashes, and that the largest contest closes in time. The
-  time that a trial takes was only measured.
+  time that a lone trial takes was only measured.
+- That 1,000 teams who ask at once are all answered in a minute, as they would be alone, and don't hold up
+  sealing.
 
-To check it all, run `stet prove --thorough` and `stet test --thorough --scripts`.
+To check it all, run `stet prove --thorough` and `stet test --thorough --scripts`. slow/crowds.py sends those
+crowds to the largest contest, and is run by hand.

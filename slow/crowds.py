@@ -7,13 +7,20 @@ It takes a few minutes, and needs 4 cores to itself:
 """
 import os
 import sys
+from functools import partial
 
 sys.path.insert(0, os.path.join(os.path.dirname(__file__), "../test"))
 
 from crowd import Contest, assert_all_answered
-from service import serving
+from service import all_at_once, serving
 
 with serving():
     contest = Contest(queries=50, tables=[letter * 32 for letter in "abcdefgh"])
     for page in ["/report", "/truth", "/ranking", "/queries/q49/ranking", "/trial", "/entry", ""]:
         assert_all_answered(contest, page)
+
+    # This crowd is too large for a minute on 4 cores, so some are told to come back.
+    replies = all_at_once(partial(contest.ask, page="/report"), contest.teams * 6)
+    turned_away = [reply for reply in replies if reply.status != 200]
+    print(f"of {len(replies)} requests for a report, {len(turned_away)} were turned away")
+    assert all(reply.status == 503 and reply.headers["retry-after"] for reply in turned_away)

@@ -16,7 +16,7 @@ pub const large_bodies: http.Options = http.Options { max_body: 4 << 20, cpu: 2s
 pub fn add_routes(edit router: http.Router<Text>) {
   router.with(large_bodies, group => group.write("POST /contests", create))
   router.read("GET /contests", list)
-  router.read("GET /contests/:id", show)
+  router.with(reading.may_wait, group => group.read("GET /contests/:id", show))
   router.write("POST /contests/:id/invitations", invite)
   router.write("POST /contests/:id/withdraw", withdraw)
 }
@@ -138,7 +138,7 @@ data Listing { contests: List<Summary>, next: Text? }
 Listing is Json { writes_null = true }
 
 fn list(caller: SignedIn<Text>, request: Request, wanted: Wanted) -> Listing {
-  reading.read(caller, request, state => {
+  reading.at_once(caller, request, state => {
     page = state.contests.all().reversed().page(wanted.from, wanted.limit, summary)
     Listing { contests: page.items, next: page.next }
   })
@@ -155,7 +155,7 @@ data QueryView {
 data ContestView is Json { summary: format.Flat<Summary>, queries: List<QueryView> }
 
 fn show(caller: SignedIn<Text>, request: Request, id: Str) -> ContestView {
-  reading.read(caller, request, state => {
+  reading.in_turn(caller, request, id, state => {
     contest = state.contest(id)
     queries = contest.queries.map(query => QueryView {
       name: query.name,

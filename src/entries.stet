@@ -13,7 +13,7 @@ import ./state { Contest, database, Entry, organizer_role, State }
 
 pub fn add_routes(edit router: http.Router<Text>) {
   router.with(contests.large_bodies, group => group.write("PUT /contests/:id/entry", seal))
-  router.read("GET /contests/:id/entry", show)
+  router.with(reading.may_wait, group => group.read("GET /contests/:id/entry", show))
 }
 
 // By the name of each query.
@@ -94,7 +94,7 @@ fn seal(caller: SignedIn<Text>, request: Request, id: Str, new: NewEntry) -> Res
 data EntryView is Json { team: Text, sealed_at: Moment, estimates: Estimates }
 
 fn show(caller: SignedIn<Text>, request: Request, id: Str) -> EntryView {
-  reading.read(caller, request, state => {
+  reading.in_turn(caller, request, id, state => {
     entry = state.own_entry(caller, id)
     var estimates = Estimates()
     for at, query in state.contest(id).queries {

@@ -24,12 +24,14 @@ pub fn add_routes(edit router: http.Router<Text>) {
   // contest can't be made smaller, so closing may compute for as long as a request may last.
   router.with(http.Options { cpu: 30s }, group => group.write("POST /contests/:id/close", close))
   router.read("GET /contests/:id/ranking", show_ranking)
-  router.read("GET /contests/:id/queries/:name/ranking", show_query_ranking)
-  router.read("GET /contests/:id/report", show_report)
-  router.read("GET /contests/:id/truth", show_truth)
+  router.with(reading.may_wait, group => {
+    group.read("GET /contests/:id/queries/:name/ranking", show_query_ranking)
+    group.read("GET /contests/:id/report", show_report)
+    group.read("GET /contests/:id/truth", show_truth)
 
-  // A trial is a POST only for its body. As a `read`, it can't save anything.
-  router.with(contests.large_bodies, group => group.read("POST /contests/:id/trial", show_trial))
+    // A trial is a POST only for its body. As a `read`, it can't save anything.
+    group.with(contests.large_bodies, large => large.read("POST /contests/:id/trial", show_trial))
+  })
 }
 
 fn close(caller: Staff<Text>, request: Request, id: Str) -> Response {
@@ -40,7 +42,7 @@ fn close(caller: Staff<Text>, request: Request, id: Str) -> Response {
 }
 
 fn show_ranking(caller: SignedIn<Text>, request: Request, id: Str) -> Ranking {
-  reading.read(caller, request, state => state.ranking(id))
+  reading.at_once(caller, request, state => state.ranking(id))
 }
 
 data Report is Json {
@@ -155,7 +157,7 @@ fn report_for(state: State, caller: SignedIn<Text>, id: Str) -> Report {
 }
 
 fn show_report(caller: SignedIn<Text>, request: Request, id: Str) -> Report {
-  reading.read(caller, request, state => report_for(state, caller, id))
+  reading.in_turn(caller, request, id, state => report_for(state, caller, id))
 }
 
 // A report, without the team and its rank.
@@ -210,7 +212,7 @@ fn trial_for(state: State, id: Str, estimates: [Counts]) -> Trial {
 }
 
 // If a team tries the body that it sealed, each field of the answer is the same as in its report.
-// `entries.seal` and `show_trial` each claim that their counts are kept as the body has them.
+// `entries.seal` and `try_body` each claim that their counts are kept as the body has them.
 pub proof fn trial_agrees_with_report(
   state: State,
   caller: SignedIn<Text>,
@@ -240,20 +242,27 @@ pub proof fn trial_agrees_with_report(
   }
 }
 
-fn show_trial(caller: SignedIn<Text>, request: Request, id: Str, new: NewEntry) -> Trial {
-  claim before trial_for(state, contest_id, estimates) {
+fn try_body(state: State, id: Str, new: NewEntry) -> Trial {
+  claim before trial_for(judged, contest_id, estimates) {
     contest_id == id
-      and state.contests.row(id) is some(contest)
+      and judged.contests.row(id) is some(contest)
       and are_kept_as(new.estimates, contest.queries, estimates)
   }
 
+  trial_for(state, id, read_estimates(state.contest(id).queries, new.estimates))
+}
+
+// The body is only parsed in its turn, or a crowd of large ones would hold up every core.
+fn show_trial(
+  caller: SignedIn<Text>,
+  request: Request,
+  id: Str,
+  body: http.Later<NewEntry>,
+) -> Trial {
   // It reads nobody's entry.
   claim never uses private_rows.read_as except [State.true_counts]
 
-  reading.read(caller, request, state => {
-    estimates = read_estimates(state.contest(id).queries, new.estimates)
-    trial_for(state, id, estimates)
-  })
+  reading.in_turn(caller, request, id, state => try_body(state, id, body.read()))
 }
 
 // Whether that team has an entry, and the standing has its name and says what its report does.
@@ -325,14 +334,14 @@ fn show_query_ranking(
   id: Str,
   name: Str,
 ) -> QueryRanking {
-  reading.read(caller, request, state => query_ranking(state, id, name))
+  reading.in_turn(caller, request, id, state => query_ranking(state, id, name))
 }
 
 data QueryTruth { name: Text, true_counts: NamedCounts, best_order: List<Name>, best_cost: Int }
 data Truth is Json { queries: List<QueryTruth> }
 
 fn show_truth(caller: SignedIn<Text>, request: Request, id: Str) -> Truth {
-  reading.read(caller, request, state => {
+  reading.in_turn(caller, request, id, state => {
     truth = state.true_counts(id)
     var queries = List<QueryTruth>()
     for at, query in state.contest(id).queries {

@@ -3,12 +3,29 @@
 
 The contest has a fifth of the most queries, to keep this short. slow/crowds.py has the largest.
 """
+import threading
+
 from crowd import Contest, assert_all_answered
-from service import serving
+from service import all_at_once, call, serving, sign_in
 
 QUERIES = 10
 PAGES = ["", "/entry", "/ranking", "/truth", "/report", "/trial"]
 BY_QUERY = [f"/queries/q{number}/ranking" for number in range(QUERIES)]
+
+
+def assert_logout_ends_waiting_requests(contest):
+    """A thief asks for the report 1,000 times, and the team logs out once the first has been answered."""
+    stolen, owner = contest.teams[0], sign_in("/login", "team0")
+    first = threading.Lock()
+
+    def ask(token, **options):
+        reply = contest.ask(token, "/report", **options)
+        if first.acquire(blocking=False):
+            call("POST", "/logout/all", owner, status=204)
+        return reply.status
+
+    assert set(all_at_once(ask, [stolen] * 1000)) == {200, 401}
+
 
 with serving():
     contest = Contest(QUERIES, tables=[letter * 32 for letter in "abcdefgh"])
@@ -16,3 +33,4 @@ with serving():
         assert_all_answered(contest, page)
     assert_all_answered(contest, *BY_QUERY)
     assert_all_answered(contest, *PAGES, *BY_QUERY)
+    assert_logout_ends_waiting_requests(contest)
