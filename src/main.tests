@@ -1332,6 +1332,65 @@ test "a trial is refused for a bad body as an entry is, and then unless the cont
   })
 }
 
+// ## Sending an entry on
+
+test "an entry is sent on just as it's read, and becomes its sender's" {
+  with_server(() => {
+    (olga, ann, bob, eve) = (log_in("olga"), sign_up("ann"), sign_up("bob"), sign_up("eve"))
+    (a, _) = publish_shop(olga, "")
+    expect ann.put("{a}/entry", poor_entry).status() == 200
+    expect olga.post("{a}/withdraw", "").status() == 204
+    (b, _) = publish_shop(olga, "")
+    shown = ann.get("{a}/entry").body
+
+    scenarios.wait(1m)
+    sent_at = checkpoint().at
+    resent = ann.put("{b}/entry", shown)
+    expect resent.status() == 200 and is_sealed_just_after(resent, sent_at)
+
+    anns = ann.get("{b}/entry").body
+    scenarios.wait(1m)
+    expect bob.put("{b}/entry", shown).text_at("team") == "bob"
+    expect ann.get("{b}/entry").body == anns
+    expect olga.post("{b}/close", "").status() == 204
+    expect standings(eve.get("{b}/ranking"), ["rank", "team", "cost"])
+      == [`1 "ann" 5090`, `1 "bob" 5090`]
+
+    tried = eve.post("{b}/trial", shown)
+    expect fields(tried, ["cost", "best_cost", "fix_first"]) == `5090 790 "shop"`
+    expect not tried.body.contains("team")
+  })
+}
+
+fn is_sealed_just_after(reply: scenarios.Reply, sent_at: Int) -> Bool {
+  sent_at <= json.decode<Moment>(reply.json_at("sealed_at")).ms() < sent_at + 1000
+}
+
+test "an entry or a trial takes no other field, and those two only as an entry shows them" {
+  with_server(() => {
+    (olga, ann) = (log_in("olga"), sign_up("ann"))
+    (contest, _) = publish_shop(olga, "")
+    expect ann.put("{contest}/entry", poor_entry).status() == 200
+    shown = ann.get("{contest}/entry")
+    (team, sealed_at) = (shown.json_at("team"), shown.json_at("sealed_at"))
+    with_rank = shown.body.replace(`"team"`, `"rank":1,"team"`)
+    expect is_refused(ann.put("{contest}/entry", with_rank), 400, "unknown_name")
+
+    for (bad, field) in [
+      (with_rank, "rank"),
+      ("\{\"team\":{team},\"sealed_at\":{sealed_at}}", "estimates"),
+      (shown.body.replace(team, "7"), "team"),
+      (shown.body.replace(team, "null"), "team"),
+      (shown.body.replace(sealed_at, `"yesterday"`), "sealed_at"),
+      (shown.body.replace(sealed_at, "null"), "sealed_at"),
+    ] {
+      for reply in [ann.put("{contest}/entry", bad), ann.post("{contest}/trial", bad)] {
+        expect reply.status() == 400 and reply.text_at("field") == field
+      }
+    }
+  })
+}
+
 // ## Whole contests, against the model
 
 // Neither the tables nor the queries are in alphabetical order.
