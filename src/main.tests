@@ -1391,6 +1391,40 @@ test "an entry or a trial takes no other field, and those two only as an entry s
   })
 }
 
+type Signer = own | rival | organizer | other(Text)
+
+test "whatever name and time are sent, an entry is its sender's, and is judged by its estimates" (
+  signer: Signer,
+  sealed_at: Moment,
+  is_perfect: Bool,
+) {
+  name: Text = match signer {
+    :own => "ann"
+    :rival => "bob"
+    :organizer => "olga"
+    :other(text) => text
+  }
+
+  plain = if is_perfect { perfect_entry } else { poor_entry }
+  signed = "\{\"team\":{json.quote(name)},\"sealed_at\":{json.encode(sealed_at)},{plain[1..]}"
+  with_server(() => {
+    (olga, ann, bob) = (log_in("olga"), sign_up("ann"), sign_up("bob"))
+    (contest, _) = publish_shop(olga, "")
+    expect bob.put("{contest}/entry", poor_entry).status() == 200
+    (bobs, sent_at) = (bob.get("{contest}/entry").body, checkpoint().at)
+    for reply in [ann.put("{contest}/entry", signed), ann.get("{contest}/entry")] {
+      expect reply.status() == 200 and reply.text_at("team") == "ann"
+      expect is_sealed_just_after(reply, sent_at)
+    }
+
+    expect bob.get("{contest}/entry").body == bobs
+    expect olga.post("{contest}/close", "").status() == 204
+    expect standings(bob.get("{contest}/ranking"), ["team", "cost"])
+      == [if is_perfect { `"ann" 790` } else { `"ann" 5090` }, `"bob" 5090`]
+    expect ann.post("{contest}/trial", signed).body == ann.post("{contest}/trial", plain).body
+  })
+}
+
 // ## Whole contests, against the model
 
 // Neither the tables nor the queries are in alphabetical order.
@@ -1658,6 +1692,10 @@ fn check_results(
     // A trial of the sealed estimates is the report, less its first two fields.
     tried = clients[Int(team)].post("{path}/trial", drawn_entry(queries, dice))
     expect report.body == "\{\"team\":\"{team.name}\",\"rank\":{rank},{tried.body[1..]}"
+
+    // Whatever an entry shows can be sent back.
+    shown = clients[Int(team)].get("{path}/entry").body
+    expect clients[Int(team)].post("{path}/trial", shown).body == tried.body
   }
 }
 

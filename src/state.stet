@@ -280,10 +280,10 @@ pub State is saved_state.Stored {
         }
       }
 
-      // An entry goes by the name of its team's account.
+      // An entry goes by the name of its team's account, and is dated when it's sealed.
       proved require every id: Text {
         if after.entry(id, tx.user_id) is some(entry) and before.entry(id, tx.user_id) != entry {
-          tx.members.get(tx.user_id)?.name == entry.team
+          tx.members.get(tx.user_id)?.name == entry.team and entry.sealed_at == tx.now
         }
       }
     }
