@@ -37,6 +37,7 @@ None.
 22. Entries in contests that are open to all never take the memory that's left for invited teams.
 23. If all 1,000 teams of the largest contest ask for a result at once, each is answered within a minute
     on 4 cores, and sealing in another contest still takes under five seconds.
+24. Whatever `team` and `sealed_at` I send, my entry is mine alone, and is judged by its estimates alone.
 
 ## Other rules
 - A plan joins one table at a time, with no cross products, so bushy plans aren't considered. It costs
@@ -67,6 +68,8 @@ None.
 - A count may be written as `100` or `100.0`, but not with an exponent, as in `1e2`.
 - An entry with a missing or unknown query or step is refused whole, and the earlier entry stands.
   It gets 400 even if the contest has closed or was withdrawn.
+- In an entry or a trial, `team` may be any text and `sealed_at` any RFC 3339 time. Anything else there,
+  including `null`, gets 400.
 - Only a closed contest takes trials, since they disclose true counts (rules 1 and 11). An open one
   answers 409 `not_closed` and a withdrawn one 409 `withdrawn`, even to an organizer. As for an entry, a
   bad body gets its 400 first.

@@ -63,9 +63,10 @@ its `field`. A request that comes too early gets 409 `not_closed`, and one that'
 
 **Withdraw a mistaken contest, and don't close it.** Closing a contest discloses any true counts that
 another shares. A withdrawn one can still be listed and read, with `is_withdrawn` true and `is_closed`
-false, and a team can still read its own entry, to send it to the replacement. Sealing, closing,
-inviting, withdrawing again, and asking for any ranking, its truth, a report or a trial get 409
-`withdrawn`.
+false. Sealing, closing, inviting, withdrawing again, and asking for any ranking, its truth, a report or a
+trial get 409 `withdrawn`. A team can still read its own entry, and send that reply unchanged to the
+replacement. An entry or a trial accepts its `team` and `sealed_at`, and ignores them, so an entry is
+always its sender's, and dated when it's sealed. Any other unknown field gets 400.
 
 **To choose who enters,** publish the contest with `"invite_only": true`, which never changes. Otherwise
 one stranger can sign up enough teams to use up its places. Invite each team once it has signed up, by
@@ -224,8 +225,8 @@ trust Stet's libraries for big integers, storage and sign-in, and that no two ac
   counts can't be read while it's marked as withdrawn.
 - A stored entry is read only for its own team, to work out a closed contest's ranking, or to plan a
   query of a closed contest with open results. Planning gives out just the team's name and join order.
-- Only its own team can write an entry, only under its account's name, and only while the contest is
-  open. An organizer can't enter.
+- Only its own team can write an entry, only under its account's name and the time of its sealing, and only
+  while the contest is open. An organizer can't enter.
 - Queries and true counts never change, a closed contest stays closed, and its ranking never changes.
 - A contest's `scoring`, `open_results` and `invite_only` are as it was published, for good.
 - Only an open invite-only contest takes invitations, and none is ever removed.

@@ -60,7 +60,11 @@ pub fn read_estimates(queries: [Query], given: Estimates) -> List<Counts> {
   })
 }
 
-pub data NewEntry is Json { estimates: Estimates }
+// `team` and `sealed_at` are ignored. They're here so that an `EntryView` can be sent on as it's
+// read.
+pub data NewEntry { team: Text? = none, sealed_at: Moment? = none, estimates: Estimates }
+pub NewEntry is Json { null_is_none = false }
+
 data Receipt is Json { team: Text, sealed_at: Moment }
 
 fn seal(caller: SignedIn<Text>, request: Request, id: Str, new: NewEntry) -> Response {

@@ -1316,7 +1316,7 @@ test "a trial is refused for a bad body as an entry is, and then unless the cont
       "",
       `{}`,
       `{"estimates":{}}`,
-      good.replace(`{"estimates"`, `{"team":"ann","estimates"`),
+      good.replace(`{"estimates"`, `{"rank":1,"estimates"`),
       good.replace("film", "movie"),
       good.replace(`"r+m":44,`, ""),
       good.replace(`"r+m":44`, `"a+m":44`),
@@ -2162,11 +2162,14 @@ fn set_up_team(name: Str) -> Customer {
     _ = team.put("{contest}/entry", entry((800, 900), (1, 2)))
   }
 
+  shown = team.get("{withdrawn}/entry").body
+  _ = team.put("{open}/entry", shown)
   _ = olga.post("{closed}/close", "")
   _ = olga.post("{withdrawn}/withdraw", "")
   _ = team.get("{closed}/report")
   _ = team.get("{closed}/queries/shop/ranking")
   _ = team.post("{closed}/trial", entry((5, 6), (7, 8)))
+  _ = team.post("{closed}/trial", shown)
   Customer {
     people: [team],
     staff: [olga],
