@@ -173,6 +173,8 @@ try '{"c+o": 5000, "o+i": 700, "c+o+i": 90}'
 - **A crowd's trials wait in memory,** of which large bodies may take a quarter. With the longest names,
   1,000 trials come to 2 GB. So with a limit under 8 GB, they can hold up an entry of over 64 KB, by 20 s
   in a test with 500 MB.
+- **Tokens end by themselves.** Each lasts 30 days, which a contest may outlast, so log in again on a 401.
+  An account keeps at most 20, and a further login ends the one that has gone unused for longest.
 - **Names may look alike.** "ann" and "аnn", with a Cyrillic "а", are two teams in a ranking. So get
   the name to invite from the team itself.
 - **A total can give away its parts,** even without open results. The ranking and the true counts may be
@@ -180,6 +182,10 @@ try '{"c+o": 5000, "o+i": 700, "c+o+i": 90}'
 - **Restored data forgets all that came after its backup.** A contest that has since closed is open
   again, and takes entries, though its true counts are known. Withdraw it. Later withdrawals, logouts,
   password changes and dismissals are undone too, and have to be repeated.
+- **A closed contest can reopen without a restore.** Stop the service before you move or replace its data
+  folder. Otherwise closing may answer 204, and the contest still be open after a restart. It can also
+  reopen if the end of the data is cut off after a kill. So after any damage, check which contests are
+  open, and withdraw any that had ended.
 
 ## What's proved
 These hold for every query of up to 8 tables and all counts, whenever the code gives an answer. They

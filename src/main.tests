@@ -932,6 +932,24 @@ test "whatever fails, an account's tokens end together, and for good if it was t
   })
 }
 
+test "an account keeps 20 tokens, and each lasts 30 days" {
+  with_server(() => {
+    first = sign_up("cy")
+    later = List.filled_by(20, _ => log_in("cy"))
+    expect first.get("/contests").status() == 401
+    for cy in later { expect cy.get("/contests").status() == 200 }
+
+    // The token that ends is the one that has gone unused for longest.
+    scenarios.move_clock(scenarios.day * 29)
+    expect later[0].get("/contests").status() == 200
+    newest = log_in("cy")
+    expect later[0].get("/contests").status() == 200 and later[1].get("/contests").status() == 401
+
+    scenarios.move_clock(scenarios.day)
+    expect later[0].get("/contests").status() == 401 and newest.get("/contests").status() == 200
+  })
+}
+
 // ## A season of contests, on one server
 
 // README.md's contest. `extra` is put before its title.
