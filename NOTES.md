@@ -1,7 +1,10 @@
 # Notes
 
 ## Open questions
-None.
+- May a replaced entry lose its `idempotency-key` when memory is short? The ticket leaves the second half
+  of memory to replaced entries, but strangers could fill it with those keys, which breaks rule 22. So the
+  keys are rationed, as Other rules says. A late repeat of an entry whose key wasn't kept is sealed again,
+  even over a newer one.
 
 ## Rules that must always hold
 1. Nobody is told a true count before closing, not even by a validation error or a trial.

@@ -898,7 +898,7 @@ test "whatever a stolen token keeps sending, none of it works once its account h
     // A guess that was waiting for its turn is still told that it's wrong, as a login would be.
     for at, (reply, answered_at) in replies {
       is_guess = attempts[at].misuse is :guess_password and is_refused(reply, 403, "bad_password")
-      if answered_at > logged_out_at and not is_guess { expect reply.status() == 401 }
+      if answered_at > logged_out_at and not is_guess { expect is_refused(reply, 401, "bad_key") }
     }
 
     expect stolen.get("/contests").status() == 401

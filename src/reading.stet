@@ -14,7 +14,10 @@ pub inline fn at_once<T: Copy + Owned>(
   f: pure fn(State) -> T fails error.Error,
 ) -> T {
   sessions = database.members().list_sessions(rules.caller(caller))
-  if not sessions.any(session => session.is_current) { fail error.new(401) }
+  if not sessions.any(session => session.is_current) {
+    fail error.new(401, "the session has ended", code: "bad_key")
+  }
+
   database.read(request, f)
 }
 

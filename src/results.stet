@@ -259,6 +259,8 @@ fn show_trial(
   id: Str,
   body: http.Later<NewEntry>,
 ) -> Trial {
+  claim never uses trial_for except [try_body]
+
   // It reads nobody's entry.
   claim never uses private_rows.read_as except [State.true_counts]
 
