@@ -170,6 +170,7 @@ try '{"c+o": 5000, "o+i": 700, "c+o+i": 90}'
 - **A crowd waits its turn.** On 4 cores, when all 1,000 teams of the largest contest asked at once, their
   reports or trials took up to 22 s, and anything else up to 7 s. Sealing in another contest took at most 1 s.
   A request that has waited for a minute gets 503 with `retry-after`, so a larger crowd may have to try again.
+  So may a smaller one, on a server that has used half of its memory or has under 500 MB.
 - **A crowd's trials wait in memory,** of which large bodies may take a quarter. With the longest names,
   1,000 trials come to 2 GB. So with a limit under 8 GB, they can hold up an entry of over 64 KB, by 20 s
   in a test with 500 MB.

@@ -2,6 +2,7 @@
 """Has strangers fill a small server's memory with entries, and checks what's left for invited teams."""
 import json
 import random
+import time
 import uuid
 from concurrent.futures import ThreadPoolExecutor
 from functools import partial
@@ -23,11 +24,28 @@ def entry(size, rows=1):
     return {"estimates": {f"q{number}": {"a+b": rows} for number in range(size)}}
 
 
-def is_accepted(team, contest, size, **options):
+def seal(team, contest, size, **options):
     key = {"idempotency-key": uuid.uuid4().hex}
-    reply = send("PUT", f"{contest}/entry", team, entry(size), key, **options)
+    return send("PUT", f"{contest}/entry", team, entry(size), key, **options)
+
+
+def was_accepted(reply):
     assert reply.status == 200 or (reply.status, json.loads(reply.body)["error"]) == (507, "memory"), reply
     return reply.status == 200
+
+
+def is_accepted(team, contest, size):
+    return was_accepted(seal(team, contest, size))
+
+
+def is_accepted_in_crowd(team, contest, size, **options):
+    """A server this small has a short queue, so it may tell some of a crowd to come back."""
+    reply = seal(team, contest, size, **options)
+    for _ in range(5):
+        if reply.status == 503:
+            time.sleep(int(reply.headers["retry-after"]))
+            reply = seal(team, contest, size)
+    return was_accepted(reply)
 
 
 def strangers_leave_room_for_everything_else():
@@ -42,8 +60,8 @@ def strangers_leave_room_for_everything_else():
     with ThreadPoolExecutor(8) as pool:
         accepted = dict(zip(tries, pool.map(lambda it: is_accepted(*it, 50), tries)))
     assert set(accepted.values()) == {True, False}
-    for (team, contest), was_accepted in accepted.items():
-        call("GET", f"{contest}/entry", team, status=200 if was_accepted else 404)
+    for (team, contest), is_in in accepted.items():
+        call("GET", f"{contest}/entry", team, status=200 if is_in else 404)
 
     call("PUT", f"{invited}/entry", ann, entry(50))
     late, key = entry(50, rows=2), {"idempotency-key": "late"}
@@ -92,7 +110,7 @@ def invited_teams_keep_their_share(limit, dice):
     while True:
         size = dice.choice([1, 7, 23, 50, 50, 50]) if entries else 1
         contest = publish(olga, size)
-        accepted = all_at_once(partial(is_accepted, contest=contest, size=size), teams)
+        accepted = all_at_once(partial(is_accepted_in_crowd, contest=contest, size=size), teams)
         entries += [(team, contest, size) for team, is_in in zip(teams, accepted) if is_in]
         taken += sum(accepted) * size * QUERY_BYTES
         if not any(accepted):
