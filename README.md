@@ -80,8 +80,8 @@ team's `rank` by true cost on that query, and its `order`, `true_cost` and `rati
 estimates or corrections. An unknown query gets 404, before any 409. A closed contest without open
 results answers 403 `private_results`, even to an organizer.
 
-**If a token leaks,** send `POST /logout/all` with any token of that account, and log in again. Wrong
-passwords never hold that up, though a thief's guesses can hold up a password change until it's done.
+**If a token leaks,** send `POST /logout/all` with any token of that account, and log in again. Do that
+before any password change, since a thief's wrong passwords can hold that up, but never the logout.
 Then check your entries, since one that the thief sealed stands until you replace it.
 
 **If a password leaks,** change it by `POST /password`. A new `ORGANIZER_PASSWORD` is ignored for a name
@@ -168,7 +168,7 @@ try '{"c+o": 5000, "o+i": 700, "c+o+i": 90}'
   other refusal comes first. The rest is left for invited teams, replaced entries, signing up and
   everything else, which are refused from three quarters. Restart with a higher limit to make room.
 - **A crowd waits its turn.** On 4 cores, when all 1,000 teams of the largest contest asked at once, their
-  reports or trials took up to 22 s, and anything else up to 7 s. Sealing in another contest took at most 1 s.
+  reports or trials took up to 22 s, and anything else up to 7 s. Sealing in another contest took under 2 s.
   A request that has waited for a minute gets 503 with `retry-after`, so a larger crowd may have to try again.
   So may a smaller one, on a server that has used half of its memory or has under 500 MB.
 - **A crowd's trials wait in memory,** of which large bodies may take a quarter. With the longest names,
