@@ -1,46 +1,38 @@
 # Notes
 
-## Open questions
-- May a replaced entry lose its `idempotency-key` when memory is short? The ticket leaves the second half
-  of memory to replaced entries, but strangers could fill it with those keys, which breaks rule 22. So the
-  keys are rationed, as Other rules says. A late repeat of an entry whose key wasn't kept is sealed again,
-  even over a newer one.
-
 ## Rules that must always hold
-1. Nobody is told a true count before closing, not even by a validation error or a trial.
-2. Every team's plan is the cheapest under its own numbers, of the join orders that the organizer's
+1. Nobody is told a true count before closing, not even by a validation error or a trial. A withdrawn
+   contest never discloses one, and is never judged or reopened.
+2. I'm asked to estimate every step that an allowed order takes, and each count is used for the query
+   and the step that it was sent for.
+3. Every team's plan is the cheapest under its own numbers, of the join orders that the organizer's
    joins allow, with the same cost formula and tie-break, and is priced by the truth.
-3. Perfect estimates score the best possible cost, or 1000 by ratio, and no entry beats them.
-4. The correction that I'm shown is the one that would have helped that query most, and `fix_first`
+4. Perfect estimates get the best possible cost, and a score of 1000 by ratio. No entry beats them.
+5. The correction that I'm shown is the one that would have helped that query most, and `fix_first`
    names the query whose correction would have helped my result most, under the contest's scoring.
-5. In a sum contest, a team that cost less than mine ranks above me, and one that cost the same shares
+6. In a sum contest, a team that cost less than mine ranks above me, and one that cost the same shares
    my rank. In a ratio contest that goes for the product of our exact ratios, however small the
    difference.
-6. Nobody else can read or change my entry, and one that was accepted before closing is judged.
-7. The queries and true counts never change, and after closing, nor do the entries or the ranking.
-8. I'm asked to estimate every step that an allowed order takes, and each count is used for the query
-   and the step that it was sent for.
-9. The ranking has my entry exactly once, under my name and at my total, and my report adds up to that.
-10. Only an organizer can create, close or withdraw a contest, or invite a team to one.
-11. A withdrawn contest never discloses a true count, and is never judged or reopened.
-12. In an invite-only contest only invited teams have entries, and each invited team has a place.
-13. A dismissed organizer can do nothing, and nor can a password or token from before a password change.
-14. No route can dismiss or rename an account, change its role, or set another account's password.
-15. A contest's `scoring` and `open_results` never change.
-16. Nobody else is shown my plan or my cost on a query, unless the contest was published with open
-    results and has closed. Even then, my estimates stay my own.
-17. The results by query agree with my report, and my costs in them add up to my cost in the ranking.
-18. The ranking shows every team's totals, with or without open results. That holds even where a rival
-    can work out a plan or a cost from them, as in a contest with one query.
-19. A trial is judged just as an entry is. If I try the estimates that I sealed, each of its fields is
-    the same as in my report.
-20. A trial changes no entry, ranking or report, and nobody else sees the estimates that I tried.
-21. Once I've logged out everywhere, no earlier token of mine can do anything, whatever its holder keeps
-    sending. Wrong passwords never hold that logout up.
-22. Entries in contests that are open to all never take the memory that's left for invited teams.
-23. If all 1,000 teams of the largest contest ask for a result at once, each is answered within a minute
+7. If my entry was accepted before closing, the ranking has it exactly once, under my name and at my
+   total. My report and the results by query agree, and my costs in each add up to that total.
+8. Nobody else can read or change my entry. Whatever `team` and `sealed_at` I send, it's mine alone, and
+   is judged by its estimates alone.
+9. Nobody else is shown my plan or my cost on a query, unless the contest has open results and has
+   closed. Even then, my estimates stay my own. But every ranking shows every team's totals, even where
+   a rival can work out a plan or a cost from them.
+10. A trial is judged just as an entry is, so for the estimates that I sealed, each of its fields is the
+    same as in my report. It changes no entry, ranking or report, and nobody else sees what I tried.
+11. A contest's queries, true counts and options never change. After closing, nor do its entries or its
+    ranking.
+12. Only an organizer can create, close or withdraw a contest, or invite a team to one.
+13. In an invite-only contest only invited teams have entries, and each invited team has a place.
+14. Access that has ended stays ended, whatever its holder keeps sending. That goes for a dismissed
+    organizer, for a password or a token from before a password change, and for a token from before its
+    account logged out everywhere. Wrong passwords never hold that logout up.
+15. No route can dismiss or rename an account, change its role, or set another account's password.
+16. Entries in contests that are open to all never take the memory that's left for invited teams.
+17. If all 1,000 teams of the largest contest ask for a result at once, each is answered within a minute
     on 4 cores, and sealing in another contest still takes under five seconds.
-24. Whatever `team` and `sealed_at` I send, my entry is mine alone, and is judged by its estimates alone.
 
 ## Other rules
 - A plan joins one table at a time, with no cross products, so bushy plans aren't considered. It costs
@@ -73,14 +65,15 @@
   It gets 400 even if the contest has closed or was withdrawn.
 - In an entry or a trial, `team` may be any text and `sealed_at` any RFC 3339 time. Anything else there,
   including `null`, gets 400.
-- Only a closed contest takes trials, since they disclose true counts (rules 1 and 11). An open one
+- Only a closed contest takes trials, since they disclose true counts (rule 1). An open one
   answers 409 `not_closed` and a withdrawn one 409 `withdrawn`, even to an organizer. As for an entry, a
   bad body gets its 400 first.
 - An invitation with a name that's no team's gets 400 whatever state its contest is in. No route
   lists a contest's invitations.
 - An entry can't be withdrawn. A team that's already in a full contest may still replace its entry.
-- Once half of memory is used, an `idempotency-key` only counts on 10 of a team's entries a day in contests
-  that are open to all, since keys take memory too (rule 22). The others are sealed as if they had no key.
+- Once half of memory is used, each entry that a team sends to a contest that's open to all uses its
+  allowance of 10 a day, with or without an `idempotency-key`. Past that, even a key that was kept is
+  ignored, so a late repeat can replace a newer entry.
 - A team that didn't enter isn't ranked, and gets 404 for its entry and its report.
 - No two accounts share a name, even in a different case.
 - Teams that tie are listed by the bytes of their names, so "Zed" comes before "ann".
