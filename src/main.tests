@@ -4,31 +4,18 @@ import runtime
 import tasks
 import server/access_test { Customer }
 import server/request_search
-import server/scenarios { TestClient, anonymous, as_user, checkpoint, kill, power_loss, start }
+import server/scenarios { anonymous, as_user, checkpoint, kill, power_loss, start, TestClient }
 import server/two_worlds
 import ./graph { Order, Position, TableSet }
 import ./model { Dice, Fraction, Sketch, Sparse }
 import ./planner { Counts }
 import ./ranking { Scoring }
+import ./scenes/helpers {
+  change_password, credentials, fields, invite, is_refused, log_in, log_out_everywhere, sign_up,
+  sign_up_teams, standings, try_log_in, with_key, with_server,
+}
 
 with scenarios
-
-fn with_server(scene: fn()) {
-  scenarios.run(main, settings: ["ORGANIZER_NAME=olga", "ORGANIZER_PASSWORD=olga password"], scene)
-}
-
-fn sign_up(name: Str) -> TestClient {
-  as_user(name).with_login(anonymous().post("/join", "name={name}&password={name}+password", :form))
-}
-
-fn log_in(name: Str) -> TestClient {
-  as_user(name)
-    .with_login(anonymous().post("/login", "name={name}&password={name}+password", :form))
-}
-
-fn credentials(name: Str, password: Str) -> Text {
-  json.object().put("name", name).put("password", password).finish()
-}
 
 // Two queries, each a chain of three tables.
 const spring = """
@@ -295,10 +282,6 @@ test "after closing, a team is shown its plans and its best corrections" {
 
 // ## Withdrawing
 
-fn is_refused(reply: scenarios.Reply, status: Int, code: Str) -> Bool {
-  reply.status() == status and reply.text_at("error") == code
-}
-
 test "a mistaken contest can be ended without giving away its replacement" {
   with_server(() => {
     (olga, ann) = (log_in("olga"), sign_up("ann"))
@@ -346,10 +329,6 @@ fn publish_with(organizer: TestClient, invite_only: Bool) -> Text {
   publish(organizer, "\"invite_only\": {invite_only}, ")
 }
 
-fn invite(organizer: TestClient, contest: Str, team: Str) -> scenarios.Reply {
-  organizer.post("{contest}/invitations", json.object().put("team", team).finish())
-}
-
 test "strangers can't use up the places in an invite-only contest" {
   set_time_limit(5m)
 
@@ -357,9 +336,8 @@ test "strangers can't use up the places in an invite-only contest" {
     (olga, ann, body) = (log_in("olga"), sign_up("ann"), entry((1, 2), (3, 4)))
     contest = publish_with(olga, invite_only: true)
     expect invite(olga, contest, "ann").status() == 204
-    for number in 0..state.max_teams {
-      if number % 500 == 0 { scenarios.wait(1h) }  // One address may sign up 600 teams an hour.
-      expect is_refused(sign_up("team{number}").put("{contest}/entry", body), 403, "not_invited")
+    for stranger in sign_up_teams(state.max_teams) {
+      expect is_refused(stranger.put("{contest}/entry", body), 403, "not_invited")
     }
 
     expect ann.put("{contest}/entry", body).status() == 200
@@ -422,12 +400,7 @@ test "each of 1,000 invited teams has a place, and no more can be invited" {
   with_server(() => {
     olga = log_in("olga")
     contest = publish_with(olga, invite_only: true)
-    var teams = List<TestClient>()
-    for number in 0..=state.max_teams {
-      if number % 500 == 0 { scenarios.wait(1h) }  // One address may sign up 600 teams an hour.
-      teams.push(sign_up("team{number}"))
-    }
-
+    teams = sign_up_teams(state.max_teams + 1)
     for team in teams[2..] { expect invite(olga, contest, team.name).status() == 204 }
 
     // Two teams are invited to the last place at once.
@@ -479,15 +452,6 @@ test "a query's ranking is refused for an unknown name, then for being early, th
 
 // ## Leaked passwords
 
-fn try_log_in(name: Str, password: Str) -> scenarios.Reply {
-  anonymous().post("/login", credentials(name, password))
-}
-
-fn change_password(client: TestClient, old_password: Str, new_password: Str) -> scenarios.Reply {
-  body = json.object().put("old_password", old_password).put("new_password", new_password)
-  client.post("/password", body.finish())
-}
-
 test "changing a leaked password shuts out whoever has it, or a token" {
   with_server(() => {
     (olga, thief) = (log_in("olga"), log_in("olga"))
@@ -531,10 +495,6 @@ test "a new password is held to the rules for signing up, and no password is wri
       expect scenarios.count_writes_containing(password) == 0
     }
   })
-}
-
-fn with_key(client: TestClient, key: Str) -> TestClient {
-  client.with_header("idempotency-key", key)
 }
 
 test "repeating a request from before a password change gets no way in" {
@@ -778,8 +738,6 @@ test "only an account's latest password and later tokens work, until it's dismis
 }
 
 // ## Leaked tokens
-
-fn log_out_everywhere(client: TestClient) -> scenarios.Reply { client.post("/logout/all", "") }
 
 // Sends 40 wrong passwords a second, without waiting for the replies, until it's canceled.
 fn guess_passwords(thief: TestClient) {
@@ -1101,15 +1059,6 @@ fn enter_shops(team: TestClient, contest: Str, shops: [Shop], missed: [Text]) ->
   reply = team.put("{contest}/entry", estimating(guesses))
   expect reply.status() == 200
   reply
-}
-
-// The named fields of a reply as JSON, with spaces between them.
-fn fields(reply: scenarios.Reply, names: [Text], prefix: Str = "") -> Text {
-  names.map(name => reply.json_at("{prefix}{name}")).join(" ")
-}
-
-fn standings(reply: scenarios.Reply, names: [Text]) -> List<Text> {
-  List.filled_by(reply.int_at("standings.size"), at => fields(reply, names, "standings.{at}."))
 }
 
 test "contests are ranked by sum or by ratio, and some show their results by query" {
@@ -1875,9 +1824,8 @@ test "a contest that's at every limit can be closed, and its results read" {
     olga = log_in("olga")
     contest =
       publish_drawn(olga, queries, Options { scoring: each(Scoring.all), open_results: true })
-    for team in 0..state.max_teams {
-      if team % 500 == 0 { scenarios.wait(1h) }  // One address may sign up 600 teams an hour.
-      expect sign_up("team{team}").put("{contest}/entry", body).status() == 200
+    for team in sign_up_teams(state.max_teams) {
+      expect team.put("{contest}/entry", body).status() == 200
     }
 
     expect olga.post("{contest}/close", "").status() == 204
