@@ -1,5 +1,5 @@
 // These tests run the real server on a simulated network, disk and clock.
-import json { Json }
+import json
 import runtime
 import tasks
 import server/access_test { Customer }
@@ -11,36 +11,18 @@ import ./model { Dice, Fraction, Sketch, Sparse }
 import ./planner { Counts }
 import ./ranking { Scoring }
 import ./scenes/helpers {
-  change_password, credentials, fields, invite, is_refused, log_in, log_out_everywhere, sign_up,
-  sign_up_teams, standings, try_log_in, with_key, with_server,
+  change_password, credentials, Draft, fields, invite, is_refused, log_in, log_out_everywhere,
+  path_of, publish, SentQuery, shop, shop_only, sign_up, sign_up_teams, standings, try_log_in,
+  with_key, with_server,
 }
 
 with scenarios
 
-// Two queries, each a chain of three tables.
-const spring = """
-  \{"title": "Spring", "queries": [
-    \{"name": "shop", "description": "select …", "tables": ["c", "o", "i"],
-     "joins": [["c", "o"], ["i", "o"]],
-     "true_counts": \{"c+o": 5000, "o+i": 700, "c+o+i": 918273645}},
-    \{"name": "film", "tables": ["a", "r", "m"], "joins": [["a", "r"], ["r", "m"]],
-     "true_counts": \{"a+r": 10, "r+m": 40, "a+r+m": 5}}
-  ]}
-  """
-
-// `extra` is put before the title.
-fn spring_with(extra: Str) -> Text { spring.replace(`"title"`, "{extra}\"title\"") }
-
-// Returns the new contest's path.
-fn publish(organizer: TestClient, extra: Str = "") -> Text {
-  "/contests/{organizer.post("/contests", spring_with(extra)).text_at("id")}"
-}
-
 test "only an organizer can create a contest" {
   with_server(() => {
-    expect anonymous().post("/contests", spring).status() == 401
-    expect sign_up("ann").post("/contests", spring).status() == 403
-    expect log_in("olga").post("/contests", spring).status() == 201
+    expect anonymous().post("/contests", Draft {}.body()).status() == 401
+    expect sign_up("ann").post("/contests", Draft {}.body()).status() == 403
+    expect log_in("olga").post("/contests", Draft {}.body()).status() == 201
   })
 }
 
@@ -85,16 +67,16 @@ test "a contest with a bad query is refused" {
     olga = log_in("olga")
     for (good, bad, field) in [
       (`"film"`, `"shop"`, "queries[1].name"),
-      (`["c", "o", "i"]`, `["c", "o", "o"]`, "queries[0].tables"),
-      (`["c", "o", "i"]`, `["c", "o", "i", "x"]`, "queries[0].joins"),
-      (`["r", "m"]]`, `["r", "x"]]`, "queries[1].joins[1]"),
-      (`"r+m": 40, `, "", "queries[1].true_counts.r+m"),
+      (`["c","o","i"]`, `["c","o","o"]`, "queries[0].tables"),
+      (`["c","o","i"]`, `["c","o","i","x"]`, "queries[0].joins"),
+      (`["r","m"]]`, `["r","x"]]`, "queries[1].joins[1]"),
+      (`"r+m":40,`, "", "queries[1].true_counts.r+m"),
     ] {
-      reply = olga.post("/contests", spring.replace(good, bad))
+      reply = olga.post("/contests", Draft {}.body().replace(good, bad))
       expect reply.status() == 400 and reply.text_at("field") == field
     }
 
-    expect olga.post("/contests", `{"title":"Empty","queries":[]}`).status() == 400
+    expect olga.post("/contests", Draft { queries: [] }.body()).status() == 400
     expect olga.get("/contests").int_at("contests.size") == 0
   })
 }
@@ -113,12 +95,12 @@ test "a contest with a bad option is refused" {
       `{"ratio": []}`,
       `{"ratio": null}`,
     ] {
-      reply = olga.post("/contests", spring_with("\"scoring\": {bad}, "))
+      reply = olga.post("/contests", Draft { scoring: :sum }.body().replace(`"sum"`, bad))
       expect reply.status() == 400 and reply.text_at("field") == "scoring"
     }
 
     for bad in [`"yes"`, `"true"`, "1", "null"] {
-      reply = olga.post("/contests", spring_with("\"open_results\": {bad}, "))
+      reply = olga.post("/contests", Draft { open_results: false }.body().replace("false", bad))
       expect reply.status() == 400 and reply.text_at("field") == "open_results"
     }
 
@@ -154,21 +136,21 @@ test "a refused contest's true counts aren't repeated in the error or the log" {
       "[{secret}]",
       "{secret} x",
     ] {
-      reply = olga.post("/contests", spring.replace(secret, bad))
+      reply = olga.post("/contests", Draft {}.body().replace(secret, bad))
       expect reply.status() == 400 and not reply.contains(secret)
     }
 
-    expect not olga.post("/contests", spring).contains(secret)
+    expect not olga.post("/contests", Draft {}.body()).contains(secret)
     expect since.places_reached(secret).is_empty()
   })
 }
 
 // Estimates for the two first joins of "shop", and then of "film".
-fn entry(shop: (Int, Int), film: (Int, Int)) -> Text {
+fn entry(for_shop: (Int, Int), for_film: (Int, Int)) -> Text {
   estimates = json
     .object()
-    .object("shop", json.object().put("c+o", shop.0).put("o+i", shop.1).put("c+o+i", 1))
-    .object("film", json.object().put("a+r", film.0).put("r+m", film.1).put("a+r+m", 1))
+    .object("shop", json.object().put("c+o", for_shop.0).put("o+i", for_shop.1).put("c+o+i", 1))
+    .object("film", json.object().put("a+r", for_film.0).put("r+m", for_film.1).put("a+r+m", 1))
   json.object().object("estimates", estimates).finish()
 }
 
@@ -325,16 +307,12 @@ test "a contest and the list both say how it has ended" {
 
 // ## Invitations
 
-fn publish_with(organizer: TestClient, invite_only: Bool) -> Text {
-  publish(organizer, "\"invite_only\": {invite_only}, ")
-}
-
 test "strangers can't use up the places in an invite-only contest" {
   set_time_limit(5m)
 
   with_server(() => {
     (olga, ann, body) = (log_in("olga"), sign_up("ann"), entry((1, 2), (3, 4)))
-    contest = publish_with(olga, invite_only: true)
+    contest = publish(olga, Draft { invite_only: true })
     expect invite(olga, contest, "ann").status() == 204
     for stranger in sign_up_teams(state.max_teams) {
       expect is_refused(stranger.put("{contest}/entry", body), 403, "not_invited")
@@ -367,7 +345,7 @@ test "a team is invited by just the names that it can log in with" {
       ("ann\0", false),
       ("a".repeat(60_000), false),
     ] {
-      contest = publish_with(olga, invite_only: true)
+      contest = publish(olga, Draft { invite_only: true })
       invited = invite(olga, contest, name)
       login = try_log_in(name, "team password")
       expect (login.status() == 200) == is_team
@@ -385,7 +363,7 @@ test "a team is invited by just the names that it can log in with" {
 test "an invitation or an entry that's bad is told so first" {
   with_server(() => {
     (olga, ann) = (log_in("olga"), sign_up("ann"))
-    contest = publish_with(olga, invite_only: true)
+    contest = publish(olga, Draft { invite_only: true })
     expect ann.put("{contest}/entry", `{"estimates":{}}`).status() == 400
     expect is_refused(olga.put("{contest}/entry", entry((1, 2), (3, 4))), 403, "organizer")
     expect invite(olga, "/contests/nothing", "nobody").status() == 404
@@ -399,7 +377,7 @@ test "each of 1,000 invited teams has a place, and no more can be invited" {
 
   with_server(() => {
     olga = log_in("olga")
-    contest = publish_with(olga, invite_only: true)
+    contest = publish(olga, Draft { invite_only: true })
     teams = sign_up_teams(state.max_teams + 1)
     for team in teams[2..] { expect invite(olga, contest, team.name).status() == 204 }
 
@@ -421,10 +399,8 @@ test "a query's ranking is refused for an unknown name, then for being early, th
   open_results = each(false, true)
   with_server(() => {
     (olga, ann) = (log_in("olga"), sign_up("ann"))
-    [open, withdrawn, closed] = List.filled_by(
-      3,
-      _ => publish(olga, "\"open_results\": {open_results}, "),
-    ) else panic("there are three")
+    draft = Draft { open_results }
+    (open, withdrawn, closed) = (publish(olga, draft), publish(olga, draft), publish(olga, draft))
     expect ann.put("{closed}/entry", entry((1, 2), (3, 4))).status() == 200
     expect olga.post("{withdrawn}/withdraw", "").status() == 204
     expect olga.post("{closed}/close", "").status() == 204
@@ -608,7 +584,7 @@ test "an organizer is dismissed by any name that it logs in with, even as it's a
 test "what an organizer did stands once it's dismissed, and it can't repeat it" {
   with_server(() => {
     (olga, ann) = (log_in("olga"), sign_up("ann"))
-    (contest, keyed) = (publish_with(olga, invite_only: true), with_key(olga, "k"))
+    (contest, keyed) = (publish(olga, Draft { invite_only: true }), with_key(olga, "k"))
     expect invite(keyed, contest, "ann").status() == 204
     start(["DISMISS_ORGANIZER=olga"])
     expect invite(keyed, contest, "ann").status() == 401
@@ -754,7 +730,7 @@ test "logging out everywhere shuts out a stolen token that's holding up a passwo
   with_server(() => {
     start(["STET_BEHIND_PROXY=http"])  // so that the thief can be at another address
     (olga, stolen, ann) = (log_in("olga"), sign_up("ann"), log_in("ann"))
-    (contest, _) = publish_shop(olga, "")
+    contest = publish(olga, shop_only)
     expect ann.put("{contest}/entry", perfect_entry).status() == 200
 
     tasks.cancel_when(
@@ -804,7 +780,7 @@ test "logging out everywhere ends one account's tokens, for good" {
     }
 
     expect bob.get("/contests").status() == 200
-    expect log_in("olga").post("/contests", spring).status() == 201
+    expect log_in("olga").post("/contests", Draft {}.body()).status() == 201
   })
 }
 
@@ -837,7 +813,7 @@ test "whatever a stolen token keeps sending, none of it works once its account h
 
   with_server(() => {
     (olga, stolen) = (log_in("olga"), sign_up("ann"))
-    (open, closed) = (publish_shop(olga, "").0, publish_shop(olga, "").0)
+    (open, closed) = (publish(olga, shop_only), publish(olga, shop_only))
     expect olga.post("{closed}/close", "").status() == 204
 
     (replies, (again, logged_out_at)) = tasks.all(
@@ -910,19 +886,6 @@ test "an account keeps 20 tokens, and each lasts 30 days" {
 
 // ## A season of contests, on one server
 
-// README.md's contest. `extra` is put before its title.
-fn publish_shop(organizer: TestClient, extra: Str) -> (Text, scenarios.Reply) {
-  reply = organizer.post(
-    "/contests",
-    """
-      \{{extra}"title": "Spring", "queries": [\{
-        "name": "shop", "tables": ["c", "o", "i"], "joins": [["c", "o"], ["o", "i"]],
-        "true_counts": \{"c+o": 5000, "o+i": 700, "c+o+i": 90}}]}
-      """,
-  )
-  ("/contests/{reply.text_at("id")}", reply)
-}
-
 const poor_entry = `{"estimates": {"shop": {"c+o": 800, "o+i": 900, "c+o+i": 100}}}`
 const perfect_entry = `{"estimates": {"shop": {"c+o": 5000, "o+i": 700, "c+o+i": 90}}}`
 
@@ -936,7 +899,8 @@ test "contests are withdrawn and invited to, a password changes, and the organiz
     uni_bob = sign_up("bob@uni.example")
 
     // A is withdrawn.
-    (a, published) = publish_shop(olga, "")
+    published = olga.post("/contests", shop_only.body())
+    a = path_of(published)
     expect flags(published) == "false false false"
     expect ann.put("{a}/entry", poor_entry).status() == 200
     expect ann.post("{a}/withdraw", "").status() == 403
@@ -964,7 +928,8 @@ test "contests are withdrawn and invited to, a password changes, and the organiz
     expect bob.get("{a}/entry").status() == 404
 
     // B is invite-only.
-    (b, published_b) = publish_shop(olga, `"invite_only": true, `)
+    published_b = olga.post("/contests", Draft { ..shop_only, invite_only: true }.body())
+    b = path_of(published_b)
     expect flags(published_b) == "false false true"
     expect flags(ann.get("/contests"), "contests.0.") == "false false true"
     expect is_refused(ann.put("{b}/entry", poor_entry), 403, "not_invited")
@@ -988,7 +953,7 @@ test "contests are withdrawn and invited to, a password changes, and the organiz
     expect is_refused(bob.get("{a}/truth"), 409, "withdrawn")
 
     // C is open to all, and an invitation to B doesn't count for D.
-    (c, d) = (publish_shop(olga, "").0, publish_shop(olga, `"invite_only": true, `).0)
+    (c, d) = (publish(olga, shop_only), publish(olga, Draft { ..shop_only, invite_only: true }))
     expect is_refused(invite(olga, c, "ann"), 409, "not_invite_only")
     expect bob.put("{c}/entry", poor_entry).status() == 200
     expect is_refused(ann.put("{d}/entry", poor_entry), 403, "not_invited")
@@ -1025,37 +990,23 @@ test "contests are withdrawn and invited to, a password changes, and the organiz
 
 // ## Ratios and open results, on one server
 
-// A query with the shop's tables and joins: its name, and its true counts for c+o, o+i and c+o+i.
-type Shop = (Text, Int, Int, Int)
-
-fn shop_counts(shop: Shop) -> Map<Text, Int> {
-  Map.of_pairs([("c+o", shop.1), ("o+i", shop.2), ("c+o+i", shop.3)])
-}
-
-// `extra` is put before the title.
-fn post_shops(organizer: TestClient, extra: Str, shops: [Shop]) -> scenarios.Reply {
-  queries = shops.map(shop => SentQuery {
-    name: shop.0,
-    tables: ["c", "o", "i"],
-    joins: [["c", "o"], ["o", "i"]],
-    true_counts: shop_counts(shop),
-  })
-
-  organizer.post("/contests", "\{{extra}\"title\": \"Shops\", \"queries\": {json.encode(queries)}}")
-}
-
-fn publish_shops(organizer: TestClient, extra: Str, shops: [Shop]) -> Text {
-  "/contests/{post_shops(organizer, extra, shops).text_at("id")}"
-}
-
 // The body of an entry or a trial that has these counts as its estimates.
-fn estimating(shops: [Shop]) -> Text {
-  json.object().put("estimates", Map.of(shops, shop => (shop.0, shop_counts(shop)))).finish()
+fn estimating(shops: [SentQuery]) -> Text {
+  json.object().put("estimates", Map.of(shops, it => (it.name, it.counts))).finish()
 }
 
 // The estimates are all true, except that c+o is 0 in each query that's missed.
-fn enter_shops(team: TestClient, contest: Str, shops: [Shop], missed: [Text]) -> scenarios.Reply {
-  guesses = shops.map(shop => (shop.0, if missed.has(shop.0) { 0 } else { shop.1 }, shop.2, shop.3))
+fn enter_shops(
+  team: TestClient,
+  contest: Str,
+  shops: [SentQuery],
+  missed: [Text],
+) -> scenarios.Reply {
+  var guesses = copy shops
+  for edit guess in guesses {
+    if missed.has(guess.name) { guess.counts["c+o"] = 0 }
+  }
+
   reply = team.put("{contest}/entry", estimating(guesses))
   expect reply.status() == 200
   reply
@@ -1070,14 +1021,14 @@ test "contests are ranked by sum or by ratio, and some show their results by que
     planned: List<Text> = ["rank", "team", "order", "true_cost", "ratio"]
 
     // A has neither option.
-    two: List<Shop> = [("shop", 5000, 700, 90), ("big", 1_100_000, 1_000_000, 0)]
+    two: List<SentQuery> = [shop(5000, 700, 90), shop(1_100_000, 1_000_000, 0, name: "big")]
     misses: List<(TestClient, List<Text>)> = [
       (ann, ["shop"]),
       (bob, ["big"]),
       (cy, ["shop", "big"]),
       (dee, []),
     ]
-    a = publish_shops(olga, "", two)
+    a = publish(olga, Draft { queries: two })
     expect fields(ann.get(a), options) == `"sum" false`
     for (team, missed) in misses { _ = enter_shops(team, a, two, missed) }
     expect olga.post("{a}/close", "").status() == 204
@@ -1093,16 +1044,17 @@ test "contests are ranked by sum or by ratio, and some show their results by que
     }
 
     // B has both.
-    for (bad, field) in [
-      (`"scoring": "mean", `, "scoring"),
-      (`"open_results": "yes", `, "open_results"),
+    body = Draft { scoring: :ratio, open_results: true, queries: two }.body()
+    for (good, bad, field) in [
+      (`"ratio"`, `"mean"`, "scoring"),
+      (":true", `:"yes"`, "open_results"),
     ] {
-      reply = post_shops(olga, bad, two)
+      reply = olga.post("/contests", body.replace(good, bad))
       expect reply.status() == 400 and reply.text_at("field") == field
     }
 
-    published = post_shops(olga, `"scoring": "ratio", "open_results": true, `, two)
-    b = "/contests/{published.text_at("id")}"
+    published = olga.post("/contests", body)
+    b = path_of(published)
     for reply in [published, ann.get(b)] { expect fields(reply, options) == `"ratio" true` }
     expect fields(ann.get("/contests"), options, "contests.0.") == `"ratio" true`
     for (team, missed) in misses { _ = enter_shops(team, b, two, missed) }
@@ -1127,9 +1079,9 @@ test "contests are ranked by sum or by ratio, and some show their results by que
       == "4300 100000"
 
     start([])
-    shop = eve.get("{b}/queries/shop/ranking")
-    expect fields(shop, ["name", "best_cost"]) == `"shop" 790`
-    expect standings(shop, planned) == [
+    by_shop = eve.get("{b}/queries/shop/ranking")
+    expect fields(by_shop, ["name", "best_cost"]) == `"shop" 790`
+    expect standings(by_shop, planned) == [
       `1 "bob" ["o","i","c"] 790 1000`,
       `1 "dee" ["o","i","c"] 790 1000`,
       `3 "ann" ["c","o","i"] 5090 6437`,
@@ -1143,8 +1095,12 @@ test "contests are ranked by sum or by ratio, and some show their results by que
     ]
 
     // In C, two teams tie by ratio at different costs.
-    three: List<Shop> = [("p", 1, 0, 0), ("q", 7, 0, 0), ("r", 15, 0, 0)]
-    c = publish_shops(olga, `"scoring": "ratio", `, three)
+    three: List<SentQuery> = [
+      shop(1, 0, 0, name: "p"),
+      shop(7, 0, 0, name: "q"),
+      shop(15, 0, 0, name: "r"),
+    ]
+    c = publish(olga, Draft { scoring: :ratio, queries: three })
     _ = enter_shops(ann, c, three, ["r"])
     _ = enter_shops(bob, c, three, ["p", "q"])
     _ = enter_shops(cy, c, three, ["q"])
@@ -1155,13 +1111,13 @@ test "contests are ranked by sum or by ratio, and some show their results by que
     expect is_refused(ann.get("{c}/queries/p/ranking"), 403, "private_results")
 
     // In D, two teams with the same cost and score don't tie.
-    four: List<Shop> = [
-      ("w", 999_999_999_999, 0, 0),
-      ("x", 999_999_999_999, 0, 0),
-      ("y", 1_000_000_000_000, 0, 0),
-      ("z", 999_999_999_998, 0, 0),
+    four: List<SentQuery> = [
+      shop(999_999_999_999, 0, 0, name: "w"),
+      shop(999_999_999_999, 0, 0, name: "x"),
+      shop(1_000_000_000_000, 0, 0, name: "y"),
+      shop(999_999_999_998, 0, 0, name: "z"),
     ]
-    d = publish_shops(olga, `"scoring": "ratio", `, four)
+    d = publish(olga, Draft { scoring: :ratio, queries: four })
     _ = enter_shops(ann, d, four, ["w", "x"])
     _ = enter_shops(bob, d, four, ["y", "z"])
     expect olga.post("{d}/close", "").status() == 204
@@ -1171,8 +1127,8 @@ test "contests are ranked by sum or by ratio, and some show their results by que
     expect fields(bob.get("{d}/report"), ["fix_first", "queries.2.ratio"]) == `"y" 1000000000001000`
 
     // E is withdrawn, and F has no entries.
-    e = publish_shops(olga, `"open_results": true, `, two[..1])
-    f = publish_shops(olga, `"open_results": true, `, two[..1])
+    e = publish(olga, Draft { open_results: true, queries: shop_only.queries })
+    f = publish(olga, Draft { open_results: true, queries: shop_only.queries })
     _ = enter_shops(ann, e, two[..1], ["shop"])
     expect olga.post("{e}/withdraw", "").status() == 204
     expect is_refused(ann.get("{e}/queries/shop/ranking"), 409, "withdrawn")
@@ -1184,23 +1140,23 @@ test "contests are ranked by sum or by ratio, and some show their results by que
 
 // ## Trials
 
-fn try_shops(client: TestClient, contest: Str, guesses: [Shop]) -> scenarios.Reply {
+fn try_shops(client: TestClient, contest: Str, guesses: [SentQuery]) -> scenarios.Reply {
   client.post("{contest}/trial", estimating(guesses))
 }
 
 test "estimates are tried on closed contests, and leave them as they were" {
   with_server(() => {
     (olga, ann, bob, eve) = (log_in("olga"), sign_up("ann"), sign_up("bob"), sign_up("eve"))
-    shop: Shop = ("shop", 5000, 700, 90)
+    perfect = shop(5000, 700, 90)
 
     // A is a sum contest, in which ann's plan needs two corrections.
-    a = publish_shops(olga, "", [shop])
-    expect ann.put("{a}/entry", estimating([("shop", 100, 9000, 90)])).status() == 200
-    expect bob.put("{a}/entry", estimating([shop])).status() == 200
+    a = publish(olga, Draft { queries: [perfect] })
+    expect ann.put("{a}/entry", estimating([shop(100, 9000, 90)])).status() == 200
+    expect bob.put("{a}/entry", estimating([perfect])).status() == 200
     expect olga.post("{a}/close", "").status() == 204
     before = own_pages(a, [ann, bob])
 
-    sealed = try_shops(ann, a, [("shop", 100, 9000, 90)])
+    sealed = try_shops(ann, a, [shop(100, 9000, 90)])
     expect sealed.status() == 200
     expect sealed.body
       == `{"cost":5090,"best_cost":790,"fix_first":null,"queries":[`
@@ -1208,7 +1164,7 @@ test "estimates are tried on closed contests, and leave them as they were" {
         + `"best_cost":790,"ratio":6437,"correction":null}]}`
     expect sealed.json_at("queries") == ann.get("{a}/report").json_at("queries")
 
-    once = try_shops(ann, a, [("shop", 5000, 9000, 90)])
+    once = try_shops(ann, a, [shop(5000, 9000, 90)])
     expect fields(once, ["order", "estimated_cost", "true_cost"], "queries.0.")
       == `["c","o","i"] 5090 5090`
     expect once.text_at("fix_first") == "shop"
@@ -1216,11 +1172,11 @@ test "estimates are tried on closed contests, and leave them as they were" {
       == `{"step":"o+i","estimate":9000,"true_count":700,`
         + `"order":["o","i","c"],"true_cost":790,"saving":4300}`
 
-    twice = try_shops(ann, a, [shop])
+    twice = try_shops(ann, a, [perfect])
     expect fields(twice, ["cost", "queries.0.order", "queries.0.ratio", "fix_first"])
       == `790 ["o","i","c"] 1000 null`
 
-    tied = try_shops(bob, a, [("shop", 700, 700, 90)])
+    tied = try_shops(bob, a, [shop(700, 700, 90)])
     expect fields(tied, ["order", "estimated_cost", "true_cost"], "queries.0.")
       == `["c","o","i"] 790 5090`
     expect fields(tied, ["step", "estimate", "true_count", "saving"], "queries.0.correction.")
@@ -1233,12 +1189,14 @@ test "estimates are tried on closed contests, and leave them as they were" {
     }
 
     // B is a ratio contest that nobody was invited to.
-    b = publish_shops(olga, `"invite_only": true, "scoring": "ratio", `, [
-      shop,
-      ("big", 1_100_000, 1_000_000, 0),
-    ])
+    b = publish(olga, Draft {
+      invite_only: true,
+      scoring: :ratio,
+      queries: [perfect, shop(1_100_000, 1_000_000, 0, name: "big")],
+    })
+
     expect olga.post("{b}/close", "").status() == 204
-    guesses: List<Shop> = [("shop", 0, 700, 90), ("big", 0, 1_000_000, 0)]
+    guesses: List<SentQuery> = [shop(0, 700, 90), shop(0, 1_000_000, 0, name: "big")]
     tried = try_shops(eve, b, guesses)
     expect fields(tried, ["cost", "best_cost", "score", "fix_first"])
       == `1105090 1000790 2661 "shop"`
@@ -1249,7 +1207,7 @@ test "estimates are tried on closed contests, and leave them as they were" {
 
     for (bad, field) in [
       (estimating(guesses[..1]), "estimates.big"),
-      (estimating([("shop", 1_000_000_000_001, 700, 90), guesses[1]]), "estimates.shop.c+o"),
+      (estimating([shop(1_000_000_000_001, 700, 90), guesses[1]]), "estimates.shop.c+o"),
     ] {
       for reply in [eve.post("{b}/trial", bad), eve.put("{b}/entry", bad)] {
         expect reply.status() == 400 and reply.text_at("field") == field
@@ -1304,10 +1262,10 @@ test "a trial is refused for a bad body as an entry is, and then unless the cont
 test "an entry is sent on just as it's read, and becomes its sender's" {
   with_server(() => {
     (olga, ann, bob, eve) = (log_in("olga"), sign_up("ann"), sign_up("bob"), sign_up("eve"))
-    (a, _) = publish_shop(olga, "")
+    a = publish(olga, shop_only)
     expect ann.put("{a}/entry", poor_entry).status() == 200
     expect olga.post("{a}/withdraw", "").status() == 204
-    (b, _) = publish_shop(olga, "")
+    b = publish(olga, shop_only)
     shown = ann.get("{a}/entry").body
 
     scenarios.wait(1m)
@@ -1336,7 +1294,7 @@ fn is_sealed_just_after(reply: scenarios.Reply, sent_at: Int) -> Bool {
 test "an entry or a trial takes no other field, and those two only as an entry shows them" {
   with_server(() => {
     (olga, ann) = (log_in("olga"), sign_up("ann"))
-    (contest, _) = publish_shop(olga, "")
+    contest = publish(olga, shop_only)
     expect ann.put("{contest}/entry", poor_entry).status() == 200
     shown = ann.get("{contest}/entry")
     (team, sealed_at) = (shown.json_at("team"), shown.json_at("sealed_at"))
@@ -1376,7 +1334,7 @@ test "whatever name and time are sent, an entry is its sender's, and is judged b
   signed = "\{\"team\":{json.quote(name)},\"sealed_at\":{json.encode(sealed_at)},{plain[1..]}"
   with_server(() => {
     (olga, ann, bob) = (log_in("olga"), sign_up("ann"), sign_up("bob"))
-    (contest, _) = publish_shop(olga, "")
+    contest = publish(olga, shop_only)
     expect bob.put("{contest}/entry", poor_entry).status() == 200
     (bobs, sent_at) = (bob.get("{contest}/entry").body, checkpoint().at)
     for reply in [ann.put("{contest}/entry", signed), ann.get("{contest}/entry")] {
@@ -1420,13 +1378,6 @@ fn Drawn.ratio(self, estimates: Counts) -> Fraction {
   model.ratio(@score(estimates), @score(@truth))
 }
 
-data SentQuery is Json {
-  name: Text,
-  tables: List<Text>,
-  joins: List<List<Text>>,
-  true_counts: Map<Text, Int>,
-}
-
 fn Drawn.sent(self) -> SentQuery {
   SentQuery {
     name: @name,
@@ -1434,7 +1385,7 @@ fn Drawn.sent(self) -> SentQuery {
     joins: @joins
       .filter(((left, right)) => left != right)
       .map(((left, right)) => named([left, right])),
-    true_counts: @by_name(@truth),
+    counts: @by_name(@truth),
   }
 }
 
@@ -1543,17 +1494,12 @@ fn drawn_entry(queries: [Drawn], dice: Dice) -> Text {
 
 data Options { invite_only: Bool = false, scoring: Scoring = :sum, open_results: Bool = false }
 
-// Returns the new contest's path.
-fn publish_drawn(organizer: TestClient, queries: [Drawn], options: Options) -> Text {
-  body = json.object()
-    .put("title", "Drawn")
-    .put("invite_only", options.invite_only)
-    .put("scoring", options.scoring.name)
-    .put("open_results", options.open_results)
-    .put("queries", queries.map(it => it.sent()))
-    .finish()
-  path = "/contests/{organizer.post("/contests", body).text_at("id")}"
-  shown = organizer.get(path)
+fn draft_of(queries: [Drawn], options: Options) -> Draft {
+  Options { invite_only, scoring, open_results } = options
+  Draft { invite_only, scoring, open_results, queries: queries.map(it => it.sent()) }
+}
+
+fn check_published(shown: scenarios.Reply, queries: [Drawn], options: Options) {
   expect shown.json_at("invite_only") == "{options.invite_only}"
   expect shown.text_at("scoring") == options.scoring.name
   expect shown.json_at("open_results") == "{options.open_results}"
@@ -1563,8 +1509,6 @@ fn publish_drawn(organizer: TestClient, queries: [Drawn], options: Options) -> T
     expect joins.map(it => it.sorted()).sorted()
       == Set.of(query.sent().joins.map(it => it.sorted())).keys().sorted()
   }
-
-  path
 }
 
 type Team = cy | ann | bo
@@ -1737,7 +1681,11 @@ test "two contests agree with the model" (
 
   with_server(() => {
     (olga, clients) = (log_in("olga"), Team.all.map(team => sign_up(team.name)))
-    paths = [0, 1].map(which => publish_drawn(olga, contests[which], options[which]))
+    paths = [0, 1].map(which => publish(olga, draft_of(contests[which], options[which])))
+    for which, path in paths {
+      check_published(olga.get(path), contests[which], options[which])
+    }
+
     var entries = [Map<Team, Dice>(), Map<Team, Dice>()], endings: List<Refusal?> = [none, none]
     var invited = Set<(Int, Team)>()
 
@@ -1821,9 +1769,9 @@ test "a contest that's at every limit can be closed, and its results read" {
     json.object().put("estimates", Map.of(queries, it => (it.name, it.by_name(estimates)))).finish()
 
   with_server(() => {
-    olga = log_in("olga")
-    contest =
-      publish_drawn(olga, queries, Options { scoring: each(Scoring.all), open_results: true })
+    (olga, options) = (log_in("olga"), Options { scoring: each(Scoring.all), open_results: true })
+    contest = publish(olga, draft_of(queries, options))
+    check_published(olga.get(contest), queries, options)
     for team in sign_up_teams(state.max_teams) {
       expect team.put("{contest}/entry", body).status() == 200
     }
@@ -1864,7 +1812,7 @@ fn try_other_writes(contest: Str, clients: [TestClient]) {
 
 // In the next two tests, these are right in one world, right in the other, and refused in both.
 fn shop_guesses() -> List<Text> {
-  [(5000, 700), (6, 700), (-1, 700)].map(shop => entry(shop, (10, 40)))
+  [(5000, 700), (6, 700), (-1, 700)].map(guess => entry(guess, (10, 40)))
 }
 
 fn send_trials(contest: Str, clients: [TestClient], bodies: [Text]) {
@@ -1876,7 +1824,7 @@ fn send_trials(contest: Str, clients: [TestClient], bodies: [Text]) {
 // The two worlds differ in the true counts, and in which plan is best. The organizer knows them,
 // and shows it here by the reply to a repeat of her request.
 test "before closing, no reply to a team depends on the true counts" {
-  body = spring_with(each("", `"scoring": "ratio", "open_results": true, `))
+  body = each(Draft {}, Draft { scoring: :ratio, open_results: true }).body()
   two_worlds.run(with_server, worlds => {
     (olga, ann, bo) = (log_in("olga"), sign_up("ann"), sign_up("bo"))
     keyed = olga.with_header("idempotency-key", "k")
@@ -1889,7 +1837,7 @@ test "before closing, no reply to a team depends on the true counts" {
 
     _ = keyed.post("/contests", body)
 
-    contest = "/contests/{created.text_at("id")}"
+    contest = path_of(created)
     path = "{contest}/entry"
     for guess in shop_guesses() { _ = ann.put(path, guess) }
     _ = ann.put(path, entry((5000, 700), (10, 40)).replace(`"c+o":5000,`, ""))
@@ -1904,7 +1852,7 @@ test "before closing, no reply to a team depends on the true counts" {
 }
 
 test "after a withdrawal, no reply to a team depends on the true counts" {
-  body = spring_with(each("", `"scoring": "ratio", "open_results": true, `))
+  body = each(Draft {}, Draft { scoring: :ratio, open_results: true }).body()
   two_worlds.run(with_server, worlds => {
     (olga, ann) = (log_in("olga"), sign_up("ann"))
     keyed = olga.with_header("idempotency-key", "k")
@@ -1916,7 +1864,7 @@ test "after a withdrawal, no reply to a team depends on the true counts" {
     )
 
     _ = keyed.post("/contests", body)
-    contest = "/contests/{created.text_at("id")}"
+    contest = path_of(created)
     expect ann.put("{contest}/entry", entry((5000, 700), (10, 40))).status() == 200
     expect olga.post("{contest}/withdraw", "").status() == 204
     try_other_writes(contest, [olga, ann, anonymous()])
@@ -1931,7 +1879,7 @@ test "before closing, nobody else can tell what a team has sealed, or whether it
   invite_only = each(false, true)
   two_worlds.run(with_server, except: ["POST /contests/:id/close"], worlds => {
     (olga, ann, bo) = (log_in("olga"), sign_up("ann"), sign_up("bo"))
-    contest = publish_with(olga, invite_only)
+    contest = publish(olga, Draft { invite_only })
     path = "{contest}/entry"
     _ = invite(olga, contest, "ann")
     _ = worlds.secretly(
@@ -1949,20 +1897,23 @@ test "before closing, nobody else can tell what a team has sealed, or whether it
   })
 }
 
-const twins: List<Shop> = [("one", 5000, 700, 90), ("other", 5000, 700, 90)]
+const twins: List<SentQuery> = [
+  shop(5000, 700, 90, name: "one"),
+  shop(5000, 700, 90, name: "other"),
+]
 
 // Ann's total and score are the same whichever she misses, so the ranking doesn't tell.
 test "nobody else can tell which query a team missed, until open results have closed" {
-  (extra, ending) = each(
-    (`"scoring": "sum", `, "close"),
-    (`"scoring": "ratio", `, "close"),
-    (`"open_results": true, `, "withdraw"),
-    (`"open_results": true, `, "nothing"),
+  (draft, ending) = each(
+    (Draft { scoring: :sum }, "close"),
+    (Draft { scoring: :ratio }, "close"),
+    (Draft { open_results: true }, "withdraw"),
+    (Draft { open_results: true }, "nothing"),
   )
 
   two_worlds.run(with_server, except: ["POST /contests/:id/close"], worlds => {
     (olga, ann, bo) = (log_in("olga"), sign_up("ann"), sign_up("bo"))
-    contest = publish_shops(olga, extra, twins)
+    contest = publish(olga, Draft { ..draft, queries: twins })
     _ = worlds.secretly_either(
       owner: ann,
       outsiders: [olga, bo, anonymous()],
@@ -1972,7 +1923,11 @@ test "nobody else can tell which query a team missed, until open results have cl
 
     if ending != "nothing" { expect olga.post("{contest}/{ending}", "").status() == 204 }
     worlds.also_get(["{contest}/queries/one/ranking"])
-    send_trials(contest, [olga, bo, anonymous()], [estimating([("one", 0, 700, 90), twins[1]])])
+    send_trials(
+      contest,
+      [olga, bo, anonymous()],
+      [estimating([shop(0, 700, 90, name: "one"), twins[1]])],
+    )
     try_account_writes(contest, [olga, bo, anonymous()])
   })
 }
@@ -1981,7 +1936,7 @@ test "nobody else can tell which query a team missed, until open results have cl
 test "open results show nothing of a team's estimates but their plans" {
   two_worlds.run(with_server, worlds => {
     (olga, ann, bo) = (log_in("olga"), sign_up("ann"), sign_up("bo"))
-    contest = publish(olga, `"scoring": "ratio", "open_results": true, `)
+    contest = publish(olga, Draft { scoring: :ratio, open_results: true })
     _ = worlds.secretly_either(
       owner: ann,
       outsiders: [olga, bo, anonymous()],
@@ -1999,7 +1954,7 @@ test "open results show nothing of a team's estimates but their plans" {
 test "nobody else can tell what a team has tried, even with the same idempotency key" {
   two_worlds.run(with_server, worlds => {
     (olga, ann, bo) = (log_in("olga"), with_key(sign_up("ann"), "k"), sign_up("bo"))
-    contest = publish(olga, `"scoring": "ratio", "open_results": true, `)
+    contest = publish(olga, Draft { scoring: :ratio, open_results: true })
     expect bo.put("{contest}/entry", entry((1, 2), (3, 4))).status() == 200
     expect olga.post("{contest}/close", "").status() == 204
     (one, other) = (entry((800, 900), (1, 2)), entry((2, 1), (4, 3)))
@@ -2118,10 +2073,10 @@ test "of a closing and a withdrawal that race, just one happens" {
 fn set_up_team(name: Str) -> Customer {
   _ = change_password(sign_up(name), "{name} password", "{name} password")
   (olga, team, spare) = (log_in("olga"), log_in(name), log_in(name))
-  open = publish_with(olga, invite_only: true)
+  open = publish(olga, Draft { invite_only: true })
   (closed, withdrawn) = (
-    publish(olga, `"scoring": "ratio", "open_results": true, `),
-    publish(olga, `"invite_only": false, "scoring": "sum", "open_results": false, `),
+    publish(olga, Draft { scoring: :ratio, open_results: true }),
+    publish(olga, Draft { invite_only: false, scoring: :sum, open_results: false }),
   )
   _ = invite(olga, open, name)
   for contest in [open, closed, withdrawn] {

@@ -1,7 +1,8 @@
 // What the scenes share. A scene runs the real server on a simulated network, disk and clock.
-import json
+import json { Json }
 import server/scenarios { anonymous, as_user, TestClient }
 import ../main
+import ../ranking { Scoring }
 
 // ## The server and its accounts
 
@@ -57,6 +58,67 @@ pub fn with_key(client: TestClient, key: Str) -> TestClient {
 }
 
 // ## Contests
+
+// Its counts are the true ones in a contest, and the estimates in an entry.
+pub data SentQuery {
+  name: Text,
+  description: Text? = none,
+  tables: List<Text>,
+  joins: List<List<Text>>,
+  counts: Map<Text, Int>,
+}
+
+pub SentQuery is Json { counts as "true_counts" }
+
+// README.md's query, with these counts for its three steps.
+pub fn shop(c_o: Int, o_i: Int, c_o_i: Int = 1, name: Str = "shop") -> SentQuery {
+  SentQuery {
+    name,
+    tables: ["c", "o", "i"],
+    joins: [["c", "o"], ["o", "i"]],
+    counts: Map.of_pairs([("c+o", c_o), ("o+i", o_i), ("c+o+i", c_o_i)]),
+  }
+}
+
+pub fn film(a_r: Int, r_m: Int, a_r_m: Int = 1) -> SentQuery {
+  SentQuery {
+    name: "film",
+    tables: ["a", "r", "m"],
+    joins: [["a", "r"], ["r", "m"]],
+    counts: Map.of_pairs([("a+r", a_r), ("r+m", r_m), ("a+r+m", a_r_m)]),
+  }
+}
+
+// No other number looks like shop's last count, so a test can search for it.
+pub const shop_and_film: List<SentQuery> = [
+  SentQuery {
+    ..shop(5000, 700, 918273645),
+    description: "select …",
+    joins: [["c", "o"], ["i", "o"]],
+  },
+  film(10, 40, 5),
+]
+
+// A contest as it's sent. An option that's none is left out.
+pub data Draft is Json {
+  title: Text = "Spring",
+  invite_only: Bool? = none,
+  scoring: Scoring? = none,
+  open_results: Bool? = none,
+  queries: List<SentQuery> = shop_and_film,
+}
+
+pub fn Draft.body(self) -> Text { json.encode(self) }
+
+// README.md's contest.
+pub const shop_only: Draft = Draft { queries: [shop(5000, 700, 90)] }
+
+pub fn path_of(created: scenarios.Reply) -> Text { "/contests/{created.text_at("id")}" }
+
+// Returns the new contest's path.
+pub fn publish(organizer: TestClient, draft: Draft = Draft {}) -> Text {
+  path_of(organizer.post("/contests", draft.body()))
+}
 
 pub fn invite(organizer: TestClient, contest: Str, team: Str) -> scenarios.Reply {
   organizer.post("{contest}/invitations", json.object().put("team", team).finish())
