@@ -11,8 +11,9 @@ import ./model { Dice, Fraction, Sketch, Sparse }
 import ./planner { Counts }
 import ./ranking { Scoring }
 import ./scenes/helpers {
-  change_password, credentials, Draft, fields, invite, is_refused, log_in, log_out_everywhere,
-  path_of, publish, SentQuery, shop, shop_only, sign_up, sign_up_teams, standings, try_log_in,
+  any_entry, change_password, credentials, Draft, entry, entry_missing, estimates_of, fields, film,
+  invite, is_refused, log_in, log_out_everywhere, path_of, perfect_entry, poor_entry, publish,
+  SentQuery, shop, shop_and_film, shop_only, sign_up, sign_up_teams, standings, try_log_in,
   with_key, with_server,
 }
 
@@ -145,20 +146,12 @@ test "a refused contest's true counts aren't repeated in the error or the log" {
   })
 }
 
-// Estimates for the two first joins of "shop", and then of "film".
-fn entry(for_shop: (Int, Int), for_film: (Int, Int)) -> Text {
-  estimates = json
-    .object()
-    .object("shop", json.object().put("c+o", for_shop.0).put("o+i", for_shop.1).put("c+o+i", 1))
-    .object("film", json.object().put("a+r", for_film.0).put("r+m", for_film.1).put("a+r+m", 1))
-  json.object().object("estimates", estimates).finish()
-}
-
 test "a team may replace its entry until closing, and only it can read it" {
   with_server(() => {
     (olga, ann, bo) = (log_in("olga"), sign_up("ann"), sign_up("bo"))
     contest = publish(olga)
-    (path, first, second) = ("{contest}/entry", entry((1, 2), (3, 4)), entry((5, 6), (7, 8)))
+    path = "{contest}/entry"
+    (first, second) = (entry([shop(1, 2), film(3, 4)]), entry([shop(5, 6), film(7, 8)]))
     expect olga.put(path, first).status() == 403
     expect ann.put("/contests/nothing/entry", first).status() == 404
     expect ann.put(path, first).text_at("team") == "ann"
@@ -174,9 +167,9 @@ test "a team may replace its entry until closing, and only it can read it" {
 test "a bad entry is refused whole, and the earlier one stands" {
   with_server(() => {
     (path, ann) = ("{publish(log_in("olga"))}/entry", sign_up("ann"))
-    expect ann.put(path, entry((0, 1_000_000_000_000), (3, 4))).status() == 200
+    expect ann.put(path, entry([shop(0, 1_000_000_000_000), film(3, 4)])).status() == 200
 
-    good = entry((11, 22), (33, 44))
+    good = entry([shop(11, 22), film(33, 44)])
     for (bad, field) in [
       (`{"estimates":{}}`, "estimates.shop"),
       (good.replace("film", "movie"), "estimates.movie"),
@@ -200,16 +193,16 @@ test "closing ranks the teams by the true cost of their plans" {
     olga = log_in("olga")
     (contest, other_contest) = (publish(olga), publish(olga))
     for (name, estimates) in [
-      ("perfect", entry((5000, 700), (10, 40))),
-      ("lucky", entry((2, 1), (1, 2))),
-      ("close", entry((5000, 700), (26, 25))),
-      ("zeros", entry((0, 0), (0, 0))),
+      ("perfect", entry([shop(5000, 700), film(10, 40)])),
+      ("lucky", entry([shop(2, 1), film(1, 2)])),
+      ("close", entry([shop(5000, 700), film(26, 25)])),
+      ("zeros", entry([shop(0, 0), film(0, 0)])),
     ] {
       expect sign_up(name).put("{contest}/entry", estimates).status() == 200
     }
 
     outsider = sign_up("outsider")
-    expect outsider.put("{other_contest}/entry", entry((2, 1), (1, 2))).status() == 200
+    expect outsider.put("{other_contest}/entry", entry([shop(2, 1), film(1, 2)])).status() == 200
     expect olga.get("{contest}/ranking").text_at("error") == "not_closed"
     expect olga.post("{contest}/close", "").status() == 204
 
@@ -243,8 +236,8 @@ test "after closing, a team is shown its plans and its best corrections" {
   with_server(() => {
     (olga, ann, bo) = (log_in("olga"), sign_up("ann"), sign_up("bo"))
     contest = publish(olga)
-    expect ann.put("{contest}/entry", entry((800, 900), (1, 2))).status() == 200
-    expect bo.put("{contest}/entry", entry((2, 1), (1, 2))).status() == 200
+    expect ann.put("{contest}/entry", entry([shop(800, 900), film(1, 2)])).status() == 200
+    expect bo.put("{contest}/entry", entry([shop(2, 1), film(1, 2)])).status() == 200
     expect ann.get("{contest}/report").text_at("error") == "not_closed"
     expect olga.post("{contest}/close", "").status() == 204
 
@@ -268,7 +261,7 @@ test "a mistaken contest can be ended without giving away its replacement" {
   with_server(() => {
     (olga, ann) = (log_in("olga"), sign_up("ann"))
     (mistaken, replacement) = (publish(olga), publish(olga))
-    expect ann.put("{mistaken}/entry", entry((800, 900), (1, 2))).status() == 200
+    expect ann.put("{mistaken}/entry", entry([shop(800, 900), film(1, 2)])).status() == 200
     expect ann.post("{mistaken}/withdraw", "").status() == 403
     expect olga.post("/contests/nothing/withdraw", "").status() == 404
     expect olga.post("{mistaken}/withdraw", "").status() == 204
@@ -311,7 +304,7 @@ test "strangers can't use up the places in an invite-only contest" {
   set_time_limit(5m)
 
   with_server(() => {
-    (olga, ann, body) = (log_in("olga"), sign_up("ann"), entry((1, 2), (3, 4)))
+    (olga, ann, body) = (log_in("olga"), sign_up("ann"), any_entry)
     contest = publish(olga, Draft { invite_only: true })
     expect invite(olga, contest, "ann").status() == 204
     for stranger in sign_up_teams(state.max_teams) {
@@ -352,7 +345,7 @@ test "a team is invited by just the names that it can log in with" {
       if is_team {
         expect invited.status() == 204
         team = as_user("team").with_login(login)
-        expect team.put("{contest}/entry", entry((1, 2), (3, 4))).status() == 200
+        expect team.put("{contest}/entry", any_entry).status() == 200
       } else {
         expect invited.status() == 400 and invited.text_at("field") == "team"
       }
@@ -365,7 +358,7 @@ test "an invitation or an entry that's bad is told so first" {
     (olga, ann) = (log_in("olga"), sign_up("ann"))
     contest = publish(olga, Draft { invite_only: true })
     expect ann.put("{contest}/entry", `{"estimates":{}}`).status() == 400
-    expect is_refused(olga.put("{contest}/entry", entry((1, 2), (3, 4))), 403, "organizer")
+    expect is_refused(olga.put("{contest}/entry", any_entry), 403, "organizer")
     expect invite(olga, "/contests/nothing", "nobody").status() == 404
     expect olga.post("{contest}/withdraw", "").status() == 204
     expect invite(olga, contest, "nobody").status() == 400
@@ -387,7 +380,7 @@ test "each of 1,000 invited teams has a place, and no more can be invited" {
     expect invite(olga, contest, "TEAM2").status() == 204
 
     for number, team in teams {
-      expect team.put("{contest}/entry", entry((1, 2), (3, 4))).status()
+      expect team.put("{contest}/entry", any_entry).status()
         == if statuses.get(number) == 409 { 403 } else { 200 }
     }
   })
@@ -401,7 +394,7 @@ test "a query's ranking is refused for an unknown name, then for being early, th
     (olga, ann) = (log_in("olga"), sign_up("ann"))
     draft = Draft { open_results }
     (open, withdrawn, closed) = (publish(olga, draft), publish(olga, draft), publish(olga, draft))
-    expect ann.put("{closed}/entry", entry((1, 2), (3, 4))).status() == 200
+    expect ann.put("{closed}/entry", any_entry).status() == 200
     expect olga.post("{withdrawn}/withdraw", "").status() == 204
     expect olga.post("{closed}/close", "").status() == 204
 
@@ -492,7 +485,7 @@ test "a request that's still arriving when its password changes saves nothing" {
     (ann, thief) = (sign_up("ann"), log_in("ann").with_slow_body(5s))
     path = "{publish(log_in("olga"))}/entry"
     (sealed, changed) = tasks.all(
-      () => thief.put(path, entry((1, 2), (3, 4))),
+      () => thief.put(path, any_entry),
       () => {
         scenarios.wait(1s)
         change_password(ann, "ann password", "a safe password")
@@ -510,7 +503,7 @@ test "a trial that's still arriving when its password changes isn't answered" {
     contest = publish(olga)
     expect olga.post("{contest}/close", "").status() == 204
     (tried, changed) = tasks.all(
-      () => thief.post("{contest}/trial", entry((1, 2), (3, 4))),
+      () => thief.post("{contest}/trial", any_entry),
       () => {
         scenarios.wait(1s)
         change_password(ann, "ann password", "a safe password")
@@ -588,7 +581,7 @@ test "what an organizer did stands once it's dismissed, and it can't repeat it" 
     expect invite(keyed, contest, "ann").status() == 204
     start(["DISMISS_ORGANIZER=olga"])
     expect invite(keyed, contest, "ann").status() == 401
-    expect ann.put("{contest}/entry", entry((1, 2), (3, 4))).status() == 200
+    expect ann.put("{contest}/entry", any_entry).status() == 200
   })
 }
 
@@ -886,9 +879,6 @@ test "an account keeps 20 tokens, and each lasts 30 days" {
 
 // ## A season of contests, on one server
 
-const poor_entry = `{"estimates": {"shop": {"c+o": 800, "o+i": 900, "c+o+i": 100}}}`
-const perfect_entry = `{"estimates": {"shop": {"c+o": 5000, "o+i": 700, "c+o+i": 90}}}`
-
 fn flags(reply: scenarios.Reply, prefix: Str = "") -> Text {
   fields(reply, ["is_closed", "is_withdrawn", "invite_only"], prefix)
 }
@@ -990,28 +980,6 @@ test "contests are withdrawn and invited to, a password changes, and the organiz
 
 // ## Ratios and open results, on one server
 
-// The body of an entry or a trial that has these counts as its estimates.
-fn estimating(shops: [SentQuery]) -> Text {
-  json.object().put("estimates", Map.of(shops, it => (it.name, it.counts))).finish()
-}
-
-// The estimates are all true, except that c+o is 0 in each query that's missed.
-fn enter_shops(
-  team: TestClient,
-  contest: Str,
-  shops: [SentQuery],
-  missed: [Text],
-) -> scenarios.Reply {
-  var guesses = copy shops
-  for edit guess in guesses {
-    if missed.has(guess.name) { guess.counts["c+o"] = 0 }
-  }
-
-  reply = team.put("{contest}/entry", estimating(guesses))
-  expect reply.status() == 200
-  reply
-}
-
 test "contests are ranked by sum or by ratio, and some show their results by query" {
   with_server(() => {
     (olga, ann, bob) = (log_in("olga"), sign_up("ann"), sign_up("bob"))
@@ -1030,7 +998,10 @@ test "contests are ranked by sum or by ratio, and some show their results by que
     ]
     a = publish(olga, Draft { queries: two })
     expect fields(ann.get(a), options) == `"sum" false`
-    for (team, missed) in misses { _ = enter_shops(team, a, two, missed) }
+    for (team, missed) in misses {
+      expect team.put("{a}/entry", entry_missing(two, missed)).status() == 200
+    }
+
     expect olga.post("{a}/close", "").status() == 204
     expect standings(ann.get("{a}/ranking"), ["team", "cost"])
       == [`"dee" 1000790`, `"ann" 1005090`, `"bob" 1100790`, `"cy" 1105090`]
@@ -1057,7 +1028,10 @@ test "contests are ranked by sum or by ratio, and some show their results by que
     b = path_of(published)
     for reply in [published, ann.get(b)] { expect fields(reply, options) == `"ratio" true` }
     expect fields(ann.get("/contests"), options, "contests.0.") == `"ratio" true`
-    for (team, missed) in misses { _ = enter_shops(team, b, two, missed) }
+    for (team, missed) in misses {
+      expect team.put("{b}/entry", entry_missing(two, missed)).status() == 200
+    }
+
     for client in [ann, olga] {
       expect is_refused(client.get("{b}/queries/shop/ranking"), 409, "not_closed")
       expect client.get("{b}/queries/nope/ranking").status() == 404
@@ -1101,10 +1075,10 @@ test "contests are ranked by sum or by ratio, and some show their results by que
       shop(15, 0, 0, name: "r"),
     ]
     c = publish(olga, Draft { scoring: :ratio, queries: three })
-    _ = enter_shops(ann, c, three, ["r"])
-    _ = enter_shops(bob, c, three, ["p", "q"])
-    _ = enter_shops(cy, c, three, ["q"])
-    _ = enter_shops(dee, c, three, ["p", "q", "r"])
+    expect ann.put("{c}/entry", entry_missing(three, ["r"])).status() == 200
+    expect bob.put("{c}/entry", entry_missing(three, ["p", "q"])).status() == 200
+    expect cy.put("{c}/entry", entry_missing(three, ["q"])).status() == 200
+    expect dee.put("{c}/entry", entry_missing(three, ["p", "q", "r"])).status() == 200
     expect olga.post("{c}/close", "").status() == 204
     expect standings(ann.get("{c}/ranking"), scored)
       == [`1 "cy" 7 2000`, `2 "ann" 15 2520`, `2 "bob" 8 2520`, `4 "dee" 23 6350`]
@@ -1118,8 +1092,8 @@ test "contests are ranked by sum or by ratio, and some show their results by que
       shop(999_999_999_998, 0, 0, name: "z"),
     ]
     d = publish(olga, Draft { scoring: :ratio, queries: four })
-    _ = enter_shops(ann, d, four, ["w", "x"])
-    _ = enter_shops(bob, d, four, ["y", "z"])
+    expect ann.put("{d}/entry", entry_missing(four, ["w", "x"])).status() == 200
+    expect bob.put("{d}/entry", entry_missing(four, ["y", "z"])).status() == 200
     expect olga.post("{d}/close", "").status() == 204
     expect standings(ann.get("{d}/ranking"), scored)
       == [`1 "bob" 1999999999998 1000000000`, `2 "ann" 1999999999998 1000000000`]
@@ -1129,7 +1103,7 @@ test "contests are ranked by sum or by ratio, and some show their results by que
     // E is withdrawn, and F has no entries.
     e = publish(olga, Draft { open_results: true, queries: shop_only.queries })
     f = publish(olga, Draft { open_results: true, queries: shop_only.queries })
-    _ = enter_shops(ann, e, two[..1], ["shop"])
+    expect ann.put("{e}/entry", entry_missing(two[..1], ["shop"])).status() == 200
     expect olga.post("{e}/withdraw", "").status() == 204
     expect is_refused(ann.get("{e}/queries/shop/ranking"), 409, "withdrawn")
     expect olga.post("{f}/close", "").status() == 204
@@ -1140,10 +1114,6 @@ test "contests are ranked by sum or by ratio, and some show their results by que
 
 // ## Trials
 
-fn try_shops(client: TestClient, contest: Str, guesses: [SentQuery]) -> scenarios.Reply {
-  client.post("{contest}/trial", estimating(guesses))
-}
-
 test "estimates are tried on closed contests, and leave them as they were" {
   with_server(() => {
     (olga, ann, bob, eve) = (log_in("olga"), sign_up("ann"), sign_up("bob"), sign_up("eve"))
@@ -1151,12 +1121,12 @@ test "estimates are tried on closed contests, and leave them as they were" {
 
     // A is a sum contest, in which ann's plan needs two corrections.
     a = publish(olga, Draft { queries: [perfect] })
-    expect ann.put("{a}/entry", estimating([shop(100, 9000, 90)])).status() == 200
-    expect bob.put("{a}/entry", estimating([perfect])).status() == 200
+    expect ann.put("{a}/entry", entry([shop(100, 9000, 90)])).status() == 200
+    expect bob.put("{a}/entry", entry([perfect])).status() == 200
     expect olga.post("{a}/close", "").status() == 204
     before = own_pages(a, [ann, bob])
 
-    sealed = try_shops(ann, a, [shop(100, 9000, 90)])
+    sealed = ann.post("{a}/trial", entry([shop(100, 9000, 90)]))
     expect sealed.status() == 200
     expect sealed.body
       == `{"cost":5090,"best_cost":790,"fix_first":null,"queries":[`
@@ -1164,7 +1134,7 @@ test "estimates are tried on closed contests, and leave them as they were" {
         + `"best_cost":790,"ratio":6437,"correction":null}]}`
     expect sealed.json_at("queries") == ann.get("{a}/report").json_at("queries")
 
-    once = try_shops(ann, a, [shop(5000, 9000, 90)])
+    once = ann.post("{a}/trial", entry([shop(5000, 9000, 90)]))
     expect fields(once, ["order", "estimated_cost", "true_cost"], "queries.0.")
       == `["c","o","i"] 5090 5090`
     expect once.text_at("fix_first") == "shop"
@@ -1172,11 +1142,11 @@ test "estimates are tried on closed contests, and leave them as they were" {
       == `{"step":"o+i","estimate":9000,"true_count":700,`
         + `"order":["o","i","c"],"true_cost":790,"saving":4300}`
 
-    twice = try_shops(ann, a, [perfect])
+    twice = ann.post("{a}/trial", entry([perfect]))
     expect fields(twice, ["cost", "queries.0.order", "queries.0.ratio", "fix_first"])
       == `790 ["o","i","c"] 1000 null`
 
-    tied = try_shops(bob, a, [shop(700, 700, 90)])
+    tied = bob.post("{a}/trial", entry([shop(700, 700, 90)]))
     expect fields(tied, ["order", "estimated_cost", "true_cost"], "queries.0.")
       == `["c","o","i"] 790 5090`
     expect fields(tied, ["step", "estimate", "true_count", "saving"], "queries.0.correction.")
@@ -1197,25 +1167,25 @@ test "estimates are tried on closed contests, and leave them as they were" {
 
     expect olga.post("{b}/close", "").status() == 204
     guesses: List<SentQuery> = [shop(0, 700, 90), shop(0, 1_000_000, 0, name: "big")]
-    tried = try_shops(eve, b, guesses)
+    tried = eve.post("{b}/trial", entry(guesses))
     expect fields(tried, ["cost", "best_cost", "score", "fix_first"])
       == `1105090 1000790 2661 "shop"`
     expect fields(tried, ["0.ratio", "1.ratio"], "queries.") == "6437 1100"
-    expect try_shops(olga, b, guesses).body == tried.body
+    expect olga.post("{b}/trial", entry(guesses)).body == tried.body
     for page in ["entry", "report"] { expect eve.get("{b}/{page}").status() == 404 }
     expect eve.get("{b}/ranking").json_at("standings") == "[]"
 
     for (bad, field) in [
-      (estimating(guesses[..1]), "estimates.big"),
-      (estimating([shop(1_000_000_000_001, 700, 90), guesses[1]]), "estimates.shop.c+o"),
+      (entry(guesses[..1]), "estimates.big"),
+      (entry([shop(1_000_000_000_001, 700, 90), guesses[1]]), "estimates.shop.c+o"),
     ] {
       for reply in [eve.post("{b}/trial", bad), eve.put("{b}/entry", bad)] {
         expect reply.status() == 400 and reply.text_at("field") == field
       }
     }
 
-    expect try_shops(eve, "/contests/nothing", guesses).status() == 404
-    expect try_shops(anonymous(), b, guesses).status() == 401
+    expect eve.post("/contests/nothing/trial", entry(guesses)).status() == 404
+    expect anonymous().post("{b}/trial", entry(guesses)).status() == 401
   })
 }
 
@@ -1226,7 +1196,7 @@ fn own_pages(contest: Str, teams: [TestClient]) -> List<Text> {
 
 test "a trial is refused for a bad body as an entry is, and then unless the contest has closed" {
   with_server(() => {
-    (olga, ann, good) = (log_in("olga"), sign_up("ann"), entry((11, 22), (33, 44)))
+    (olga, ann, good) = (log_in("olga"), sign_up("ann"), entry([shop(11, 22), film(33, 44)]))
     (open, withdrawn, closed) = (publish(olga), publish(olga), publish(olga))
     expect olga.post("{withdrawn}/withdraw", "").status() == 204
     expect olga.post("{closed}/close", "").status() == 204
@@ -1330,8 +1300,14 @@ test "whatever name and time are sent, an entry is its sender's, and is judged b
     :other(text) => text
   }
 
-  plain = if is_perfect { perfect_entry } else { poor_entry }
-  signed = "\{\"team\":{json.quote(name)},\"sealed_at\":{json.encode(sealed_at)},{plain[1..]}"
+  guesses = [if is_perfect { shop(5000, 700, 90) } else { shop(800, 900, 100) }]
+  plain = entry(guesses)
+  signed = json.object()
+    .put("team", name)
+    .put("sealed_at", sealed_at)
+    .put("estimates", estimates_of(guesses))
+    .finish()
+
   with_server(() => {
     (olga, ann, bob) = (log_in("olga"), sign_up("ann"), sign_up("bob"))
     contest = publish(olga, shop_only)
@@ -1378,14 +1354,14 @@ fn Drawn.ratio(self, estimates: Counts) -> Fraction {
   model.ratio(@score(estimates), @score(@truth))
 }
 
-fn Drawn.sent(self) -> SentQuery {
+fn Drawn.sent(self, counts: Counts) -> SentQuery {
   SentQuery {
     name: @name,
     tables: copy table_names[..@orders[0].size],
     joins: @joins
       .filter(((left, right)) => left != right)
       .map(((left, right)) => named([left, right])),
-    counts: @by_name(@truth),
+    counts: @by_name(counts),
   }
 }
 
@@ -1430,11 +1406,8 @@ fn estimates_for(dice: Dice, query_at: Int) -> Counts {
   Dice { ..dice, seed: dice.seed +% u64(query_at) }.counts()
 }
 
-fn named_estimates(queries: [Drawn], dice: Dice) -> List<(Text, Map<Text, Int>)> {
-  List.filled_by(
-    queries.size,
-    at => (queries[at].name, queries[at].by_name(estimates_for(dice, at))),
-  )
+fn guessed(queries: [Drawn], dice: Dice) -> List<SentQuery> {
+  List.filled_by(queries.size, at => queries[at].sent(estimates_for(dice, at)))
 }
 
 fn total_cost(queries: [Drawn], dice: Dice) -> Int {
@@ -1487,16 +1460,11 @@ fn trial(queries: [Drawn], scoring: Scoring, dice: Dice) -> Text {
     .finish()
 }
 
-// The queries are sent in the opposite order to the contest's.
-fn drawn_entry(queries: [Drawn], dice: Dice) -> Text {
-  json.object().put("estimates", Map.of_pairs(named_estimates(queries, dice).reversed())).finish()
-}
-
 data Options { invite_only: Bool = false, scoring: Scoring = :sum, open_results: Bool = false }
 
 fn draft_of(queries: [Drawn], options: Options) -> Draft {
   Options { invite_only, scoring, open_results } = options
-  Draft { invite_only, scoring, open_results, queries: queries.map(it => it.sent()) }
+  Draft { invite_only, scoring, open_results, queries: queries.map(it => it.sent(it.truth)) }
 }
 
 fn check_published(shown: scenarios.Reply, queries: [Drawn], options: Options) {
@@ -1507,7 +1475,7 @@ fn check_published(shown: scenarios.Reply, queries: [Drawn], options: Options) {
     expect shown.json_at("queries.{at}.steps") == json.encode(query.steps().map(step_name))
     joins = json.decode<List<List<Text>>>(shown.json_at("queries.{at}.joins"))
     expect joins.map(it => it.sorted()).sorted()
-      == Set.of(query.sent().joins.map(it => it.sorted())).keys().sorted()
+      == Set.of(query.sent(query.truth).joins.map(it => it.sorted())).keys().sorted()
   }
 }
 
@@ -1598,10 +1566,10 @@ fn check_results(
         .raw("queries", "[{reports.join(",")}]")
         .finish()
     expect clients[Int(team)].get("{path}/entry").json_at("estimates")
-      == json.encode(Map.of_pairs(named_estimates(queries, dice)))
+      == json.encode(estimates_of(guessed(queries, dice)))
 
     // A trial of the sealed estimates is the report, less its first two fields.
-    tried = clients[Int(team)].post("{path}/trial", drawn_entry(queries, dice))
+    tried = clients[Int(team)].post("{path}/trial", entry(guessed(queries, dice).reversed()))
     expect report.body == "\{\"team\":\"{team.name}\",\"rank\":{rank},{tried.body[1..]}"
 
     // Whatever an entry shows can be sent back.
@@ -1650,10 +1618,11 @@ fn check_withdrawn(path: Str, queries: [Drawn], entries: Map<Team, Dice>, client
     own = clients[Int(team)].get("{path}/entry")
     expect own.status() == if entries.has(team) { 200 } else { 404 }
     dice = entries.get(team) else continue
-    expect own.json_at("estimates") == json.encode(Map.of_pairs(named_estimates(queries, dice)))
+    expect own.json_at("estimates") == json.encode(estimates_of(guessed(queries, dice)))
   }
 }
 
+// An entry's queries are sent in the opposite order to its contest's.
 test "two contests agree with the model" (
   small: Sketch,
   large: Sparse,
@@ -1700,14 +1669,14 @@ test "two contests agree with the model" (
     for action in first + actions + last {
       match action {
         :seal(which, team, guess) => {
-          sent = drawn_entry(contests[which], guess)
+          sent = entry(guessed(contests[which], guess).reversed())
           reply = clients[Int(team)].put("{paths[which]}/entry", sent)
           may_enter = not options[which].invite_only or invited.has((which, team))
           refusal: Refusal? = if may_enter { none } else { :not_invited }
           if check_reply(reply, endings[which] else refusal, 200) { entries[which][team] = guess }
         }
         :trial(which, team, guess) => {
-          sent = drawn_entry(contests[which], guess)
+          sent = entry(guessed(contests[which], guess).reversed())
           reply = clients[Int(team)].post("{paths[which]}/trial", sent)
           refusal = if endings[which] == :closed {
             none
@@ -1765,8 +1734,7 @@ test "a contest that's at every limit can be closed, and its results read" {
   estimates: Counts = [1; 256]
   query = Drawn { name: "", joins: chain, orders, truth }
   queries = List.filled_by(state.max_queries, at => Drawn { ..query, name: "q{at}" })
-  body =
-    json.object().put("estimates", Map.of(queries, it => (it.name, it.by_name(estimates)))).finish()
+  body = entry(queries.map(it => it.sent(estimates)))
 
   with_server(() => {
     (olga, options) = (log_in("olga"), Options { scoring: each(Scoring.all), open_results: true })
@@ -1812,7 +1780,7 @@ fn try_other_writes(contest: Str, clients: [TestClient]) {
 
 // In the next two tests, these are right in one world, right in the other, and refused in both.
 fn shop_guesses() -> List<Text> {
-  [(5000, 700), (6, 700), (-1, 700)].map(guess => entry(guess, (10, 40)))
+  [5000, 6, -1].map(c_o => entry([shop(c_o, 700), film(10, 40)]))
 }
 
 fn send_trials(contest: Str, clients: [TestClient], bodies: [Text]) {
@@ -1840,11 +1808,10 @@ test "before closing, no reply to a team depends on the true counts" {
     contest = path_of(created)
     path = "{contest}/entry"
     for guess in shop_guesses() { _ = ann.put(path, guess) }
-    _ = ann.put(path, entry((5000, 700), (10, 40)).replace(`"c+o":5000,`, ""))
+    _ = ann.put(path, entry([shop(5000, 700), film(10, 40)]).replace(`"c+o":5000,`, ""))
 
     // In one world, this is every true count exactly.
-    perfect = entry((5000, 700), (10, 40)).replace(`"c+o+i":1`, `"c+o+i":918273645`)
-    expect ann.put(path, perfect.replace(`"a+r+m":1`, `"a+r+m":5`)).status() == 200
+    expect ann.put(path, entry(shop_and_film)).status() == 200
     _ = ann.get("{contest}/queries/shop/ranking")
     send_trials(contest, [ann, bo, anonymous()], shop_guesses())
     try_other_writes(contest, [ann, bo, anonymous()])
@@ -1865,7 +1832,7 @@ test "after a withdrawal, no reply to a team depends on the true counts" {
 
     _ = keyed.post("/contests", body)
     contest = path_of(created)
-    expect ann.put("{contest}/entry", entry((5000, 700), (10, 40))).status() == 200
+    expect ann.put("{contest}/entry", entry([shop(5000, 700), film(10, 40)])).status() == 200
     expect olga.post("{contest}/withdraw", "").status() == 204
     try_other_writes(contest, [olga, ann, anonymous()])
     send_trials(contest, [ann, anonymous()], shop_guesses())
@@ -1885,15 +1852,15 @@ test "before closing, nobody else can tell what a team has sealed, or whether it
     _ = worlds.secretly(
       owner: ann,
       outsiders: [olga, bo, anonymous()],
-      () => ann.put(path, entry((1, 2), (3, 4))),
+      () => ann.put(path, any_entry),
     )
     for outsider in [olga, bo, anonymous()] {
       _ = change_password(outsider, "a wrong password", "a new password")
       for team in ["ann", "bo"] { _ = invite(outsider, contest, team) }
     }
 
-    _ = bo.put(path, entry((1, 2), (3, 4)))
-    send_trials(contest, [olga, bo, anonymous()], [entry((1, 2), (3, 4))])
+    _ = bo.put(path, any_entry)
+    send_trials(contest, [olga, bo, anonymous()], [any_entry])
   })
 }
 
@@ -1914,20 +1881,17 @@ test "nobody else can tell which query a team missed, until open results have cl
   two_worlds.run(with_server, except: ["POST /contests/:id/close"], worlds => {
     (olga, ann, bo) = (log_in("olga"), sign_up("ann"), sign_up("bo"))
     contest = publish(olga, Draft { ..draft, queries: twins })
-    _ = worlds.secretly_either(
+    sealed = worlds.secretly_either(
       owner: ann,
       outsiders: [olga, bo, anonymous()],
-      () => enter_shops(ann, contest, twins, ["one"]),
-      () => enter_shops(ann, contest, twins, ["other"]),
+      () => ann.put("{contest}/entry", entry_missing(twins, ["one"])),
+      () => ann.put("{contest}/entry", entry_missing(twins, ["other"])),
     )
 
+    expect sealed.status() == 200
     if ending != "nothing" { expect olga.post("{contest}/{ending}", "").status() == 204 }
     worlds.also_get(["{contest}/queries/one/ranking"])
-    send_trials(
-      contest,
-      [olga, bo, anonymous()],
-      [estimating([shop(0, 700, 90, name: "one"), twins[1]])],
-    )
+    send_trials(contest, [olga, bo, anonymous()], [entry_missing(twins, ["one"])])
     try_account_writes(contest, [olga, bo, anonymous()])
   })
 }
@@ -1940,13 +1904,13 @@ test "open results show nothing of a team's estimates but their plans" {
     _ = worlds.secretly_either(
       owner: ann,
       outsiders: [olga, bo, anonymous()],
-      () => ann.put("{contest}/entry", entry((800, 900), (1, 2))),
-      () => ann.put("{contest}/entry", entry((5, 6000), (3, 4)).replace(`":1}`, `":7}`)),
+      () => ann.put("{contest}/entry", entry([shop(800, 900), film(1, 2)])),
+      () => ann.put("{contest}/entry", entry([shop(5, 6000, 7), film(3, 4, 7)])),
     )
 
     expect olga.post("{contest}/close", "").status() == 204
     expect bo.get("{contest}/queries/shop/ranking").text_at("standings.0.team") == "ann"
-    send_trials(contest, [olga, bo, anonymous()], [entry((800, 900), (1, 2))])
+    send_trials(contest, [olga, bo, anonymous()], [entry([shop(800, 900), film(1, 2)])])
     try_account_writes(contest, [olga, bo, anonymous()])
   })
 }
@@ -1955,9 +1919,9 @@ test "nobody else can tell what a team has tried, even with the same idempotency
   two_worlds.run(with_server, worlds => {
     (olga, ann, bo) = (log_in("olga"), with_key(sign_up("ann"), "k"), sign_up("bo"))
     contest = publish(olga, Draft { scoring: :ratio, open_results: true })
-    expect bo.put("{contest}/entry", entry((1, 2), (3, 4))).status() == 200
+    expect bo.put("{contest}/entry", any_entry).status() == 200
     expect olga.post("{contest}/close", "").status() == 204
-    (one, other) = (entry((800, 900), (1, 2)), entry((2, 1), (4, 3)))
+    (one, other) = (entry([shop(800, 900), film(1, 2)]), entry([shop(2, 1), film(4, 3)]))
     var hers = one
     _ = worlds.secretly_either(
       owner: ann,
@@ -1980,14 +1944,14 @@ test "a trial changes no row, and its estimates reach neither the disk nor the l
   with_server(() => {
     (olga, ann, secret) = (log_in("olga"), sign_up("ann"), 564738291)
     (open, closed) = (publish(olga), publish(olga))
-    expect ann.put("{closed}/entry", entry((1, 2), (3, 4))).status() == 200
+    expect ann.put("{closed}/entry", any_entry).status() == 200
     expect olga.post("{closed}/close", "").status() == 204
 
     (rows, since, keyed) = (scenarios.stored_rows(), checkpoint(), with_key(ann, "k"))
-    tried = keyed.post("{closed}/trial", entry((5000, secret), (3, 4)))
+    tried = keyed.post("{closed}/trial", entry([shop(5000, secret), film(3, 4)]))
     expect tried.int_at("queries.0.correction.estimate") == secret
-    expect keyed.post("{open}/trial", entry((5000, secret), (3, 4))).status() == 409
-    expect keyed.post("{closed}/trial", entry((5000, -secret), (3, 4))).status() == 400
+    expect keyed.post("{open}/trial", entry([shop(5000, secret), film(3, 4)])).status() == 409
+    expect keyed.post("{closed}/trial", entry([shop(5000, -secret), film(3, 4)])).status() == 400
 
     expect scenarios.stored_rows() == rows
     expect since.places_reached("{secret}").is_empty()
@@ -2003,7 +1967,7 @@ test "an entry that races with closing is ranked just if it was accepted" {
     contest = publish(olga)
     replies = simulate(only: [], () => tasks.map_index(4, i => {
       if i % 2 == 1 { return olga.post("{contest}/close", "") }
-      teams[i / 2].put("{contest}/entry", entry((1, 2), (3, 4)))
+      teams[i / 2].put("{contest}/entry", any_entry)
     }))
 
     expect [replies[1].status(), replies[3].status()].sorted() == [204, 409]
@@ -2018,7 +1982,8 @@ test "trials that race with each other, and with the contest's end, get their ow
   ending = each("close", "withdraw")
   with_server(() => {
     (olga, teams) = (log_in("olga"), [sign_up("ann"), sign_up("bo")])
-    (contest, guesses) = (publish(olga), [entry((1, 2), (3, 4)), entry((2, 1), (4, 3))])
+    (contest, guesses) =
+      (publish(olga), [entry([shop(1, 2), film(3, 4)]), entry([shop(2, 1), film(4, 3)])])
     replies = simulate(only: [], () => tasks.map_index(3, i => {
       if i == 2 { return olga.post("{contest}/{ending}", "") }
       teams[i].post("{contest}/trial", guesses[i])
@@ -2038,7 +2003,10 @@ test "whatever fails, an accepted entry is ranked, and a closed contest stays cl
     (olga, ann) = (log_in("olga"), sign_up("ann"))
     contest = publish(olga)
     (sealed, closed) = simulate(() => {
-      (ann.put("{contest}/entry", entry((2, 1), (1, 2))), olga.post("{contest}/close", ""))
+      (
+        ann.put("{contest}/entry", entry([shop(2, 1), film(1, 2)])),
+        olga.post("{contest}/close", ""),
+      )
     })
 
     again = olga.post("{contest}/close", "").status()
@@ -2080,7 +2048,7 @@ fn set_up_team(name: Str) -> Customer {
   )
   _ = invite(olga, open, name)
   for contest in [open, closed, withdrawn] {
-    _ = team.put("{contest}/entry", entry((800, 900), (1, 2)))
+    _ = team.put("{contest}/entry", entry([shop(800, 900), film(1, 2)]))
   }
 
   shown = team.get("{withdrawn}/entry").body
@@ -2089,7 +2057,7 @@ fn set_up_team(name: Str) -> Customer {
   _ = olga.post("{withdrawn}/withdraw", "")
   _ = team.get("{closed}/report")
   _ = team.get("{closed}/queries/shop/ranking")
-  _ = team.post("{closed}/trial", entry((5, 6), (7, 8)))
+  _ = team.post("{closed}/trial", entry([shop(5, 6), film(7, 8)]))
   _ = team.post("{closed}/trial", shown)
   Customer {
     people: [team],

@@ -124,6 +124,34 @@ pub fn invite(organizer: TestClient, contest: Str, team: Str) -> scenarios.Reply
   organizer.post("{contest}/invitations", json.object().put("team", team).finish())
 }
 
+// ## Entries
+
+pub fn estimates_of(guesses: [SentQuery]) -> Map<Text, Map<Text, Int>> {
+  Map.of(guesses, guess => (guess.name, guess.counts))
+}
+
+// The body of an entry or a trial that has these queries' counts as its estimates.
+pub fn entry(guesses: [SentQuery]) -> Text {
+  json.object().put("estimates", estimates_of(guesses)).finish()
+}
+
+// For `shop_and_film`, where the estimates don't matter.
+pub const any_entry: Text = entry([shop(1, 2), film(3, 4)])
+
+// For `shop_only`.
+pub const poor_entry: Text = entry([shop(800, 900, 100)])
+pub const perfect_entry: Text = entry(shop_only.queries)
+
+// An entry that's all true, except that c+o is 0 in each of the shops that's missed.
+pub fn entry_missing(shops: [SentQuery], missed: [Text]) -> Text {
+  var guesses = copy shops
+  for edit guess in guesses {
+    if missed.has(guess.name) { guess.counts["c+o"] = 0 }
+  }
+
+  entry(guesses)
+}
+
 // ## Replies
 
 pub fn is_refused(reply: scenarios.Reply, status: Int, code: Str) -> Bool {
