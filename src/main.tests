@@ -298,7 +298,112 @@ test "a contest and the list both say how it has ended" {
   })
 }
 
+test "every account is shown whether a contest is invite-only, and whether it was withdrawn" {
+  invite_only = each(false, true)
+  with_server(() => {
+    (olga, ann) = (log_in("olga"), sign_up("ann"))
+    flags: List<Text> = ["is_closed", "is_withdrawn", "invite_only"]
+    published =
+      olga.post("/contests", Draft { invite_only: if invite_only { true } else { none } }.body())
+    contest = path_of(published)
+    expect fields(published, flags) == "false false {invite_only}"
+    expect fields(ann.get("/contests"), flags, "contests.0.") == "false false {invite_only}"
+
+    expect olga.post("{contest}/withdraw", "").status() == 204
+    expect fields(ann.get("/contests"), flags, "contests.0.") == "false true {invite_only}"
+    expect fields(ann.get(contest), flags) == "false true {invite_only}"
+  })
+}
+
+test "after a restart, a withdrawn contest still refuses all but a team's reading its own entry" {
+  with_server(() => {
+    (olga, ann, bob) = (log_in("olga"), sign_up("ann"), sign_up("bob"))
+    contest = publish(olga, shop_only)
+    expect ann.put("{contest}/entry", poor_entry).status() == 200
+    expect ann.post("{contest}/withdraw", "").status() == 403
+    expect olga.post("{contest}/withdraw", "").status() == 204
+
+    start([])
+    for client in [olga, ann] {
+      for result in ["truth", "ranking", "report"] {
+        expect is_refused(client.get("{contest}/{result}"), 409, "withdrawn")
+      }
+    }
+
+    for reply in [
+      olga.post("{contest}/close", ""),
+      olga.post("{contest}/withdraw", ""),
+      invite(olga, contest, "ann"),
+      bob.put("{contest}/entry", perfect_entry),
+    ] {
+      expect is_refused(reply, 409, "withdrawn")
+    }
+
+    expect ann.get("{contest}/entry").int_at("estimates.shop.c+o") == 800
+    expect bob.get("{contest}/entry").status() == 404
+  })
+}
+
+test "a withdrawn contest stays hidden when another closes, and that one can't be withdrawn" {
+  with_server(() => {
+    (olga, bob) = (log_in("olga"), sign_up("bob"))
+    (withdrawn, closed) = (publish(olga), publish(olga, Draft { invite_only: true }))
+    expect olga.post("{withdrawn}/withdraw", "").status() == 204
+    expect olga.post("{closed}/close", "").status() == 204
+    expect is_refused(olga.post("{closed}/withdraw", ""), 409, "closed")
+    expect is_refused(bob.get("{withdrawn}/truth"), 409, "withdrawn")
+  })
+}
+
 // ## Invitations
+
+test "only the teams that an organizer invited can enter, even after a restart" {
+  with_server(() => {
+    (olga, ann, bob) = (log_in("olga"), sign_up("ann"), sign_up("bob"))
+    uni_bob = sign_up("bob@uni.example")
+    contest = publish(olga, Draft { ..shop_only, invite_only: true })
+    expect is_refused(ann.put("{contest}/entry", poor_entry), 403, "not_invited")
+    expect ann.get("{contest}/entry").status() == 404
+    expect invite(ann, contest, "ann").status() == 403
+    for name in ["ANN", "ann", "bob@uni.example"] {
+      expect invite(olga, contest, name).status() == 204
+    }
+
+    for name in ["nobody", "olga"] {
+      reply = invite(olga, contest, name)
+      expect reply.status() == 400 and reply.text_at("field") == "team"
+    }
+
+    start([])
+    expect ann.put("{contest}/entry", poor_entry).status() == 200
+    expect uni_bob.put("{contest}/entry", perfect_entry).status() == 200
+    expect is_refused(bob.put("{contest}/entry", perfect_entry), 403, "not_invited")
+    expect olga.post("{contest}/close", "").status() == 204
+    expect bob.get("{contest}/ranking").json_at("standings")
+      == `[{"rank":1,"team":"bob@uni.example","cost":790},{"rank":2,"team":"ann","cost":5090}]`
+  })
+}
+
+test "an invitation is for one contest alone" {
+  with_server(() => {
+    (olga, ann, draft) = (log_in("olga"), sign_up("ann"), Draft { invite_only: true })
+    (invited_to, other) = (publish(olga, draft), publish(olga, draft))
+    expect invite(olga, invited_to, "ann").status() == 204
+    expect ann.put("{invited_to}/entry", any_entry).status() == 200
+    expect is_refused(ann.put("{other}/entry", any_entry), 403, "not_invited")
+  })
+}
+
+test "nobody is invited to a contest that's open to all, or that has closed" {
+  with_server(() => {
+    (olga, bob) = (log_in("olga"), sign_up("bob"))
+    (open_to_all, closed) = (publish(olga), publish(olga, Draft { invite_only: true }))
+    expect olga.post("{closed}/close", "").status() == 204
+    expect is_refused(invite(olga, closed, "bob"), 409, "closed")
+    expect is_refused(invite(olga, open_to_all, "bob"), 409, "not_invite_only")
+    expect bob.put("{open_to_all}/entry", any_entry).status() == 200
+  })
+}
 
 test "strangers can't use up the places in an invite-only contest" {
   set_time_limit(5m)
@@ -434,6 +539,52 @@ test "changing a leaked password shuts out whoever has it, or a token" {
     expect try_log_in("olga", "olga password").status() == 401
     for client in [olga, thief] { expect client.post("{contest}/close", "").status() == 401 }
     expect as_user("olga").with_login(changed).post("{contest}/close", "").status() == 204
+  })
+}
+
+test "a refused password change ends no token" {
+  with_server(() => {
+    anns = [sign_up("ann"), log_in("ann")]
+    expect change_password(anns[0], "a wrong password", "a safe password").status() == 403
+    expect change_password(anns[0], "ann password", "short").status() == 400
+    for ann in anns { expect ann.get("/contests").status() == 200 }
+  })
+}
+
+test "a team that changes its password loses its earlier tokens, and keeps its results" {
+  with_server(() => {
+    (olga, earlier) = (log_in("olga"), [sign_up("ann"), log_in("ann")])
+    contest = publish(olga)
+    expect earlier[1].put("{contest}/entry", any_entry).status() == 200
+    expect olga.post("{contest}/close", "").status() == 204
+    report = earlier[1].get("{contest}/report").body
+
+    changed = change_password(earlier[0], "ann password", "a safe password")
+    expect changed.status() == 200
+    for ann in earlier { expect ann.get("/contests").status() == 401 }
+    expect try_log_in("ann", "ann password").status() == 401
+    expect try_log_in("ann", "a safe password").status() == 200
+    expect as_user("ann").with_login(changed).get("{contest}/report").body == report
+  })
+}
+
+test "a dismissed organizer's name can't come back, and its successor ends its contests" {
+  with_server(() => {
+    (olga, bob) = (log_in("olga"), sign_up("bob"))
+    (entered, mistaken) = (publish(olga), publish(olga, Draft { invite_only: true }))
+    expect bob.put("{entered}/entry", any_entry).status() == 200
+
+    start(["DISMISS_ORGANIZER=olga", "ORGANIZER_NAME=pia", "ORGANIZER_PASSWORD=pia password"])
+    expect olga.get("/contests").status() == 401
+    expect try_log_in("olga", "olga password").status() == 403
+    pia = log_in("pia")
+    expect pia.post("{entered}/close", "").status() == 204
+    expect bob.get("{entered}/report").int_at("rank") == 1
+
+    start(["DISMISS_ORGANIZER=", "ORGANIZER_NAME=olga", "ORGANIZER_PASSWORD=olga password"])
+    expect try_log_in("olga", "olga password").status() == 403
+    expect anonymous().post("/join", credentials("olga", "other password")).status() == 409
+    expect pia.post("{mistaken}/withdraw", "").status() == 204
   })
 }
 
@@ -874,107 +1025,6 @@ test "an account keeps 20 tokens, and each lasts 30 days" {
 
     scenarios.move_clock(scenarios.day)
     expect later[0].get("/contests").status() == 401 and newest.get("/contests").status() == 200
-  })
-}
-
-// ## A season of contests, on one server
-
-fn flags(reply: scenarios.Reply, prefix: Str = "") -> Text {
-  fields(reply, ["is_closed", "is_withdrawn", "invite_only"], prefix)
-}
-
-test "contests are withdrawn and invited to, a password changes, and the organizer is replaced" {
-  with_server(() => {
-    (olga, ann, bob) = (log_in("olga"), sign_up("ann"), sign_up("bob"))
-    uni_bob = sign_up("bob@uni.example")
-
-    // A is withdrawn.
-    published = olga.post("/contests", shop_only.body())
-    a = path_of(published)
-    expect flags(published) == "false false false"
-    expect ann.put("{a}/entry", poor_entry).status() == 200
-    expect ann.post("{a}/withdraw", "").status() == 403
-    expect olga.post("{a}/withdraw", "").status() == 204
-    expect flags(ann.get("/contests"), "contests.0.") == "false true false"
-    expect flags(ann.get(a)) == "false true false"
-
-    start([])
-    for client in [olga, ann] {
-      for result in ["truth", "ranking", "report"] {
-        expect is_refused(client.get("{a}/{result}"), 409, "withdrawn")
-      }
-    }
-
-    for reply in [
-      olga.post("{a}/close", ""),
-      olga.post("{a}/withdraw", ""),
-      invite(olga, a, "ann"),
-      bob.put("{a}/entry", perfect_entry),
-    ] {
-      expect is_refused(reply, 409, "withdrawn")
-    }
-
-    expect ann.get("{a}/entry").int_at("estimates.shop.c+o") == 800
-    expect bob.get("{a}/entry").status() == 404
-
-    // B is invite-only.
-    published_b = olga.post("/contests", Draft { ..shop_only, invite_only: true }.body())
-    b = path_of(published_b)
-    expect flags(published_b) == "false false true"
-    expect flags(ann.get("/contests"), "contests.0.") == "false false true"
-    expect is_refused(ann.put("{b}/entry", poor_entry), 403, "not_invited")
-    expect ann.get("{b}/entry").status() == 404
-    expect invite(ann, b, "ann").status() == 403
-    for name in ["ANN", "ann", "bob@uni.example"] { expect invite(olga, b, name).status() == 204 }
-    for name in ["nobody", "olga"] {
-      reply = invite(olga, b, name)
-      expect reply.status() == 400 and reply.text_at("field") == "team"
-    }
-
-    start([])
-    expect ann.put("{b}/entry", poor_entry).status() == 200
-    expect uni_bob.put("{b}/entry", perfect_entry).status() == 200
-    expect is_refused(bob.put("{b}/entry", perfect_entry), 403, "not_invited")
-    expect olga.post("{b}/close", "").status() == 204
-    expect bob.get("{b}/ranking").json_at("standings")
-      == `[{"rank":1,"team":"bob@uni.example","cost":790},{"rank":2,"team":"ann","cost":5090}]`
-    expect is_refused(olga.post("{b}/withdraw", ""), 409, "closed")
-    expect is_refused(invite(olga, b, "bob"), 409, "closed")
-    expect is_refused(bob.get("{a}/truth"), 409, "withdrawn")
-
-    // C is open to all, and an invitation to B doesn't count for D.
-    (c, d) = (publish(olga, shop_only), publish(olga, Draft { ..shop_only, invite_only: true }))
-    expect is_refused(invite(olga, c, "ann"), 409, "not_invite_only")
-    expect bob.put("{c}/entry", poor_entry).status() == 200
-    expect is_refused(ann.put("{d}/entry", poor_entry), 403, "not_invited")
-
-    // Ann changes her password.
-    (earlier, report) = ([log_in("ann"), log_in("ann")], ann.get("{b}/report").body)
-    expect change_password(earlier[0], "a wrong password", "a third password").status() == 403
-    expect change_password(earlier[0], "ann password", "short").status() == 400
-    for client in earlier { expect client.get("/contests").status() == 200 }
-    changed = change_password(earlier[0], "ann password", "a third password")
-    expect changed.status() == 200
-    for client in earlier { expect client.get("/contests").status() == 401 }
-    expect try_log_in("ann", "ann password").status() == 401
-    expect try_log_in("ann", "a third password").status() == 200
-    new_ann = as_user("ann").with_login(changed)
-    expect new_ann.get("{b}/report").body == report
-
-    // Pia replaces Olga.
-    start(["DISMISS_ORGANIZER=ann"])
-    for client in [new_ann, olga] { expect client.get("/contests").status() == 200 }
-    start(["DISMISS_ORGANIZER=olga", "ORGANIZER_NAME=pia", "ORGANIZER_PASSWORD=pia password"])
-    expect olga.get("/contests").status() == 401
-    expect try_log_in("olga", "olga password").status() == 403
-    pia = log_in("pia")
-    expect pia.post("{c}/close", "").status() == 204
-    expect bob.get("{c}/report").int_at("rank") == 1
-
-    start(["DISMISS_ORGANIZER=", "ORGANIZER_NAME=olga", "ORGANIZER_PASSWORD=olga password"])
-    expect try_log_in("olga", "olga password").status() == 403
-    expect anonymous().post("/join", credentials("olga", "other password")).status() == 409
-    expect pia.post("{d}/withdraw", "").status() == 204
   })
 }
 
