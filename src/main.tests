@@ -11,10 +11,10 @@ import ./model { Dice, Fraction, Sketch, Sparse }
 import ./planner { Counts }
 import ./ranking { Scoring }
 import ./scenes/helpers {
-  any_entry, change_password, credentials, Draft, entry, entry_missing, estimates_of, fields, film,
-  invite, is_refused, log_in, log_out_everywhere, path_of, perfect_entry, poor_entry, publish,
-  SentQuery, shop, shop_and_film, shop_only, sign_up, sign_up_teams, standings, try_log_in,
-  with_key, with_server,
+  any_entry, change_password, credentials, Draft, enter_four_teams, entry, entry_missing,
+  estimates_of, fields, film, invite, is_refused, log_in, log_out_everywhere, path_of,
+  perfect_entry, poor_entry, publish, SentQuery, shop, shop_and_big, shop_and_film, shop_only,
+  sign_up, sign_up_teams, standings, try_log_in, with_key, with_server,
 }
 
 with scenarios
@@ -493,13 +493,58 @@ test "each of 1,000 invited teams has a place, and no more can be invited" {
 
 // ## Results by query
 
-test "a query's ranking is refused for an unknown name, then for being early, then for privacy" {
-  open_results = each(false, true)
+test "with open results, anyone is shown each team's plan for a query, even after a restart" {
+  with_server(() => {
+    (olga, eve) = (log_in("olga"), sign_up("eve"))
+    contest = publish(olga, Draft { scoring: :ratio, open_results: true, queries: shop_and_big })
+    enter_four_teams([contest])
+    expect olga.post("{contest}/close", "").status() == 204
+
+    start([])
+    planned: List<Text> = ["rank", "team", "order", "true_cost", "ratio"]
+    by_shop = eve.get("{contest}/queries/shop/ranking")
+    expect fields(by_shop, ["name", "best_cost"]) == `"shop" 790`
+    expect standings(by_shop, planned) == [
+      `1 "bob" ["o","i","c"] 790 1000`,
+      `1 "dee" ["o","i","c"] 790 1000`,
+      `3 "ann" ["c","o","i"] 5090 6437`,
+      `3 "cy" ["c","o","i"] 5090 6437`,
+    ]
+    expect standings(eve.get("{contest}/queries/big/ranking"), planned) == [
+      `1 "ann" ["o","i","c"] 1000000 1000`,
+      `1 "dee" ["o","i","c"] 1000000 1000`,
+      `3 "bob" ["c","o","i"] 1100000 1100`,
+      `3 "cy" ["c","o","i"] 1100000 1100`,
+    ]
+  })
+}
+
+test "a query's ranking in a contest with no entries has just the best cost" {
   with_server(() => {
     (olga, ann) = (log_in("olga"), sign_up("ann"))
-    draft = Draft { open_results }
+    contest = publish(olga, Draft { ..shop_only, open_results: true })
+    expect olga.post("{contest}/close", "").status() == 204
+    expect ann.get("{contest}/queries/shop/ranking").body
+      == `{"name":"shop","best_cost":790,"standings":[]}`
+  })
+}
+
+test "a query's ranking is refused for an unknown name, then for being early, then for privacy" {
+  draft = each(
+    Draft {},
+    Draft { open_results: false },
+    Draft { open_results: true },
+    Draft { scoring: :ratio },
+    Draft { scoring: :ratio, open_results: true },
+  )
+
+  with_server(() => {
+    (olga, ann) = (log_in("olga"), sign_up("ann"))
     (open, withdrawn, closed) = (publish(olga, draft), publish(olga, draft), publish(olga, draft))
-    expect ann.put("{closed}/entry", any_entry).status() == 200
+    for contest in [open, withdrawn, closed] {
+      expect ann.put("{contest}/entry", any_entry).status() == 200
+    }
+
     expect olga.post("{withdrawn}/withdraw", "").status() == 204
     expect olga.post("{closed}/close", "").status() == 204
 
@@ -515,7 +560,7 @@ test "a query's ranking is refused for an unknown name, then for being early, th
       expect is_refused(client.get("{open}/queries/shop/ranking"), 409, "not_closed")
       expect is_refused(client.get("{withdrawn}/queries/shop/ranking"), 409, "withdrawn")
       shown = client.get("{closed}/queries/shop/ranking")
-      expect if open_results {
+      expect if draft.open_results == true {
         shown.status() == 200
       } else {
         is_refused(shown, 403, "private_results")
@@ -1028,137 +1073,115 @@ test "an account keeps 20 tokens, and each lasts 30 days" {
   })
 }
 
-// ## Ratios and open results, on one server
+// ## Scoring
 
-test "contests are ranked by sum or by ratio, and some show their results by query" {
+const scored: List<Text> = ["rank", "team", "cost", "score"]
+
+test "a contest shows its scoring and whether its results are open, which default to sum and private" {
   with_server(() => {
-    (olga, ann, bob) = (log_in("olga"), sign_up("ann"), sign_up("bob"))
-    (cy, dee, eve) = (sign_up("cy"), sign_up("dee"), sign_up("eve"))
+    (olga, ann) = (log_in("olga"), sign_up("ann"))
     options: List<Text> = ["scoring", "open_results"]
-    scored: List<Text> = ["rank", "team", "cost", "score"]
-    planned: List<Text> = ["rank", "team", "order", "true_cost", "ratio"]
+    for (draft, shown) in [
+      (Draft {}, `"sum" false`),
+      (Draft { scoring: :ratio, open_results: true }, `"ratio" true`),
+    ] {
+      published = olga.post("/contests", draft.body())
+      for reply in [published, ann.get(path_of(published))] {
+        expect fields(reply, options) == shown
+      }
 
-    // A has neither option.
-    two: List<SentQuery> = [shop(5000, 700, 90), shop(1_100_000, 1_000_000, 0, name: "big")]
-    misses: List<(TestClient, List<Text>)> = [
-      (ann, ["shop"]),
-      (bob, ["big"]),
-      (cy, ["shop", "big"]),
-      (dee, []),
-    ]
-    a = publish(olga, Draft { queries: two })
-    expect fields(ann.get(a), options) == `"sum" false`
-    for (team, missed) in misses {
-      expect team.put("{a}/entry", entry_missing(two, missed)).status() == 200
+      expect fields(ann.get("/contests"), options, "contests.0.") == shown
     }
+  })
+}
 
-    expect olga.post("{a}/close", "").status() == 204
-    expect standings(ann.get("{a}/ranking"), ["team", "cost"])
+test "a sum contest ranks by cost, has no score, and says to fix the largest saving first" {
+  with_server(() => {
+    olga = log_in("olga")
+    contest = publish(olga, Draft { queries: shop_and_big })
+    enter_four_teams([contest])
+    expect olga.post("{contest}/close", "").status() == 204
+
+    (cy, dee) = (log_in("cy"), log_in("dee"))
+    expect standings(cy.get("{contest}/ranking"), ["team", "cost"])
       == [`"dee" 1000790`, `"ann" 1005090`, `"bob" 1100790`, `"cy" 1105090`]
-    for result in ["ranking", "report"] { expect not cy.get("{a}/{result}").body.contains("score") }
+    for result in ["ranking", "report"] {
+      expect not cy.get("{contest}/{result}").body.contains("score")
+    }
 
     hints: List<Text> = ["queries.0.ratio", "queries.1.ratio", "fix_first"]
-    expect fields(cy.get("{a}/report"), hints) == `6437 1100 "big"`
-    expect fields(dee.get("{a}/report"), hints) == "1000 1000 null"
-    for client in [ann, olga] {
-      expect is_refused(client.get("{a}/queries/shop/ranking"), 403, "private_results")
-    }
+    expect fields(cy.get("{contest}/report"), hints) == `6437 1100 "big"`
+    expect fields(dee.get("{contest}/report"), hints) == "1000 1000 null"
+  })
+}
 
-    // B has both.
-    body = Draft { scoring: :ratio, open_results: true, queries: two }.body()
-    for (good, bad, field) in [
-      (`"ratio"`, `"mean"`, "scoring"),
-      (":true", `:"yes"`, "open_results"),
-    ] {
-      reply = olga.post("/contests", body.replace(good, bad))
-      expect reply.status() == 400 and reply.text_at("field") == field
-    }
-
-    published = olga.post("/contests", body)
-    b = path_of(published)
-    for reply in [published, ann.get(b)] { expect fields(reply, options) == `"ratio" true` }
-    expect fields(ann.get("/contests"), options, "contests.0.") == `"ratio" true`
-    for (team, missed) in misses {
-      expect team.put("{b}/entry", entry_missing(two, missed)).status() == 200
-    }
-
-    for client in [ann, olga] {
-      expect is_refused(client.get("{b}/queries/shop/ranking"), 409, "not_closed")
-      expect client.get("{b}/queries/nope/ranking").status() == 404
-    }
-
+test "a ratio contest ranks the same plans by score, and says to fix the largest ratio first" {
+  with_server(() => {
+    olga = log_in("olga")
+    by_sum = publish(olga, Draft { queries: shop_and_big })
+    by_ratio = publish(olga, Draft { scoring: :ratio, open_results: true, queries: shop_and_big })
+    enter_four_teams([by_sum, by_ratio])
     start([])
-    expect olga.post("{b}/close", "").status() == 204
-    expect ann.get("{b}/ranking").int_at("best_cost") == 1_000_790
-    expect standings(ann.get("{b}/ranking"), scored) == [
+    for contest in [by_sum, by_ratio] { expect olga.post("{contest}/close", "").status() == 204 }
+
+    cy = log_in("cy")
+    expect cy.get("{by_ratio}/ranking").int_at("best_cost") == 1_000_790
+    expect standings(cy.get("{by_ratio}/ranking"), scored) == [
       `1 "dee" 1000790 1000`,
       `2 "bob" 1100790 1049`,
       `3 "ann" 1005090 2537`,
       `4 "cy" 1105090 2661`,
     ]
-    report = cy.get("{b}/report")
+
+    report = cy.get("{by_ratio}/report")
     expect fields(report, ["rank", "score", "fix_first"]) == `4 2661 "shop"`
-    expect report.json_at("queries") == cy.get("{a}/report").json_at("queries")
+    expect report.json_at("queries") == cy.get("{by_sum}/report").json_at("queries")
     expect fields(report, ["0.correction.saving", "1.correction.saving"], "queries.")
       == "4300 100000"
+  })
+}
 
-    start([])
-    by_shop = eve.get("{b}/queries/shop/ranking")
-    expect fields(by_shop, ["name", "best_cost"]) == `"shop" 790`
-    expect standings(by_shop, planned) == [
-      `1 "bob" ["o","i","c"] 790 1000`,
-      `1 "dee" ["o","i","c"] 790 1000`,
-      `3 "ann" ["c","o","i"] 5090 6437`,
-      `3 "cy" ["c","o","i"] 5090 6437`,
-    ]
-    expect standings(eve.get("{b}/queries/big/ranking"), planned) == [
-      `1 "ann" ["o","i","c"] 1000000 1000`,
-      `1 "dee" ["o","i","c"] 1000000 1000`,
-      `3 "bob" ["c","o","i"] 1100000 1100`,
-      `3 "cy" ["c","o","i"] 1100000 1100`,
-    ]
+test "two teams tie by ratio at different costs" {
+  queries = [shop(1, 0, 0, name: "p"), shop(7, 0, 0, name: "q"), shop(15, 0, 0, name: "r")]
+  misses: List<(Text, List<Text>)> = [
+    ("ann", ["r"]),
+    ("bob", ["p", "q"]),
+    ("cy", ["q"]),
+    ("dee", ["p", "q", "r"]),
+  ]
+  with_server(() => {
+    olga = log_in("olga")
+    contest = publish(olga, Draft { scoring: :ratio, queries })
+    for (name, missed) in misses {
+      expect sign_up(name).put("{contest}/entry", entry_missing(queries, missed)).status() == 200
+    }
 
-    // In C, two teams tie by ratio at different costs.
-    three: List<SentQuery> = [
-      shop(1, 0, 0, name: "p"),
-      shop(7, 0, 0, name: "q"),
-      shop(15, 0, 0, name: "r"),
-    ]
-    c = publish(olga, Draft { scoring: :ratio, queries: three })
-    expect ann.put("{c}/entry", entry_missing(three, ["r"])).status() == 200
-    expect bob.put("{c}/entry", entry_missing(three, ["p", "q"])).status() == 200
-    expect cy.put("{c}/entry", entry_missing(three, ["q"])).status() == 200
-    expect dee.put("{c}/entry", entry_missing(three, ["p", "q", "r"])).status() == 200
-    expect olga.post("{c}/close", "").status() == 204
-    expect standings(ann.get("{c}/ranking"), scored)
+    expect olga.post("{contest}/close", "").status() == 204
+    expect standings(log_in("ann").get("{contest}/ranking"), scored)
       == [`1 "cy" 7 2000`, `2 "ann" 15 2520`, `2 "bob" 8 2520`, `4 "dee" 23 6350`]
-    expect is_refused(ann.get("{c}/queries/p/ranking"), 403, "private_results")
+  })
+}
 
-    // In D, two teams with the same cost and score don't tie.
-    four: List<SentQuery> = [
-      shop(999_999_999_999, 0, 0, name: "w"),
-      shop(999_999_999_999, 0, 0, name: "x"),
-      shop(1_000_000_000_000, 0, 0, name: "y"),
-      shop(999_999_999_998, 0, 0, name: "z"),
-    ]
-    d = publish(olga, Draft { scoring: :ratio, queries: four })
-    expect ann.put("{d}/entry", entry_missing(four, ["w", "x"])).status() == 200
-    expect bob.put("{d}/entry", entry_missing(four, ["y", "z"])).status() == 200
-    expect olga.post("{d}/close", "").status() == 204
-    expect standings(ann.get("{d}/ranking"), scored)
+test "two teams with the same cost and score don't tie if their exact ratios differ" {
+  queries = [
+    shop(999_999_999_999, 0, 0, name: "w"),
+    shop(999_999_999_999, 0, 0, name: "x"),
+    shop(1_000_000_000_000, 0, 0, name: "y"),
+    shop(999_999_999_998, 0, 0, name: "z"),
+  ]
+
+  with_server(() => {
+    (olga, ann, bob) = (log_in("olga"), sign_up("ann"), sign_up("bob"))
+    contest = publish(olga, Draft { scoring: :ratio, queries })
+    expect ann.put("{contest}/entry", entry_missing(queries, ["w", "x"])).status() == 200
+    expect bob.put("{contest}/entry", entry_missing(queries, ["y", "z"])).status() == 200
+    expect olga.post("{contest}/close", "").status() == 204
+
+    expect standings(ann.get("{contest}/ranking"), scored)
       == [`1 "bob" 1999999999998 1000000000`, `2 "ann" 1999999999998 1000000000`]
-    expect ann.get("{d}/report").text_at("fix_first") == "w"
-    expect fields(bob.get("{d}/report"), ["fix_first", "queries.2.ratio"]) == `"y" 1000000000001000`
-
-    // E is withdrawn, and F has no entries.
-    e = publish(olga, Draft { open_results: true, queries: shop_only.queries })
-    f = publish(olga, Draft { open_results: true, queries: shop_only.queries })
-    expect ann.put("{e}/entry", entry_missing(two[..1], ["shop"])).status() == 200
-    expect olga.post("{e}/withdraw", "").status() == 204
-    expect is_refused(ann.get("{e}/queries/shop/ranking"), 409, "withdrawn")
-    expect olga.post("{f}/close", "").status() == 204
-    expect ann.get("{f}/queries/shop/ranking").body
-      == `{"name":"shop","best_cost":790,"standings":[]}`
+    expect ann.get("{contest}/report").text_at("fix_first") == "w"
+    expect fields(bob.get("{contest}/report"), ["fix_first", "queries.2.ratio"])
+      == `"y" 1000000000001000`
   })
 }
 
@@ -1209,11 +1232,7 @@ test "estimates are tried on closed contests, and leave them as they were" {
     }
 
     // B is a ratio contest that nobody was invited to.
-    b = publish(olga, Draft {
-      invite_only: true,
-      scoring: :ratio,
-      queries: [perfect, shop(1_100_000, 1_000_000, 0, name: "big")],
-    })
+    b = publish(olga, Draft { invite_only: true, scoring: :ratio, queries: shop_and_big })
 
     expect olga.post("{b}/close", "").status() == 204
     guesses: List<SentQuery> = [shop(0, 700, 90), shop(0, 1_000_000, 0, name: "big")]

@@ -113,6 +113,12 @@ pub fn Draft.body(self) -> Text { json.encode(self) }
 // README.md's contest.
 pub const shop_only: Draft = Draft { queries: [shop(5000, 700, 90)] }
 
+// Missing shop costs more by ratio, and missing big costs more by sum.
+pub const shop_and_big: List<SentQuery> = [
+  shop(5000, 700, 90),
+  shop(1_100_000, 1_000_000, 0, name: "big"),
+]
+
 pub fn path_of(created: scenarios.Reply) -> Text { "/contests/{created.text_at("id")}" }
 
 // Returns the new contest's path.
@@ -150,6 +156,23 @@ pub fn entry_missing(shops: [SentQuery], missed: [Text]) -> Text {
   }
 
   entry(guesses)
+}
+
+// For `shop_and_big`. It signs up ann, who misses shop, bob, who misses big, cy, who misses both,
+// and dee, who misses neither, and seals their entries in each of the contests.
+pub fn enter_four_teams(contests: [Text]) {
+  misses: List<(Text, List<Text>)> = [
+    ("ann", ["shop"]),
+    ("bob", ["big"]),
+    ("cy", ["shop", "big"]),
+    ("dee", []),
+  ]
+  for (name, missed) in misses {
+    team = sign_up(name)
+    for contest in contests {
+      expect team.put("{contest}/entry", entry_missing(shop_and_big, missed)).status() == 200
+    }
+  }
 }
 
 // ## Replies
