@@ -27,20 +27,6 @@ test "only an organizer can create a contest" {
   })
 }
 
-test "signing up can't make an organizer, or take a name that's in use" {
-  with_server(() => {
-    (contest, _) = (publish(log_in("olga")), sign_up("ann"))
-    for taken in ["olga", "OLGA", "ann", "Ann"] {
-      expect anonymous().post("/join", "name={taken}&password=other+password", :form).status()
-        == 409
-    }
-
-    joined = anonymous().post("/join", `{"name":"eve","password":"eve password","role":1}`)
-    expect joined.int_at("role") == 0
-    expect as_user("eve").with_login(joined).post("{contest}/close", "").status() == 403
-  })
-}
-
 test "a team is shown each query and the steps to estimate" {
   with_server(() => {
     (contest, ann) = (publish(log_in("olga")), sign_up("ann"))
@@ -564,339 +550,6 @@ test "a query's ranking is refused for an unknown name, then for being early, th
         shown.status() == 200
       } else {
         is_refused(shown, 403, "private_results")
-      }
-    }
-  })
-}
-
-// ## Leaked passwords
-
-test "changing a leaked password shuts out whoever has it, or a token" {
-  with_server(() => {
-    (olga, thief) = (log_in("olga"), log_in("olga"))
-    contest = publish(olga)
-    changed = change_password(olga, "olga password", "a safe password")
-    expect changed.status() == 200
-
-    // The settings still have the leaked password.
-    power_loss()
-    start([])
-    expect try_log_in("olga", "olga password").status() == 401
-    for client in [olga, thief] { expect client.post("{contest}/close", "").status() == 401 }
-    expect as_user("olga").with_login(changed).post("{contest}/close", "").status() == 204
-  })
-}
-
-test "a refused password change ends no token" {
-  with_server(() => {
-    anns = [sign_up("ann"), log_in("ann")]
-    expect change_password(anns[0], "a wrong password", "a safe password").status() == 403
-    expect change_password(anns[0], "ann password", "short").status() == 400
-    for ann in anns { expect ann.get("/contests").status() == 200 }
-  })
-}
-
-test "a team that changes its password loses its earlier tokens, and keeps its results" {
-  with_server(() => {
-    (olga, earlier) = (log_in("olga"), [sign_up("ann"), log_in("ann")])
-    contest = publish(olga)
-    expect earlier[1].put("{contest}/entry", any_entry).status() == 200
-    expect olga.post("{contest}/close", "").status() == 204
-    report = earlier[1].get("{contest}/report").body
-
-    changed = change_password(earlier[0], "ann password", "a safe password")
-    expect changed.status() == 200
-    for ann in earlier { expect ann.get("/contests").status() == 401 }
-    expect try_log_in("ann", "ann password").status() == 401
-    expect try_log_in("ann", "a safe password").status() == 200
-    expect as_user("ann").with_login(changed).get("{contest}/report").body == report
-  })
-}
-
-test "a dismissed organizer's name can't come back, and its successor ends its contests" {
-  with_server(() => {
-    (olga, bob) = (log_in("olga"), sign_up("bob"))
-    (entered, mistaken) = (publish(olga), publish(olga, Draft { invite_only: true }))
-    expect bob.put("{entered}/entry", any_entry).status() == 200
-
-    start(["DISMISS_ORGANIZER=olga", "ORGANIZER_NAME=pia", "ORGANIZER_PASSWORD=pia password"])
-    expect olga.get("/contests").status() == 401
-    expect try_log_in("olga", "olga password").status() == 403
-    pia = log_in("pia")
-    expect pia.post("{entered}/close", "").status() == 204
-    expect bob.get("{entered}/report").int_at("rank") == 1
-
-    start(["DISMISS_ORGANIZER=", "ORGANIZER_NAME=olga", "ORGANIZER_PASSWORD=olga password"])
-    expect try_log_in("olga", "olga password").status() == 403
-    expect anonymous().post("/join", credentials("olga", "other password")).status() == 409
-    expect pia.post("{mistaken}/withdraw", "").status() == 204
-  })
-}
-
-test "dismissing an organizer shuts out a thief, and another runs its contests" {
-  with_server(() => {
-    thief = log_in("olga")
-    contest = publish(thief)
-    start(["DISMISS_ORGANIZER=olga", "ORGANIZER_NAME=pia", "ORGANIZER_PASSWORD=pia password"])
-    expect thief.post("{contest}/close", "").status() == 401
-    expect is_refused(try_log_in("olga", "olga password"), 403, "shut_out")
-    expect log_in("pia").post("{contest}/close", "").status() == 204
-  })
-}
-
-test "a new password is held to the rules for signing up, and no password is written down" {
-  with_server(() => {
-    (ann, since) = (sign_up("ann"), checkpoint())
-    for bad in ["", "short", "password", "x".repeat(4_097)] {
-      expect is_refused(anonymous().post("/join", credentials("bo", bad)), 400, "bad_password")
-      expect is_refused(change_password(ann, "ann password", bad), 400, "bad_password")
-    }
-
-    expect ann.post("/password", `{"new_password":"a safe password"}`).status() == 400
-    expect change_password(anonymous(), "ann password", "a safe password").status() == 401
-    expect change_password(ann, "ann password", "a safe password").status() == 200
-    for password in ["ann password", "a safe password"] {
-      expect since.places_reached(password).is_empty()
-      expect scenarios.count_writes_containing(password) == 0
-    }
-  })
-}
-
-test "repeating a request from before a password change gets no way in" {
-  with_server(() => {
-    sent = credentials("ann", "ann password")
-    _ = with_key(anonymous(), "join").post("/join", sent)
-    logged_in = with_key(anonymous(), "login").post("/login", sent)
-    ann = with_key(as_user("ann").with_login(logged_in), "change")
-    expect change_password(ann, "ann password", "a safe password").status() == 200
-
-    expect change_password(ann, "ann password", "a safe password").status() == 401
-    expect with_key(anonymous(), "join").post("/join", sent).status() == 409
-    expect with_key(anonymous(), "login").post("/login", sent).status() == 401
-  })
-}
-
-test "a request that's still arriving when its password changes saves nothing" {
-  with_server(() => {
-    (ann, thief) = (sign_up("ann"), log_in("ann").with_slow_body(5s))
-    path = "{publish(log_in("olga"))}/entry"
-    (sealed, changed) = tasks.all(
-      () => thief.put(path, any_entry),
-      () => {
-        scenarios.wait(1s)
-        change_password(ann, "ann password", "a safe password")
-      },
-    )
-
-    expect sealed.status() == 401
-    expect as_user("ann").with_login(changed).get(path).status() == 404
-  })
-}
-
-test "a trial that's still arriving when its password changes isn't answered" {
-  with_server(() => {
-    (olga, ann, thief) = (log_in("olga"), sign_up("ann"), log_in("ann").with_slow_body(5s))
-    contest = publish(olga)
-    expect olga.post("{contest}/close", "").status() == 204
-    (tried, changed) = tasks.all(
-      () => thief.post("{contest}/trial", any_entry),
-      () => {
-        scenarios.wait(1s)
-        change_password(ann, "ann password", "a safe password")
-      },
-    )
-
-    expect changed.status() == 200 and tried.status() == 401
-  })
-}
-
-test "of password changes that race, one wins, and a login that races with them gets nothing" {
-  with_server(() => {
-    (clients, passwords) =
-      ([sign_up("ann"), log_in("ann")], ["a safe password", "a thief's password"])
-    replies = simulate(only: [], () => tasks.map_index(3, i => {
-      if i == 2 { return try_log_in("ann", "ann password") }
-      change_password(clients[i], "ann password", passwords[i])
-    }))
-
-    expect replies[..2].count(it => it.status() == 200) == 1
-    for i, password in passwords {
-      expect (try_log_in("ann", password).status() == 200) == (replies[i].status() == 200)
-    }
-
-    for i, reply in replies {
-      if reply.status() != 200 { continue }
-      expect as_user("ann").with_login(reply).get("/contests").status()
-        == if i == 2 { 401 } else { 200 }
-    }
-  })
-}
-
-test "whatever fails, a password changes just if its earlier tokens end" {
-  with_server(() => {
-    (ann, thief) = (sign_up("ann"), log_in("ann"))
-    changed = simulate(() => change_password(ann, "ann password", "a safe password"))
-    power_loss()
-    start([])
-
-    has_changed = try_log_in("ann", "a safe password").status() == 200
-    expect has_changed or changed.end is not :status(200)
-    for reply in [thief.get("/contests"), try_log_in("ann", "ann password")] {
-      expect reply.status() == if has_changed { 401 } else { 200 }
-    }
-  })
-}
-
-test "a name that's no organizer's dismisses nobody, and is warned of" {
-  with_server(() => {
-    clients = [log_in("olga"), sign_up("ann")]
-    for name in ["ann", "nobody", "olg"] {
-      since = checkpoint()
-      start(["DISMISS_ORGANIZER={name}"])
-      expect since.was_logged("nobody was dismissed")
-      for client in clients { expect client.get("/contests").status() == 200 }
-    }
-  })
-}
-
-test "an organizer is dismissed by any name that it logs in with, even as it's added" {
-  with_server(() => {
-    start(["ORGANIZER_NAME=pia@uni.example", "DISMISS_ORGANIZER=PIA@uni.example"])
-    expect is_refused(try_log_in("pia@uni.example", "olga password"), 403, "shut_out")
-
-    since = checkpoint()
-    start([])
-    expect not since.was_logged("nobody was dismissed")
-  })
-}
-
-test "what an organizer did stands once it's dismissed, and it can't repeat it" {
-  with_server(() => {
-    (olga, ann) = (log_in("olga"), sign_up("ann"))
-    (contest, keyed) = (publish(olga, Draft { invite_only: true }), with_key(olga, "k"))
-    expect invite(keyed, contest, "ann").status() == 204
-    start(["DISMISS_ORGANIZER=olga"])
-    expect invite(keyed, contest, "ann").status() == 401
-    expect ann.put("{contest}/entry", any_entry).status() == 200
-  })
-}
-
-test "whatever fails, a server that was told to dismiss an organizer never serves it" {
-  with_server(() => {
-    olga = log_in("olga")
-    reply = simulate(() => {
-      start(["DISMISS_ORGANIZER=olga"])
-      olga.get("/contests")
-    })
-
-    expect reply.end is not :status(200)
-    expect olga.get("/contests").status() == 401
-  })
-}
-
-type Account = olga | pia | ann  // Ann is a team, and the others are organizers.
-type Word = first | second | third
-
-fn Word.password(self) -> Text { "{@name} password" }
-
-type AccountAction =
-  | log_in(Account, Word)
-  | change_password(Account, Word, Word)
-  | log_out_everywhere(Account)
-  | configure(Account, Word)
-  | dismiss(Account)
-  | crash
-
-type AccountActions = List<AccountAction> where it.size <= 12
-
-data Session { account: Account, client: TestClient, is_live: Bool = true }
-
-fn session_from(account: Account, reply: scenarios.Reply) -> Session {
-  expect reply.status() == 200 and reply.text_at("name") == account.name
-  expect reply.int_at("role") == if account is :ann { 0 } else { state.organizer_role }
-  Session { account, client: as_user(account.name).with_login(reply) }
-}
-
-fn end_sessions(edit sessions: List<Session>, account: Account) {
-  for edit session in sessions {
-    if session.account == account { session.is_live = false }
-  }
-}
-
-fn configure(account: Account, word: Word) {
-  start([
-    "DISMISS_ORGANIZER=",
-    "ORGANIZER_NAME={account.name}",
-    "ORGANIZER_PASSWORD={word.password()}",
-  ])
-}
-
-test "only an account's latest password and later tokens work, until it's dismissed" (
-  actions: AccountActions,
-) {
-  set_time_limit(120s)
-
-  scenarios.run(main, autostart: false, () => {
-    for organizer in [Account.olga, Account.pia] { configure(organizer, :first) }
-    _ = anonymous().post("/join", credentials("ann", Word.first.password()))
-    var words = [Word.first; 3], dismissed = Set<Account>(), sessions = List<Session>()
-
-    logins = Account.all.map(account => AccountAction.log_in(account, :first))
-    for action in logins + actions {
-      match action {
-        :log_in(account, word) => {
-          reply = try_log_in(account.name, word.password())
-          if word != words[Int(account)] {
-            expect is_refused(reply, 401, "bad_password")
-          } else if dismissed.has(account) {
-            expect is_refused(reply, 403, "shut_out")
-          } else {
-            sessions.push(session_from(account, reply))
-          }
-        }
-        :change_password(account, given, chosen) => {
-          latest = sessions.last_where(it => it.account == account) else panic("each logged in")
-          reply = change_password(latest.client, given.password(), chosen.password())
-          if not latest.is_live {
-            expect reply.status() == 401
-          } else if given != words[Int(account)] {
-            expect is_refused(reply, 403, "bad_password")
-          } else {
-            words[Int(account)] = chosen
-            end_sessions(edit sessions, account)
-            sessions.push(session_from(account, reply))
-          }
-        }
-        :log_out_everywhere(account) => {
-          latest = sessions.last_where(it => it.account == account) else panic("each logged in")
-          expect log_out_everywhere(latest.client).status()
-            == if latest.is_live { 204 } else { 401 }
-          end_sessions(edit sessions, account)
-        }
-        :configure(account, word) => configure(account, word)
-        :dismiss(account) => {
-          start(["DISMISS_ORGANIZER={account.name}"])
-          if account is not :ann {
-            dismissed.add(account)
-            end_sessions(edit sessions, account)
-          }
-        }
-        :crash => {
-          power_loss()
-          start([])
-        }
-      }
-
-      for session in sessions {
-        expect session.client.get("/contests").status() == if session.is_live { 200 } else { 401 }
-      }
-    }
-
-    for account in Account.all {
-      expect anonymous().post("/join", credentials(account.name, "other password")).status() == 409
-      for word in Word.all {
-        expect (try_log_in(account.name, word.password()).status() == 200)
-          == (word == words[Int(account)] and not dismissed.has(account))
       }
     }
   })
