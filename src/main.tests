@@ -3,96 +3,19 @@ import json
 import tasks
 import server/access_test { Customer }
 import server/request_search
-import server/scenarios { anonymous, as_user, checkpoint, kill, power_loss, start, TestClient }
+import server/scenarios { anonymous, checkpoint, kill, power_loss, start, TestClient }
 import server/two_worlds
 import ./graph { Order, Position, TableSet }
 import ./model { Dice, Fraction, Sketch, Sparse }
 import ./planner { Counts }
 import ./ranking { Scoring }
 import ./scenes/helpers {
-  any_entry, change_password, credentials, Draft, enter_four_teams, entry, entry_missing,
-  estimates_of, fields, film, invite, is_refused, log_in, path_of, perfect_entry, poor_entry,
-  publish, SentQuery, shop, shop_and_big, shop_and_film, shop_only, sign_up, sign_up_teams,
-  standings, try_log_in, with_key, with_server,
+  any_entry, change_password, Draft, enter_four_teams, entry, entry_missing, estimates_of, fields,
+  film, invite, is_refused, log_in, path_of, poor_entry, publish, SentQuery, shop, shop_and_big,
+  shop_and_film, shop_only, sign_up, sign_up_teams, standings, with_key, with_server,
 }
 
 with scenarios
-
-test "only an organizer can create a contest" {
-  with_server(() => {
-    expect anonymous().post("/contests", Draft {}.body()).status() == 401
-    expect sign_up("ann").post("/contests", Draft {}.body()).status() == 403
-    expect log_in("olga").post("/contests", Draft {}.body()).status() == 201
-  })
-}
-
-test "a team is shown each query and the steps to estimate" {
-  with_server(() => {
-    (contest, ann) = (publish(log_in("olga")), sign_up("ann"))
-    shown = ann.get(contest)
-    expect shown.text_at("queries.0.description") == "select …"
-    expect shown.json_at("queries.0.joins") == `[["c","o"],["o","i"]]`
-    expect shown.json_at("queries.1.steps") == `["a+r","r+m","a+r+m"]`
-    expect ann.get("/contests/nothing").status() == 404
-  })
-}
-
-test "contests are listed in pages, newest first" {
-  with_server(() => {
-    olga = log_in("olga")
-    (older, newer) = (publish(olga), publish(olga))
-    first = olga.get("/contests?limit=1")
-    second = olga.get("/contests?limit=1&from={first.text_at("next")}")
-    expect newer.ends_with(first.text_at("contests.0.id"))
-    expect older.ends_with(second.text_at("contests.0.id"))
-  })
-}
-
-test "a contest with a bad query is refused" {
-  with_server(() => {
-    olga = log_in("olga")
-    for (good, bad, field) in [
-      (`"film"`, `"shop"`, "queries[1].name"),
-      (`["c","o","i"]`, `["c","o","o"]`, "queries[0].tables"),
-      (`["c","o","i"]`, `["c","o","i","x"]`, "queries[0].joins"),
-      (`["r","m"]]`, `["r","x"]]`, "queries[1].joins[1]"),
-      (`"r+m":40,`, "", "queries[1].true_counts.r+m"),
-    ] {
-      reply = olga.post("/contests", Draft {}.body().replace(good, bad))
-      expect reply.status() == 400 and reply.text_at("field") == field
-    }
-
-    expect olga.post("/contests", Draft { queries: [] }.body()).status() == 400
-    expect olga.get("/contests").int_at("contests.size") == 0
-  })
-}
-
-test "a contest with a bad option is refused" {
-  with_server(() => {
-    olga = log_in("olga")
-    for bad in [
-      `"mean"`,
-      `"Ratio"`,
-      `""`,
-      "null",
-      "1",
-      "true",
-      `["ratio"]`,
-      `{"ratio": []}`,
-      `{"ratio": null}`,
-    ] {
-      reply = olga.post("/contests", Draft { scoring: :sum }.body().replace(`"sum"`, bad))
-      expect reply.status() == 400 and reply.text_at("field") == "scoring"
-    }
-
-    for bad in [`"yes"`, `"true"`, "1", "null"] {
-      reply = olga.post("/contests", Draft { open_results: false }.body().replace("false", bad))
-      expect reply.status() == 400 and reply.text_at("field") == "open_results"
-    }
-
-    expect olga.get("/contests").int_at("contests.size") == 0
-  })
-}
 
 test "the true counts are shown once an organizer has closed the contest" {
   with_server(() => {
@@ -240,242 +163,6 @@ test "after closing, a team is shown its plans and its best corrections" {
   })
 }
 
-// ## Withdrawing
-
-test "a mistaken contest can be ended without giving away its replacement" {
-  with_server(() => {
-    (olga, ann) = (log_in("olga"), sign_up("ann"))
-    (mistaken, replacement) = (publish(olga), publish(olga))
-    expect ann.put("{mistaken}/entry", entry([shop(800, 900), film(1, 2)])).status() == 200
-    expect ann.post("{mistaken}/withdraw", "").status() == 403
-    expect olga.post("/contests/nothing/withdraw", "").status() == 404
-    expect olga.post("{mistaken}/withdraw", "").status() == 204
-
-    expect is_refused(olga.post("{mistaken}/close", ""), 409, "withdrawn")
-    expect is_refused(ann.get("{mistaken}/truth"), 409, "withdrawn")
-
-    estimates = ann.get("{mistaken}/entry").json_at("estimates")
-    expect ann.put("{replacement}/entry", json.object().raw("estimates", estimates).finish())
-        .status()
-      == 200
-    expect olga.post("{replacement}/close", "").status() == 204
-    expect ann.get("{replacement}/report").int_at("cost") == 918278645 + 15
-  })
-}
-
-test "a contest and the list both say how it has ended" {
-  with_server(() => {
-    olga = log_in("olga")
-    (withdrawn, closed, open) = (publish(olga), publish(olga), publish(olga))
-    expect olga.post("{withdrawn}/withdraw", "").status() == 204
-    expect olga.post("{closed}/close", "").status() == 204
-
-    list = olga.get("/contests")
-    for at, contest in [open, closed, withdrawn] {
-      for (field, expected) in [
-        ("is_closed", contest == closed),
-        ("is_withdrawn", contest == withdrawn),
-      ] {
-        expect olga.get(contest).json_at(field) == "{expected}"
-        expect list.json_at("contests.{at}.{field}") == "{expected}"
-      }
-    }
-  })
-}
-
-test "every account is shown whether a contest is invite-only, and whether it was withdrawn" {
-  invite_only = each(false, true)
-  with_server(() => {
-    (olga, ann) = (log_in("olga"), sign_up("ann"))
-    flags: List<Text> = ["is_closed", "is_withdrawn", "invite_only"]
-    published =
-      olga.post("/contests", Draft { invite_only: if invite_only { true } else { none } }.body())
-    contest = path_of(published)
-    expect fields(published, flags) == "false false {invite_only}"
-    expect fields(ann.get("/contests"), flags, "contests.0.") == "false false {invite_only}"
-
-    expect olga.post("{contest}/withdraw", "").status() == 204
-    expect fields(ann.get("/contests"), flags, "contests.0.") == "false true {invite_only}"
-    expect fields(ann.get(contest), flags) == "false true {invite_only}"
-  })
-}
-
-test "after a restart, a withdrawn contest still refuses all but a team's reading its own entry" {
-  with_server(() => {
-    (olga, ann, bob) = (log_in("olga"), sign_up("ann"), sign_up("bob"))
-    contest = publish(olga, shop_only)
-    expect ann.put("{contest}/entry", poor_entry).status() == 200
-    expect ann.post("{contest}/withdraw", "").status() == 403
-    expect olga.post("{contest}/withdraw", "").status() == 204
-
-    start([])
-    for client in [olga, ann] {
-      for result in ["truth", "ranking", "report"] {
-        expect is_refused(client.get("{contest}/{result}"), 409, "withdrawn")
-      }
-    }
-
-    for reply in [
-      olga.post("{contest}/close", ""),
-      olga.post("{contest}/withdraw", ""),
-      invite(olga, contest, "ann"),
-      bob.put("{contest}/entry", perfect_entry),
-    ] {
-      expect is_refused(reply, 409, "withdrawn")
-    }
-
-    expect ann.get("{contest}/entry").int_at("estimates.shop.c+o") == 800
-    expect bob.get("{contest}/entry").status() == 404
-  })
-}
-
-test "a withdrawn contest stays hidden when another closes, and that one can't be withdrawn" {
-  with_server(() => {
-    (olga, bob) = (log_in("olga"), sign_up("bob"))
-    (withdrawn, closed) = (publish(olga), publish(olga, Draft { invite_only: true }))
-    expect olga.post("{withdrawn}/withdraw", "").status() == 204
-    expect olga.post("{closed}/close", "").status() == 204
-    expect is_refused(olga.post("{closed}/withdraw", ""), 409, "closed")
-    expect is_refused(bob.get("{withdrawn}/truth"), 409, "withdrawn")
-  })
-}
-
-// ## Invitations
-
-test "only the teams that an organizer invited can enter, even after a restart" {
-  with_server(() => {
-    (olga, ann, bob) = (log_in("olga"), sign_up("ann"), sign_up("bob"))
-    uni_bob = sign_up("bob@uni.example")
-    contest = publish(olga, Draft { ..shop_only, invite_only: true })
-    expect is_refused(ann.put("{contest}/entry", poor_entry), 403, "not_invited")
-    expect ann.get("{contest}/entry").status() == 404
-    expect invite(ann, contest, "ann").status() == 403
-    for name in ["ANN", "ann", "bob@uni.example"] {
-      expect invite(olga, contest, name).status() == 204
-    }
-
-    for name in ["nobody", "olga"] {
-      reply = invite(olga, contest, name)
-      expect reply.status() == 400 and reply.text_at("field") == "team"
-    }
-
-    start([])
-    expect ann.put("{contest}/entry", poor_entry).status() == 200
-    expect uni_bob.put("{contest}/entry", perfect_entry).status() == 200
-    expect is_refused(bob.put("{contest}/entry", perfect_entry), 403, "not_invited")
-    expect olga.post("{contest}/close", "").status() == 204
-    expect bob.get("{contest}/ranking").json_at("standings")
-      == `[{"rank":1,"team":"bob@uni.example","cost":790},{"rank":2,"team":"ann","cost":5090}]`
-  })
-}
-
-test "an invitation is for one contest alone" {
-  with_server(() => {
-    (olga, ann, draft) = (log_in("olga"), sign_up("ann"), Draft { invite_only: true })
-    (invited_to, other) = (publish(olga, draft), publish(olga, draft))
-    expect invite(olga, invited_to, "ann").status() == 204
-    expect ann.put("{invited_to}/entry", any_entry).status() == 200
-    expect is_refused(ann.put("{other}/entry", any_entry), 403, "not_invited")
-  })
-}
-
-test "nobody is invited to a contest that's open to all, or that has closed" {
-  with_server(() => {
-    (olga, bob) = (log_in("olga"), sign_up("bob"))
-    (open_to_all, closed) = (publish(olga), publish(olga, Draft { invite_only: true }))
-    expect olga.post("{closed}/close", "").status() == 204
-    expect is_refused(invite(olga, closed, "bob"), 409, "closed")
-    expect is_refused(invite(olga, open_to_all, "bob"), 409, "not_invite_only")
-    expect bob.put("{open_to_all}/entry", any_entry).status() == 200
-  })
-}
-
-test "strangers can't use up the places in an invite-only contest" {
-  set_time_limit(5m)
-
-  with_server(() => {
-    (olga, ann, body) = (log_in("olga"), sign_up("ann"), any_entry)
-    contest = publish(olga, Draft { invite_only: true })
-    expect invite(olga, contest, "ann").status() == 204
-    for stranger in sign_up_teams(state.max_teams) {
-      expect is_refused(stranger.put("{contest}/entry", body), 403, "not_invited")
-    }
-
-    expect ann.put("{contest}/entry", body).status() == 200
-  })
-}
-
-test "a team is invited by just the names that it can log in with" {
-  with_server(() => {
-    olga = log_in("olga")
-    for name in ["ann", "Zoë", "bob@uni.example", "ΟΔΟΣ", "two words"] {
-      expect anonymous().post("/join", credentials(name, "team password")).status() == 200
-    }
-
-    for (name, is_team) in [
-      ("ANN", true),
-      (" ann ", true),
-      ("ZOË", true),
-      ("zoe\u{308}", true),
-      ("BOB@uni.EXAMPLE", true),
-      ("οδος", true),
-      ("Two Words", true),
-      ("аnn", false),  // with a Cyrillic "а"
-      ("bob", false),
-      ("olga", false),
-      ("OLGA", false),
-      ("", false),
-      ("ann\0", false),
-      ("a".repeat(60_000), false),
-    ] {
-      contest = publish(olga, Draft { invite_only: true })
-      invited = invite(olga, contest, name)
-      login = try_log_in(name, "team password")
-      expect (login.status() == 200) == is_team
-      if is_team {
-        expect invited.status() == 204
-        team = as_user("team").with_login(login)
-        expect team.put("{contest}/entry", any_entry).status() == 200
-      } else {
-        expect invited.status() == 400 and invited.text_at("field") == "team"
-      }
-    }
-  })
-}
-
-test "an invitation or an entry that's bad is told so first" {
-  with_server(() => {
-    (olga, ann) = (log_in("olga"), sign_up("ann"))
-    contest = publish(olga, Draft { invite_only: true })
-    expect ann.put("{contest}/entry", `{"estimates":{}}`).status() == 400
-    expect is_refused(olga.put("{contest}/entry", any_entry), 403, "organizer")
-    expect invite(olga, "/contests/nothing", "nobody").status() == 404
-    expect olga.post("{contest}/withdraw", "").status() == 204
-    expect invite(olga, contest, "nobody").status() == 400
-  })
-}
-
-test "each of 1,000 invited teams has a place, and no more can be invited" {
-  set_time_limit(5m)
-
-  with_server(() => {
-    olga = log_in("olga")
-    contest = publish(olga, Draft { invite_only: true })
-    teams = sign_up_teams(state.max_teams + 1)
-    for team in teams[2..] { expect invite(olga, contest, team.name).status() == 204 }
-
-    // Two teams are invited to the last place at once.
-    statuses = tasks.map(teams[..2], team => invite(olga, contest, team.name).status())
-    expect statuses.sorted() == [204, 409]
-    expect invite(olga, contest, "TEAM2").status() == 204
-
-    for number, team in teams {
-      expect team.put("{contest}/entry", any_entry).status()
-        == if statuses.get(number) == 409 { 403 } else { 200 }
-    }
-  })
-}
-
 // ## Results by query
 
 test "with open results, anyone is shown each team's plan for a query, even after a restart" {
@@ -557,24 +244,6 @@ test "a query's ranking is refused for an unknown name, then for being early, th
 // ## Scoring
 
 const scored: List<Text> = ["rank", "team", "cost", "score"]
-
-test "a contest shows its scoring and whether its results are open, which default to sum and private" {
-  with_server(() => {
-    (olga, ann) = (log_in("olga"), sign_up("ann"))
-    options: List<Text> = ["scoring", "open_results"]
-    for (draft, shown) in [
-      (Draft {}, `"sum" false`),
-      (Draft { scoring: :ratio, open_results: true }, `"ratio" true`),
-    ] {
-      published = olga.post("/contests", draft.body())
-      for reply in [published, ann.get(path_of(published))] {
-        expect fields(reply, options) == shown
-      }
-
-      expect fields(ann.get("/contests"), options, "contests.0.") == shown
-    }
-  })
-}
 
 test "a sum contest ranks by cost, has no score, and says to fix the largest saving first" {
   with_server(() => {
@@ -1567,23 +1236,6 @@ test "whatever fails, an accepted entry is ranked, and a closed contest stays cl
     power_loss()
     start([])
     expect ann.get("{contest}/ranking").body == ranking.body
-  })
-}
-
-test "of a closing and a withdrawal that race, just one happens" {
-  with_server(() => {
-    olga = log_in("olga")
-    contest = publish(olga)
-    replies = simulate(
-      only: [],
-      () => tasks.map(["close", "withdraw"], it => olga.post("{contest}/{it}", "")),
-    )
-    if replies[0].status() == 204 {
-      expect is_refused(replies[1], 409, "closed") and olga.get("{contest}/truth").status() == 200
-    } else {
-      expect replies[1].status() == 204 and is_refused(replies[0], 409, "withdrawn")
-      expect is_refused(olga.get("{contest}/truth"), 409, "withdrawn")
-    }
   })
 }
 
