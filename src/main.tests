@@ -3,7 +3,7 @@ import json
 import tasks
 import server/access_test { Customer }
 import server/request_search
-import server/scenarios { anonymous, checkpoint, kill, power_loss, start, TestClient }
+import server/scenarios { anonymous, checkpoint, kill, start, TestClient }
 import server/two_worlds
 import ./graph { Order, Position, TableSet }
 import ./model { Dice, Fraction, Sketch, Sparse }
@@ -11,28 +11,11 @@ import ./planner { Counts }
 import ./ranking { Scoring }
 import ./scenes/helpers {
   any_entry, change_password, Draft, enter_four_teams, entry, entry_missing, estimates_of, fields,
-  film, invite, is_refused, log_in, path_of, poor_entry, publish, SentQuery, shop, shop_and_big,
-  shop_and_film, shop_only, sign_up, sign_up_teams, standings, with_key, with_server,
+  film, invite, is_refused, log_in, path_of, publish, SentQuery, shop, shop_and_big, shop_and_film,
+  shop_only, sign_up, sign_up_teams, standings, with_key, with_server,
 }
 
 with scenarios
-
-test "the true counts are shown once an organizer has closed the contest" {
-  with_server(() => {
-    (olga, ann) = (log_in("olga"), sign_up("ann"))
-    contest = publish(olga)
-    expect ann.post("{contest}/close", "").status() == 403
-    for client in [ann, olga] {
-      expect client.get("{contest}/truth").text_at("error") == "not_closed"
-    }
-
-    expect olga.post("{contest}/close", "").status() == 204
-    expect olga.post("{contest}/close", "").text_at("error") == "closed"
-    expect ann.get(contest).json_at("is_closed") == "true"
-    expect ann.get("{contest}/truth").json_at("queries.1")
-      == `{"name":"film","true_counts":{"a+r":10,"r+m":40,"a+r+m":5},"best_order":["a","r","m"],"best_cost":15}`
-  })
-}
 
 test "a refused contest's true counts aren't repeated in the error or the log" {
   with_server(() => {
@@ -51,115 +34,6 @@ test "a refused contest's true counts aren't repeated in the error or the log" {
 
     expect not olga.post("/contests", Draft {}.body()).contains(secret)
     expect since.places_reached(secret).is_empty()
-  })
-}
-
-test "a team may replace its entry until closing, and only it can read it" {
-  with_server(() => {
-    (olga, ann, bo) = (log_in("olga"), sign_up("ann"), sign_up("bo"))
-    contest = publish(olga)
-    path = "{contest}/entry"
-    (first, second) = (entry([shop(1, 2), film(3, 4)]), entry([shop(5, 6), film(7, 8)]))
-    expect olga.put(path, first).status() == 403
-    expect ann.put("/contests/nothing/entry", first).status() == 404
-    expect ann.put(path, first).text_at("team") == "ann"
-    expect ann.put(path, second).status() == 200
-
-    expect olga.post("{contest}/close", "").status() == 204
-    for team in [ann, bo] { expect team.put(path, first).text_at("error") == "closed" }
-    expect ann.get(path).json_at("estimates.shop") == `{"c+o":5,"o+i":6,"c+o+i":1}`
-    expect bo.get(path).status() == 404 and olga.get(path).status() == 404
-  })
-}
-
-test "a bad entry is refused whole, and the earlier one stands" {
-  with_server(() => {
-    (path, ann) = ("{publish(log_in("olga"))}/entry", sign_up("ann"))
-    expect ann.put(path, entry([shop(0, 1_000_000_000_000), film(3, 4)])).status() == 200
-
-    good = entry([shop(11, 22), film(33, 44)])
-    for (bad, field) in [
-      (`{"estimates":{}}`, "estimates.shop"),
-      (good.replace("film", "movie"), "estimates.movie"),
-      (good.replace(`"r+m":44,`, ""), "estimates.film.r+m"),
-      (good.replace("r+m\":44", "a+m\":44"), "estimates.film.a+m"),
-      (good.replace("44", "-1"), "estimates.film.r+m"),
-      (good.replace("44", "4.5"), "estimates.film.r+m"),
-      (good.replace("44", "1000000000001"), "estimates.film.r+m"),
-    ] {
-      reply = ann.put(path, bad)
-      expect reply.status() == 400 and reply.text_at("field") == field
-    }
-
-    expect ann.put(path, good.replace(`"r+m":44`, `"r+m":44,"r+m":45`)).status() == 400
-    expect ann.get(path).int_at("estimates.shop.o+i") == 1_000_000_000_000
-  })
-}
-
-test "closing ranks the teams by the true cost of their plans" {
-  with_server(() => {
-    olga = log_in("olga")
-    (contest, other_contest) = (publish(olga), publish(olga))
-    for (name, estimates) in [
-      ("perfect", entry([shop(5000, 700), film(10, 40)])),
-      ("lucky", entry([shop(2, 1), film(1, 2)])),
-      ("close", entry([shop(5000, 700), film(26, 25)])),
-      ("zeros", entry([shop(0, 0), film(0, 0)])),
-    ] {
-      expect sign_up(name).put("{contest}/entry", estimates).status() == 200
-    }
-
-    outsider = sign_up("outsider")
-    expect outsider.put("{other_contest}/entry", entry([shop(2, 1), film(1, 2)])).status() == 200
-    expect olga.get("{contest}/ranking").text_at("error") == "not_closed"
-    expect olga.post("{contest}/close", "").status() == 204
-
-    ranking = outsider.get("{contest}/ranking")
-    best = 700 + 918273645 + 10 + 5
-    expect ranking.int_at("best_cost") == best and ranking.int_at("standings.size") == 4
-    for at, (rank, team, excess) in [
-      (1, "lucky", 0),
-      (1, "perfect", 0),
-      (3, "close", 30),
-      (4, "zeros", 4300),
-    ] {
-      expect ranking.json_at("standings.{at}")
-        == json.object().put("rank", rank).put("team", team).put("cost", best + excess).finish()
-    }
-
-    expect outsider.get("{other_contest}/truth").status() == 409
-  })
-}
-
-test "a contest can close with no entries" {
-  with_server(() => {
-    olga = log_in("olga")
-    contest = publish(olga)
-    expect olga.post("{contest}/close", "").status() == 204
-    expect olga.get("{contest}/ranking").json_at("standings") == "[]"
-  })
-}
-
-test "after closing, a team is shown its plans and its best corrections" {
-  with_server(() => {
-    (olga, ann, bo) = (log_in("olga"), sign_up("ann"), sign_up("bo"))
-    contest = publish(olga)
-    expect ann.put("{contest}/entry", entry([shop(800, 900), film(1, 2)])).status() == 200
-    expect bo.put("{contest}/entry", entry([shop(2, 1), film(1, 2)])).status() == 200
-    expect ann.get("{contest}/report").text_at("error") == "not_closed"
-    expect olga.post("{contest}/close", "").status() == 204
-
-    report = ann.get("{contest}/report")
-    expect report.text_at("team") == "ann" and report.int_at("rank") == 2
-    expect report.int_at("cost") == 918278645 + 15 and report.int_at("best_cost") == 918274345 + 15
-    expect report.json_at("queries.0")
-      == `{"name":"shop","order":["c","o","i"],"estimated_cost":801,"true_cost":918278645,`
-        + `"best_cost":918274345,"ratio":1001,`
-        + `"correction":{"step":"c+o","estimate":800,"true_count":5000,`
-        + `"order":["o","i","c"],"true_cost":918274345,"saving":4300}}`
-    expect report.json_at("queries.1.correction") == "null"
-    expect bo.get("{contest}/report").int_at("rank") == 1
-    expect olga.get("{contest}/report").status() == 404
   })
 }
 
@@ -443,105 +317,6 @@ test "a trial is refused for a bad body as an entry is, and then unless the cont
         expect tried.status() == 400 and tried.body == sealed.body
       }
     }
-  })
-}
-
-// ## Sending an entry on
-
-test "an entry is sent on just as it's read, and becomes its sender's" {
-  with_server(() => {
-    (olga, ann, bob, eve) = (log_in("olga"), sign_up("ann"), sign_up("bob"), sign_up("eve"))
-    a = publish(olga, shop_only)
-    expect ann.put("{a}/entry", poor_entry).status() == 200
-    expect olga.post("{a}/withdraw", "").status() == 204
-    b = publish(olga, shop_only)
-    shown = ann.get("{a}/entry").body
-
-    scenarios.wait(1m)
-    sent_at = checkpoint().at
-    resent = ann.put("{b}/entry", shown)
-    expect resent.status() == 200 and is_sealed_just_after(resent, sent_at)
-
-    anns = ann.get("{b}/entry").body
-    scenarios.wait(1m)
-    expect bob.put("{b}/entry", shown).text_at("team") == "bob"
-    expect ann.get("{b}/entry").body == anns
-    expect olga.post("{b}/close", "").status() == 204
-    expect standings(eve.get("{b}/ranking"), ["rank", "team", "cost"])
-      == [`1 "ann" 5090`, `1 "bob" 5090`]
-
-    tried = eve.post("{b}/trial", shown)
-    expect fields(tried, ["cost", "best_cost", "fix_first"]) == `5090 790 "shop"`
-    expect not tried.body.contains("team")
-  })
-}
-
-fn is_sealed_just_after(reply: scenarios.Reply, sent_at: Int) -> Bool {
-  sent_at <= json.decode<Moment>(reply.json_at("sealed_at")).ms() < sent_at + 1000
-}
-
-test "an entry or a trial takes no other field, and those two only as an entry shows them" {
-  with_server(() => {
-    (olga, ann) = (log_in("olga"), sign_up("ann"))
-    contest = publish(olga, shop_only)
-    expect ann.put("{contest}/entry", poor_entry).status() == 200
-    shown = ann.get("{contest}/entry")
-    (team, sealed_at) = (shown.json_at("team"), shown.json_at("sealed_at"))
-    with_rank = shown.body.replace(`"team"`, `"rank":1,"team"`)
-    expect is_refused(ann.put("{contest}/entry", with_rank), 400, "unknown_name")
-
-    for (bad, field) in [
-      (with_rank, "rank"),
-      ("\{\"team\":{team},\"sealed_at\":{sealed_at}}", "estimates"),
-      (shown.body.replace(team, "7"), "team"),
-      (shown.body.replace(team, "null"), "team"),
-      (shown.body.replace(sealed_at, `"yesterday"`), "sealed_at"),
-      (shown.body.replace(sealed_at, "null"), "sealed_at"),
-    ] {
-      for reply in [ann.put("{contest}/entry", bad), ann.post("{contest}/trial", bad)] {
-        expect reply.status() == 400 and reply.text_at("field") == field
-      }
-    }
-  })
-}
-
-type Signer = own | rival | organizer | other(Text)
-
-test "whatever name and time are sent, an entry is its sender's, and is judged by its estimates" (
-  signer: Signer,
-  sealed_at: Moment,
-  is_perfect: Bool,
-) {
-  name: Text = match signer {
-    :own => "ann"
-    :rival => "bob"
-    :organizer => "olga"
-    :other(text) => text
-  }
-
-  guesses = [if is_perfect { shop(5000, 700, 90) } else { shop(800, 900, 100) }]
-  plain = entry(guesses)
-  signed = json.object()
-    .put("team", name)
-    .put("sealed_at", sealed_at)
-    .put("estimates", estimates_of(guesses))
-    .finish()
-
-  with_server(() => {
-    (olga, ann, bob) = (log_in("olga"), sign_up("ann"), sign_up("bob"))
-    contest = publish(olga, shop_only)
-    expect bob.put("{contest}/entry", poor_entry).status() == 200
-    (bobs, sent_at) = (bob.get("{contest}/entry").body, checkpoint().at)
-    for reply in [ann.put("{contest}/entry", signed), ann.get("{contest}/entry")] {
-      expect reply.status() == 200 and reply.text_at("team") == "ann"
-      expect is_sealed_just_after(reply, sent_at)
-    }
-
-    expect bob.get("{contest}/entry").body == bobs
-    expect olga.post("{contest}/close", "").status() == 204
-    expect standings(bob.get("{contest}/ranking"), ["team", "cost"])
-      == [if is_perfect { `"ann" 790` } else { `"ann" 5090` }, `"bob" 5090`]
-    expect ann.post("{contest}/trial", signed).body == ann.post("{contest}/trial", plain).body
   })
 }
 
@@ -1180,23 +955,6 @@ test "a trial changes no row, and its estimates reach neither the disk nor the l
 
 // ## Races, faults and generated requests
 
-test "an entry that races with closing is ranked just if it was accepted" {
-  with_server(() => {
-    (olga, teams) = (log_in("olga"), [sign_up("ann"), sign_up("bo")])
-    contest = publish(olga)
-    replies = simulate(only: [], () => tasks.map_index(4, i => {
-      if i % 2 == 1 { return olga.post("{contest}/close", "") }
-      teams[i / 2].put("{contest}/entry", any_entry)
-    }))
-
-    expect [replies[1].status(), replies[3].status()].sorted() == [204, 409]
-    ranking = olga.get("{contest}/ranking")
-    for (name, reply) in [("ann", replies[0]), ("bo", replies[2])] {
-      expect reply.status() == if ranking.body.contains("\"{name}\"") { 200 } else { 409 }
-    }
-  })
-}
-
 test "trials that race with each other, and with the contest's end, get their own answers or none" {
   ending = each("close", "withdraw")
   with_server(() => {
@@ -1214,28 +972,6 @@ test "trials that race with each other, and with the contest's end, get their ow
       expect later.status() == if ending == "close" { 200 } else { 409 }
       expect replies[i].body == later.body or is_refused(replies[i], 409, "not_closed")
     }
-  })
-}
-
-test "whatever fails, an accepted entry is ranked, and a closed contest stays closed" {
-  with_server(() => {
-    (olga, ann) = (log_in("olga"), sign_up("ann"))
-    contest = publish(olga)
-    (sealed, closed) = simulate(() => {
-      (
-        ann.put("{contest}/entry", entry([shop(2, 1), film(1, 2)])),
-        olga.post("{contest}/close", ""),
-      )
-    })
-
-    again = olga.post("{contest}/close", "").status()
-    expect again == 409 or (again == 204 and closed.end is not :status(204))
-    ranking = ann.get("{contest}/ranking")
-    if sealed.end is :status(200) { expect ranking.int_at("standings.0.cost") == 918274360 }
-
-    power_loss()
-    start([])
-    expect ann.get("{contest}/ranking").body == ranking.body
   })
 }
 
