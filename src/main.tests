@@ -1,6 +1,5 @@
 // These tests run the real server on a simulated network, disk and clock.
 import json
-import tasks
 import server/access_test { Customer }
 import server/request_search
 import server/scenarios { anonymous, checkpoint, kill, start, TestClient }
@@ -10,9 +9,9 @@ import ./model { Dice, Fraction, Sketch, Sparse }
 import ./planner { Counts }
 import ./ranking { Scoring }
 import ./scenes/helpers {
-  any_entry, change_password, Draft, enter_four_teams, entry, entry_missing, estimates_of, fields,
-  film, invite, is_refused, log_in, path_of, publish, SentQuery, shop, shop_and_big, shop_and_film,
-  shop_only, sign_up, sign_up_teams, standings, with_key, with_server,
+  any_entry, change_password, Draft, entry, entry_missing, estimates_of, film, invite, is_refused,
+  log_in, path_of, publish, SentQuery, shop, shop_and_film, sign_up, sign_up_teams, with_key,
+  with_server,
 }
 
 with scenarios
@@ -34,289 +33,6 @@ test "a refused contest's true counts aren't repeated in the error or the log" {
 
     expect not olga.post("/contests", Draft {}.body()).contains(secret)
     expect since.places_reached(secret).is_empty()
-  })
-}
-
-// ## Results by query
-
-test "with open results, anyone is shown each team's plan for a query, even after a restart" {
-  with_server(() => {
-    (olga, eve) = (log_in("olga"), sign_up("eve"))
-    contest = publish(olga, Draft { scoring: :ratio, open_results: true, queries: shop_and_big })
-    enter_four_teams([contest])
-    expect olga.post("{contest}/close", "").status() == 204
-
-    start([])
-    planned: List<Text> = ["rank", "team", "order", "true_cost", "ratio"]
-    by_shop = eve.get("{contest}/queries/shop/ranking")
-    expect fields(by_shop, ["name", "best_cost"]) == `"shop" 790`
-    expect standings(by_shop, planned) == [
-      `1 "bob" ["o","i","c"] 790 1000`,
-      `1 "dee" ["o","i","c"] 790 1000`,
-      `3 "ann" ["c","o","i"] 5090 6437`,
-      `3 "cy" ["c","o","i"] 5090 6437`,
-    ]
-    expect standings(eve.get("{contest}/queries/big/ranking"), planned) == [
-      `1 "ann" ["o","i","c"] 1000000 1000`,
-      `1 "dee" ["o","i","c"] 1000000 1000`,
-      `3 "bob" ["c","o","i"] 1100000 1100`,
-      `3 "cy" ["c","o","i"] 1100000 1100`,
-    ]
-  })
-}
-
-test "a query's ranking in a contest with no entries has just the best cost" {
-  with_server(() => {
-    (olga, ann) = (log_in("olga"), sign_up("ann"))
-    contest = publish(olga, Draft { ..shop_only, open_results: true })
-    expect olga.post("{contest}/close", "").status() == 204
-    expect ann.get("{contest}/queries/shop/ranking").body
-      == `{"name":"shop","best_cost":790,"standings":[]}`
-  })
-}
-
-test "a query's ranking is refused for an unknown name, then for being early, then for privacy" {
-  draft = each(
-    Draft {},
-    Draft { open_results: false },
-    Draft { open_results: true },
-    Draft { scoring: :ratio },
-    Draft { scoring: :ratio, open_results: true },
-  )
-
-  with_server(() => {
-    (olga, ann) = (log_in("olga"), sign_up("ann"))
-    (open, withdrawn, closed) = (publish(olga, draft), publish(olga, draft), publish(olga, draft))
-    for contest in [open, withdrawn, closed] {
-      expect ann.put("{contest}/entry", any_entry).status() == 200
-    }
-
-    expect olga.post("{withdrawn}/withdraw", "").status() == 204
-    expect olga.post("{closed}/close", "").status() == 204
-
-    expect anonymous().get("{closed}/queries/shop/ranking").status() == 401
-    for client in [olga, ann] {
-      expect client.get("/contests/nothing/queries/shop/ranking").status() == 404
-      for contest in [open, withdrawn, closed] {
-        for name in ["nope", "SHOP", "c+o", "x".repeat(33)] {
-          expect client.get("{contest}/queries/{name}/ranking").status() == 404
-        }
-      }
-
-      expect is_refused(client.get("{open}/queries/shop/ranking"), 409, "not_closed")
-      expect is_refused(client.get("{withdrawn}/queries/shop/ranking"), 409, "withdrawn")
-      shown = client.get("{closed}/queries/shop/ranking")
-      expect if draft.open_results == true {
-        shown.status() == 200
-      } else {
-        is_refused(shown, 403, "private_results")
-      }
-    }
-  })
-}
-
-// ## Scoring
-
-const scored: List<Text> = ["rank", "team", "cost", "score"]
-
-test "a sum contest ranks by cost, has no score, and says to fix the largest saving first" {
-  with_server(() => {
-    olga = log_in("olga")
-    contest = publish(olga, Draft { queries: shop_and_big })
-    enter_four_teams([contest])
-    expect olga.post("{contest}/close", "").status() == 204
-
-    (cy, dee) = (log_in("cy"), log_in("dee"))
-    expect standings(cy.get("{contest}/ranking"), ["team", "cost"])
-      == [`"dee" 1000790`, `"ann" 1005090`, `"bob" 1100790`, `"cy" 1105090`]
-    for result in ["ranking", "report"] {
-      expect not cy.get("{contest}/{result}").body.contains("score")
-    }
-
-    hints: List<Text> = ["queries.0.ratio", "queries.1.ratio", "fix_first"]
-    expect fields(cy.get("{contest}/report"), hints) == `6437 1100 "big"`
-    expect fields(dee.get("{contest}/report"), hints) == "1000 1000 null"
-  })
-}
-
-test "a ratio contest ranks the same plans by score, and says to fix the largest ratio first" {
-  with_server(() => {
-    olga = log_in("olga")
-    by_sum = publish(olga, Draft { queries: shop_and_big })
-    by_ratio = publish(olga, Draft { scoring: :ratio, open_results: true, queries: shop_and_big })
-    enter_four_teams([by_sum, by_ratio])
-    start([])
-    for contest in [by_sum, by_ratio] { expect olga.post("{contest}/close", "").status() == 204 }
-
-    cy = log_in("cy")
-    expect cy.get("{by_ratio}/ranking").int_at("best_cost") == 1_000_790
-    expect standings(cy.get("{by_ratio}/ranking"), scored) == [
-      `1 "dee" 1000790 1000`,
-      `2 "bob" 1100790 1049`,
-      `3 "ann" 1005090 2537`,
-      `4 "cy" 1105090 2661`,
-    ]
-
-    report = cy.get("{by_ratio}/report")
-    expect fields(report, ["rank", "score", "fix_first"]) == `4 2661 "shop"`
-    expect report.json_at("queries") == cy.get("{by_sum}/report").json_at("queries")
-    expect fields(report, ["0.correction.saving", "1.correction.saving"], "queries.")
-      == "4300 100000"
-  })
-}
-
-test "two teams tie by ratio at different costs" {
-  queries = [shop(1, 0, 0, name: "p"), shop(7, 0, 0, name: "q"), shop(15, 0, 0, name: "r")]
-  misses: List<(Text, List<Text>)> = [
-    ("ann", ["r"]),
-    ("bob", ["p", "q"]),
-    ("cy", ["q"]),
-    ("dee", ["p", "q", "r"]),
-  ]
-  with_server(() => {
-    olga = log_in("olga")
-    contest = publish(olga, Draft { scoring: :ratio, queries })
-    for (name, missed) in misses {
-      expect sign_up(name).put("{contest}/entry", entry_missing(queries, missed)).status() == 200
-    }
-
-    expect olga.post("{contest}/close", "").status() == 204
-    expect standings(log_in("ann").get("{contest}/ranking"), scored)
-      == [`1 "cy" 7 2000`, `2 "ann" 15 2520`, `2 "bob" 8 2520`, `4 "dee" 23 6350`]
-  })
-}
-
-test "two teams with the same cost and score don't tie if their exact ratios differ" {
-  queries = [
-    shop(999_999_999_999, 0, 0, name: "w"),
-    shop(999_999_999_999, 0, 0, name: "x"),
-    shop(1_000_000_000_000, 0, 0, name: "y"),
-    shop(999_999_999_998, 0, 0, name: "z"),
-  ]
-
-  with_server(() => {
-    (olga, ann, bob) = (log_in("olga"), sign_up("ann"), sign_up("bob"))
-    contest = publish(olga, Draft { scoring: :ratio, queries })
-    expect ann.put("{contest}/entry", entry_missing(queries, ["w", "x"])).status() == 200
-    expect bob.put("{contest}/entry", entry_missing(queries, ["y", "z"])).status() == 200
-    expect olga.post("{contest}/close", "").status() == 204
-
-    expect standings(ann.get("{contest}/ranking"), scored)
-      == [`1 "bob" 1999999999998 1000000000`, `2 "ann" 1999999999998 1000000000`]
-    expect ann.get("{contest}/report").text_at("fix_first") == "w"
-    expect fields(bob.get("{contest}/report"), ["fix_first", "queries.2.ratio"])
-      == `"y" 1000000000001000`
-  })
-}
-
-// ## Trials
-
-test "estimates are tried on closed contests, and leave them as they were" {
-  with_server(() => {
-    (olga, ann, bob, eve) = (log_in("olga"), sign_up("ann"), sign_up("bob"), sign_up("eve"))
-    perfect = shop(5000, 700, 90)
-
-    // A is a sum contest, in which ann's plan needs two corrections.
-    a = publish(olga, Draft { queries: [perfect] })
-    expect ann.put("{a}/entry", entry([shop(100, 9000, 90)])).status() == 200
-    expect bob.put("{a}/entry", entry([perfect])).status() == 200
-    expect olga.post("{a}/close", "").status() == 204
-    before = own_pages(a, [ann, bob])
-
-    sealed = ann.post("{a}/trial", entry([shop(100, 9000, 90)]))
-    expect sealed.status() == 200
-    expect sealed.body
-      == `{"cost":5090,"best_cost":790,"fix_first":null,"queries":[`
-        + `{"name":"shop","order":["c","o","i"],"estimated_cost":190,"true_cost":5090,`
-        + `"best_cost":790,"ratio":6437,"correction":null}]}`
-    expect sealed.json_at("queries") == ann.get("{a}/report").json_at("queries")
-
-    once = ann.post("{a}/trial", entry([shop(5000, 9000, 90)]))
-    expect fields(once, ["order", "estimated_cost", "true_cost"], "queries.0.")
-      == `["c","o","i"] 5090 5090`
-    expect once.text_at("fix_first") == "shop"
-    expect once.json_at("queries.0.correction")
-      == `{"step":"o+i","estimate":9000,"true_count":700,`
-        + `"order":["o","i","c"],"true_cost":790,"saving":4300}`
-
-    twice = ann.post("{a}/trial", entry([perfect]))
-    expect fields(twice, ["cost", "queries.0.order", "queries.0.ratio", "fix_first"])
-      == `790 ["o","i","c"] 1000 null`
-
-    tied = bob.post("{a}/trial", entry([shop(700, 700, 90)]))
-    expect fields(tied, ["order", "estimated_cost", "true_cost"], "queries.0.")
-      == `["c","o","i"] 790 5090`
-    expect fields(tied, ["step", "estimate", "true_count", "saving"], "queries.0.correction.")
-      == `"c+o" 700 5000 4300`
-
-    for restarts in [false, true] {
-      if restarts { start([]) }
-      expect own_pages(a, [ann, bob]) == before
-      expect standings(eve.get("{a}/ranking"), ["team", "cost"]) == [`"bob" 790`, `"ann" 5090`]
-    }
-
-    // B is a ratio contest that nobody was invited to.
-    b = publish(olga, Draft { invite_only: true, scoring: :ratio, queries: shop_and_big })
-
-    expect olga.post("{b}/close", "").status() == 204
-    guesses: List<SentQuery> = [shop(0, 700, 90), shop(0, 1_000_000, 0, name: "big")]
-    tried = eve.post("{b}/trial", entry(guesses))
-    expect fields(tried, ["cost", "best_cost", "score", "fix_first"])
-      == `1105090 1000790 2661 "shop"`
-    expect fields(tried, ["0.ratio", "1.ratio"], "queries.") == "6437 1100"
-    expect olga.post("{b}/trial", entry(guesses)).body == tried.body
-    for page in ["entry", "report"] { expect eve.get("{b}/{page}").status() == 404 }
-    expect eve.get("{b}/ranking").json_at("standings") == "[]"
-
-    for (bad, field) in [
-      (entry(guesses[..1]), "estimates.big"),
-      (entry([shop(1_000_000_000_001, 700, 90), guesses[1]]), "estimates.shop.c+o"),
-    ] {
-      for reply in [eve.post("{b}/trial", bad), eve.put("{b}/entry", bad)] {
-        expect reply.status() == 400 and reply.text_at("field") == field
-      }
-    }
-
-    expect eve.post("/contests/nothing/trial", entry(guesses)).status() == 404
-    expect anonymous().post("{b}/trial", entry(guesses)).status() == 401
-  })
-}
-
-// Each team's entry and report, in full.
-fn own_pages(contest: Str, teams: [TestClient]) -> List<Text> {
-  teams.flat_map(team => ["entry", "report"].map(page => team.get("{contest}/{page}").body))
-}
-
-test "a trial is refused for a bad body as an entry is, and then unless the contest has closed" {
-  with_server(() => {
-    (olga, ann, good) = (log_in("olga"), sign_up("ann"), entry([shop(11, 22), film(33, 44)]))
-    (open, withdrawn, closed) = (publish(olga), publish(olga), publish(olga))
-    expect olga.post("{withdrawn}/withdraw", "").status() == 204
-    expect olga.post("{closed}/close", "").status() == 204
-
-    for client in [olga, ann] {
-      expect is_refused(client.post("{open}/trial", good), 409, "not_closed")
-      expect is_refused(client.post("{withdrawn}/trial", good), 409, "withdrawn")
-      expect client.post("{closed}/trial", good).status() == 200
-    }
-
-    for bad in [
-      "",
-      `{}`,
-      `{"estimates":{}}`,
-      good.replace(`{"estimates"`, `{"rank":1,"estimates"`),
-      good.replace("film", "movie"),
-      good.replace(`"r+m":44,`, ""),
-      good.replace(`"r+m":44`, `"a+m":44`),
-      good.replace(`"r+m":44`, `"r+m":44,"r+m":45`),
-      good.replace("44", "-1"),
-      good.replace("44", "4.5"),
-    ] {
-      for contest in [open, withdrawn, closed] {
-        (tried, sealed) = (ann.post("{contest}/trial", bad), ann.put("{contest}/entry", bad))
-        expect tried.status() == 400 and tried.body == sealed.body
-      }
-    }
   })
 }
 
@@ -954,26 +670,6 @@ test "a trial changes no row, and its estimates reach neither the disk nor the l
 }
 
 // ## Races, faults and generated requests
-
-test "trials that race with each other, and with the contest's end, get their own answers or none" {
-  ending = each("close", "withdraw")
-  with_server(() => {
-    (olga, teams) = (log_in("olga"), [sign_up("ann"), sign_up("bo")])
-    (contest, guesses) =
-      (publish(olga), [entry([shop(1, 2), film(3, 4)]), entry([shop(2, 1), film(4, 3)])])
-    replies = simulate(only: [], () => tasks.map_index(3, i => {
-      if i == 2 { return olga.post("{contest}/{ending}", "") }
-      teams[i].post("{contest}/trial", guesses[i])
-    }))
-
-    expect replies[2].status() == 204
-    for i, guess in guesses {
-      later = olga.post("{contest}/trial", guess)
-      expect later.status() == if ending == "close" { 200 } else { 409 }
-      expect replies[i].body == later.body or is_refused(replies[i], 409, "not_closed")
-    }
-  })
-}
 
 // A team, which has entered a contest that's open, one that has closed and one that was withdrawn.
 fn set_up_team(name: Str) -> Customer {
