@@ -3,150 +3,22 @@ import json
 import server/access_test { Customer }
 import server/request_search
 import server/scenarios { kill, start, TestClient }
-import ./graph { Order, Position, TableSet }
-import ./model { Dice, Fraction, Sketch, Sparse }
+import ./graph { Position }
+import ./model { Dice, Sketch, Sparse }
 import ./planner { Counts }
 import ./ranking { Scoring }
+import ./scenes/drawn {
+  does_better, Drawn, estimates_for, fix_first, guessed, named, query_ranking, ratios, step_name,
+  Team, total_cost, trial,
+}
 import ./scenes/helpers {
-  change_password, Draft, entry, estimates_of, film, invite, is_refused, log_in, publish, SentQuery,
-  shop, sign_up, sign_up_teams, with_server,
+  change_password, Draft, entry, estimates_of, film, invite, is_refused, log_in, publish, shop,
+  sign_up, sign_up_teams, with_server,
 }
 
 with scenarios
 
 // ## Whole contests, against the model
-
-// Neither the tables nor the queries are in alphabetical order.
-const table_names: List<Text> = ["t", "tt", "z", "b", "t_t", "A", "a", "9"]
-
-data Drawn { name: Text, joins: List<(Position, Position)>, orders: List<Order>, truth: Counts }
-
-fn named(order: [Position]) -> List<Text> { order.map(at => table_names[at]) }
-
-fn step_name(step: TableSet) -> Text {
-  named(List.filled_by(8, at => Position(at)).filter(at => Int(step) / 2.pow(at) % 2 == 1))
-    .join("+")
-}
-
-fn Drawn.steps(self) -> List<TableSet> {
-  Set.of(@orders.flat_map(model.steps_of)).keys().sorted_by(step => (step.count_ones(), step))
-}
-
-fn Drawn.by_name(self, counts: Counts) -> Map<Text, Int> {
-  Map.of(@steps(), step => (step_name(step), Int(counts[step])))
-}
-
-fn Drawn.score(self, estimates: Counts) -> Int { model.score(@orders, @truth, estimates) }
-
-fn Drawn.ratio(self, estimates: Counts) -> Fraction {
-  model.ratio(@score(estimates), @score(@truth))
-}
-
-fn Drawn.sent(self, counts: Counts) -> SentQuery {
-  SentQuery {
-    name: @name,
-    tables: copy table_names[..@orders[0].size],
-    joins: @joins
-      .filter(((left, right)) => left != right)
-      .map(((left, right)) => named([left, right])),
-    counts: @by_name(counts),
-  }
-}
-
-fn Drawn.mended(self, estimates: Counts, step: TableSet) -> Counts {
-  var mended = copy estimates
-  mended[step] = @truth[step]
-  mended
-}
-
-// What a team should be told about this query, as JSON.
-fn Drawn.report(self, estimates: Counts) -> Text {
-  (plan, cost) = (model.plan(@orders, estimates), @score(estimates))
-  var correction = "null", lowest = cost
-  for step in @steps() {
-    mended = @mended(estimates, step)
-    mended_cost = @score(mended)
-    if mended_cost >= lowest { continue }
-    lowest = mended_cost
-    correction = json.object()
-      .put("step", step_name(step))
-      .put("estimate", Int(estimates[step]))
-      .put("true_count", Int(@truth[step]))
-      .put("order", named(model.plan(@orders, mended)))
-      .put("true_cost", lowest)
-      .put("saving", cost - lowest)
-      .finish()
-  }
-
-  json.object()
-    .put("name", @name)
-    .put("order", named(plan))
-    .put("estimated_cost", model.cost(estimates, plan))
-    .put("true_cost", cost)
-    .put("best_cost", @score(@truth))
-    .put("ratio", @ratio(estimates).thousandths())
-    .raw("correction", correction)
-    .finish()
-}
-
-// A team's estimates differ from one query to the next, so that mixing them up would show.
-fn estimates_for(dice: Dice, query_at: Int) -> Counts {
-  Dice { ..dice, seed: dice.seed +% u64(query_at) }.counts()
-}
-
-fn guessed(queries: [Drawn], dice: Dice) -> List<SentQuery> {
-  List.filled_by(queries.size, at => queries[at].sent(estimates_for(dice, at)))
-}
-
-fn total_cost(queries: [Drawn], dice: Dice) -> Int {
-  List.filled_by(queries.size, at => queries[at].score(estimates_for(dice, at))).sum()
-}
-
-fn ratios(queries: [Drawn], dice: Dice) -> List<Fraction> {
-  List.filled_by(queries.size, at => queries[at].ratio(estimates_for(dice, at)))
-}
-
-fn does_better(queries: [Drawn], scoring: Scoring, one: Dice, other: Dice) -> Bool {
-  match scoring {
-    :sum => total_cost(queries, one) < total_cost(queries, other)
-    :ratio =>
-      model.product(ratios(queries, one)).is_less_than(model.product(ratios(queries, other)))
-  }
-}
-
-// The name of the query to fix first, as JSON. This tries every step of every query.
-fn fix_first(queries: [Drawn], scoring: Scoring, dice: Dice) -> Text {
-  var name = "null", most = model.fraction(if scoring is :sum { 0 } else { 1 }, 1)
-  for at, query in queries {
-    estimates = estimates_for(dice, at)
-    before = query.score(estimates)
-    for step in query.steps() {
-      after = query.score(query.mended(estimates, step))
-      gain = match scoring {
-        :sum => model.fraction(before - after, 1)
-        :ratio => model.fraction(before + 1, after + 1)
-      }
-
-      if most.is_less_than(gain) { (name, most) = (json.quote(query.name), gain) }
-    }
-  }
-
-  name
-}
-
-// What a trial should answer, as JSON.
-fn trial(queries: [Drawn], scoring: Scoring, dice: Dice) -> Text {
-  var heading = json.object().put("cost", total_cost(queries, dice))
-  if scoring is :ratio {
-    heading = heading.put("score", model.mean(ratios(queries, dice)))
-  }
-
-  reports = List.filled_by(queries.size, at => queries[at].report(estimates_for(dice, at)))
-  heading.put("best_cost", queries.sum(it => it.score(it.truth)))
-    .raw("fix_first", fix_first(queries, scoring, dice))
-    .raw("queries", "[{reports.join(",")}]")
-    .finish()
-}
 
 data Options { invite_only: Bool = false, scoring: Scoring = :sum, open_results: Bool = false }
 
@@ -165,32 +37,6 @@ fn check_published(shown: scenarios.Reply, queries: [Drawn], options: Options) {
     expect joins.map(it => it.sorted()).sorted()
       == Set.of(query.sent(query.truth).joins.map(it => it.sorted())).keys().sorted()
   }
-}
-
-type Team = cy | ann | bo
-
-// What everyone should be told about the query at `at`, as JSON.
-fn query_ranking(queries: [Drawn], at: Int, entries: Map<Team, Dice>) -> Text {
-  query = queries[at]
-  costs =
-    entries.map((team, dice) => (query.score(estimates_for(dice, at)), Text(team.name))).sorted()
-  standings = costs.map(((cost, name)) => {
-    dice = entries.get(Team.from_name(name) else panic("it's a team")) else panic("it entered")
-    estimates = estimates_for(dice, at)
-    json.object()
-      .put("rank", 1 + (costs.find_where(it => it.0 == cost) else panic("it's listed")))
-      .put("team", name)
-      .put("order", named(model.plan(query.orders, estimates)))
-      .put("true_cost", cost)
-      .put("ratio", query.ratio(estimates).thousandths())
-      .finish()
-  })
-
-  json.object()
-    .put("name", query.name)
-    .put("best_cost", query.score(query.truth))
-    .raw("standings", "[{standings.join(",")}]")
-    .finish()
 }
 
 // `entries` has the dice that each team's last accepted entry was made from.
