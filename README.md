@@ -258,7 +258,7 @@ trust Stet's libraries for big integers, storage and sign-in, and that no two ac
     a guess.
 - The secrecy rules cover what's stored. They don't cover the requests that bring counts or estimates,
   timing, or someone who can read the data folder. That sealing keeps a team's estimates out of the log
-  is neither proved nor tested.
+  is only tested.
 
 **Checked on every change:** the limit of 1,000 on a contest's entries, and on its invitations. The
 routes also check, before they save them, that counts fit the stored contest's queries.

@@ -1,8 +1,8 @@
 // The rankings by query.
 import server/scenarios { anonymous, start }
 import ./helpers {
-  any_entry, Draft, enter_four_teams, fields, is_refused, log_in, publish, shop_and_big, shop_only,
-  sign_up, standings, with_server,
+  any_entry, Draft, enter_four_teams, fields, is_refused, log_in, perfect_entry, publish,
+  shop_and_big, shop_only, sign_up, standings, with_server,
 }
 
 with scenarios
@@ -30,6 +30,22 @@ test "with open results, anyone is shown each team's plan for a query, even afte
       `3 "bob" ["c","o","i"] 1100000 1100`,
       `3 "cy" ["c","o","i"] 1100000 1100`,
     ]
+  })
+}
+
+test "teams that tie are listed by the bytes of their names, overall and on a query" {
+  with_server(() => {
+    olga = log_in("olga")
+    contest = publish(olga, Draft { ..shop_only, open_results: true })
+    for name in ["émile", "ann", "Zed"] {
+      expect sign_up(name).put("{contest}/entry", perfect_entry).status() == 200
+    }
+
+    expect olga.post("{contest}/close", "").status() == 204
+    for page in ["ranking", "queries/shop/ranking"] {
+      expect standings(olga.get("{contest}/{page}"), ["rank", "team"])
+        == [`1 "Zed"`, `1 "ann"`, `1 "émile"`]
+    }
   })
 }
 

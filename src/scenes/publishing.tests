@@ -1,6 +1,8 @@
 // Publishing a contest, and showing and listing it.
 import server/scenarios { anonymous }
-import ./helpers { Draft, fields, log_in, path_of, publish, sign_up, with_server }
+import ./helpers {
+  Draft, fields, log_in, path_of, publish, SentQuery, shop, shop_only, sign_up, with_server,
+}
 
 with scenarios
 
@@ -86,6 +88,49 @@ test "contests are listed in pages, newest first" {
     second = olga.get("/contests?limit=1&from={first.text_at("next")}")
     expect newer.ends_with(first.text_at("contests.0.id"))
     expect older.ends_with(second.text_at("contests.0.id"))
+  })
+}
+
+test "a page lists 50 contests, or up to 200 if asked, and only to an account" {
+  with_server(() => {
+    olga = log_in("olga")
+    contests = List.filled_by(51, _ => publish(olga, shop_only))
+    first = olga.get("/contests")
+    expect first.int_at("contests.size") == 50
+
+    last = olga.get("/contests?from={first.text_at("next")}")
+    expect last.int_at("contests.size") == 1 and last.json_at("next") == "null"
+    expect contests[0] == "/contests/{last.text_at("contests.0.id")}"
+
+    expect olga.get("/contests?limit=200").int_at("contests.size") == 51
+    for limit in [0, 201] { expect olga.get("/contests?limit={limit}").status() == 400 }
+    expect anonymous().get("/contests").status() == 401
+    expect anonymous().get("/healthz").status() == 200
+  })
+}
+
+test "a contest may reach each limit on its text, but pass none of them, nor that on its queries" {
+  (title, description) = ("é".repeat(100), "é".repeat(2_000))
+  query = SentQuery { ..shop(5000, 700, 90, name: "q".repeat(32)), description }
+  longest = Draft { title, queries: [query] }
+  with_server(() => {
+    olga = log_in("olga")
+    expect olga.post("/contests", longest.body()).status() == 201
+    for (bad, field) in [
+      (Draft { ..longest, title: "{title}x" }, "title"),
+      (Draft { ..longest, title: "   " }, "title"),
+      (Draft { queries: [SentQuery { ..query, name: "q".repeat(33) }] }, "queries[0].name"),
+      (
+        Draft { queries: [SentQuery { ..query, description: "{description}x" }] },
+        "queries[0].description",
+      ),
+      (Draft { queries: List.filled_by(51, at => shop(5000, 700, 90, name: "q{at}")) }, "queries"),
+    ] {
+      reply = olga.post("/contests", bad.body())
+      expect reply.status() == 400 and reply.text_at("field") == field
+    }
+
+    expect olga.get("/contests").int_at("contests.size") == 1
   })
 }
 

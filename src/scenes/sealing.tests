@@ -51,6 +51,16 @@ test "a bad entry is refused whole, and the earlier one stands" {
   })
 }
 
+test "a count may be written with a point, but not with an exponent" {
+  with_server(() => {
+    (path, ann) = ("{publish(log_in("olga"), shop_only)}/entry", sign_up("ann"))
+    expect ann.put(path, poor_entry.replace("800", "800.0")).status() == 200
+    reply = ann.put(path, poor_entry.replace("800", "8e2"))
+    expect reply.status() == 400 and reply.text_at("field") == "estimates.shop.c+o"
+    expect ann.get(path).json_at("estimates.shop.c+o") == "800"
+  })
+}
+
 fn is_sealed_just_after(reply: scenarios.Reply, sent_at: Int) -> Bool {
   sent_at <= json.decode<Moment>(reply.json_at("sealed_at")).ms() < sent_at + 1000
 }

@@ -2,8 +2,8 @@
 import server/scenarios { anonymous, checkpoint, TestClient }
 import server/two_worlds
 import ./helpers {
-  any_entry, change_password, Draft, entry, entry_missing, film, invite, log_in, path_of, publish,
-  SentQuery, shop, shop_and_film, sign_up, with_key, with_server,
+  any_entry, change_password, Draft, entry, entry_missing, film, invite, is_refused, log_in,
+  path_of, publish, SentQuery, shop, shop_and_film, shop_only, sign_up, with_key, with_server,
 }
 
 with scenarios
@@ -129,6 +129,24 @@ test "before closing, nobody else can tell what a team has sealed, or whether it
 
     _ = bo.put(path, any_entry)
     send_trials(contest, [olga, bo, anonymous()], [any_entry])
+  })
+}
+
+test "sealed estimates never reach the log, whether they're accepted, bad or late" {
+  with_server(() => {
+    (olga, ann, since, secret) = (log_in("olga"), sign_up("ann"), checkpoint(), 564738291)
+    (contest, body) = (publish(olga, shop_only), entry([shop(secret, 900, 100)]))
+    expect ann.put("{contest}/entry", body).status() == 200
+    for bad in ["-{secret}", "{secret}.5", "\"{secret}\""] {
+      reply = ann.put("{contest}/entry", body.replace("{secret}", bad))
+      expect reply.status() == 400 and reply.text_at("field") == "estimates.shop.c+o"
+    }
+
+    expect olga.post("{contest}/close", "").status() == 204
+    expect is_refused(ann.put("{contest}/entry", body), 409, "closed")
+    expect ann.get("{contest}/entry").int_at("estimates.shop.c+o") == secret
+    expect since.was_logged("PUT /contests/:id/entry")
+    expect since.places_reached("{secret}").is_empty()
   })
 }
 
