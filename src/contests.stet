@@ -1,4 +1,4 @@
-// The routes that publish contests, invite teams to them and withdraw them.
+// The routes that publish contests, invite teams to them, and close or withdraw them.
 import format
 import json { Json }
 import server/http { Created, Reply, Request, Response, SignedIn, Staff }
@@ -19,6 +19,10 @@ pub fn add_routes(edit router: http.Router<Text>) {
   router.with(reading.may_wait, group => group.read("GET /contests/:id", show))
   router.write("POST /contests/:id/invitations", invite)
   router.write("POST /contests/:id/withdraw", withdraw)
+
+  // Ranking the largest contest takes about 0.2 s, or 2 s in a build that isn't optimized. A
+  // contest can't be made smaller, so closing may compute for as long as a request may last.
+  router.with(http.Options { cpu: 30s }, group => group.write("POST /contests/:id/close", close))
 }
 
 data NewQuery {
@@ -121,6 +125,13 @@ fn invite(caller: Staff<Text>, request: Request, id: Str, new: NewInvitation) ->
     }
 
     fail query.invalid("team", "isn't the name of a team")
+  })
+}
+
+fn close(caller: Staff<Text>, request: Request, id: Str) -> Response {
+  database.write(request, caller, (state, _) => {
+    state.close(id)
+    http.empty(204)
   })
 }
 

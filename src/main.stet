@@ -16,6 +16,7 @@ import server/saved_state
 import ./accounts
 import ./contests
 import ./entries
+import ./feedback
 import ./results
 import ./state { database, organizer_role }
 
@@ -33,16 +34,16 @@ claim never uses private_rows.Private.read_for_index
 
 // The rules only see what's saved. Without this, a route could close a copy of the State and read
 // it.
-claim never uses state.State.close except [results.close]
+claim never uses state.State.close except [contests.close]
 
 // The state module can mark a copy as closed without that call. So only the routes that give
 // results may ask for true counts at all, and those that validate a request never do.
 claim never uses state.State.true_counts except [
-  results.close,
+  contests.close,
+  feedback.report_for,
+  feedback.trial_for,
   results.query_ranking,
-  results.report_for,
   results.show_truth,
-  results.trial_for,
 ]
 
 // The same goes for other teams' plans.
@@ -53,6 +54,7 @@ fn add_routes(edit router: http.Router<Text>) {
   contests.add_routes(edit router)
   entries.add_routes(edit router)
   results.add_routes(edit router)
+  feedback.add_routes(edit router)
   router.health("/healthz", () => true)
 }
 

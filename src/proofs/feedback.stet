@@ -1,0 +1,33 @@
+// Why a trial agrees with a report.
+part of feedback
+
+// If a team tries the body that it sealed, each field of the answer is the same as in its report.
+// `entries.seal` and `try_body` each claim that their counts are kept as the body has them.
+pub proof fn trial_agrees_with_report(
+  state: State,
+  caller: SignedIn<Text>,
+  id: Str,
+  body: NewEntry,
+  estimates: List<Counts>,
+) {
+  require state.is_valid(), has_own_name(state, id, caller.id)
+  require state.contests.row(id) is some(contest)
+    and state.entry(id, caller.id) is some(entry)
+    and are_kept_as(body.estimates, contest.queries, entry.estimates)
+    and are_kept_as(body.estimates, contest.queries, estimates)
+  claim if report_for(state, caller, id) returns own
+      and trial_for(state, id, estimates) returns tried {
+    tried.cost == own.cost
+      and tried.score == own.score
+      and tried.best_cost == own.best_cost
+      and tried.fix_first == own.fix_first
+      and tried.queries == own.queries
+  }
+
+  if state.contests.row(id) is some(contest)
+      and state.truth(id) is some(truth)
+      and state.entry(id, caller.id) is some(entry) {
+    entries.kept_just_one_way(body.estimates, contest.queries, entry.estimates, estimates)
+    only_one_score(contest.scoring, contest.queries, truth, estimates)
+  }
+}
