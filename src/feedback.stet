@@ -2,6 +2,7 @@
 // a trial of any others.
 part proofs/feedback
 
+import format
 import json { Json }
 import server/http { Request, SignedIn }
 import server/private_rows
@@ -11,7 +12,7 @@ import ./entries { are_kept_as, NewEntry, read_estimates }
 import ./planner { Counts }
 import ./ranking { costs_of, is_score, only_one_score, shown_score, Standing, total_of, true_costs }
 import ./reading
-import ./report { is_first_to_fix, name_to_fix, QueryReport, report_on, reports_on }
+import ./report { name_to_fix, QueryReport, report_on, reports_on }
 import ./state { Contest, standing_is_an_entry, State }
 
 pub fn add_routes(edit router: http.Router<Text>) {
@@ -23,15 +24,16 @@ pub fn add_routes(edit router: http.Router<Text>) {
   })
 }
 
-data Report is Json {
-  team: Text,
-  rank: Int,
+// How a set of estimates did. It's all of a trial's reply, and the rest of a report's.
+data Assessment is Json {
   cost: Int,
-  score: Int?,
+  score: Int?,  // It's left out in a sum contest.
   best_cost: Int,
   fix_first: Text??,  // It's null, and not left out, if there's nothing to fix.
   queries: List<QueryReport>,
 }
+
+data Report is Json { team: Text, rank: Int, assessment: format.Flat<Assessment> }
 
 // Whether no other entry in the contest goes by this team's name. server/members sees to that.
 spec fn has_own_name(state: State, id: Str, team_id: Str) -> Bool {
@@ -42,6 +44,7 @@ spec fn has_own_name(state: State, id: Str, team_id: Str) -> Bool {
 
 // All that this reads is fixed once the contest has closed, so it needn't be saved.
 fn report_for(state: State, caller: SignedIn<Text>, id: Str) -> Report {
+  spec shown = result.assessment.value
   claim succeeds
     == (state.contests.row(id)?.is_closed == true and state.entry(id, caller.id) is not none)
 
@@ -51,44 +54,34 @@ fn report_for(state: State, caller: SignedIn<Text>, id: Str) -> Report {
       and state.truth(id) is some(truth)
       and state.entry(id, caller.id) is some(entry)
       and result.team == entry.team
-      and result.queries.size == contest.queries.size
+      and shown.queries.size == contest.queries.size
       and every at, query in contest.queries {
-        result.queries[at] == report_on(query, truth[at], entry.estimates[at])
+        shown.queries[at] == report_on(query, truth[at], entry.estimates[at])
       }
   }
 
-  // It names the query to fix first under the contest's own scoring, unless none has a correction.
-  claim if succeeds {
-    state.contests.row(id) is some(contest) and match result.fix_first {
-      some(some(name)) => any at, query in result.queries {
-        query.name == name and is_first_to_fix(contest.scoring, result.queries, at)
-      }
-      some(none) => every query in result.queries { query.correction is none }
-      none => false
-    }
-  }
-
+  // It names the query to fix first under the contest's own scoring, as `name_to_fix` claims.
   claim if succeeds {
     state.contests.row(id) is some(contest)
-      and result.fix_first == some(name_to_fix(contest.scoring, result.queries))
+      and shown.fix_first == some(name_to_fix(contest.scoring, shown.queries))
   }
 
   // Its rank and totals are the ranking's, and its queries' costs add up to them.
   claim if succeeds {
     state.rankings.row(id) is some(ranking)
-      and result.best_cost == ranking.best_cost
+      and shown.best_cost == ranking.best_cost
       and ranking.standings.has(Standing {
         rank: result.rank,
         team: result.team,
-        cost: result.cost,
-        score: result.score,
+        cost: shown.cost,
+        score: shown.score,
       })
   }
 
   claim if succeeds and state.is_valid() {
-    result.best_cost == result.queries.sum(it => it.best_cost)
+    shown.best_cost == shown.queries.sum(it => it.best_cost)
       and if has_own_name(state, id, caller.id) {
-        result.cost == result.queries.sum(it => it.true_cost)
+        shown.cost == shown.queries.sum(it => it.true_cost)
       }
   }
 
@@ -96,13 +89,13 @@ fn report_for(state: State, caller: SignedIn<Text>, id: Str) -> Report {
     state.contests.row(id) is some(contest)
       and state.truth(id) is some(truth)
       and state.entry(id, caller.id) is some(entry)
-      and result.cost == total_of(contest.queries, truth, entry.estimates)
-      and result.best_cost == total_of(contest.queries, truth, truth)
+      and shown.cost == total_of(contest.queries, truth, entry.estimates)
+      and shown.best_cost == total_of(contest.queries, truth, truth)
       and is_score(
         contest.scoring,
         costs_of(contest.queries, truth, entry.estimates),
         costs_of(contest.queries, truth, truth),
-        result.score,
+        shown.score,
       )
   }
 
@@ -122,33 +115,23 @@ fn report_for(state: State, caller: SignedIn<Text>, id: Str) -> Report {
     standing_is_an_entry(state, id, ranking, standing)
   }
 
-  Standing { team, rank, cost, .. } = standing
-  Report {
-    team,
-    rank,
-    cost,
+  assessment = Assessment {
+    cost: standing.cost,
     score: standing.score,
     best_cost: ranking.best_cost,
     fix_first: some(name_to_fix(contest.scoring, queries)),
     queries,
   }
+
+  Report { team: standing.team, rank: standing.rank, assessment: format.Flat(assessment) }
 }
 
 fn show_report(caller: SignedIn<Text>, request: Request, id: Str) -> Report {
   reading.in_turn(caller, request, id, state => report_for(state, caller, id))
 }
 
-// A report, without the team and its rank.
-data Trial is Json {
-  cost: Int,
-  score: Int?,
-  best_cost: Int,
-  fix_first: Text??,
-  queries: List<QueryReport>,
-}
-
 // A trial gives true counts away, so it's refused until the contest has closed.
-fn trial_for(state: State, id: Str, estimates: [Counts]) -> Trial {
+fn trial_for(state: State, id: Str, estimates: [Counts]) -> Assessment {
   claim succeeds == (state.contests.row(id)?.is_closed == true)
   claim if state.contests.row(id)?.is_withdrawn == true { fails }
 
@@ -180,7 +163,7 @@ fn trial_for(state: State, id: Str, estimates: [Counts]) -> Trial {
   Contest { queries, scoring, .. } = state.contest(id)
   (costs, best_costs) = (true_costs(queries, truth, estimates), true_costs(queries, truth, truth))
   reports = reports_on(queries, truth, estimates)
-  Trial {
+  Assessment {
     cost: costs.sum(),
     score: shown_score(scoring, costs, best_costs),
     best_cost: best_costs.sum(),
@@ -189,7 +172,7 @@ fn trial_for(state: State, id: Str, estimates: [Counts]) -> Trial {
   }
 }
 
-fn try_body(state: State, id: Str, new: NewEntry) -> Trial {
+fn try_body(state: State, id: Str, new: NewEntry) -> Assessment {
   claim before trial_for(judged, contest_id, estimates) {
     contest_id == id
       and judged.contests.row(id) is some(contest)
@@ -205,7 +188,7 @@ fn show_trial(
   request: Request,
   id: Str,
   body: http.Later<NewEntry>,
-) -> Trial {
+) -> Assessment {
   claim never uses trial_for except [try_body]
 
   // It reads nobody's entry.

@@ -17,11 +17,7 @@ pub proof fn trial_agrees_with_report(
     and are_kept_as(body.estimates, contest.queries, estimates)
   claim if report_for(state, caller, id) returns own
       and trial_for(state, id, estimates) returns tried {
-    tried.cost == own.cost
-      and tried.score == own.score
-      and tried.best_cost == own.best_cost
-      and tried.fix_first == own.fix_first
-      and tried.queries == own.queries
+    tried == own.assessment.value
   }
 
   if state.contests.row(id) is some(contest)
