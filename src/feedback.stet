@@ -20,7 +20,7 @@ pub fn add_routes(edit router: http.Router<Text>) {
     group.read("GET /contests/:id/report", show_report)
 
     // A trial is a POST only for its body. As a `read`, it can't save anything.
-    group.with(contests.large_bodies, large => large.read("POST /contests/:id/trial", show_trial))
+    group.with(contests.large_bodies, large => large.read("POST /contests/:id/trial", answer_trial))
   })
 }
 
@@ -131,7 +131,7 @@ fn show_report(caller: SignedIn<Text>, request: Request, id: Str) -> Report {
 }
 
 // A trial gives true counts away, so it's refused until the contest has closed.
-fn trial_for(state: State, id: Str, estimates: [Counts]) -> Assessment {
+fn assess_estimates(state: State, id: Str, estimates: [Counts]) -> Assessment {
   claim succeeds == (state.contests.row(id)?.is_closed == true)
   claim if state.contests.row(id)?.is_withdrawn == true { fails }
 
@@ -172,27 +172,27 @@ fn trial_for(state: State, id: Str, estimates: [Counts]) -> Assessment {
   }
 }
 
-fn try_body(state: State, id: Str, new: NewEntry) -> Assessment {
-  claim before trial_for(judged, contest_id, estimates) {
+fn validate_and_assess(state: State, id: Str, new: NewEntry) -> Assessment {
+  claim before assess_estimates(judged, contest_id, estimates) {
     contest_id == id
       and judged.contests.row(id) is some(contest)
       and are_kept_as(new.estimates, contest.queries, estimates)
   }
 
-  trial_for(state, id, read_estimates(state.contest(id).queries, new.estimates))
+  assess_estimates(state, id, read_estimates(state.contest(id).queries, new.estimates))
 }
 
 // The body is only parsed in its turn, or a crowd of large ones would hold up every core.
-fn show_trial(
+fn answer_trial(
   caller: SignedIn<Text>,
   request: Request,
   id: Str,
   body: http.Later<NewEntry>,
 ) -> Assessment {
-  claim never uses trial_for except [try_body]
+  claim never uses assess_estimates except [validate_and_assess]
 
   // It reads nobody's entry.
   claim never uses private_rows.read_as except [State.true_counts]
 
-  reading.in_turn(caller, request, id, state => try_body(state, id, body.read()))
+  reading.in_turn(caller, request, id, state => validate_and_assess(state, id, body.read()))
 }

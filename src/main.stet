@@ -41,7 +41,7 @@ claim never uses state.State.close except [contests.close]
 claim never uses state.State.true_counts except [
   contests.close,
   feedback.report_for,
-  feedback.trial_for,
+  feedback.assess_estimates,
   results.query_ranking,
   results.show_truth,
 ]

@@ -2,7 +2,8 @@
 part of feedback
 
 // If a team tries the body that it sealed, each field of the answer is the same as in its report.
-// `entries.seal` and `try_body` each claim that their counts are kept as the body has them.
+// `entries.seal` and `validate_and_assess` each claim that their counts are kept as the body has
+// them.
 pub proof fn trial_agrees_with_report(
   state: State,
   caller: SignedIn<Text>,
@@ -16,7 +17,7 @@ pub proof fn trial_agrees_with_report(
     and are_kept_as(body.estimates, contest.queries, entry.estimates)
     and are_kept_as(body.estimates, contest.queries, estimates)
   claim if report_for(state, caller, id) returns own
-      and trial_for(state, id, estimates) returns tried {
+      and assess_estimates(state, id, estimates) returns tried {
     tried == own.assessment.value
   }
 
