@@ -288,5 +288,5 @@ routes also check, before they save them, that counts fit the stored contest's q
 - That 1,000 teams who ask at once are all answered in a minute, as they would be alone, and don't hold up
   sealing.
 
-To check it all, run `stet prove --thorough` and `stet test --thorough --scripts`. slow/crowds.py sends those
+To check it all, run `stet prove --thorough` and `stet test --thorough --scripts`. slow/crowded_reads_of_largest.py sends those
 crowds to the largest contest, and is run by hand.

@@ -1,12 +1,12 @@
 #!/usr/bin/env python3
 """Sends 1,000 teams at once to each route that reads a contest, and then to all of them together.
 
-The contest has a fifth of the most queries, to keep this short. slow/crowds.py has the largest.
+The contest has a fifth of the most queries, to keep this short. slow/crowded_reads_of_largest.py has the largest.
 """
 import threading
 
-from crowd import Contest, assert_all_answered
-from service import all_at_once, call, serving, sign_in
+from helpers.crowd import Contest, assert_all_answered
+from helpers.service import all_at_once, call, serving, sign_in
 
 QUERIES = 10
 PAGES = ["", "/entry", "/ranking", "/truth", "/report", "/trial"]

@@ -13,7 +13,7 @@ import random
 from concurrent.futures import ThreadPoolExecutor
 from fractions import Fraction
 
-from service import PASSWORD, call, restart, serving, sign_in, slowest
+from helpers.service import PASSWORD, call, restart, serving, sign_in, slowest
 
 MAX_TEAMS, MAX_QUERIES, MAX_ROWS = 1000, 50, 10**12
 TABLES = [letter * 32 for letter in "abcdefgh"]

@@ -7,7 +7,7 @@ import uuid
 from concurrent.futures import ThreadPoolExecutor
 from functools import partial
 
-from service import all_at_once, call, send, serving, sign_in, sign_up_teams
+from helpers.service import all_at_once, call, send, serving, sign_in, sign_up_teams
 
 QUERY_BYTES = 2048  # what an entry keeps for each query
 
@@ -24,28 +24,15 @@ def entry(size, rows=1):
     return {"estimates": {f"q{number}": {"a+b": rows} for number in range(size)}}
 
 
-def seal(team, contest, size, **options):
+def try_to_seal(team, contest, size, retries=0, **options):
+    """Sends an entry under a new key. Returns whether it was accepted, or else refused for memory."""
     key = {"idempotency-key": uuid.uuid4().hex}
-    return send("PUT", f"{contest}/entry", team, entry(size), key, **options)
-
-
-def was_accepted(reply):
+    reply = send("PUT", f"{contest}/entry", team, entry(size), key, **options)
+    if reply.status == 503 and retries > 0:
+        time.sleep(int(reply.headers["retry-after"]))
+        return try_to_seal(team, contest, size, retries - 1)
     assert reply.status == 200 or (reply.status, json.loads(reply.body)["error"]) == (507, "memory"), reply
     return reply.status == 200
-
-
-def is_accepted(team, contest, size):
-    return was_accepted(seal(team, contest, size))
-
-
-def is_accepted_in_crowd(team, contest, size, **options):
-    """A server this small has a short queue, so it may tell some of a crowd to come back."""
-    reply = seal(team, contest, size, **options)
-    for _ in range(5):
-        if reply.status == 503:
-            time.sleep(int(reply.headers["retry-after"]))
-            reply = seal(team, contest, size)
-    return was_accepted(reply)
 
 
 def strangers_leave_room_for_everything_else():
@@ -58,7 +45,7 @@ def strangers_leave_room_for_everything_else():
     teams = sign_up_teams(400)
     tries = [(team, contest) for team in teams for contest in open_to_all]
     with ThreadPoolExecutor(8) as pool:
-        accepted = dict(zip(tries, pool.map(lambda it: is_accepted(*it, 50), tries)))
+        accepted = dict(zip(tries, pool.map(lambda it: try_to_seal(*it, 50), tries)))
     assert set(accepted.values()) == {True, False}
     for (team, contest), is_in in accepted.items():
         call("GET", f"{contest}/entry", team, status=200 if is_in else 404)
@@ -74,7 +61,7 @@ def strangers_leave_room_for_everything_else():
     call("PUT", f"{invited}/entry", dee, entry(50))
 
     # Any other refusal comes first.
-    assert not is_accepted(dee, fifth, 50)
+    assert not try_to_seal(dee, fifth, 50)
     call("PUT", f"{fifth}/entry", dee, entry(49), 400)
     call("PUT", f"{fifth}/entry", olga, entry(50), 403)
     call("PUT", f"{invited}/entry", bob, entry(50), 403)
@@ -92,7 +79,7 @@ def fill(contest, size, teams):
     """Returns the teams that got in before memory ran out."""
     entered = []
     for team in teams:
-        if not is_accepted(team, contest, size):
+        if not try_to_seal(team, contest, size):
             return entered
         entered.append(team)
     raise AssertionError("memory never ran out")
@@ -105,12 +92,13 @@ def invited_teams_keep_their_share(limit, dice):
     for number in range(len(teams)):
         call("POST", f"{invited}/invitations", olga, {"team": f"team{number}"}, 204)
 
-    # All of the teams come at once to one contest after another, until none of them gets in.
+    # All of the teams come at once to one contest after another, until none of them gets in. A server
+    # this small has a short queue, so it may tell some of them to come back.
     taken, entries = 0, []
     while True:
         size = dice.choice([1, 7, 23, 50, 50, 50]) if entries else 1
         contest = publish(olga, size)
-        accepted = all_at_once(partial(is_accepted_in_crowd, contest=contest, size=size), teams)
+        accepted = all_at_once(partial(try_to_seal, contest=contest, size=size, retries=5), teams)
         entries += [(team, contest, size) for team, is_in in zip(teams, accepted) if is_in]
         taken += sum(accepted) * size * QUERY_BYTES
         if not any(accepted):
@@ -118,7 +106,7 @@ def invited_teams_keep_their_share(limit, dice):
 
     # A team that's in may go on replacing its entry, each time under a new key.
     with ThreadPoolExecutor(8) as pool:
-        assert all(pool.map(lambda it: is_accepted(*it), dice.choices(entries, k=30_000)))
+        assert all(pool.map(lambda it: try_to_seal(*it), dice.choices(entries, k=30_000)))
 
     left = len(fill(invited, 50, teams)) * 50 * QUERY_BYTES
     print(f"of {limit >> 20} MB, strangers took {taken / limit:.0%}, and invited teams {left / limit:.0%}")

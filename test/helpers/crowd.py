@@ -7,7 +7,7 @@ import random
 import threading
 from concurrent.futures import ThreadPoolExecutor
 
-from service import all_at_once, call, send, sign_in, sign_up_teams
+from helpers.service import all_at_once, call, send, sign_in, sign_up_teams
 
 MAX_TEAMS, MAX_ROWS = 1000, 10**12
 

@@ -7,6 +7,7 @@ import contextlib
 import http.client
 import json
 import os
+import re
 import subprocess
 import tempfile
 import threading
@@ -67,9 +68,16 @@ def send(method, path, token=None, body=None, headers={}, wait_for_others=lambda
         return Reply(reply.status, reply.headers, reply.read(), time.monotonic() - started)
 
 
+def route_of(method, path):
+    """Leaves out the contest's id and the query's name, so that `slowest` has one time for each route."""
+    path = re.sub("^/contests/[^/]+", "/contests/:id", path)
+    return f"{method} {re.sub('/queries/[^/]+', '/queries/:name', path)}"
+
+
 def call(method, path, token=None, body=None, status=200):
+    """Expects that status, and returns the reply's JSON."""
     reply = send(method, path, token, body)
-    route = f"{method} {'/'.join(part for part in path.split('/') if len(part) < 32)}"
+    route = route_of(method, path)
     slowest[route] = max(slowest.get(route, 0), reply.seconds)
     assert reply.status == status, (route, reply.status, reply.body[:300])
     return json.loads(reply.body) if reply.body else None

@@ -3,7 +3,7 @@
 
 It takes a few minutes, and needs 4 cores to itself:
 
-    stet build && PROGRAM=tmp/main PORT=8080 slow/crowds.py
+    stet build && PROGRAM=tmp/main PORT=8080 slow/crowded_reads_of_largest.py
 """
 import os
 import sys
@@ -11,8 +11,8 @@ from functools import partial
 
 sys.path.insert(0, os.path.join(os.path.dirname(__file__), "../test"))
 
-from crowd import Contest, assert_all_answered
-from service import all_at_once, serving
+from helpers.crowd import Contest, assert_all_answered
+from helpers.service import all_at_once, serving
 
 with serving():
     contest = Contest(queries=50, tables=[letter * 32 for letter in "abcdefgh"])
