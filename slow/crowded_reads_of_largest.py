@@ -11,11 +11,12 @@ from functools import partial
 
 sys.path.insert(0, os.path.join(os.path.dirname(__file__), "../test"))
 
-from helpers.crowd import Contest, assert_all_answered
+from helpers.contests import MAX_QUERIES
+from helpers.crowd import CrowdedContest, assert_all_answered
 from helpers.service import all_at_once, serving
 
 with serving():
-    contest = Contest(queries=50, tables=[letter * 32 for letter in "abcdefgh"])
+    contest = CrowdedContest(MAX_QUERIES)
     for page in ["/report", "/truth", "/ranking", "/queries/q49/ranking", "/trial", "/entry", ""]:
         assert_all_answered(contest, page)
 

@@ -1,11 +1,13 @@
 #!/usr/bin/env python3
 """Sends 1,000 teams at once to each route that reads a contest, and then to all of them together.
 
-The contest has a fifth of the most queries, to keep this short. slow/crowded_reads_of_largest.py has the largest.
+The contest has a fifth of the most queries, to keep this short.
+slow/crowded_reads_of_largest.py has the largest.
 """
 import threading
 
-from helpers.crowd import Contest, assert_all_answered
+from helpers.contests import MAX_TEAMS
+from helpers.crowd import CrowdedContest, assert_all_answered
 from helpers.service import all_at_once, call, serving, sign_in
 
 QUERIES = 10
@@ -24,11 +26,11 @@ def assert_logout_ends_waiting_requests(contest):
             call("POST", "/logout/all", owner, status=204)
         return reply.status
 
-    assert set(all_at_once(ask, [stolen] * 1000)) == {200, 401}
+    assert set(all_at_once(ask, [stolen] * MAX_TEAMS)) == {200, 401}
 
 
 with serving():
-    contest = Contest(QUERIES, tables=[letter * 32 for letter in "abcdefgh"])
+    contest = CrowdedContest(QUERIES)
     for page in PAGES:
         assert_all_answered(contest, page)
     assert_all_answered(contest, *BY_QUERY)

@@ -13,17 +13,11 @@ import random
 from concurrent.futures import ThreadPoolExecutor
 from fractions import Fraction
 
-from helpers.service import PASSWORD, call, restart, serving, sign_in, slowest
-
-MAX_TEAMS, MAX_QUERIES, MAX_ROWS = 1000, 50, 10**12
-TABLES = [letter * 32 for letter in "abcdefgh"]
-QUERIES = [f"q{number:031}" for number in range(MAX_QUERIES)]
-STEPS = ["+".join(step) for size in range(2, 9) for step in itertools.combinations(TABLES, size)]
-
-
-def counts(seed):
-    dice = random.Random(seed)
-    return {query: {step: dice.randint(0, MAX_ROWS) for step in STEPS} for query in QUERIES}
+from helpers.contests import (
+    LONGEST_NAMES, LONGEST_TABLES, LONGEST_TEXTS, MAX_QUERIES, MAX_ROWS, MAX_TEAMS,
+    drawn_counts, enter_all, publish, steps_of,
+)
+from helpers.service import PASSWORD, call, restart, serving, sign_in, sign_up_teams, slowest
 
 
 def cost(rows, order):
@@ -31,7 +25,7 @@ def cost(rows, order):
 
 
 def plan(rows):
-    return list(min(itertools.permutations(TABLES), key=lambda order: cost(rows, order)))
+    return list(min(itertools.permutations(LONGEST_TABLES), key=lambda order: cost(rows, order)))
 
 
 def assert_trials_match_reports(contest, organizer, teams):
@@ -47,28 +41,20 @@ def assert_trials_match_reports(contest, organizer, teams):
 def enter_by_ratio(organizer, teams):
     """Each query has one plan that costs nothing, and every other step has nearly the most rows."""
     tables = list("abcdefgh")  # Short names keep the bodies small. Judging never reads them.
-    steps = ["+".join(step) for size in range(2, 9) for step in itertools.combinations(tables, size)]
+    steps = steps_of(tables)
     free = {"+".join(tables[:size]) for size in range(2, 9)}
     dice = random.Random(0)
 
     def dear_counts():
         return {step: 0 if step in free else MAX_ROWS - dice.randrange(3) for step in steps}
 
-    truth = {name: dear_counts() for name in QUERIES}
-    shape = {"tables": tables, "joins": list(itertools.combinations(tables, 2))}
-    queries = [shape | {"name": name, "true_counts": truth[name]} for name in QUERIES]
-    body = {"title": "Ratios", "scoring": "ratio", "open_results": True, "queries": queries}
-    contest = f"/contests/{call('POST', '/contests', organizer, body, 201)['id']}"
+    truth = {name: dear_counts() for name in LONGEST_NAMES}
+    contest = publish(organizer, truth, tables, scoring="ratio", open_results=True)
 
     # Team 0 is perfect. The others avoid the free steps, so many tie, and many nearly do.
     guesses = [{step: MAX_ROWS if step in free else dice.randrange(9) for step in steps} for _ in range(99)]
-    entries = [truth] + [{name: dice.choice(guesses) for name in QUERIES} for _ in teams[1:]]
-
-    def enter(team, estimates):
-        call("PUT", f"{contest}/entry", team, {"estimates": estimates})
-
-    with ThreadPoolExecutor(3) as pool:
-        list(pool.map(enter, teams, entries))
+    entries = [truth] + [{name: dice.choice(guesses) for name in LONGEST_NAMES} for _ in teams[1:]]
+    enter_all(contest, teams, lambda number: {"estimates": entries[number]})
     return contest
 
 
@@ -88,7 +74,7 @@ def rank_by_ratio(organizer, teams):
         return call("GET", f"{contest}/queries/{name}/ranking", teams[1])
 
     with ThreadPoolExecutor(8) as pool:
-        by_query = list(pool.map(query_ranking, QUERIES))
+        by_query = list(pool.map(query_ranking, LONGEST_NAMES))
     rows = collections.defaultdict(list)
     for query in by_query:
         assert_ranked(query["standings"], lambda standing: standing["true_cost"])
@@ -119,10 +105,9 @@ def rank_by_ratio(organizer, teams):
     assert_trials_match_reports(contest, organizer, teams)
 
 
-def invite_and_withdraw(organizer, queries, last_team):
-    body = {"title": "t" * 200, "invite_only": True, "queries": queries}
-    contest = f"/contests/{call('POST', '/contests', organizer, body, 201)['id']}"
-    entry = {"estimates": counts(1)}
+def invite_and_withdraw(organizer, last_team):
+    contest = publish(organizer, drawn_counts(0), invite_only=True, **LONGEST_TEXTS)
+    entry = {"estimates": drawn_counts(1)}
     call("PUT", f"{contest}/entry", last_team, entry, 403)
     for number in range(MAX_TEAMS + 1):
         status = 204 if number < MAX_TEAMS else 409
@@ -132,7 +117,7 @@ def invite_and_withdraw(organizer, queries, last_team):
     restart()
     assert call("GET", f"{contest}/truth", last_team, status=409)["error"] == "withdrawn"
     assert call("POST", f"{contest}/trial", last_team, entry, 409)["error"] == "withdrawn"
-    assert call("GET", f"{contest}/entry", last_team)["estimates"] == counts(1)
+    assert call("GET", f"{contest}/entry", last_team)["estimates"] == drawn_counts(1)
 
 
 def change_password_and_dismiss(organizer):
@@ -149,30 +134,18 @@ def change_password_and_dismiss(organizer):
 
 def run():
     organizer = sign_in("/login", "olga")
-    truth = counts(0)  # Team 0 sends these too.
-    joins = list(itertools.combinations(TABLES, 2))
-    shape = {"description": "x" * 4000, "tables": TABLES, "joins": joins}
-    queries = [shape | {"name": name, "true_counts": truth[name]} for name in QUERIES]
-    created = call("POST", "/contests", organizer, {"title": "t" * 200, "queries": queries}, 201)
-    contest = f"/contests/{created['id']}"
-    assert sorted(call("GET", contest, organizer)["queries"][0]["steps"]) == sorted(STEPS)
+    *teams, latecomer = sign_up_teams(MAX_TEAMS + 1)
+    truth = drawn_counts(0)  # Team 0 sends these too.
+    contest = publish(organizer, truth, **LONGEST_TEXTS)
+    assert sorted(call("GET", contest, organizer)["queries"][0]["steps"]) == sorted(steps_of(LONGEST_TABLES))
 
-    def enter(number, status=200):
-        token = sign_in("/join", f"team{number}")
-        call("PUT", f"{contest}/entry", token, {"estimates": counts(number)}, status)
-        return token
+    enter_all(contest, teams, lambda number: {"estimates": drawn_counts(number)})
+    restart()
+    call("PUT", f"{contest}/entry", latecomer, {"estimates": drawn_counts(MAX_TEAMS)}, 409)
 
-    # Each restart shows that the entries are on the disk, and resets the limit on sign-ups.
-    teams = []
-    for first in range(0, MAX_TEAMS, 500):
-        with ThreadPoolExecutor(3) as pool:
-            teams += pool.map(enter, range(first, first + 500))
-        restart()
-    enter(MAX_TEAMS, 409)
-
-    assert call("GET", f"{contest}/entry", teams[1])["estimates"] == counts(1)
+    assert call("GET", f"{contest}/entry", teams[1])["estimates"] == drawn_counts(1)
     call("GET", f"{contest}/truth", teams[1], status=409)
-    call("POST", f"{contest}/trial", teams[1], {"estimates": counts(1)}, 409)
+    call("POST", f"{contest}/trial", teams[1], {"estimates": drawn_counts(1)}, 409)
     call("POST", f"{contest}/close", organizer, status=204)
     restart()
 
@@ -186,7 +159,7 @@ def run():
     report = call("GET", f"{contest}/report", teams[1])
     assert sum(query["true_cost"] for query in report["queries"]) == report["cost"]
     query = next(query for query in report["queries"] if query["correction"])
-    real, guessed, advice = truth[query["name"]], counts(1)[query["name"]], query["correction"]
+    real, guessed, advice = truth[query["name"]], drawn_counts(1)[query["name"]], query["correction"]
     assert query["order"] == plan(guessed) and query["true_cost"] == cost(real, query["order"])
     assert query["best_cost"] == cost(real, plan(real))
     assert advice["order"] == plan(guessed | {advice["step"]: real[advice["step"]]})
@@ -194,7 +167,7 @@ def run():
     assert_trials_match_reports(contest, organizer, teams)
 
     rank_by_ratio(organizer, teams)
-    invite_and_withdraw(organizer, queries, teams[-1])
+    invite_and_withdraw(organizer, teams[-1])
     change_password_and_dismiss(organizer)
 
     for route, seconds in slowest.items():

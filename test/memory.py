@@ -7,21 +7,23 @@ import uuid
 from concurrent.futures import ThreadPoolExecutor
 from functools import partial
 
+from helpers.contests import publish
 from helpers.service import all_at_once, call, send, serving, sign_in, sign_up_teams
 
 QUERY_BYTES = 2048  # what an entry keeps for each query
 
 
-def publish(organizer, size, invite_only=False):
+def pair_counts(size, rows):
+    return {f"q{number}": {"a+b": rows} for number in range(size)}
+
+
+def publish_pairs(organizer, size, invite_only=False):
     """Returns the path of a contest that has `size` queries of two tables."""
-    shape = {"tables": ["a", "b"], "joins": [["a", "b"]], "true_counts": {"a+b": 5}}
-    queries = [shape | {"name": f"q{number}"} for number in range(size)]
-    body = {"title": "Pairs", "invite_only": invite_only, "queries": queries}
-    return f"/contests/{call('POST', '/contests', organizer, body, 201)['id']}"
+    return publish(organizer, pair_counts(size, 5), ["a", "b"], invite_only=invite_only)
 
 
 def entry(size, rows=1):
-    return {"estimates": {f"q{number}": {"a+b": rows} for number in range(size)}}
+    return {"estimates": pair_counts(size, rows)}
 
 
 def try_to_seal(team, contest, size, retries=0, **options):
@@ -37,7 +39,7 @@ def try_to_seal(team, contest, size, retries=0, **options):
 
 def strangers_leave_room_for_everything_else():
     olga, ann, bob = sign_in("/login", "olga"), sign_in("/join", "ann"), sign_in("/join", "bob")
-    invited, *open_to_all = [publish(olga, 50, invite_only=number == 0) for number in range(5)]
+    invited, *open_to_all = [publish_pairs(olga, 50, invite_only=number == 0) for number in range(5)]
     second, fifth = open_to_all[0], open_to_all[-1]
     call("POST", f"{invited}/invitations", olga, {"team": "ann"}, 204)
     call("PUT", f"{second}/entry", bob, entry(50))
@@ -88,7 +90,7 @@ def fill(contest, size, teams):
 def invited_teams_keep_their_share(limit, dice):
     """Any write may be refused at 75% of the limit, so the quarter above half is the invited teams'."""
     olga, teams = sign_in("/login", "olga"), sign_up_teams(300)
-    invited = publish(olga, 50, invite_only=True)
+    invited = publish_pairs(olga, 50, invite_only=True)
     for number in range(len(teams)):
         call("POST", f"{invited}/invitations", olga, {"team": f"team{number}"}, 204)
 
@@ -97,7 +99,7 @@ def invited_teams_keep_their_share(limit, dice):
     taken, entries = 0, []
     while True:
         size = dice.choice([1, 7, 23, 50, 50, 50]) if entries else 1
-        contest = publish(olga, size)
+        contest = publish_pairs(olga, size)
         accepted = all_at_once(partial(try_to_seal, contest=contest, size=size, retries=5), teams)
         entries += [(team, contest, size) for team, is_in in zip(teams, accepted) if is_in]
         taken += sum(accepted) * size * QUERY_BYTES

@@ -3,39 +3,29 @@ import collections
 import hashlib
 import itertools
 import json
-import random
 import threading
 from concurrent.futures import ThreadPoolExecutor
 
+from helpers.contests import MAX_TEAMS, drawn_counts, enter_all, publish
 from helpers.service import all_at_once, call, send, sign_in, sign_up_teams
 
-MAX_TEAMS, MAX_ROWS = 1000, 10**12
 
+class CrowdedContest:
+    """It's scored by ratio, has open results, and has closed. Its queries are named q0, q1 and so on."""
 
-class Contest:
-    """It's scored by ratio, has open results, and has closed. Each table is joined to every other."""
-
-    def __init__(self, queries, tables):
-        dice = random.Random(0)
-        steps = ["+".join(step) for size in range(2, 9) for step in itertools.combinations(tables, size)]
-
-        def counts():
-            return {f"q{number}": {step: dice.randint(0, MAX_ROWS) for step in steps} for number in range(queries)}
-
+    def __init__(self, queries):
+        names = [f"q{number}" for number in range(queries)]
         self.organizer, self.teams = sign_in("/login", "olga"), sign_up_teams(MAX_TEAMS)
-        shape = {"tables": tables, "joins": list(itertools.combinations(tables, 2))}
-        listed = [shape | {"name": name, "true_counts": truth} for name, truth in counts().items()]
-        self.published = {"title": "Crowded", "scoring": "ratio", "open_results": True, "queries": listed}
-        self.path = self.publish()
+        self.truth = drawn_counts(0, names)
+        self.path = self.publish_copy()
 
-        bodies = [json.dumps({"estimates": counts()}).encode() for _ in range(20)]
+        bodies = [json.dumps({"estimates": drawn_counts(seed, names)}).encode() for seed in range(1, 21)]
         self.bodies = dict(zip(self.teams, itertools.cycle(bodies)))
-        with ThreadPoolExecutor(4) as pool:
-            list(pool.map(lambda team: call("PUT", f"{self.path}/entry", team, self.bodies[team]), self.teams))
+        enter_all(self.path, self.teams, lambda number: self.bodies[self.teams[number]])
         call("POST", f"{self.path}/close", self.organizer, status=204)
 
-    def publish(self):
-        return f"/contests/{call('POST', '/contests', self.organizer, self.published, 201)['id']}"
+    def publish_copy(self):
+        return publish(self.organizer, self.truth, scoring="ratio", open_results=True)
 
     def ask(self, team, page, **options):
         """The reply has a hash in place of its body, since 1,000 of those can take gigabytes."""
@@ -50,7 +40,7 @@ def assert_all_answered(contest, *pages):
     Meanwhile, each entry in another contest is sealed within five seconds.
     """
     wanted = dict(zip(contest.teams, itertools.cycle(pages)))
-    other, has_dispersed = contest.publish(), threading.Event()
+    other, has_dispersed = contest.publish_copy(), threading.Event()
 
     def ask(team, **options):
         return contest.ask(team, wanted[team], **options)
