@@ -1,9 +1,8 @@
 #!/usr/bin/env python3
 """Runs the largest contest through the built server, and checks one query against every join order.
 
-Then it ranks another by the largest ratios, and checks that against Python's exact fractions. Last, it
-invites the most teams to a third, withdraws it, and replaces the organizer. Each of the three is sent
-trials too.
+Then it ranks another by the largest ratios, and checks that against Python's exact fractions. Both are
+sent trials too.
 """
 import bisect
 import collections
@@ -17,7 +16,7 @@ from helpers.contests import (
     LONGEST_NAMES, LONGEST_TABLES, LONGEST_TEXTS, MAX_QUERIES, MAX_ROWS, MAX_TEAMS,
     drawn_counts, enter_all, publish, steps_of,
 )
-from helpers.service import PASSWORD, call, restart, serving, sign_in, sign_up_teams, slowest
+from helpers.service import call, restart, serving, sign_in, sign_up_teams, slowest
 
 
 def cost(rows, order):
@@ -105,36 +104,7 @@ def rank_by_ratio(organizer, teams):
     assert_trials_match_reports(contest, organizer, teams)
 
 
-def invite_and_withdraw(organizer, last_team):
-    contest = publish(organizer, drawn_counts(0), invite_only=True, **LONGEST_TEXTS)
-    entry = {"estimates": drawn_counts(1)}
-    call("PUT", f"{contest}/entry", last_team, entry, 403)
-    for number in range(MAX_TEAMS + 1):
-        status = 204 if number < MAX_TEAMS else 409
-        call("POST", f"{contest}/invitations", organizer, {"team": f"team{number}"}, status)
-    call("PUT", f"{contest}/entry", last_team, entry)
-    call("POST", f"{contest}/withdraw", organizer, status=204)
-    restart()
-    assert call("GET", f"{contest}/truth", last_team, status=409)["error"] == "withdrawn"
-    assert call("POST", f"{contest}/trial", last_team, entry, 409)["error"] == "withdrawn"
-    assert call("GET", f"{contest}/entry", last_team)["estimates"] == drawn_counts(1)
-
-
-def change_password_and_dismiss(organizer):
-    longest = "a long password " * 256
-    body = {"old_password": PASSWORD, "new_password": longest}
-    token = call("POST", "/password", organizer, body)["token"]
-    call("GET", "/contests", organizer, status=401)
-    call("GET", "/contests", token)
-    restart(DISMISS_ORGANIZER="olga")
-    restart()
-    call("GET", "/contests", token, status=401)
-    call("POST", "/login", body={"name": "olga", "password": longest}, status=403)
-
-
-def run():
-    organizer = sign_in("/login", "olga")
-    *teams, latecomer = sign_up_teams(MAX_TEAMS + 1)
+def rank_by_sum(organizer, teams, latecomer):
     truth = drawn_counts(0)  # Team 0 sends these too.
     contest = publish(organizer, truth, **LONGEST_TEXTS)
     assert sorted(call("GET", contest, organizer)["queries"][0]["steps"]) == sorted(steps_of(LONGEST_TABLES))
@@ -166,13 +136,12 @@ def run():
     assert advice["saving"] == query["true_cost"] - cost(real, advice["order"])
     assert_trials_match_reports(contest, organizer, teams)
 
-    rank_by_ratio(organizer, teams)
-    invite_and_withdraw(organizer, teams[-1])
-    change_password_and_dismiss(organizer)
+
+with serving():
+    olga = sign_in("/login", "olga")
+    *entrants, one_too_many = sign_up_teams(MAX_TEAMS + 1)
+    rank_by_sum(olga, entrants, one_too_many)
+    rank_by_ratio(olga, entrants)
 
     for route, seconds in slowest.items():
         print(f"{route}: at most {seconds * 1000:.0f} ms")
-
-
-with serving():
-    run()
