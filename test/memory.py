@@ -77,6 +77,34 @@ def strangers_leave_room_for_everything_else():
     assert ranked == sorted(["bob"] + entered)
 
 
+def late_repeats_count_once_the_allowance_is_used():
+    olga, ann = sign_in("/login", "olga"), sign_in("/join", "ann")
+    poor = {"shop": {"c+o": 800, "o+i": 900, "c+o+i": 100}}
+    perfect = {"shop": {"c+o": 5000, "o+i": 700, "c+o+i": 90}}
+    publish_shop = partial(publish, olga, perfect, ["c", "o", "i"], [["c", "o"], ["o", "i"]])
+    open_to_all, invited = publish_shop(), publish_shop(invite_only=True)
+    call("PUT", f"{open_to_all}/entry", ann, {"estimates": perfect})
+    call("POST", f"{invited}/invitations", olga, {"team": "ann"}, 204)
+
+    others = [publish_pairs(olga, 50) for _ in range(4)]
+    *strangers, last = sign_up_teams(400)
+    with ThreadPoolExecutor(8) as pool:
+        list(pool.map(lambda team: [try_to_seal(team, contest, 50) for contest in others], strangers))
+    assert not any(try_to_seal(last, contest, 50) for contest in others)
+
+    def estimates_after_late_repeat(contest):
+        key = {"idempotency-key": uuid.uuid4().hex}
+        for estimates, headers in [(poor, key), (perfect, {}), (poor, key)]:
+            assert send("PUT", f"{contest}/entry", ann, {"estimates": estimates}, headers).status == 200
+        return call("GET", f"{contest}/entry", ann)["estimates"]
+
+    assert estimates_after_late_repeat(open_to_all) == perfect
+    for _ in range(10):
+        call("PUT", f"{open_to_all}/entry", ann, {"estimates": perfect})
+    assert estimates_after_late_repeat(open_to_all) == poor
+    assert estimates_after_late_repeat(invited) == perfect
+
+
 def fill(contest, size, teams):
     """Returns the teams that got in before memory ran out."""
     entered = []
@@ -119,6 +147,9 @@ def invited_teams_keep_their_share(limit, dice):
 
 with serving(STET_MEMORY="200M"):
     strangers_leave_room_for_everything_else()
+
+with serving(STET_MEMORY="200M"):
+    late_repeats_count_once_the_allowance_is_used()
 
 with serving(STET_MEMORY="100M"):
     invited_teams_keep_their_share(100 << 20, random.Random(0))
