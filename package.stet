@@ -10,8 +10,8 @@ limits src/main.stet
   only src/main may use files
   // Every change is held to the proofs of State.rules.
   nobody may use saved_state.Tx.skip_proof
-  // So every read checks that its caller hasn't been logged out meanwhile.
-  only src/reading may use saved_state.Database.read
+  // So every read that's shown checks that its caller hasn't been logged out meanwhile.
+  only src/reading may use saved_state.Database.read, saved_state.Database.state
   // It says whether a team has entered, which is that team's secret.
   only src/entries may use src/state.State.is_newcomer
   // An organizer is an account that the settings created, and a team keeps its name.

@@ -75,11 +75,11 @@ fn seal(caller: SignedIn<Text>, request: Request, id: Str, new: NewEntry) -> Res
   }
 
   // Queries never change, so this can be done without holding up other writers.
-  Contest { queries, invite_only, .. } = database.state().contest(id)
+  Contest { queries, invite_only, .. } = reading.before_write(state => state.contest(id))
   estimates = read_estimates(queries, new.estimates)
 
   // No entry is ever removed, so a team that isn't a newcomer now won't be one in the change.
-  is_newcomer = database.state().is_newcomer(id, caller.id)
+  is_newcomer = reading.before_write(state => state.is_newcomer(id, caller.id))
   author = if invite_only { rules.caller(caller) } else { memory.rationing_keys(caller) }
   memory.measure_for(is_newcomer, is_memory_short => {
     database.write(request, author, (state, tx) => {

@@ -1,10 +1,17 @@
-// How routes read the stored data. package.stet lets no other module call `database.read`.
+// How routes read the stored data. package.stet lets no other module call `database.read` or
+// `database.state`.
 import cores
 import error
 import server/http { Request, SignedIn }
 import server/rules
 import server/slots
 import ./state { database, State }
+
+// For a quick lookup that prepares a write. It leaves the caller's token for that write to check,
+// and what it finds may have changed by then.
+pub inline fn before_write<T: Copy + Owned>(f: pure fn(State) -> T fails error.Error) -> T {
+  f(database.state())
+}
 
 // For a read that's always quick. The library checks a token as its request begins, but it may have
 // ended since, while the request waited or a thief sent its body slowly.
