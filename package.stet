@@ -12,8 +12,8 @@ limits src/main.stet
   nobody may use saved_state.Tx.skip_proof
   // So every read that's shown checks that its caller hasn't been logged out meanwhile.
   only src/reading may use saved_state.Database.read, saved_state.Database.state
-  // It says whether a team has entered, which is that team's secret.
-  only src/entries may use src/state.State.is_newcomer
+  // These tell whether a team has entered, which is that team's secret.
+  only src/sealing may use src/state.State.has_entered, src/state.State.seal, src/state.State.is_overfull
   // An organizer is an account that the settings created, and a team keeps its name.
   only src/accounts, src/main may use server/members except members.Members.get, members.Members.any_by_name, members.Members.list_sessions
   only src/main may use members.add_admin_from_env, members.add_admin_from_env_with

@@ -1,15 +1,13 @@
 // The routes by which a team seals its estimates, and reads them back.
-import error
 import json { Json }
 import server/http { Request, Response, SignedIn }
-import server/rules
 import server/verbs { Verbs }
 import ./contests
-import ./memory
 import ./planner { Counts }
 import ./query { NamedCounts, Query }
 import ./reading
-import ./state { Contest, database, Entry, organizer_role, State }
+import ./sealing
+import ./state { State }
 
 pub fn add_routes(edit router: http.Router<Text>) {
   router.with(contests.large_bodies, group => group.write("PUT /contests/:id/entry", seal))
@@ -65,34 +63,16 @@ pub fn read_estimates(queries: [Query], given: Estimates) -> List<Counts> {
 pub data NewEntry { team: Text? = none, sealed_at: Moment? = none, estimates: Estimates }
 pub NewEntry is Json { null_is_none = false }
 
-data Receipt is Json { team: Text, sealed_at: Moment }
-
 fn seal(caller: SignedIn<Text>, request: Request, id: Str, new: NewEntry) -> Response {
-  claim before State.seal(saved, contest_id, _, entry, _) {
+  claim before State.seal(saved, contest_id, _, entry) {
     contest_id == id
       and saved.contests.row(id) is some(contest)
       and are_kept_as(new.estimates, contest.queries, entry.estimates)
   }
 
-  // Queries never change, so this can be done without holding up other writers.
-  Contest { queries, invite_only, .. } = reading.before_write(state => state.contest(id))
-  estimates = read_estimates(queries, new.estimates)
-
-  // No entry is ever removed, so a team that isn't a newcomer now won't be one in the change.
-  is_newcomer = reading.before_write(state => state.is_newcomer(id, caller.id))
-  author = if invite_only { rules.caller(caller) } else { memory.rationing_keys(caller) }
-  memory.measure_for(is_newcomer, is_memory_short => {
-    database.write(request, author, (state, tx) => {
-      if tx.role >= organizer_role {
-        fail error.forbidden("an organizer can't enter a contest", code: "organizer")
-      }
-
-      if state.contest(id).queries != queries { panic("a contest's queries never change") }
-      team = error.found(tx.members.get(tx.user_id)).name
-      state.seal(id, tx.user_id, Entry { team, sealed_at: tx.now, estimates }, is_memory_short)
-      http.json_of(200, Receipt { team, sealed_at: tx.now })
-    })
-  })
+  // Queries and options never change, so this can be done without holding up other writers.
+  contest = reading.before_write(state => state.contest(id))
+  sealing.save(caller, request, id, contest, read_estimates(contest.queries, new.estimates))
 }
 
 data EntryView is Json { team: Text, sealed_at: Moment, estimates: Estimates }

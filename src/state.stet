@@ -111,23 +111,16 @@ pub fn State.invite(edit self, id: Str, team_id: Str) {
   @invitations.put((id, team_id), Invitation {})
 }
 
-// Whether this would be the team's first entry in a contest that's open to all.
-pub fn State.is_newcomer(self, id: Str, team_id: Str) -> Bool {
-  @contests.get(id)?.invite_only == false and not @entries.has((id, team_id))
-}
+pub fn State.has_entered(self, id: Str, team_id: Str) -> Bool { @entries.has((id, team_id)) }
 
-pub fn State.seal(edit self, id: Str, team_id: Str, entry: Entry, is_memory_short: Bool) {
-  claim succeeds
-    == (@contests.row(id) is some(contest)
-      and contest.is_open()
-      and if contest.invite_only {
-        @is_invited(id, team_id)
-      } else {
-        not is_memory_short
-          or (old self).entries.row((id, team_id)) is not none
-          or (old self).entries.count_in(:under(id)) >= max_teams
-      })
+// `State.rules` refuses a change that leaves a contest like this.
+pub fn State.is_overfull(self, id: Str) -> Bool { @entries.count_under(id) > max_teams }
 
+pub type Sealed = first | replacement
+
+// As for an invitation, the limit on teams is left to `State.rules`.
+pub fn State.seal(edit self, id: Str, team_id: Str, entry: Entry) -> Sealed {
+  claim succeeds == (old self).may_enter(id, team_id)
   claim if succeeds { @entry(id, team_id) == entry }
   claim if (old self).is_valid() { @is_valid() }
 
@@ -136,17 +129,10 @@ pub fn State.seal(edit self, id: Str, team_id: Str, entry: Entry, is_memory_shor
     fail error.forbidden("only invited teams may enter this contest", code: "not_invited")
   }
 
-  // A full contest gets the 409 of its rule instead, since any other refusal comes first.
-  if is_memory_short and @is_newcomer(id, team_id) and @entries.count_under(id) < max_teams {
-    refusal = error.new(507, "half of memory is used, and the rest is kept", code: "memory")
-    fail error.with_client_message(
-      refusal,
-      "there's no room for more entries in contests that are open to all",
-    )
-  }
-
   if entry.estimates.size != contest.queries.size { panic("an entry has counts for each query") }
+  sealed: Sealed = if @entries.has((id, team_id)) { :replacement } else { :first }
   @entries.put((id, team_id), Private(team_id, entry))
+  sealed
 }
 
 // The ranking is made in the change that closes the contest, so it has every accepted entry.
@@ -259,10 +245,7 @@ pub State is saved_state.Stored {
     proved require kept_ranked_at_closing
 
     // A request may break this one, and then gets 409.
-    has_room = entries.all_changes(
-      before.entries,
-      ((id, _), _, _) => entries.count_under(id) <= max_teams,
-    )
+    has_room = entries.all_changes(before.entries, ((id, _), _, _) => not after.is_overfull(id))
       and invitations.all_changes(before.invitations, ((id, _), _, _) => {
         invitations.count_under(id) <= max_teams
       })

@@ -2,7 +2,7 @@
 // would notice if a rule were weakened or removed.
 
 // Returns whether the rules let `user_id` make this edit. Olga is the organizer.
-fn is_allowed(before: State, user_id: Str, make_edit: fn(edit State)) -> Bool {
+pub fn is_allowed(before: State, user_id: Str, make_edit: fn(edit State)) -> Bool {
   role = if user_id == "olga" { organizer_role } else { 0 }
   var after = copy before, tx = saved_state.fake_tx(user_id, Moment.epoch(), role: role)
   make_edit(edit after)
@@ -28,7 +28,7 @@ fn put_ranking(edit state: State, best_cost: Int) {
   state.rankings.put("c", Ranking { best_cost, standings: [] })
 }
 
-fn opened() -> State {
+pub fn opened() -> State {
   var state = State {}
   add_contest(edit state)
   state
@@ -123,7 +123,7 @@ test "an entry can only change while its contest is open" {
   expect not is_allowed(State {}, "ann", state => seal(edit state, "ann", "ann"))
 }
 
-fn invite_only() -> State {
+pub fn invite_only() -> State {
   var state = opened()
   _ = state.contests.update("c", it => { it.invite_only = true })
   state
@@ -173,24 +173,6 @@ test "a contest has at most 1,000 teams" {
 
   seal(edit contest, "ann", "ann")
   expect not is_allowed(contest, "bo", state => seal(edit state, "bo", "bo"))
-}
-
-test "a shortage of memory refuses just a first entry in a contest that's open to all and has a place" {
-  entry = Entry { team: "ann", sealed_at: Moment.epoch(), estimates: [] }
-  var open = opened(), invited = invite_only()
-  for team in 0..999 { seal(edit open, "{team}", "{team}") }
-  expect open.seal("c", "ann", entry, is_memory_short: true) fails error.Error { status: 507, .. }
-  expect open.entries.count_under("c") == 999
-  open.seal("c", "ann", entry, is_memory_short: false)
-  open.seal("c", "ann", entry, is_memory_short: true)
-
-  // The contest is full now, which is for its rule to say.
-  expect not is_allowed(open, "bo", state => {
-    state.seal("c", "bo", entry, is_memory_short: true) catch _ { panic("the 409 comes first") }
-  })
-
-  invite(edit invited, "ann")
-  invited.seal("c", "ann", entry, is_memory_short: true)
 }
 
 test "a ranking is saved as its contest closes, and never changes" {

@@ -2,7 +2,7 @@
 // runs.
 part of state
 
-// Only claims can call a spec function, so these three show nothing to a route.
+// Only claims can call a spec function, so these show nothing to a route.
 pub spec fn State.truth(self, id: Str) -> List<Counts>? {
   stored = try @truths.row(id)
   stored.read(private_rows.read_as(id))
@@ -15,6 +15,19 @@ pub spec fn State.entry(self, id: Str, team_id: Str) -> Entry? {
 
 pub spec fn State.is_invited(self, id: Str, team_id: Str) -> Bool {
   @invitations.row((id, team_id)) is not none
+}
+
+pub spec fn State.may_enter(self, id: Str, team_id: Str) -> Bool {
+  @contests.row(id) is some(contest)
+    and contest.is_open()
+    and (not contest.invite_only or @is_invited(id, team_id))
+}
+
+// Whether the team has no entry yet, in a contest that's open to all and has a place for it.
+pub spec fn State.has_place_for_newcomer(self, id: Str, team_id: Str) -> Bool {
+  @contests.row(id)?.invite_only == false
+    and @entries.row((id, team_id)) is none
+    and @entries.count_in(:under(id)) < max_teams
 }
 
 // A contest's true counts, and each entry in it, have one set of counts for each of its queries.

@@ -1,10 +1,10 @@
-// Sealing an entry, reading it back and sending it on. test/memory.py has what happens when memory
-// is short.
+// Sealing an entry, reading it back and sending it on. test/memory.py really fills memory.
 import json
+import runtime
 import server/scenarios { checkpoint }
 import ./helpers {
-  entry, estimates_of, fields, film, is_refused, log_in, poor_entry, publish, shop, shop_only,
-  sign_up, standings, with_server,
+  any_entry, entry, estimates_of, fields, film, is_refused, log_in, poor_entry, publish, shop,
+  shop_only, sign_up, standings, with_server,
 }
 
 with scenarios
@@ -48,6 +48,18 @@ test "a bad entry is refused whole, and the earlier one stands" {
 
     expect ann.put(path, good.replace(`"r+m":44`, `"r+m":44,"r+m":45`)).status() == 400
     expect ann.get(path).int_at("estimates.shop.o+i") == 1_000_000_000_000
+  })
+}
+
+test "a first entry that's refused for memory isn't kept" {
+  with_server(() => {
+    (path, ann) = ("{publish(log_in("olga"))}/entry", sign_up("ann"))
+    rows = scenarios.stored_rows()
+    runtime.simulate_memory_shortage(true)
+    refused = ann.put(path, any_entry)
+    runtime.simulate_memory_shortage(false)
+    expect is_refused(refused, 507, "memory") and refused.contains("open to all")
+    expect ann.get(path).status() == 404 and scenarios.stored_rows() == rows
   })
 }
 
