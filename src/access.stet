@@ -22,7 +22,7 @@ pub fn State.own_entry(self, caller: http.SignedIn<Text>, contest_id: Str) -> En
   stored.read(private_rows.read_as(caller.id)) else panic("a team owns its entry")
 }
 
-// Opens every entry to score it, and lets only the totals out.
+// Opens every entry to work out its total, and lets only the totals out.
 fn State.ranking_of(self, contest_id: Str) -> Ranking {
   claim before private_rows.read_as(_) {
     @contests.row(contest_id) is some(contest) and contest.is_closed

@@ -1,7 +1,7 @@
 // Ranks the teams on one query. It's given their plans, and never their estimates.
 import json { Json }
 import ./graph { Order }
-import ./judge { score }
+import ./judge
 import ./planner { cost, cost_from, Counts }
 import ./query { Name, Query }
 import ./ratio
@@ -17,7 +17,7 @@ pub spec fn QueryStanding.shows(self, query: Query, truth: Counts, plan: Plan) -
   @team == plan.team
     and query.spells(@order, plan.order)
     and @true_cost == cost_from(truth, 0, plan.order)
-    and ratio.is_ratio(@true_cost, score(query.graph, truth, truth), @ratio)
+    and ratio.is_ratio(@true_cost, judge.true_cost(query.graph, truth, truth), @ratio)
 }
 
 pub spec fn show_each(
@@ -43,10 +43,10 @@ pub spec fn are_ranked(standings: [QueryStanding]) -> Bool {
 
 // As in the contest's ranking, teams that tie share a rank and are listed by name.
 pub fn rank(query: Query, truth: Counts, plans: [Plan]) -> QueryRanking {
-  claim result.name == query.name and result.best_cost == score(query.graph, truth, truth)
+  claim result.name == query.name and result.best_cost == judge.true_cost(query.graph, truth, truth)
   claim are_ranked(result.standings) and show_each(result.standings, query, truth, plans)
 
-  best_cost = score(query.graph, truth, truth)
+  best_cost = judge.true_cost(query.graph, truth, truth)
   costs = plans.map(plan => cost(truth, plan.order))
   var standings = List<QueryStanding>()
   for at, plan in plans {

@@ -10,12 +10,12 @@ fn counts(left: planner.Rows, right: planner.Rows) -> Counts {
 }
 
 test "wrong estimates cost nothing if they choose the right plan" {
-  expect score(chain(), counts(50, 7), counts(9000, 8000)) == 107
+  expect true_cost(chain(), counts(50, 7), counts(9000, 8000)) == 107
   expect best_correction(chain(), counts(50, 7), counts(9000, 8000)) is none
 }
 
 test "a plan is priced by the truth, however cheap it looked" {
-  expect score(chain(), counts(50, 7), [0; 256]) == 150
+  expect true_cost(chain(), counts(50, 7), [0; 256]) == 150
 }
 
 test "the correction is the one that mends the plan, and not the largest error" {
@@ -25,7 +25,7 @@ test "the correction is the one that mends the plan, and not the largest error" 
 }
 
 test "a plan that needs two corrections gets none" {
-  expect score(chain(), counts(50, 7), counts(5, 6000)) == 150
+  expect true_cost(chain(), counts(50, 7), counts(5, 6000)) == 150
   expect best_correction(chain(), counts(50, 7), counts(5, 6000)) is none
 }
 
@@ -45,15 +45,15 @@ test "it agrees with trying every correction on every order" (
 ) {
   (graph, truth, estimates) = (sketch.graph(), true_dice.counts(), guessed_dice.counts())
   orders = sketch.orders()
-  scored = model.score(orders, truth, estimates)
-  expect score(graph, truth, estimates) == scored
+  cost = model.true_cost(orders, truth, estimates)
+  expect true_cost(graph, truth, estimates) == cost
 
   tries = graph.steps().map(step => {
     var mended = copy estimates
     mended[step] = truth[step]
-    Correction { step, cost: model.score(orders, truth, mended) }
+    Correction { step, cost: model.true_cost(orders, truth, mended) }
   })
 
-  helpful = tries.filter(each => each.cost < scored).sorted_by(each => each.cost)
+  helpful = tries.filter(each => each.cost < cost).sorted_by(each => each.cost)
   expect best_correction(graph, truth, estimates) == helpful.first()
 }

@@ -96,7 +96,7 @@ pub fn counts_of(steps: [(TableSet, Rows)]) -> Counts {
   counts
 }
 
-pub fn score(all: [Order], truth: Counts, estimates: Counts) -> Int {
+pub fn true_cost(all: [Order], truth: Counts, estimates: Counts) -> Int {
   cost(truth, plan(all, estimates))
 }
 

@@ -1,7 +1,8 @@
-// Adds up a team's scores, and ranks the teams.
+// Ranks the teams by their queries' true costs: by the sum of those, or in a ratio contest by the
+// mean of their ratios. Only that mean is called a score.
 import big { Integer }
 import json { Json }
-import ./judge { score }
+import ./judge
 import ./planner { Counts }
 import ./query { Query }
 import ./ratio
@@ -9,16 +10,16 @@ import ./ratio
 // Whether a contest goes by the sum of a team's costs, or by the geometric mean of its ratios.
 pub type Scoring = sum | ratio
 
-// The sum of the queries' scores, or -1 if a list has the wrong size.
+// The sum of the queries' true costs, or -1 if a list has the wrong size.
 pub spec fn total_of(queries: [Query], truth: [Counts], estimates: [Counts]) -> Int {
   if truth.size != queries.size or estimates.size != queries.size { return -1 }
-  range_list(0, queries.size).sum(i => score(queries[i].graph, truth[i], estimates[i]))
+  range_list(0, queries.size).sum(i => judge.true_cost(queries[i].graph, truth[i], estimates[i]))
 }
 
-// Each query's score, or nothing if a list has the wrong size.
+// Each query's true cost, or nothing if a list has the wrong size.
 pub spec fn costs_of(queries: [Query], truth: [Counts], estimates: [Counts]) -> [Int] {
   if truth.size != queries.size or estimates.size != queries.size { return [] }
-  range_list(0, queries.size).map(i => score(queries[i].graph, truth[i], estimates[i]))
+  range_list(0, queries.size).map(i => judge.true_cost(queries[i].graph, truth[i], estimates[i]))
 }
 
 pub fn true_costs(queries: [Query], truth: [Counts], estimates: [Counts]) -> List<Int> {
@@ -31,11 +32,13 @@ pub fn true_costs(queries: [Query], truth: [Counts], estimates: [Counts]) -> Lis
 
   var costs = List<Int>()
   for at, query in queries {
-    invariant costs == range_list(0, at).map(i => score(queries[i].graph, truth[i], estimates[i]))
-    invariant costs.sum() >= range_list(0, at).sum(i => score(queries[i].graph, truth[i], truth[i]))
+    invariant costs
+      == range_list(0, at).map(i => judge.true_cost(queries[i].graph, truth[i], estimates[i]))
+    invariant costs.sum()
+      >= range_list(0, at).sum(i => judge.true_cost(queries[i].graph, truth[i], truth[i]))
 
     proof judge.nothing_beats_perfect_estimates(query.graph, truth[at], estimates[at])
-    costs.push(score(query.graph, truth[at], estimates[at]))
+    costs.push(judge.true_cost(query.graph, truth[at], estimates[at]))
   }
 
   costs

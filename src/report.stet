@@ -3,7 +3,7 @@ part proofs/report
 
 import json { Json }
 import ./graph { TableSet }
-import ./judge { score, score_after }
+import ./judge
 import ./planner { cheapest_order, cost, cost_from, Counts }
 import ./query { Name, Query }
 import ./ranking { measure_of, Scoring, total_of }
@@ -45,7 +45,7 @@ pub spec fn Advice.corrects(
     and @true_count == truth[step]
     and query.spells(@order, plan)
     and @true_cost == cost_from(truth, 0, plan)
-    and @saving == score(query.graph, truth, estimates) - @true_cost
+    and @saving == judge.true_cost(query.graph, truth, estimates) - @true_cost
 }
 
 pub fn report_on(query: Query, truth: Counts, estimates: Counts) -> QueryReport {
@@ -53,7 +53,7 @@ pub fn report_on(query: Query, truth: Counts, estimates: Counts) -> QueryReport 
   claim result.name == query.name and query.spells(result.order, plan)
   claim result.estimated_cost == cost_from(estimates, 0, plan)
   claim result.true_cost == cost_from(truth, 0, plan)
-  claim result.best_cost == score(query.graph, truth, truth)
+  claim result.best_cost == judge.true_cost(query.graph, truth, truth)
   claim ratio.is_ratio(result.true_cost, result.best_cost, result.ratio)
   claim match (result.correction, judge.best_correction(query.graph, truth, estimates)) {
     (some(advice), some(best)) => advice.corrects(query, truth, estimates, best.step)
@@ -63,7 +63,7 @@ pub fn report_on(query: Query, truth: Counts, estimates: Counts) -> QueryReport 
 
   // No correction would have saved more than the one that's shown, or anything if none is.
   claim every set: TableSet {
-    result.true_cost - score_after(query.graph, truth, estimates, set)
+    result.true_cost - judge.true_cost_after(query.graph, truth, estimates, set)
       <= (result.correction?.saving else 0)
   }
 
@@ -75,8 +75,8 @@ pub fn report_on(query: Query, truth: Counts, estimates: Counts) -> QueryReport 
   }
 
   order = cheapest_order(query.graph, estimates)
-  true_cost = score(query.graph, truth, estimates)
-  best_cost = score(query.graph, truth, truth)
+  true_cost = judge.true_cost(query.graph, truth, estimates)
+  best_cost = judge.true_cost(query.graph, truth, truth)
   var correction: Advice? = none
   if judge.best_correction(query.graph, truth, estimates) is some(best) {
     corrected = judge.corrected(truth, estimates, best.step)
@@ -114,9 +114,9 @@ pub fn reports_on(queries: [Query], truth: [Counts], estimates: [Counts]) -> Lis
     invariant reports.size == at
     invariant every i in 0..at { reports[i] == report_on(queries[i], truth[i], estimates[i]) }
     invariant reports.sum(it => it.true_cost)
-      == range_list(0, at).sum(i => score(queries[i].graph, truth[i], estimates[i]))
+      == range_list(0, at).sum(i => judge.true_cost(queries[i].graph, truth[i], estimates[i]))
     invariant reports.sum(it => it.best_cost)
-      == range_list(0, at).sum(i => score(queries[i].graph, truth[i], truth[i]))
+      == range_list(0, at).sum(i => judge.true_cost(queries[i].graph, truth[i], truth[i]))
 
     reports.push(report_on(query, truth[at], estimates[at]))
   }

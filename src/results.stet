@@ -7,7 +7,7 @@ import json { Json }
 import server/http { Request, SignedIn }
 import server/verbs { Verbs }
 import ./by_query { are_ranked, Plan, QueryRanking, QueryStanding }
-import ./judge { score }
+import ./judge
 import ./planner { Counts }
 import ./query { Name, NamedCounts, Query }
 import ./ranking { Ranking }
@@ -77,7 +77,7 @@ fn query_ranking(state: State, id: Str, name: Str) -> QueryRanking {
     state.contests.row(id) is some(contest)
       and contest.queries.find_where(query => query.name == name) is some(at)
       and state.truth(id)?.get(at) is some(truth)
-      and result.best_cost == score(contest.queries[at].graph, truth, truth)
+      and result.best_cost == judge.true_cost(contest.queries[at].graph, truth, truth)
       and agree_with_reports(state, id, at, result.standings)
   }
 

@@ -27,10 +27,12 @@ pub fn Drawn.by_name(self, counts: Counts) -> Map<Text, Int> {
   Map.of(@steps(), step => (step_name(step), Int(counts[step])))
 }
 
-pub fn Drawn.score(self, estimates: Counts) -> Int { model.score(@orders, @truth, estimates) }
+pub fn Drawn.true_cost(self, estimates: Counts) -> Int {
+  model.true_cost(@orders, @truth, estimates)
+}
 
 pub fn Drawn.ratio(self, estimates: Counts) -> Fraction {
-  model.ratio(@score(estimates), @score(@truth))
+  model.ratio(@true_cost(estimates), @true_cost(@truth))
 }
 
 pub fn Drawn.sent(self, counts: Counts) -> SentQuery {
@@ -52,11 +54,11 @@ fn Drawn.mended(self, estimates: Counts, step: TableSet) -> Counts {
 
 // What a team should be told about this query, as JSON.
 pub fn Drawn.report(self, estimates: Counts) -> Text {
-  (plan, cost) = (model.plan(@orders, estimates), @score(estimates))
+  (plan, cost) = (model.plan(@orders, estimates), @true_cost(estimates))
   var correction = "null", lowest = cost
   for step in @steps() {
     mended = @mended(estimates, step)
-    mended_cost = @score(mended)
+    mended_cost = @true_cost(mended)
     if mended_cost >= lowest { continue }
     lowest = mended_cost
     correction = json.object()
@@ -74,7 +76,7 @@ pub fn Drawn.report(self, estimates: Counts) -> Text {
     .put("order", named(plan))
     .put("estimated_cost", model.cost(estimates, plan))
     .put("true_cost", cost)
-    .put("best_cost", @score(@truth))
+    .put("best_cost", @true_cost(@truth))
     .put("ratio", @ratio(estimates).thousandths())
     .raw("correction", correction)
     .finish()
@@ -90,7 +92,7 @@ pub fn guessed(queries: [Drawn], dice: Dice) -> List<SentQuery> {
 }
 
 pub fn total_cost(queries: [Drawn], dice: Dice) -> Int {
-  List.filled_by(queries.size, at => queries[at].score(estimates_for(dice, at))).sum()
+  List.filled_by(queries.size, at => queries[at].true_cost(estimates_for(dice, at))).sum()
 }
 
 pub fn ratios(queries: [Drawn], dice: Dice) -> List<Fraction> {
@@ -110,9 +112,9 @@ pub fn fix_first(queries: [Drawn], scoring: Scoring, dice: Dice) -> Text {
   var name = "null", most = model.fraction(if scoring is :sum { 0 } else { 1 }, 1)
   for at, query in queries {
     estimates = estimates_for(dice, at)
-    before = query.score(estimates)
+    before = query.true_cost(estimates)
     for step in query.steps() {
-      after = query.score(query.mended(estimates, step))
+      after = query.true_cost(query.mended(estimates, step))
       gain = match scoring {
         :sum => model.fraction(before - after, 1)
         :ratio => model.fraction(before + 1, after + 1)
@@ -133,7 +135,7 @@ pub fn trial(queries: [Drawn], scoring: Scoring, dice: Dice) -> Text {
   }
 
   reports = List.filled_by(queries.size, at => queries[at].report(estimates_for(dice, at)))
-  heading.put("best_cost", queries.sum(it => it.score(it.truth)))
+  heading.put("best_cost", queries.sum(it => it.true_cost(it.truth)))
     .raw("fix_first", fix_first(queries, scoring, dice))
     .raw("queries", "[{reports.join(",")}]")
     .finish()
@@ -144,8 +146,9 @@ pub type Team = cy | ann | bo
 // What everyone should be told about the query at `at`, as JSON.
 pub fn query_ranking(queries: [Drawn], at: Int, entries: Map<Team, Dice>) -> Text {
   query = queries[at]
-  costs =
-    entries.map((team, dice) => (query.score(estimates_for(dice, at)), Text(team.name))).sorted()
+  costs = entries
+    .map((team, dice) => (query.true_cost(estimates_for(dice, at)), Text(team.name)))
+    .sorted()
   standings = costs.map(((cost, name)) => {
     dice = entries.get(Team.from_name(name) else panic("it's a team")) else panic("it entered")
     estimates = estimates_for(dice, at)
@@ -160,7 +163,7 @@ pub fn query_ranking(queries: [Drawn], at: Int, entries: Map<Team, Dice>) -> Tex
 
   json.object()
     .put("name", query.name)
-    .put("best_cost", query.score(query.truth))
+    .put("best_cost", query.true_cost(query.truth))
     .raw("standings", "[{standings.join(",")}]")
     .finish()
 }

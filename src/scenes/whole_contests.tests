@@ -44,7 +44,7 @@ fn check_results(
   entries: Map<Team, Dice>,
   clients: [TestClient],
 ) {
-  best = queries.sum(it => it.score(it.truth))
+  best = queries.sum(it => it.true_cost(it.truth))
   places = entries
     .map((team, dice) => {
       ahead = entries.count((_, other) => does_better(queries, options.scoring, other, dice))
@@ -61,7 +61,7 @@ fn check_results(
         .put("name", query.name)
         .put("true_counts", query.by_name(query.truth))
         .put("best_order", named(model.plan(query.orders, query.truth)))
-        .put("best_cost", query.score(query.truth))
+        .put("best_cost", query.true_cost(query.truth))
         .finish()
 
     for client in clients {
