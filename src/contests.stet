@@ -69,18 +69,18 @@ spec fn NewQuery.is_kept_as(self, kept: Query, truth: Counts) -> Bool {
     }
 }
 
-spec fn are_kept_as(given: [NewQuery], queries: [Query], truth: [Counts]) -> Bool {
+spec fn are_queries_as_sent(given: [NewQuery], queries: [Query], truth: [Counts]) -> Bool {
   queries.size == given.size
     and truth.size == given.size
     and every at, sent in given { sent.is_kept_as(queries[at], truth[at]) }
 }
 
 fn read_queries(given: [NewQuery]) -> (List<Query>, List<Counts>) {
-  claim if succeeds { are_kept_as(given, result.0, result.1) }
+  claim if succeeds { are_queries_as_sent(given, result.0, result.1) }
 
   var queries = List<Query>(), truth = List<Counts>()
   for at, NewQuery { name, description, tables, joins, true_counts } in given {
-    invariant are_kept_as(given[..at], queries, truth)
+    invariant are_queries_as_sent(given[..at], queries, truth)
 
     if queries.any(earlier => earlier.name == name) {
       fail query.invalid("queries[{at}].name", "is the name of an earlier query")
@@ -99,7 +99,7 @@ fn create(caller: Staff<Text>, request: Request, new: NewContest) -> Response {
     kept.invite_only == new.invite_only
       and kept.scoring == new.scoring
       and kept.open_results == new.open_results
-      and are_kept_as(new.queries, kept.queries, kept_truth)
+      and are_queries_as_sent(new.queries, kept.queries, kept_truth)
   }
 
   NewContest { title, invite_only, scoring, open_results, .. } = new

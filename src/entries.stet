@@ -19,7 +19,7 @@ pub type Estimates = Map<Text, NamedCounts>
 
 // Whether each query has, at its own place in the list, the counts that were sent under its name,
 // and no others.
-pub spec fn are_kept_as(given: Estimates, queries: [Query], estimates: [Counts]) -> Bool {
+pub spec fn are_estimates_as_sent(given: Estimates, queries: [Query], estimates: [Counts]) -> Bool {
   estimates.size == queries.size and every at, query in queries {
     given.get(query.name) is some(named)
       and query.has_counts(named, estimates[at])
@@ -28,7 +28,7 @@ pub spec fn are_kept_as(given: Estimates, queries: [Query], estimates: [Counts])
 }
 
 pub proof fn kept_just_one_way(given: Estimates, queries: [Query], one: [Counts], other: [Counts]) {
-  require are_kept_as(given, queries, one), are_kept_as(given, queries, other)
+  require are_estimates_as_sent(given, queries, one), are_estimates_as_sent(given, queries, other)
   claim one == other
 }
 
@@ -43,7 +43,7 @@ spec fn is_complete(given: Estimates, queries: [Query]) -> Bool {
 
 pub fn read_estimates(queries: [Query], given: Estimates) -> List<Counts> {
   claim succeeds == is_complete(given, queries)
-  claim if succeeds { are_kept_as(given, queries, result) }
+  claim if succeeds { are_estimates_as_sent(given, queries, result) }
 
   for name, _ in given {
     if not queries.any(query => query.name == name) {
@@ -67,7 +67,7 @@ fn seal(caller: SignedIn<Text>, request: Request, id: Str, new: NewEntry) -> Res
   claim before State.seal(saved, contest_id, _, entry) {
     contest_id == id
       and saved.contests.row(id) is some(contest)
-      and are_kept_as(new.estimates, contest.queries, entry.estimates)
+      and are_estimates_as_sent(new.estimates, contest.queries, entry.estimates)
   }
 
   // Queries and options never change, so this can be done without holding up other writers.

@@ -8,7 +8,7 @@ import server/http { Request, SignedIn }
 import server/private_rows
 import server/verbs { Verbs }
 import ./contests
-import ./entries { are_kept_as, NewEntry, read_estimates }
+import ./entries { are_estimates_as_sent, NewEntry, read_estimates }
 import ./planner { Counts }
 import ./ranking { costs_of, is_score, only_one_score, shown_score, Standing, total_of, true_costs }
 import ./reading
@@ -176,7 +176,7 @@ fn validate_and_assess(state: State, id: Str, new: NewEntry) -> Assessment {
   claim before assess_estimates(judged, contest_id, estimates) {
     contest_id == id
       and judged.contests.row(id) is some(contest)
-      and are_kept_as(new.estimates, contest.queries, estimates)
+      and are_estimates_as_sent(new.estimates, contest.queries, estimates)
   }
 
   assess_estimates(state, id, read_estimates(state.contest(id).queries, new.estimates))

@@ -14,8 +14,8 @@ pub proof fn trial_agrees_with_report(
   require state.is_valid(), has_own_name(state, id, caller.id)
   require state.contests.row(id) is some(contest)
     and state.entry(id, caller.id) is some(entry)
-    and are_kept_as(body.estimates, contest.queries, entry.estimates)
-    and are_kept_as(body.estimates, contest.queries, estimates)
+    and are_estimates_as_sent(body.estimates, contest.queries, entry.estimates)
+    and are_estimates_as_sent(body.estimates, contest.queries, estimates)
   claim if report_for(state, caller, id) returns own
       and assess_estimates(state, id, estimates) returns tried {
     tried == own.assessment.value
