@@ -1,8 +1,8 @@
 # Notes
 
 ## Rules that must always hold
-1. Nobody is told a true count before closing, not even by a validation error or a trial. A withdrawn
-   contest never discloses one, and is never judged or reopened.
+1. Nobody, not even an organizer, is told a true count before closing, and no validation error or trial
+   gives one away. A withdrawn contest never discloses one, and is never judged or reopened.
 2. I'm asked to estimate every step that an allowed order takes, and each count is used for the query
    and the step that it was sent for.
 3. Every team's plan is the cheapest under its own numbers, of the join orders that the organizer's
@@ -35,49 +35,44 @@
     on 4 cores, and sealing in another contest still takes under five seconds.
 
 ## Other rules
-- A plan joins one table at a time, with no cross products, so bushy plans aren't considered. It costs
-  the sum of the rows that its joins produce.
-- A sealed entry is hidden, but its team may replace it while the contest is open.
-- A contest closes when an organizer says so. There's no deadline by the clock.
-- Anyone who can reach the service may sign up as a team, or as several, and enter any contest that
-  isn't invite-only. So may an organizer, under another name.
-- Closing discloses the true counts and the ranking to everyone who's signed in, invited or not. A
-  team's estimates and its report stay its own, and not even an organizer sees them. With open results,
-  the same people see each team's order, true cost and ratio on each query.
-- Names may look alike. "ann" and "аnn", with a Cyrillic "а", are two teams.
-- Restored data is taken as it is. A contest that ended after the backup is open again, even if its
-  true counts are known.
-- An organizer is an account that the server's settings created. Starting with a name that no account
-  has adds another, and any of them may run any contest. No account can be renamed or deleted.
-- `DISMISS_ORGANIZER` takes one name, in any case. It may be the last organizer's, or the one that the
-  same start adds. A dismissed organizer's login gets 403 `shut_out`, or 401 with a wrong password.
-- A dismissed organizer's invitations stand. So a thief who invited their own teams keeps those places,
-  and the cure is to withdraw the contest.
+Contests
+- The name of a query or a table is 1 to 32 ASCII letters, digits or underscores, and case matters. A title
+  may take 200 bytes and can't be blank, a description may take 4,000, and the body of a contest, an entry or
+  a trial 4 MiB.
+- A join that's listed twice counts once. To join a table to itself, list it under two names.
+- True counts needn't agree with each other, and nor need estimates. Only their range is checked.
+- A count may be written as `100` or `100.0`, but not with an exponent, as in `1e2`.
+- A page of contests has 50, unless `limit` asks for 1 to 200.
+- An invitation with a name that's no team's gets 400, whatever state its contest is in. An open contest
+  that isn't invite-only answers 409 `not_invite_only`. No route lists a contest's invitations.
+
+Entries and results
+- An entry or a trial with a missing or unknown query, step or field is refused whole, and any earlier entry
+  stands. That 400 comes before any 409.
+- An entry or a trial accepts `team` as any text and `sealed_at` as any RFC 3339 time, and ignores both.
+  Anything else there, including `null`, gets 400.
+- An entry can't be withdrawn. A team that's already in a full contest may still replace its entry.
+- First entries in contests that are open to all are saved 16 at a time. One that has waited for 20 s gets
+  503 `busy`.
+- A team's allowance of 10 entries a day is shared by all of the contests that are open to all, and a
+  restart renews it. A repeat uses it too, and so does an entry that's refused after passing validation.
+- A team that didn't enter isn't ranked, and gets 404 for its entry and its report.
+- Teams that tie are listed by the bytes of their names, so "Zed" comes before "ann".
+- The ranking of an unknown query gets 404, before any 409, and that comes before 403 `private_results`.
+
+Accounts
+- Anyone who can reach the service may sign up as a team, even an organizer under another name.
+- No two accounts share a name, even in a different case, and no account can be deleted.
+- Someone who keeps guessing passwords can delay other logins from the same address, even an organizer's.
+- A wrong `old_password` gets 403 `bad_password`, even if its account logged out while it waited. The new
+  password may be the same as the old one.
+- `POST /logout/all` takes no password and ignores an `idempotency-key`, so it runs each time. It works when
+  memory is full.
 - A team whose password a thief changes first has lost that account, since only an organizer can be
   dismissed. It can sign up under another name and be invited again, but the thief keeps the old name's
   invitations and entries.
-- A wrong `old_password` gets 403 `bad_password`. The new password may be the same as the old one.
-- `POST /logout/all` ignores an `idempotency-key`, so it runs each time, and it works when memory is full.
-- Not even an organizer can read the true counts back before closing.
-- True counts needn't agree with each other, and nor need estimates. Only their range is checked.
-- A count may be written as `100` or `100.0`, but not with an exponent, as in `1e2`.
-- An entry with a missing or unknown query or step is refused whole, and the earlier entry stands.
-  It gets 400 even if the contest has closed or was withdrawn.
-- In an entry or a trial, `team` may be any text and `sealed_at` any RFC 3339 time. Anything else there,
-  including `null`, gets 400.
-- Only a closed contest takes trials, since they disclose true counts (rule 1). An open one
-  answers 409 `not_closed` and a withdrawn one 409 `withdrawn`, even to an organizer. As for an entry, a
-  bad body gets its 400 first.
-- An invitation with a name that's no team's gets 400 whatever state its contest is in. No route
-  lists a contest's invitations.
-- An entry can't be withdrawn. A team that's already in a full contest may still replace its entry.
-- Once half of memory is used, each entry that a team sends to a contest that's open to all uses its
-  allowance of 10 a day, with or without an `idempotency-key`. Past that, even a key that was kept is
-  ignored, so a late repeat can replace a newer entry.
-- A team that didn't enter isn't ranked, and gets 404 for its entry and its report.
-- No two accounts share a name, even in a different case.
-- Teams that tie are listed by the bytes of their names, so "Zed" comes before "ann".
-- A join that's listed twice counts once. To join a table to itself, list it under two names.
-- The name of a query or a table is 1 to 32 ASCII letters, digits or underscores, and case matters.
-  A title may take 200 bytes, a description 4,000, and the body of a contest, an entry or a trial
-  4 MiB.
+- `DISMISS_ORGANIZER` takes one name, in any case. It may be the last organizer's, or the one that the
+  same start adds. A dismissed organizer's tokens get 401, and its login gets 403 `shut_out`, or 401 with a
+  wrong password.
+- A dismissed organizer's invitations stand. So a thief who invited their own teams keeps those places,
+  and the cure is to withdraw the contest.
